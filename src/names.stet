@@ -1,0 +1,54 @@
+// What the names of elements and attributes mean for the blanks in and around them. Every name here
+// is in lower case.
+
+// The elements that need treatment of their own. A raw element's contents are text up to its end
+// tag, whatever they look like.
+pub table Element | is_raw: Bool | allows_blanks_in_tag: Bool {
+  ordinary        | false        | true
+  page_setting    | false        | false
+  plaintext       | false        | false
+  script          | true         | false
+  style           | true         | false
+  title           | true         | true
+  textarea        | true         | true
+  iframe          | true         | true
+  noembed         | true         | true
+  noframes        | true         | true
+  xmp             | true         | true
+}
+
+pub table element_named(name: [u8]) -> Element {
+  "script"           => :script
+  "style"            => :style
+  "title"            => :title
+  "textarea"         => :textarea
+  "iframe"           => :iframe
+  "noembed"          => :noembed
+  "noframes"         => :noframes
+  "xmp"              => :xmp
+  "plaintext"        => :plaintext
+
+  // These load code, or redirect the page or its links, even with an approved scheme.
+  "base" or "link" or "meta" or "object" or "embed" or "param" or "applet" => :page_setting
+
+  // In SVG, these can set another element's link from an attribute that isn't one.
+  "animate" or "set" => :page_setting
+
+  else               => :ordinary
+}
+
+pub type Attribute = ordinary | link | link_list | script | style
+
+pub fn attribute_named(name: [u8]) -> Attribute {
+  // Browsers keep adding event handlers, so no list of them would stay complete.
+  if name.starts_with("on") { return :script }
+
+  match name {
+    "href" | "xlink:href" | "src" | "action" | "formaction" | "poster" | "cite" => :link
+    "background" | "data" | "longdesc" | "manifest" | "usemap" | "xml:base" => :link
+    "srcset" | "imagesrcset" | "ping" | "attributionsrc" => :link_list
+    "srcdoc" => :script
+    "style" => :style
+    else => :ordinary
+  }
+}
