@@ -20,6 +20,15 @@ pub fn add_value(edit page: List<u8>, value: [u8], escaping: Escaping, schemes: 
   }
 }
 
+// Returns a size that the value is sure to reach once it's escaped, without escaping it.
+pub fn least_size(value: [u8], escaping: Escaping, schemes: Schemes) -> Size {
+  if escaping == :whole_link and is_blocked(value, schemes) {
+    blocked_link.size
+  } else {
+    value.size
+  }
+}
+
 fn add_text(edit page: List<u8>, value: [u8]) {
   if value.utf8() is some(text) {
     add_valid_text(edit page, text)
@@ -63,13 +72,15 @@ const plain_in_link = ascii_set_where(
     | '#' | '[' | ']' | '@' | '!' | '$' | '(' | ')' | '*' | '+' | ',' | ';' | '='
 )
 
-fn add_link(edit page: List<u8>, link: [u8], schemes: Schemes) {
+fn is_blocked(link: [u8], schemes: Schemes) -> Bool {
   end = link.find_in_or_end(scheme_ends)
-  if link.get(end) == ':' and not schemes.approves(link[..end].lower_ascii()) {
-    page.extend(blocked_link)
-    return
-  }
+  link.get(end) == ':' and not schemes.approves(link[..end])
+}
 
+fn add_link(edit page: List<u8>, link: [u8], schemes: Schemes) {
+  if is_blocked(link, schemes) { return page.extend(blocked_link) }
+
+  end = link.find_in_or_end(scheme_ends)
   for at, byte in link {
     if plain_in_link.has(byte) {
       page.push(byte)

@@ -1,9 +1,10 @@
 import html
 
+fn approved() -> Schemes { Schemes.of(["https", "ipp"]) else panic("these are schemes") }
+
 fn escaped(value: [u8], escaping: Escaping) -> Text {
-  schemes = Schemes.of(["https", "ipp"]) else panic("these are schemes")
   var page = List<u8>()
-  add_value(edit page, value, escaping, schemes)
+  add_value(edit page, value, escaping, approved())
   page.into_text() else panic("an escaped value is always UTF-8")
 }
 
@@ -66,4 +67,8 @@ test "a part of a link reads back as it was given" (value: List<u8>) {
 
 test "no bytes become markup" (value: List<u8>, escaping: Escaping) {
   expect escaped(value, escaping).find_in(ascii_set("<>\"'")) is none
+}
+
+test "no value is shorter than its least size" (value: List<u8>, escaping: Escaping) {
+  expect least_size(value, escaping, approved()) <= escaped(value, escaping).size
 }

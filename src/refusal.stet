@@ -1,6 +1,11 @@
-// Why a template is refused.
+// Why a template is refused, and where.
 
 pub table Reason        | message: Str {
+  not_utf8              | "a template has to be UTF-8"
+  unclosed_braces       | "these braces are never closed"
+  bad_directive         | "these braces hold neither a name nor a directive"
+  unfinished_markup     | "the template ends inside a tag, a comment or an element such as <script>"
+  bad_scheme            | "an approved scheme has to be a bare name, and not javascript, vbscript or data"
   blank_in_script       | "a blank can't be in a script, an event handler or srcdoc"
   blank_in_style        | "a blank can't be in a style"
   blank_in_raw_text     | "a blank can't be in an element whose text has no escapes"
@@ -12,4 +17,22 @@ pub table Reason        | message: Str {
   unclear_scheme        | "this could end a scheme: put /, ? or # earlier in the link"
   comment_in_script     | "<!- can hide a script's end tag: write \\x3C!- in its place"
   unsupported_markup    | "<plaintext> and CDATA sections aren't supported"
+}
+
+// Lines and columns count from 1, and a column counts bytes. Both are 0 if the fault is in another
+// of the call's arguments.
+pub data Refusal { reason: Reason, line: Size = 0, column: Size = 0 }
+
+pub fn Refusal.at(reason: Reason, source: [u8], offset: Size) -> Refusal {
+  require offset <= source.size
+
+  before = source[..offset]
+  line_start = before.find_last('\n').map(at => at + 1) else 0
+  Refusal { reason, line: before.count(byte => byte == '\n') + 1, column: offset - line_start + 1 }
+}
+
+// Returns a line for the template's author.
+export fn Refusal.describe(self) -> Text {
+  if @line == 0 { return @reason.message }
+  "line {@line}, column {@column}: {@reason.message}"
 }

@@ -24,4 +24,6 @@ pub fn Schemes.of(names: [[u8]]) -> Schemes? {
   Schemes { names: approved }
 }
 
-pub fn Schemes.approves(self, lower_name: [u8]) -> Bool { @names.any(name => name == lower_name) }
+pub fn Schemes.approves(self, scheme: [u8]) -> Bool {
+  @names.any(name => name.equals_no_case_ascii(scheme))
+}

@@ -1,0 +1,43 @@
+// A compiled template, which is a list of steps and the place in the markup that each one starts
+// from. Steps are only added here, so that none goes in without its markup being followed.
+
+import ./escape { Escaping }
+import ./place { Place }
+import ./refusal { Reason }
+import ./schemes { Schemes }
+import ./values { Path }
+
+pub type Step = markup(List<u8>) | blank(Path, Escaping)
+
+// `places` has one more item than `steps`, for where the last step ends.
+pub type Plan {
+  pub readonly schemes: Schemes,
+  pub readonly steps: List<Step> = [],
+  pub readonly places: List<Place> = [:text],
+} where places.size == steps.size + 1
+
+// `offset` is that of the byte which was refused.
+pub data BadMarkup { reason: Reason, offset: Size }
+
+pub fn Plan.new(take schemes: Schemes) -> Plan { Plan { schemes } }
+
+pub fn Plan.place(self) -> read Place { @places[@steps.size] }
+
+pub fn Plan.add_markup(edit self, markup: [u8]) fails BadMarkup {
+  var place = copy @place()
+  for offset, byte in markup {
+    place = place.after(byte, @schemes) catch reason { fail BadMarkup { reason, offset } }
+  }
+
+  @add(:markup(copy markup), place)
+}
+
+pub fn Plan.add_blank(edit self, take path: Path) fails Reason {
+  (escaping, place) = @place().after_blank()
+  @add(:blank(path, escaping), place)
+}
+
+fn Plan.add(edit self, take step: Step, take place: Place) {
+  @steps.push(step)
+  @places.push(place)
+}

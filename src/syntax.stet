@@ -1,0 +1,51 @@
+// Splits a template's source into markup and the directives in double braces.
+
+import ./refusal { Reason }
+
+// A name and the fields to follow from it, as in `job.owner.name`.
+pub data Dotted { first: Text, fields: List<Text> }
+
+pub type Piece = markup([u8]) | comment | blank(Dotted)
+
+// Returns the piece that `source` begins with, and how many bytes it takes up.
+pub fn first_piece(source: [u8]) -> (Piece, Size) fails Reason {
+  require not source.is_empty()
+  claim if succeeds { 0 < result.1 <= source.size }
+  claim if succeeds and result.0 is :markup(markup) { markup.size <= result.1 }
+
+  if source.starts_with(`{{{{`) { return (:markup(source[..2]), 4) }
+
+  start = source.find_bytes(`{{`) else source.size
+  if start > 0 { return (:markup(source[..start]), start) }
+
+  size = source[2..].find_bytes(`}}`) else fail :unclosed_braces
+  (directive(source[2..2 + size]) else fail :bad_directive, size + 4)
+}
+
+fn directive(inside: [u8]) -> Piece? {
+  claim result is not some(:markup(_))
+
+  if inside.starts_with("!") { return :comment }
+
+  match inside.words().list() {
+    [word] => :blank(try dotted(word))
+    else => none
+  }
+}
+
+fn dotted(word: [u8]) -> Dotted? {
+  (first, rest) = word.cut('.')
+  var fields = List<Text>()
+  if rest is some(names) {
+    for field in names.split('.') { fields.push(try name(field)) }
+  }
+
+  Dotted { first: try name(first), fields }
+}
+
+const name_bytes = ascii_set_where(byte => byte is 'a'..='z' | 'A'..='Z' | '0'..='9' | '_')
+
+fn name(word: [u8]) -> Text? {
+  if word.is_empty() or word.skip(0, name_bytes) < word.size { return none }
+  word.utf8()
+}

@@ -1,0 +1,32 @@
+// The caller's data, which is read where it lies.
+
+// Text may be any bytes. It's taken as UTF-8, but doesn't have to be valid.
+pub type Value = text([u8]) | number(Int) | record([Field])
+
+pub data Field { name: [u8], value: Value }
+
+// Where a template finds a value. `written` is how the template spells that, for error messages.
+pub data Path { fields: List<Text>, written: Text }
+
+// The last two hold the name that the template asked for, such as `job.owner`.
+pub type RenderError = too_large | missing_field(Text) | wrong_kind(Text)
+
+// Returns a line for the server's log.
+export fn RenderError.describe(self) -> Text {
+  match self {
+    :too_large => "the page is over its size limit"
+    :missing_field(name) => "the record has no {name}"
+    :wrong_kind(name) => "{name} is the wrong kind of value for its place in the template"
+  }
+}
+
+pub fn Path.find_in(self, origin: Value) -> Value fails RenderError {
+  var value = origin
+  for name in @fields {
+    :record(fields) = value else fail :missing_field(@written)
+    field = fields.first_where(field => field.name == name) else fail :missing_field(@written)
+    value = field.value
+  }
+
+  value
+}
