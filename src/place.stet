@@ -15,6 +15,7 @@ pub type Place =
   | end_tag_open  // after </
   | tag_name(List<u8>, is_end: Bool)
   | in_tag(Tag)
+  | needs_gap(Tag)  // where branches meet, if one of them may have ended in the middle of a name
   | attribute_name(Tag, List<u8>)
   | after_attribute_name(Tag, Attribute)
   | before_value(Tag, Attribute)
@@ -64,7 +65,16 @@ pub fn Place.after(take self, byte: u8, schemes: Schemes) -> Place fails Reason 
       if not ends_name(byte) { return :tag_name(with_byte(name, byte), is_end) }
       after_in_tag(Tag { element: element_named(name), is_end }, byte)
     }
-    :in_tag(tag) => after_in_tag(tag, byte)
+    :in_tag(tag) => {
+      // In one branch, this may give a value to an attribute that we know nothing of.
+      if byte == '=' { fail :unclear_attribute }
+      after_in_tag(tag, byte)
+    }
+    :needs_gap(tag) => if ends_name(byte) {
+      after_in_tag(tag, byte)
+    } else {
+      fail :unclear_attribute
+    }
     :attribute_name(tag, name) => {
       if not ends_name(byte) and byte != '=' { return :attribute_name(tag, with_byte(name, byte)) }
       after_attribute_name(tag, attribute_named(name), byte)
@@ -131,6 +141,42 @@ pub fn Place.after_blank(self) -> (Escaping, Place) fails Reason {
     :script_bang => fail :blank_in_script
     :comment(_) => fail :blank_in_comment
     else => fail :blank_in_tag
+  }
+}
+
+// Returns a place that stands for both, or none if they're different markup contexts.
+pub fn Place.meet(self, other: Place) -> Place? {
+  if @covers(other) { return self }
+
+  parent = try @wider()
+  if parent.covers(other) { return parent }
+
+  grandparent = try parent.wider()
+  if grandparent.covers(other) { grandparent } else { none }
+}
+
+// Returns true if what's safe to write here is also safe to write at `other`.
+pub fn Place.covers(self, other: Place) -> Bool {
+  if self == other { return true }
+
+  parent = other.wider() else return false
+  self == parent or parent.wider() == self
+}
+
+// Returns the same context with one detail forgotten. It accepts only the markup that means the
+// same whatever that detail was. No place can be widened more than twice.
+fn Place.wider(self) -> Place? {
+  match self {
+    :tag_name(name, is_end) => :needs_gap(Tag { element: element_named(name), is_end })
+    :in_tag(tag) | :attribute_name(tag, _) => :needs_gap(tag)
+    :after_attribute_name(tag, _) => :in_tag(tag)
+    :quoted_value(tag, quote, :link_settled) => :quoted_value(tag, quote, :link_undecided)
+
+    // The very start of a link is a context of its own, since a blank there is escaped differently.
+    :quoted_value(tag, quote, :link_start(start)) if not start.is_empty() =>
+      :quoted_value(tag, quote, :link_undecided)
+
+    else => none
   }
 }
 

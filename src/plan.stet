@@ -7,7 +7,9 @@ import ./refusal { Reason }
 import ./schemes { Schemes }
 import ./values { Path }
 
-pub type Step = markup(List<u8>) | blank(Path, Escaping)
+pub type Step = markup(List<u8>) | blank(Path, Escaping) | jump(When, to: Size)
+
+pub type When = always | unless(Path, wanted: Bool)
 
 // `places` has one more item than `steps`, for where the last step ends.
 pub type Plan {
@@ -35,6 +37,40 @@ pub fn Plan.add_markup(edit self, markup: [u8]) fails BadMarkup {
 pub fn Plan.add_blank(edit self, take path: Path) fails Reason {
   (escaping, place) = @place().after_blank()
   @add(:blank(path, escaping), place)
+}
+
+// Adds a jump that may not be taken, and returns its position. It leads to itself until `land`.
+pub fn Plan.add_branch(edit self, take when: When) -> Size {
+  at = @steps.size
+  @add(:jump(when, at), copy @place())
+  at
+}
+
+// Ends one branch with a jump, whose position it returns, and begins the other, to which `branch`
+// now leads.
+pub fn Plan.add_other_branch(edit self, branch: Size) -> Size {
+  require branch < @steps.size
+
+  at = @steps.size
+  @add(:jump(:always, at), copy @places[branch])
+  @aim_at_next_step(branch)
+  at
+}
+
+// Makes an earlier jump lead to whatever is added next, if both ways there end in one context.
+pub fn Plan.land(edit self, jump: Size) fails Reason {
+  require jump < @steps.size
+
+  @places[@steps.size] = @place().meet(@places[jump]) else fail :branches_differ
+  @aim_at_next_step(jump)
+}
+
+fn Plan.aim_at_next_step(edit self, jump: Size) {
+  require jump < @steps.size
+
+  next = @steps.size
+  :jump(_, to) = edit @steps[jump] else panic("a block begins with a jump")
+  to = next
 }
 
 fn Plan.add(edit self, take step: Step, take place: Place) {

@@ -4,6 +4,9 @@ pub table Reason        | message: Str {
   not_utf8              | "a template has to be UTF-8"
   unclosed_braces       | "these braces are never closed"
   bad_directive         | "these braces hold neither a name nor a directive"
+  stray_directive       | "this else or end has no block to belong to"
+  unclosed_block        | "this block has no end"
+  branches_differ       | "the branches of this block end in different markup contexts"
   unfinished_markup     | "the template ends inside a tag, a comment or an element such as <script>"
   bad_scheme            | "an approved scheme has to be a bare name, and not javascript, vbscript or data"
   blank_in_script       | "a blank can't be in a script, an event handler or srcdoc"
@@ -15,6 +18,7 @@ pub table Reason        | message: Str {
   blank_in_link_list    | "a blank can't be in a list of links"
   unapproved_scheme     | "a blank can't be in a link that may have an unapproved scheme"
   unclear_scheme        | "this could end a scheme: put /, ? or # earlier in the link"
+  unclear_attribute     | "it's unclear which attribute this belongs to"
   comment_in_script     | "<!- can hide a script's end tag: write \\x3C!- in its place"
   unsupported_markup    | "<plaintext> and CDATA sections aren't supported"
 }

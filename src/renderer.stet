@@ -1,13 +1,14 @@
 // Runs a plan on a record.
 
 import ./escape { Escaping, add_value, least_size }
-import ./plan { Plan }
+import ./plan { Plan, When }
 import ./schemes { Schemes }
 import ./values { Field, RenderError }
 
 pub fn render(plan: Plan, record: [Field], size_limit: u64) -> List<u8> fails RenderError {
-  var page = Page { size_limit }
-  for step in plan.steps {
+  var page = Page { size_limit }, next: Size = 0
+  while plan.steps.get(next) is some(step) {
+    next += 1
     match step {
       :markup(markup) => page.add_markup(markup)
       :blank(path, escaping) => match path.find_in(:record(record)) {
@@ -15,10 +16,18 @@ pub fn render(plan: Plan, record: [Field], size_limit: u64) -> List<u8> fails Re
         :number(number) => page.add_value("{number}", escaping, plan.schemes)
         else => fail :wrong_kind(path.written)
       }
+      :jump(when, to) => if is_taken(when, record) { next = to }
     }
   }
 
   page.bytes
+}
+
+fn is_taken(when: When, record: [Field]) -> Bool fails RenderError {
+  match when {
+    :always => true
+    :unless(path, wanted) => path.find_in(:record(record)).is_true() != wanted
+  }
 }
 
 type Page { size_limit: u64, bytes: List<u8> = [] }

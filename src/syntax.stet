@@ -5,7 +5,13 @@ import ./refusal { Reason }
 // A name and the fields to follow from it, as in `job.owner.name`.
 pub data Dotted { first: Text, fields: List<Text> }
 
-pub type Piece = markup([u8]) | comment | blank(Dotted)
+pub type Piece =
+  | markup([u8])
+  | comment
+  | blank(Dotted)
+  | begin_if(Dotted, wanted: Bool)
+  | otherwise
+  | end
 
 // Returns the piece that `source` begins with, and how many bytes it takes up.
 pub fn first_piece(source: [u8]) -> (Piece, Size) fails Reason {
@@ -28,6 +34,10 @@ fn directive(inside: [u8]) -> Piece? {
   if inside.starts_with("!") { return :comment }
 
   match inside.words().list() {
+    ["if", word] => :begin_if(try dotted(word), true)
+    ["if", "not", word] => :begin_if(try dotted(word), false)
+    ["else"] => :otherwise
+    ["end"] => :end
     [word] => :blank(try dotted(word))
     else => none
   }
@@ -35,6 +45,8 @@ fn directive(inside: [u8]) -> Piece? {
 
 fn dotted(word: [u8]) -> Dotted? {
   (first, rest) = word.cut('.')
+  if is_keyword(first) { return none }
+
   var fields = List<Text>()
   if rest is some(names) {
     for field in names.split('.') { fields.push(try name(field)) }
@@ -42,6 +54,8 @@ fn dotted(word: [u8]) -> Dotted? {
 
   Dotted { first: try name(first), fields }
 }
+
+fn is_keyword(word: [u8]) -> Bool { word is "if" | "not" | "else" | "end" }
 
 const name_bytes = ascii_set_where(byte => byte is 'a'..='z' | 'A'..='Z' | '0'..='9' | '_')
 

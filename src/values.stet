@@ -1,9 +1,18 @@
 // The caller's data, which is read where it lies.
 
 // Text may be any bytes. It's taken as UTF-8, but doesn't have to be valid.
-pub type Value = text([u8]) | number(Int) | record([Field])
+pub type Value = text([u8]) | number(Int) | flag(Bool) | record([Field])
 
 pub data Field { name: [u8], value: Value }
+
+pub fn Value.is_true(self) -> Bool {
+  match self {
+    :text(text) => not text.is_empty()
+    :number(number) => number != 0
+    :flag(flag) => flag
+    :record(fields) => not fields.is_empty()
+  }
+}
 
 // Where a template finds a value. `written` is how the template spells that, for error messages.
 pub data Path { fields: List<Text>, written: Text }

@@ -13,3 +13,5 @@ pub fn text(name: [u8], value: [u8]) -> Field { Field { name, value: :text(value
 pub fn number(name: [u8], value: Int) -> Field { Field { name, value: :number(value) } }
 
 pub fn record(name: [u8], fields: [Field]) -> Field { Field { name, value: :record(fields) } }
+
+pub fn flag(name: [u8], value: Bool) -> Field { Field { name, value: :flag(value) } }
