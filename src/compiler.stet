@@ -9,9 +9,10 @@ import ./values { Path }
 // A block whose end hasn't been reached. `jump` is the step that has to land there, and `opened_at`
 // is an offset in the source.
 type Block { kind: BlockKind, jump: Size, opened_at: Size }
-type BlockKind = first_branch | second_branch
+type BlockKind = first_branch | second_branch | loop_body
 
-type Compiler { plan: Plan, blocks: List<Block> = [] }
+// `items` has the name that each open loop gives to its item, outermost first.
+type Compiler { plan: Plan, blocks: List<Block> = [], items: List<Text> = [] }
 
 pub fn compile(source: [u8], take schemes: Schemes) -> Plan fails Refusal {
   if source.find_invalid_utf8() is some(at) { fail Refusal.at(:not_utf8, source, at) }
@@ -42,10 +43,15 @@ fn Compiler.add(edit self, piece: Piece, at: Size) fails Reason | BadMarkup {
   match piece {
     :markup(markup) => @plan.add_markup(markup)
     :comment => {}
-    :blank(name) => @plan.add_blank(path_of(name))
+    :blank(name) => @plan.add_blank(@path_of(name))
     :begin_if(name, wanted) => {
-      jump = @plan.add_branch(:unless(path_of(name), wanted))
+      jump = @plan.add_branch(:unless(@path_of(name), wanted))
       @blocks.push(Block { kind: :first_branch, jump, opened_at: at })
+    }
+    :begin_for(item, list) => {
+      jump = @plan.begin_loop(@path_of(list))
+      @blocks.push(Block { kind: :loop_body, jump, opened_at: at })
+      @items.push(item)
     }
     :otherwise => {
       block = @blocks.pop() else fail Reason.stray_directive
@@ -56,12 +62,19 @@ fn Compiler.add(edit self, piece: Piece, at: Size) fails Reason | BadMarkup {
     }
     :end => {
       block = @blocks.pop() else fail Reason.stray_directive
-      @plan.land(block.jump)
+      if block.kind != :loop_body { return @plan.land(block.jump) }
+
+      @plan.end_loop(block.jump)
+      _ = @items.pop()
     }
   }
 }
 
-fn path_of(name: Dotted) -> Path {
-  fields = [name.first] + name.fields
-  Path { fields, written: fields.join(".") }
+fn Compiler.path_of(self, name: Dotted) -> Path {
+  all = [name.first] + name.fields
+  written = all.join(".")
+  match @items.find_last_where(item => item == name.first) {
+    some(depth) => Path { origin: :loop_item(depth), fields: name.fields, written }
+    none => Path { origin: :record, fields: all, written }
+  }
 }

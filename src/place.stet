@@ -163,6 +163,16 @@ pub fn Place.covers(self, other: Place) -> Bool {
   self == parent or parent.wider() == self
 }
 
+// Returns the place to follow a loop's body from. Only the first pass comes straight after a name
+// or a link's first few bytes, so those are forgotten.
+pub fn Place.as_loop_start(self) -> Place {
+  is_unfinished = self is :tag_name(_, _)
+    | :attribute_name(_, _)
+    | :after_attribute_name(_, _)
+    | :quoted_value(_, _, :link_start(_))
+  if is_unfinished and @wider() is some(wider) { wider } else { self }
+}
+
 // Returns the same context with one detail forgotten. It accepts only the markup that means the
 // same whatever that detail was. No place can be widened more than twice.
 fn Place.wider(self) -> Place? {

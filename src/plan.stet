@@ -9,7 +9,11 @@ import ./values { Path }
 
 pub type Step = markup(List<u8>) | blank(Path, Escaping) | jump(When, to: Size)
 
-pub type When = always | unless(Path, wanted: Bool)
+pub type When =
+  | always
+  | unless(Path, wanted: Bool)
+  | no_first_item(Path)  // skips a loop, or else begins it
+  | another_item         // repeats a loop, or else ends it
 
 // `places` has one more item than `steps`, for where the last step ends.
 pub type Plan {
@@ -63,6 +67,21 @@ pub fn Plan.land(edit self, jump: Size) fails Reason {
 
   @places[@steps.size] = @place().meet(@places[jump]) else fail :branches_differ
   @aim_at_next_step(jump)
+}
+
+// Adds the jump that skips a loop, and returns its position. The loop's body comes next.
+pub fn Plan.begin_loop(edit self, take list: Path) -> Size {
+  @places[@steps.size] = @place().as_loop_start()
+  @add_branch(:no_first_item(list))
+}
+
+// Ends the loop that was begun at `begin`, if its body can follow itself.
+pub fn Plan.end_loop(edit self, begin: Size) fails Reason {
+  require begin < @steps.size
+
+  if not @places[begin + 1].covers(@place()) { fail :loop_changes_context }
+  @add(:jump(:another_item, begin + 1), copy @place())
+  @land(begin)
 }
 
 fn Plan.aim_at_next_step(edit self, jump: Size) {

@@ -7,6 +7,7 @@ pub table Reason        | message: Str {
   stray_directive       | "this else or end has no block to belong to"
   unclosed_block        | "this block has no end"
   branches_differ       | "the branches of this block end in different markup contexts"
+  loop_changes_context  | "this loop ends in a different markup context from the one it begins in"
   unfinished_markup     | "the template ends inside a tag, a comment or an element such as <script>"
   bad_scheme            | "an approved scheme has to be a bare name, and not javascript, vbscript or data"
   blank_in_script       | "a blank can't be in a script, an event handler or srcdoc"

@@ -3,30 +3,32 @@
 import ./escape { Escaping, add_value, least_size }
 import ./plan { Plan, When }
 import ./schemes { Schemes }
-import ./values { Field, RenderError }
+import ./values { Field, RenderError, Scope }
 
 pub fn render(plan: Plan, record: [Field], size_limit: u64) -> List<u8> fails RenderError {
-  var page = Page { size_limit }, next: Size = 0
+  var page = Page { size_limit }, scope = Scope.new(record), next: Size = 0
   while plan.steps.get(next) is some(step) {
     next += 1
     match step {
       :markup(markup) => page.add_markup(markup)
-      :blank(path, escaping) => match path.find_in(:record(record)) {
+      :blank(path, escaping) => match scope.find(path) {
         :text(text) => page.add_value(text, escaping, plan.schemes)
         :number(number) => page.add_value("{number}", escaping, plan.schemes)
         else => fail :wrong_kind(path.written)
       }
-      :jump(when, to) => if is_taken(when, record) { next = to }
+      :jump(when, to) => if is_taken(when, edit scope) { next = to }
     }
   }
 
   page.bytes
 }
 
-fn is_taken(when: When, record: [Field]) -> Bool fails RenderError {
+fn is_taken(when: When, edit scope: Scope) -> Bool fails RenderError {
   match when {
     :always => true
-    :unless(path, wanted) => path.find_in(:record(record)).is_true() != wanted
+    :unless(path, wanted) => scope.find(path).is_true() != wanted
+    :no_first_item(list) => not scope.begin_loop(list)
+    :another_item => scope.next_item()
   }
 }
 

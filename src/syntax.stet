@@ -10,6 +10,7 @@ pub type Piece =
   | comment
   | blank(Dotted)
   | begin_if(Dotted, wanted: Bool)
+  | begin_for(item: Text, list: Dotted)
   | otherwise
   | end
 
@@ -36,6 +37,8 @@ fn directive(inside: [u8]) -> Piece? {
   match inside.words().list() {
     ["if", word] => :begin_if(try dotted(word), true)
     ["if", "not", word] => :begin_if(try dotted(word), false)
+    ["for", item, "in", list] if not is_keyword(item) =>
+      :begin_for(try name(item), try dotted(list))
     ["else"] => :otherwise
     ["end"] => :end
     [word] => :blank(try dotted(word))
@@ -55,7 +58,7 @@ fn dotted(word: [u8]) -> Dotted? {
   Dotted { first: try name(first), fields }
 }
 
-fn is_keyword(word: [u8]) -> Bool { word is "if" | "not" | "else" | "end" }
+fn is_keyword(word: [u8]) -> Bool { word is "if" | "not" | "for" | "else" | "end" }
 
 const name_bytes = ascii_set_where(byte => byte is 'a'..='z' | 'A'..='Z' | '0'..='9' | '_')
 

@@ -1,7 +1,7 @@
 // The caller's data, which is read where it lies.
 
 // Text may be any bytes. It's taken as UTF-8, but doesn't have to be valid.
-pub type Value = text([u8]) | number(Int) | flag(Bool) | record([Field])
+pub type Value = text([u8]) | number(Int) | flag(Bool) | list([Value]) | record([Field])
 
 pub data Field { name: [u8], value: Value }
 
@@ -10,12 +10,16 @@ pub fn Value.is_true(self) -> Bool {
     :text(text) => not text.is_empty()
     :number(number) => number != 0
     :flag(flag) => flag
+    :list(items) => not items.is_empty()
     :record(fields) => not fields.is_empty()
   }
 }
 
 // Where a template finds a value. `written` is how the template spells that, for error messages.
-pub data Path { fields: List<Text>, written: Text }
+pub data Path { origin: Origin, fields: List<Text>, written: Text }
+
+// The page's record, or the current item of one of the running loops, where 0 is the outermost.
+pub type Origin = record | loop_item(depth: Size)
 
 // The last two hold the name that the template asked for, such as `job.owner`.
 pub type RenderError = too_large | missing_field(Text) | wrong_kind(Text)
@@ -29,13 +33,48 @@ export fn RenderError.describe(self) -> Text {
   }
 }
 
-pub fn Path.find_in(self, origin: Value) -> Value fails RenderError {
-  var value = origin
-  for name in @fields {
-    :record(fields) = value else fail :missing_field(@written)
-    field = fields.first_where(field => field.name == name) else fail :missing_field(@written)
+// The values that a template can reach at one moment of rendering.
+pub type Scope { record: [Field], loops: List<Loop> = [] }
+
+type Loop { items: [Value], at: Size = 0 } where at < items.size
+
+pub fn Scope.new(record: [Field]) -> Scope { Scope { record } }
+
+// This changes nothing. With `edit self`, the result borrows the caller's data and not the scope.
+pub fn Scope.find(edit self, path: Path) -> Value fails RenderError {
+  from self
+
+  var value: Value = match path.origin {
+    :record => :record(@record)
+    :loop_item(depth) => {
+      running = @loops.get(depth) else panic("an item is only named inside its loop")
+      running.items[running.at]
+    }
+  }
+
+  for name in path.fields {
+    :record(fields) = value else fail :missing_field(path.written)
+    field = fields.first_where(field => field.name == name) else fail :missing_field(path.written)
     value = field.value
   }
 
   value
+}
+
+// Moves to the first item of a list, or returns false if it has none.
+pub fn Scope.begin_loop(edit self, list: Path) -> Bool fails RenderError {
+  :list(items) = @find(list) else fail :wrong_kind(list.written)
+  if items.is_empty() { return false }
+
+  @loops.push(Loop { items })
+  true
+}
+
+// Moves the innermost loop to its next item, or ends it and returns false.
+pub fn Scope.next_item(edit self) -> Bool {
+  running = @loops.pop() else panic("a loop's end is only reached from its body")
+  if running.at + 1 == running.items.size { return false }
+
+  @loops.push(Loop { ..running, at: running.at + 1 })
+  true
 }

@@ -1,5 +1,5 @@
 import /src/refusal { Refusal }
-import /src/values { Field }
+import /src/values { Field, Value }
 import /stencil { Template, compile }
 
 pub fn compiled(source: [u8]) -> Template fails Refusal { compile(source, ["https", "ipp"]) }
@@ -15,3 +15,5 @@ pub fn number(name: [u8], value: Int) -> Field { Field { name, value: :number(va
 pub fn record(name: [u8], fields: [Field]) -> Field { Field { name, value: :record(fields) } }
 
 pub fn flag(name: [u8], value: Bool) -> Field { Field { name, value: :flag(value) } }
+
+pub fn list(name: [u8], items: [Value]) -> Field { Field { name, value: :list(items) } }
