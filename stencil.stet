@@ -1,6 +1,6 @@
 // Compiles HTML templates, and renders records into pages with each value escaped for its place.
 
-import ./src/compiler
+import ./src/compiler { Fragment }
 import ./src/plan { Plan }
 import ./src/refusal { Refusal }
 import ./src/renderer
@@ -12,10 +12,12 @@ import ./src/values { Field, RenderError }
 pub type Template { plan: Plan }
 
 // Compiles a template. `schemes` names those that a link with a blank in it may have, such as
-// "https". A relative link needs none.
-export fn compile(source: [u8], schemes: [[u8]]) -> Template fails Refusal {
+// "https". A relative link needs none. `size_limit` is for the source, in which a fragment counts
+// each time that it's used.
+export fn compile(source: [u8], fragments: [Fragment], schemes: [[u8]], size_limit: u64) -> Template
+    fails Refusal {
   approved = Schemes.of(schemes) else fail Refusal { reason: :bad_scheme }
-  Template { plan: compiler.compile(source, approved) }
+  Template { plan: compiler.compile(source, fragments, approved, size_limit) }
 }
 
 // Returns the whole page, in UTF-8 and at most `size_limit` bytes long, or fails with none of it.

@@ -1,80 +1,153 @@
-// Turns a template's source into a plan, in one pass.
+// Turns a template's source into a plan, in one pass. A fragment is compiled afresh at each use, so
+// its blanks are escaped for wherever that is.
 
 import ./plan { BadMarkup, Plan }
 import ./refusal { Reason, Refusal }
 import ./schemes { Schemes }
-import ./syntax { Dotted, Piece, first_piece }
-import ./values { Path }
+import ./syntax { Argument, Dotted, Piece, first_piece }
+import ./values { Origin, Path }
+
+// A piece of source that templates can share, by `{{use name}}`.
+pub data Fragment { name: [u8], source: [u8] }
 
 // A block whose end hasn't been reached. `jump` is the step that has to land there, and `opened_at`
 // is an offset in the source.
 type Block { kind: BlockKind, jump: Size, opened_at: Size }
 type BlockKind = first_branch | second_branch | loop_body
 
-// `items` has the name that each open loop gives to its item, outermost first.
-type Compiler { plan: Plan, blocks: List<Block> = [], items: List<Text> = [] }
+// A name for a loop's item or a fragment's argument.
+type Binding { name: Text, origin: Origin, fields: List<Text> }
 
-pub fn compile(source: [u8], take schemes: Schemes) -> Plan fails Refusal {
-  if source.find_invalid_utf8() is some(at) { fail Refusal.at(:not_utf8, source, at) }
+// The template or a fragment, partway through being read. A block has to end in the source that
+// began it. `outer_bindings` counts those that outlast this source.
+type Reading { fragment: Fragment, outer_bindings: Size, at: Size = 0, blocks: List<Block> = [] }
+  where at <= fragment.source.size
 
-  var compiler = Compiler { plan: Plan.new(schemes) }, at = 0
-  while at < source.size {
-    (piece, size) = first_piece(source[at..]) catch reason { fail Refusal.at(reason, source, at) }
-    compiler.add(piece, at) catch e {
+type Compiler { plan: Plan, bindings: List<Binding> = [], loop_depth: Size = 0 }
+
+pub fn compile(source: [u8], fragments: [Fragment], take schemes: Schemes, size_limit: u64) -> Plan
+    fails Refusal {
+  template = Fragment { name: "", source }
+  check_sources(template, fragments)
+
+  var compiler = Compiler { plan: Plan.new(schemes) }, room = size_limit
+  var readings: List<Reading> = [Reading { fragment: template, outer_bindings: 0 }]
+  while readings.pop() is some(popped) {
+    var reading = popped
+    (fragment, at) = (reading.fragment, reading.at)
+    if at == fragment.source.size {
+      if reading.blocks.last() is some(block) {
+        fail fragment.refusal(:unclosed_block, block.opened_at)
+      }
+
+      compiler.bindings.truncate(reading.outer_bindings)
+      continue
+    }
+
+    (piece, size) = first_piece(fragment.source[at..]) catch reason {
+      fail fragment.refusal(reason, at)
+    }
+
+    // Fragments that each use the next one twice would otherwise fill the memory.
+    room = room.checked_sub(u64(size)) else fail fragment.refusal(:source_too_large, at)
+
+    outer_bindings = compiler.bindings.size
+    compiler.add(piece, edit reading.blocks, at) catch e {
       fail match e {
-        BadMarkup(bad) => Refusal.at(bad.reason, source, at + bad.offset)
-        Reason(reason) => Refusal.at(reason, source, at)
+        BadMarkup(bad) => fragment.refusal(bad.reason, at + bad.offset)
+        Reason(reason) => fragment.refusal(reason, at)
       }
     }
 
-    at += size
-  }
+    reading.at += size
+    readings.push(reading)
+    if piece is :use(name, _) {
+      used = fragments.first_where(each => each.name == name)
+        else fail fragment.refusal(:unknown_fragment, at)
+      if readings.any(open => open.fragment.name == name) {
+        fail fragment.refusal(:fragment_uses_itself, at)
+      }
 
-  if compiler.blocks.last() is some(block) {
-    fail Refusal.at(:unclosed_block, source, block.opened_at)
+      readings.push(Reading { fragment: used, outer_bindings })
+    }
   }
 
   // Whatever the caller sent after such a page would land inside its last tag.
-  if compiler.plan.place() != :text { fail Refusal.at(:unfinished_markup, source, source.size) }
+  if compiler.plan.place() != :text { fail template.refusal(:unfinished_markup, source.size) }
   compiler.plan
 }
 
-fn Compiler.add(edit self, piece: Piece, at: Size) fails Reason | BadMarkup {
+fn check_sources(template: Fragment, fragments: [Fragment]) fails Refusal {
+  template.check_utf8()
+
+  var names = Set<List<u8>>()
+  for fragment in fragments {
+    fragment.check_utf8()
+    if names.has(fragment.name) { fail fragment.refusal(:duplicate_fragment, 0) }
+    names.add(fragment.name)
+  }
+}
+
+fn Fragment.check_utf8(self) fails Refusal {
+  if @source.find_invalid_utf8() is some(at) { fail @refusal(:not_utf8, at) }
+}
+
+fn Fragment.refusal(self, reason: Reason, offset: Size) -> Refusal {
+  require offset <= @source.size
+
+  before = @source[..offset]
+  line = before.count(byte => byte == '\n') + 1
+  line_start = before.find_last('\n').map(at => at + 1) else 0
+  Refusal { reason, fragment: @name.utf8_lossy(), line, column: offset - line_start + 1 }
+}
+
+fn Compiler.add(edit self, piece: Piece, edit blocks: List<Block>, at: Size)
+    fails Reason | BadMarkup {
   match piece {
     :markup(markup) => @plan.add_markup(markup)
     :comment => {}
     :blank(name) => @plan.add_blank(@path_of(name))
     :begin_if(name, wanted) => {
       jump = @plan.add_branch(:unless(@path_of(name), wanted))
-      @blocks.push(Block { kind: :first_branch, jump, opened_at: at })
+      blocks.push(Block { kind: :first_branch, jump, opened_at: at })
     }
     :begin_for(item, list) => {
       jump = @plan.begin_loop(@path_of(list))
-      @blocks.push(Block { kind: :loop_body, jump, opened_at: at })
-      @items.push(item)
+      blocks.push(Block { kind: :loop_body, jump, opened_at: at })
+      @bindings.push(Binding { name: item, origin: :loop_item(@loop_depth), fields: [] })
+      @loop_depth += 1
     }
     :otherwise => {
-      block = @blocks.pop() else fail Reason.stray_directive
+      block = blocks.pop() else fail Reason.stray_directive
       if block.kind != :first_branch { fail Reason.stray_directive }
 
       jump = @plan.add_other_branch(block.jump)
-      @blocks.push(Block { ..block, kind: :second_branch, jump })
+      blocks.push(Block { ..block, kind: :second_branch, jump })
     }
     :end => {
-      block = @blocks.pop() else fail Reason.stray_directive
+      block = blocks.pop() else fail Reason.stray_directive
       if block.kind != :loop_body { return @plan.land(block.jump) }
 
       @plan.end_loop(block.jump)
-      _ = @items.pop()
+      _ = @bindings.pop()
+      @loop_depth -= 1
     }
+
+    // They're all looked up before any is bound, so that `a=b b=a` swaps the two.
+    :use(_, arguments) => @bindings.append(arguments.map(argument => @binding_of(argument)))
   }
+}
+
+fn Compiler.binding_of(self, argument: Argument) -> Binding {
+  path = @path_of(argument.value)
+  Binding { name: argument.name, origin: path.origin, fields: path.fields }
 }
 
 fn Compiler.path_of(self, name: Dotted) -> Path {
   all = [name.first] + name.fields
   written = all.join(".")
-  match @items.find_last_where(item => item == name.first) {
-    some(depth) => Path { origin: :loop_item(depth), fields: name.fields, written }
+  match @bindings.last_where(binding => binding.name == name.first) {
+    some(binding) => Path { origin: binding.origin, fields: binding.fields + name.fields, written }
     none => Path { origin: :record, fields: all, written }
   }
 }

@@ -8,6 +8,10 @@ pub table Reason        | message: Str {
   unclosed_block        | "this block has no end"
   branches_differ       | "the branches of this block end in different markup contexts"
   loop_changes_context  | "this loop ends in a different markup context from the one it begins in"
+  unknown_fragment      | "there's no fragment of this name"
+  duplicate_fragment    | "two fragments have this name"
+  fragment_uses_itself  | "this fragment would end up inside itself"
+  source_too_large      | "with its fragments written out, the template is over its size_limit"
   unfinished_markup     | "the template ends inside a tag, a comment or an element such as <script>"
   bad_scheme            | "an approved scheme has to be a bare name, and not javascript, vbscript or data"
   blank_in_script       | "a blank can't be in a script, an event handler or srcdoc"
@@ -24,20 +28,14 @@ pub table Reason        | message: Str {
   unsupported_markup    | "<plaintext> and CDATA sections aren't supported"
 }
 
-// Lines and columns count from 1, and a column counts bytes. Both are 0 if the fault is in another
-// of the call's arguments.
-pub data Refusal { reason: Reason, line: Size = 0, column: Size = 0 }
-
-pub fn Refusal.at(reason: Reason, source: [u8], offset: Size) -> Refusal {
-  require offset <= source.size
-
-  before = source[..offset]
-  line_start = before.find_last('\n').map(at => at + 1) else 0
-  Refusal { reason, line: before.count(byte => byte == '\n') + 1, column: offset - line_start + 1 }
-}
+// `fragment` is empty for the template itself. Lines and columns count from 1, and a column counts
+// bytes. Both are 0 if the fault is in the list of schemes.
+pub data Refusal { reason: Reason, fragment: Text = "", line: Size = 0, column: Size = 0 }
 
 // Returns a line for the template's author.
 export fn Refusal.describe(self) -> Text {
   if @line == 0 { return @reason.message }
-  "line {@line}, column {@column}: {@reason.message}"
+
+  fragment = if @fragment.is_empty() { "" } else { "fragment {@fragment}, " }
+  "{fragment}line {@line}, column {@column}: {@reason.message}"
 }

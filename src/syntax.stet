@@ -5,6 +5,9 @@ import ./refusal { Reason }
 // A name and the fields to follow from it, as in `job.owner.name`.
 pub data Dotted { first: Text, fields: List<Text> }
 
+// `name=value`, which gives a value another name inside a fragment.
+pub data Argument { name: Text, value: Dotted }
+
 pub type Piece =
   | markup([u8])
   | comment
@@ -13,6 +16,7 @@ pub type Piece =
   | begin_for(item: Text, list: Dotted)
   | otherwise
   | end
+  | use(fragment: Text, arguments: List<Argument>)
 
 // Returns the piece that `source` begins with, and how many bytes it takes up.
 pub fn first_piece(source: [u8]) -> (Piece, Size) fails Reason {
@@ -34,16 +38,29 @@ fn directive(inside: [u8]) -> Piece? {
 
   if inside.starts_with("!") { return :comment }
 
-  match inside.words().list() {
+  words = inside.words().list()
+  match words {
     ["if", word] => :begin_if(try dotted(word), true)
     ["if", "not", word] => :begin_if(try dotted(word), false)
     ["for", item, "in", list] if not is_keyword(item) =>
       :begin_for(try name(item), try dotted(list))
+    ["use", fragment, ..] => :use(try name(fragment), try arguments(words[2..]))
     ["else"] => :otherwise
     ["end"] => :end
     [word] => :blank(try dotted(word))
     else => none
   }
+}
+
+fn arguments(words: [[u8]]) -> List<Argument>? {
+  var found = List<Argument>()
+  for word in words {
+    (left, right) = word.cut('=')
+    if is_keyword(left) { return none }
+    found.push(Argument { name: try name(left), value: try dotted(try right) })
+  }
+
+  found
 }
 
 fn dotted(word: [u8]) -> Dotted? {
@@ -58,7 +75,7 @@ fn dotted(word: [u8]) -> Dotted? {
   Dotted { first: try name(first), fields }
 }
 
-fn is_keyword(word: [u8]) -> Bool { word is "if" | "not" | "for" | "else" | "end" }
+fn is_keyword(word: [u8]) -> Bool { word is "if" | "not" | "for" | "use" | "else" | "end" }
 
 const name_bytes = ascii_set_where(byte => byte is 'a'..='z' | 'A'..='Z' | '0'..='9' | '_')
 

@@ -69,7 +69,7 @@ test "faults in the source are refused" {
   expect compiled(`<a href="{{a}}b:">`) fails Refusal { reason: :unclear_scheme, column: 16, .. }
   expect compiled(['a', 0xff]) fails Refusal { reason: :not_utf8, column: 2, .. }
   expect compiled(`a{{b}`) fails Refusal { reason: :unclosed_braces, column: 2, .. }
-  expect compile("", ["javascript"]) fails Refusal { reason: :bad_scheme, line: 0, .. }
+  expect compile("", [], ["javascript"], 0) fails Refusal { reason: :bad_scheme, line: 0, .. }
 }
 
 test "braces have to hold something that makes sense" {

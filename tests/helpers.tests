@@ -1,11 +1,15 @@
+import /src/compiler { Fragment }
 import /src/refusal { Refusal }
 import /src/values { Field, Value }
 import /stencil { Template, compile }
 
-pub fn compiled(source: [u8]) -> Template fails Refusal { compile(source, ["https", "ipp"]) }
+pub fn compiled(source: [u8], fragments: [Fragment] = []) -> Template fails Refusal {
+  compile(source, fragments, ["https", "ipp"], 100_000)
+}
 
-pub fn page(source: [u8], record: [Field]) -> Text {
-  compiled(source).render(record, 1_000_000).into_text() else panic("a page is always UTF-8")
+pub fn page(source: [u8], record: [Field], fragments: [Fragment] = []) -> Text {
+  compiled(source, fragments).render(record, 1_000_000).into_text()
+    else panic("a page is always UTF-8")
 }
 
 pub fn text(name: [u8], value: [u8]) -> Field { Field { name, value: :text(value) } }
