@@ -73,7 +73,10 @@ pub fn compile(source: [u8], fragments: [Fragment], take schemes: Schemes, size_
   }
 
   // Whatever the caller sent after such a page would land inside its last tag.
-  if compiler.plan.place() != :text { fail template.refusal(:unfinished_markup, source.size) }
+  if compiler.plan.context().place != :text {
+    fail template.refusal(:unfinished_markup, source.size)
+  }
+
   compiler.plan
 }
 

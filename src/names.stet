@@ -2,8 +2,8 @@
 // is in lower case.
 
 // The elements that need treatment of their own. A raw element's contents are text up to its end
-// tag, whatever they look like.
-pub table Element | is_raw: Bool | allows_blanks_in_tag: Bool {
+// tag, whatever they look like. An enclosure can change that, as context.stet explains.
+pub table Element | is_raw: Bool | allows_blanks_in_tag: Bool | is_enclosure: Bool = false {
   ordinary        | false        | true
   page_setting    | false        | false
   plaintext       | false        | false
@@ -14,6 +14,10 @@ pub table Element | is_raw: Bool | allows_blanks_in_tag: Bool {
   iframe          | true         | true
   noembed         | true         | true
   noframes        | true         | true
+  svg             | false        | true                       | true
+  math            | false        | true                       | true
+  select          | false        | true                       | true
+  noscript        | false        | true                       | true
   xmp             | true         | true
 }
 
@@ -26,6 +30,10 @@ pub table element_named(name: [u8]) -> Element {
   "noembed"          => :noembed
   "noframes"         => :noframes
   "xmp"              => :xmp
+  "svg"              => :svg
+  "math"             => :math
+  "select"           => :select
+  "noscript"         => :noscript
   "plaintext"        => :plaintext
 
   // These load code, or redirect the page or its links, even with an approved scheme.

@@ -190,6 +190,28 @@ fn Place.wider(self) -> Place? {
   }
 }
 
+// Returns the tag that a `>` would end here.
+pub fn Place.unquoted_tag(self) -> Tag? {
+  match self {
+    :tag_name(name, is_end) => Tag { element: element_named(name), is_end }
+    :in_tag(tag) | :needs_gap(tag) | :attribute_name(tag, _) | :unquoted_value(tag) => tag
+    :after_attribute_name(tag, _) | :before_value(tag, _) => tag
+    else => none
+  }
+}
+
+// Returns true if `byte` makes raw text look like a tag or a comment, other than its own end tag.
+pub fn Place.is_raw_lookalike(self, byte: u8) -> Bool {
+  match self {
+    :raw_open(_) => byte.is_letter() or byte is '!' | '?'
+    :raw_end_tag(element, matched) => match element.name.get(matched) {
+      some(letter) => byte.lower_ascii() != letter
+      none => not ends_name(byte)
+    }
+    else => false
+  }
+}
+
 fn after_text(byte: u8) -> Place {
   if byte == '<' { :tag_open } else { :text }
 }

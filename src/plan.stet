@@ -1,8 +1,8 @@
-// A compiled template, which is a list of steps and the place in the markup that each one starts
+// A compiled template, which is a list of steps and the markup context that each one starts
 // from. Steps are only added here, so that none goes in without its markup being followed.
 
 import ./escape { Escaping }
-import ./place { Place }
+import ./context { Context }
 import ./refusal { Reason }
 import ./schemes { Schemes }
 import ./values { Path }
@@ -15,38 +15,39 @@ pub type When =
   | no_first_item(Path)  // skips a loop, or else begins it
   | another_item         // repeats a loop, or else ends it
 
-// `places` has one more item than `steps`, for where the last step ends.
+// `contexts` has one more item than `steps`, for where the last step ends.
 pub type Plan {
   pub readonly schemes: Schemes,
   pub readonly steps: List<Step> = [],
-  pub readonly places: List<Place> = [:text],
-} where places.size == steps.size + 1
+  pub readonly contexts: List<Context> = [Context {}],
+} where contexts.size == steps.size + 1
 
 // `offset` is that of the byte which was refused.
 pub data BadMarkup { reason: Reason, offset: Size }
 
 pub fn Plan.new(take schemes: Schemes) -> Plan { Plan { schemes } }
 
-pub fn Plan.place(self) -> read Place { @places[@steps.size] }
+pub fn Plan.context(self) -> read Context { @contexts[@steps.size] }
 
 pub fn Plan.add_markup(edit self, markup: [u8]) fails BadMarkup {
-  var place = copy @place()
+  var context = copy @context()
   for offset, byte in markup {
-    place = place.after(byte, @schemes) catch reason { fail BadMarkup { reason, offset } }
+    context.follow(byte, @schemes) catch reason { fail BadMarkup { reason, offset } }
   }
 
-  @add(:markup(copy markup), place)
+  @add(:markup(copy markup), context)
 }
 
 pub fn Plan.add_blank(edit self, take path: Path) fails Reason {
-  (escaping, place) = @place().after_blank()
-  @add(:blank(path, escaping), place)
+  var context = copy @context()
+  escaping = context.follow_blank()
+  @add(:blank(path, escaping), context)
 }
 
 // Adds a jump that may not be taken, and returns its position. It leads to itself until `land`.
 pub fn Plan.add_branch(edit self, take when: When) -> Size {
   at = @steps.size
-  @add(:jump(when, at), copy @place())
+  @add(:jump(when, at), copy @context())
   at
 }
 
@@ -56,7 +57,7 @@ pub fn Plan.add_other_branch(edit self, branch: Size) -> Size {
   require branch < @steps.size
 
   at = @steps.size
-  @add(:jump(:always, at), copy @places[branch])
+  @add(:jump(:always, at), copy @contexts[branch])
   @aim_at_next_step(branch)
   at
 }
@@ -65,13 +66,13 @@ pub fn Plan.add_other_branch(edit self, branch: Size) -> Size {
 pub fn Plan.land(edit self, jump: Size) fails Reason {
   require jump < @steps.size
 
-  @places[@steps.size] = @place().meet(@places[jump]) else fail :branches_differ
+  @contexts[@steps.size] = @context().meet(@contexts[jump]) else fail :branches_differ
   @aim_at_next_step(jump)
 }
 
 // Adds the jump that skips a loop, and returns its position. The loop's body comes next.
 pub fn Plan.begin_loop(edit self, take list: Path) -> Size {
-  @places[@steps.size] = @place().as_loop_start()
+  @contexts[@steps.size] = @context().as_loop_start()
   @add_branch(:no_first_item(list))
 }
 
@@ -79,8 +80,8 @@ pub fn Plan.begin_loop(edit self, take list: Path) -> Size {
 pub fn Plan.end_loop(edit self, begin: Size) fails Reason {
   require begin < @steps.size
 
-  if not @places[begin + 1].covers(@place()) { fail :loop_changes_context }
-  @add(:jump(:another_item, begin + 1), copy @place())
+  if not @contexts[begin + 1].covers(@context()) { fail :loop_changes_context }
+  @add(:jump(:another_item, begin + 1), copy @context())
   @land(begin)
 }
 
@@ -92,7 +93,7 @@ fn Plan.aim_at_next_step(edit self, jump: Size) {
   to = next
 }
 
-fn Plan.add(edit self, take step: Step, take place: Place) {
+fn Plan.add(edit self, take step: Step, take context: Context) {
   @steps.push(step)
-  @places.push(place)
+  @contexts.push(context)
 }

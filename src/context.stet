@@ -1,0 +1,54 @@
+// A place in the markup, with the elements around it that change how a browser reads what's inside.
+//
+// In SVG and MathML, and in <select> in older browsers, the contents of an element such as <style>
+// are markup and not raw text. The contents of <noscript> are raw text, but only if scripts are on.
+// Instead of guessing which reading applies, we accept only the markup on which they agree.
+
+import ./escape { Escaping }
+import ./names { Element }
+import ./place { Place }
+import ./refusal { Reason }
+import ./schemes { Schemes }
+
+pub data Context { place: Place = :text, enclosures: List<Element> = [] }
+
+// Follows one more byte of the template's own markup.
+pub fn Context.follow(edit self, byte: u8, schemes: Schemes) fails Reason {
+  if @is_ambiguous(byte) { fail :ambiguous_markup }
+
+  if byte == '>' and @place.unquoted_tag() is some(tag) and tag.element.is_enclosure {
+    if not tag.is_end {
+      @enclosures.push(tag.element)
+    } else if @enclosures.pop() != tag.element {
+      fail :misnested_element
+    }
+  }
+
+  @place = replace(edit @place, :text).after(byte, schemes)
+}
+
+fn Context.is_ambiguous(self, byte: u8) -> Bool {
+  if @enclosures.is_empty() { return false }
+  if @place.is_raw_lookalike(byte) { return true }
+
+  // With scripts on, `</noscript` ends the element even in an attribute or a comment.
+  byte == '<' and @place is not :text | :raw_text(_) and @enclosures.has(:noscript)
+}
+
+// Follows a blank, and returns how to escape it.
+pub fn Context.follow_blank(edit self) -> Escaping fails Reason {
+  (escaping, place) = @place.after_blank()
+  @place = place
+  escaping
+}
+
+pub fn Context.meet(self, other: Context) -> Context? {
+  if @enclosures != other.enclosures { return none }
+  Context { ..self, place: try @place.meet(other.place) }
+}
+
+pub fn Context.covers(self, other: Context) -> Bool {
+  @enclosures == other.enclosures and @place.covers(other.place)
+}
+
+pub fn Context.as_loop_start(self) -> Context { Context { ..self, place: @place.as_loop_start() } }

@@ -1,0 +1,48 @@
+import /src/refusal { Refusal }
+import ./helpers { compiled, page, text }
+
+test "blanks work in SVG and in noscript" {
+  source = `<svg><title>{{v}}</title><style>a > b {}</style><a href="{{v}}"/></svg>`
+    + `<noscript><meta http-equiv="refresh" content="5"><p title="{{v}}"></noscript>`
+  expect page(source, [text("v", "a:<")])
+    == `<svg><title>a:&lt;</title><style>a > b {}</style><a href="#blocked"/></svg>`
+      + `<noscript><meta http-equiv="refresh" content="5"><p title="a:&lt;"></noscript>`
+}
+
+test "raw text that a browser may read as markup is refused" {
+  start = each("<svg>", "<MATH a=b>", "<select >", "<noscript>", "<svg><svg></svg>")
+  rest = each(
+    `<title><a href="</title>{{v}}">`,
+    `<textarea><script></textarea>{{v}}</script>`,
+    `<style><!--</style><a title="--><p onclick='{{v}}'>">`,
+    `<script></a></script>`,
+    `<script></scripts></script>`,
+  )
+  expect compiled(start + rest) fails Refusal { reason: :ambiguous_markup, .. }
+}
+
+test "a value can't help to end noscript from inside an attribute" {
+  expect compiled(`<noscript><p title="</{{v}}>"></noscript>`) fails Refusal {
+    reason: :ambiguous_markup,
+    ..,
+  }
+}
+
+test "a script is free again once those elements have ended" {
+  source = `<svg><!-- <path/> --></svg><noscript></noscript><script>if (a<b) c("</p>")</script>`
+  expect page(source, []) == source
+}
+
+test "those elements have to nest" {
+  expect compiled(each("<svg></math>", "<noscript><svg></noscript>", "</svg>")) fails Refusal {
+    reason: :misnested_element,
+    ..,
+  }
+}
+
+test "being inside one is part of the context" {
+  expect compiled(
+    each(`{{if a}}<svg>{{end}}`, `<svg{{if a}} b{{end}}>{{if a}}</svg>{{end}}`)
+  ) fails Refusal { reason: :branches_differ, .. }
+  expect compiled(`{{for a in b}}<svg>{{end}}`) fails Refusal { reason: :loop_changes_context, .. }
+}
