@@ -1,0 +1,187 @@
+// Tests what only a C caller can show: ownership, null pointers, threads, small stacks and size.
+#include <pthread.h>
+#include <stdio.h>
+#include <stdlib.h>
+#include "stencil_values.h"
+
+#define EXPECT(condition) expect(condition, #condition, __LINE__)
+
+static void expect(bool is_true, const char *what, int line) {
+  if (is_true) return;
+  fprintf(stderr, "library_test.c:%d: failed: %s\n", line, what);
+  exit(1);
+}
+
+static bool equals(const void *data, size_t size, const char *expected) {
+  return size == strlen(expected) && memcmp(data, expected, size) == 0;
+}
+
+static stencil_TemplateOrRefusal compile(const char *source) {
+  stencil_Bytes https = stencil_string("https");
+  return stencil_compile(stencil_string(source), (stencil_FragmentSlice){NULL, 0},
+                         (stencil_BytesSlice){&https, 1}, UINT64_MAX);
+}
+
+static stencil_Template compiled(const char *source) {
+  stencil_TemplateOrRefusal result = compile(source);
+  EXPECT(result.kind == stencil_TemplateOrRefusal_ok);
+  return result.ok;
+}
+
+// Renders a record whose only field is v.
+static stencil_U8ListOrRenderError render(const stencil_Template *page, stencil_Value value, uint64_t limit) {
+  stencil_Field field = stencil_field("v", value);
+  return stencil_Template_render(page, (stencil_FieldSlice){&field, 1}, limit);
+}
+
+static void expect_page(const stencil_Template *page, stencil_Value value, const char *expected) {
+  stencil_U8ListOrRenderError result = render(page, value, strlen(expected));
+  EXPECT(result.kind == stencil_U8ListOrRenderError_ok);
+  EXPECT(equals(result.ok.data, result.ok.size, expected));
+  stencil_drop_U8List(&result.ok);
+
+  result = render(page, value, strlen(expected) - 1);
+  EXPECT(result.kind == stencil_U8ListOrRenderError_failed);
+  EXPECT(result.failed.kind == stencil_RenderError_too_large);
+  stencil_drop_RenderError(&result.failed);
+}
+
+static void test_a_template_outlives_its_source(void) {
+  char *source = strdup("<a href='{{v}}'>{{v}}</a>");
+  stencil_Template page = compiled(source);
+  memset(source, 'x', strlen(source));
+  free(source);
+
+  expect_page(&page, stencil_text("javascript:<"), "<a href='#blocked'>javascript:&lt;</a>");
+  expect_page(&page, stencil_number(-7), "<a href='-7'>-7</a>");
+  stencil_drop_Template(&page);
+}
+
+static void test_any_bytes_are_a_value(void) {
+  stencil_Template page = compiled("<a href='{{v}}'>{{v}}</a>");
+  stencil_Value value = {.kind = stencil_Value_text, .text = {(const uint8_t *)"a\0\xff'", 4}};
+  expect_page(&page, value, "<a href='a%00%FF%27'>a\uFFFD\uFFFD&#39;</a>");
+
+  value.text = (stencil_Bytes){NULL, 0};
+  expect_page(&page, value, "<a href=''></a>");
+  stencil_drop_Template(&page);
+}
+
+static void test_errors_describe_themselves(void) {
+  stencil_TemplateOrRefusal refused = compile("\n{{if v}}<a href='{{end}}");
+  EXPECT(refused.kind == stencil_TemplateOrRefusal_failed);
+  EXPECT(refused.failed.reason == stencil_Reason_branches_differ);
+  stencil_Text message = stencil_Refusal_describe(&refused.failed);
+  EXPECT(equals(message.data, message.size,
+                "line 2, column 18: the branches of this block end in different markup contexts"));
+  stencil_drop_Text(&message);
+  stencil_drop_Refusal(&refused.failed);
+
+  stencil_Template page = compiled("<p>{{v.name}}");
+  stencil_U8ListOrRenderError result = render(&page, stencil_record(NULL, 0), 100);
+  EXPECT(result.kind == stencil_U8ListOrRenderError_failed);
+  message = stencil_RenderError_describe(&result.failed);
+  EXPECT(equals(message.data, message.size, "the record has no v.name"));
+  stencil_drop_Text(&message);
+  stencil_drop_RenderError(&result.failed);
+  stencil_drop_Template(&page);
+}
+
+typedef struct { const stencil_Template *page; int id; } Worker;
+
+static void *render_repeatedly(void *argument) {
+  const Worker *worker = argument;
+  for (int round = 0; round < 2000; round++) {
+    stencil_Value items[] = {stencil_number(worker->id), stencil_text("<"), stencil_number(round)};
+    char expected[64];
+    snprintf(expected, sizeof expected, "<li>%d<li>&lt;<li>%d", worker->id, round);
+    expect_page(worker->page, stencil_list(items, 3), expected);
+  }
+  return NULL;
+}
+
+static void test_threads_share_a_template(void) {
+  enum { COUNT = 8 };
+  stencil_Template page = compiled("{{for item in v}}<li>{{item}}{{end}}");
+  pthread_t threads[COUNT];
+  Worker workers[COUNT];
+  for (int i = 0; i < COUNT; i++) {
+    workers[i] = (Worker){&page, i};
+    EXPECT(pthread_create(&threads[i], NULL, render_repeatedly, &workers[i]) == 0);
+  }
+  for (int i = 0; i < COUNT; i++) EXPECT(pthread_join(threads[i], NULL) == 0);
+  stencil_drop_Template(&page);
+}
+
+static void *use_deep_template(void *unused) {
+  enum { DEPTH = 100000 };
+  char *source = malloc(DEPTH * 16), *end = source;
+  EXPECT(source != NULL);
+  for (int i = 0; i < DEPTH; i++) end = stpcpy(end, "{{if v}}");
+  end = stpcpy(end, "deep");
+  for (int i = 0; i < DEPTH; i++) end = stpcpy(end, "{{end}}");
+
+  stencil_Template page = compiled(source);
+  expect_page(&page, stencil_flag(true), "deep");
+  stencil_drop_Template(&page);
+  free(source);
+  return unused;
+}
+
+static void test_nesting_needs_no_stack(void) {
+  pthread_attr_t attributes;
+  pthread_t thread;
+  EXPECT(pthread_attr_init(&attributes) == 0);
+  EXPECT(pthread_attr_setstacksize(&attributes, 256 << 10) == 0);
+  EXPECT(pthread_create(&thread, &attributes, use_deep_template, NULL) == 0);
+  EXPECT(pthread_join(thread, NULL) == 0);
+  pthread_attr_destroy(&attributes);
+}
+
+static void test_a_million_items(void) {
+  enum { COUNT = 1000000 };
+  const char *row = "<a href='/a%20%3Cb%3E'>a &lt;b&gt;</a>";
+  size_t row_size = strlen(row);
+  stencil_Value *items = malloc(COUNT * sizeof *items);
+  EXPECT(items != NULL);
+  for (int i = 0; i < COUNT; i++) items[i] = stencil_text("a <b>");
+
+  stencil_Template page = compiled("{{for item in v}}<a href='/{{item}}'>{{item}}</a>{{end}}");
+  stencil_U8ListOrRenderError result = render(&page, stencil_list(items, COUNT), COUNT * row_size);
+  EXPECT(result.kind == stencil_U8ListOrRenderError_ok && result.ok.size == COUNT * row_size);
+  for (size_t i = 0; i < COUNT; i++) EXPECT(equals(result.ok.data + i * row_size, row_size, row));
+  stencil_drop_U8List(&result.ok);
+  stencil_drop_Template(&page);
+  free(items);
+}
+
+static void test_a_huge_value_is_not_copied(void) {
+  enum { SIZE = 64 << 20 };
+  char *name = calloc(SIZE + 1, 1);
+  EXPECT(name != NULL);
+  memset(name, '"', SIZE);
+
+  const char *sources[] = {"{{v}}", "<a href='{{v}}'>", "<a href='/{{v}}'>"};
+  for (int i = 0; i < 3; i++) {
+    stencil_Template page = compiled(sources[i]);
+    stencil_Heap heap = {.limit = 1 << 20};
+    stencil_U8ListOrRenderError result;
+    EXPECT(stencil_TRY(&heap, result = render(&page, stencil_text(name), 4096)) == stencil_RETURNED);
+    EXPECT(result.kind == stencil_U8ListOrRenderError_failed);
+    EXPECT(result.failed.kind == stencil_RenderError_too_large);
+    stencil_free_heap(&heap);
+    stencil_drop_Template(&page);
+  }
+  free(name);
+}
+
+int main(void) {
+  test_a_template_outlives_its_source();
+  test_any_bytes_are_a_value();
+  test_errors_describe_themselves();
+  test_threads_share_a_template();
+  test_nesting_needs_no_stack();
+  test_a_million_items();
+  test_a_huge_value_is_not_copied();
+  puts("library_test: passed");
+}
