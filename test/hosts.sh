@@ -11,3 +11,15 @@ build() {
 
 build library_test
 dist/library_test
+
+build status_page
+dist/status_page 'Résumé.pdf' '"><script>alert(1)</script>' > dist/status_page.html
+diff hosts/c/status_page.expected.html dist/status_page.html
+dist/status_page | grep -q 'No jobs are waiting'
+
+# A page that's over its limit gives an error, and none of the page.
+status=0
+dist/status_page --limit 300 memo > dist/too_large.html 2> dist/too_large.log || status=$?
+test "$status" = 1
+test ! -s dist/too_large.html
+echo 'status_page: the page is over its size limit' | diff - dist/too_large.log
