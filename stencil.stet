@@ -1,5 +1,8 @@
 // Compiles HTML templates, and renders records into pages with each value escaped for its place.
 
+// A panic would end the server that calls us.
+must only panic explicitly
+
 import ./src/compiler { Fragment }
 import ./src/plan { Plan }
 import ./src/refusal { Refusal }
@@ -22,5 +25,7 @@ export fn compile(source: [u8], fragments: [Fragment], schemes: [[u8]], size_lim
 
 // Returns the whole page, in UTF-8 and at most `size_limit` bytes long, or fails with none of it.
 export fn Template.render(self, record: [Field], size_limit: u64) -> List<u8> fails RenderError {
+  claim if succeeds { result.size <= size_limit }
+
   renderer.render(@plan, record, size_limit)
 }

@@ -13,7 +13,7 @@ pub data Fragment { name: [u8], source: [u8] }
 // A block whose end hasn't been reached. `jump` is the step that has to land there, and `opened_at`
 // is an offset in the source.
 type Block { kind: BlockKind, jump: Size, opened_at: Size }
-type BlockKind = first_branch | second_branch | loop_body
+type BlockKind = first_branch | second_branch | loop_body(outer_depth: Size)
 
 // A name for a loop's item or a fragment's argument.
 type Binding { name: Text, origin: Origin, fields: List<Text> }
@@ -96,9 +96,7 @@ fn Fragment.check_utf8(self) fails Refusal {
 }
 
 fn Fragment.refusal(self, reason: Reason, offset: Size) -> Refusal {
-  require offset <= @source.size
-
-  before = @source[..offset]
+  before = @source.slice(0, offset) else panic("the offset came from this source")
   line = before.count(byte => byte == '\n') + 1
   line_start = before.find_last('\n').map(at => at + 1) else 0
   Refusal { reason, fragment: @name.utf8_lossy(), line, column: offset - line_start + 1 }
@@ -116,7 +114,7 @@ fn Compiler.add(edit self, piece: Piece, edit blocks: List<Block>, at: Size)
     }
     :begin_for(item, list) => {
       jump = @plan.begin_loop(@path_of(list))
-      blocks.push(Block { kind: :loop_body, jump, opened_at: at })
+      blocks.push(Block { kind: :loop_body(@loop_depth), jump, opened_at: at })
       @bindings.push(Binding { name: item, origin: :loop_item(@loop_depth), fields: [] })
       @loop_depth += 1
     }
@@ -129,11 +127,11 @@ fn Compiler.add(edit self, piece: Piece, edit blocks: List<Block>, at: Size)
     }
     :end => {
       block = blocks.pop() else fail Reason.stray_directive
-      if block.kind != :loop_body { return @plan.land(block.jump) }
+      :loop_body(outer_depth) = block.kind else return @plan.land(block.jump)
 
       @plan.end_loop(block.jump)
       _ = @bindings.pop()
-      @loop_depth -= 1
+      @loop_depth = outer_depth
     }
 
     // They're all looked up before any is bound, so that `a=b b=a` swaps the two.

@@ -54,8 +54,7 @@ pub fn Plan.add_branch(edit self, take when: When) -> Size {
 // Ends one branch with a jump, whose position it returns, and begins the other, to which `branch`
 // now leads.
 pub fn Plan.add_other_branch(edit self, branch: Size) -> Size {
-  require branch < @steps.size
-
+  @check_is_jump(branch)
   at = @steps.size
   @add(:jump(:always, at), copy @contexts[branch])
   @aim_at_next_step(branch)
@@ -64,8 +63,7 @@ pub fn Plan.add_other_branch(edit self, branch: Size) -> Size {
 
 // Makes an earlier jump lead to whatever is added next, if both ways there end in one context.
 pub fn Plan.land(edit self, jump: Size) fails Reason {
-  require jump < @steps.size
-
+  @check_is_jump(jump)
   @contexts[@steps.size] = @context().meet(@contexts[jump]) else fail :branches_differ
   @aim_at_next_step(jump)
 }
@@ -78,18 +76,23 @@ pub fn Plan.begin_loop(edit self, take list: Path) -> Size {
 
 // Ends the loop that was begun at `begin`, if its body can follow itself.
 pub fn Plan.end_loop(edit self, begin: Size) fails Reason {
-  require begin < @steps.size
-
+  @check_is_jump(begin)
   if not @contexts[begin + 1].covers(@context()) { fail :loop_changes_context }
   @add(:jump(:another_item, begin + 1), copy @context())
   @land(begin)
 }
 
+fn Plan.check_is_jump(self, at: Size) {
+  claim at < @steps.size and @steps[at] is :jump(_, _)
+
+  if @steps.get(at) is not some(:jump(_, _)) { panic("a block begins with a jump") }
+}
+
 fn Plan.aim_at_next_step(edit self, jump: Size) {
-  require jump < @steps.size
+  require jump < @steps.size and @steps[jump] is :jump(_, _)
 
   next = @steps.size
-  :jump(_, to) = edit @steps[jump] else panic("a block begins with a jump")
+  :jump(_, to) = edit @steps[jump] else never
   to = next
 }
 

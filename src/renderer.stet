@@ -6,6 +6,8 @@ import ./schemes { Schemes }
 import ./values { Field, RenderError, Scope }
 
 pub fn render(plan: Plan, record: [Field], size_limit: u64) -> List<u8> fails RenderError {
+  claim if succeeds { result.size <= size_limit }
+
   var page = Page { size_limit }, scope = Scope.new(record), next: Size = 0
   while plan.steps.get(next) is some(step) {
     next += 1
