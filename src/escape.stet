@@ -1,5 +1,6 @@
 // Writes a supplied value, which may be any bytes at all, in a form that suits its place in a page.
 
+import ./links { decides, first_deciding_byte_settles, undecided_until_a_byte_decides, verdict }
 import ./schemes { Schemes }
 
 pub type Escaping =
@@ -12,10 +13,24 @@ const blocked_link = "#blocked"
 
 const replacement_character = "\u{fffd}"
 
+pub spec fn is_inert(byte: u8) -> Bool { byte is not '<' | '>' | '"' | '\'' }
+
+// What each escaping promises of the bytes that it writes.
+pub spec fn is_escaped(bytes: [u8], escaping: Escaping, approved: [List<u8>]) -> Bool {
+  (every byte in bytes { is_inert(byte) }) and match escaping {
+    :text => true
+    :link_part => every byte in bytes { not decides(byte) }
+    :whole_link => verdict(bytes, approved) != :unsafe
+  }
+}
+
 pub fn add_value(edit page: List<u8>, value: [u8], escaping: Escaping, schemes: Schemes) {
+  claim (old page).is_prefix_of(page)
+  claim is_escaped(page[(old page).size..], escaping, schemes.names)
+
   match escaping {
     :text => add_text(edit page, value)
-    :link_part => page.extend(value.percent_encode())
+    :link_part => add_encoded(edit page, value, kept_in_part)
     :whole_link => add_link(edit page, value, schemes)
   }
 }
@@ -41,8 +56,14 @@ const special_in_text =
   ascii_set_where(byte => byte is '<' | '>' | '&' | '"' | '\'' | 0..=8 | 11..=31 | 127)
 
 fn add_valid_text(edit page: List<u8>, text: [u8]) {
+  claim (old page).is_prefix_of(page)
+  claim every i in (old page).size..page.size { is_inert(page[i]) }
+
   var at = 0
   while at < text.size {
+    invariant (old page).is_prefix_of(page)
+    invariant every i in (old page).size..page.size { is_inert(page[i]) }
+
     next = at + text[at..].find_in_or_end(special_in_text)
     page.extend(text[at..next])
     if next == text.size { return }
@@ -65,12 +86,15 @@ table text_in_place_of(special: u8) -> Str {
 // A browser looks for a scheme's colon only as far as the first of the other three.
 const scheme_ends = ascii_set(":/?#")
 
-// The bytes that mean the same in a link and in a quoted attribute. `%` is among them, since a
-// whole link comes with its parts already encoded.
-const plain_in_link = ascii_set_where(
-  byte => byte is 'a'..='z' | 'A'..='Z' | '0'..='9' | '-' | '.' | '_' | '~' | '%' | ':' | '/' | '?'
-    | '#' | '[' | ']' | '@' | '!' | '$' | '(' | ')' | '*' | '+' | ',' | ';' | '='
-)
+const kept_in_part =
+  ascii_set_where(byte => byte is 'a'..='z' | 'A'..='Z' | '0'..='9' | '-' | '.' | '_' | '~')
+
+// `%` is kept, since a whole link comes with its parts already encoded.
+const kept_in_link =
+  ascii_set_where(byte => kept_in_part.has(byte) or ":/?#[]@!$&()*+,;=%".has(byte))
+
+// Before the first `/`, `?` or `#`, an `&` is no part of a query.
+const kept_in_first_segment = kept_in_link.without("&")
 
 fn is_blocked(link: [u8], schemes: Schemes) -> Bool {
   end = link.find_in_or_end(scheme_ends)
@@ -78,19 +102,55 @@ fn is_blocked(link: [u8], schemes: Schemes) -> Bool {
 }
 
 fn add_link(edit page: List<u8>, link: [u8], schemes: Schemes) {
-  if is_blocked(link, schemes) { return page.extend(blocked_link) }
+  claim (old page).is_prefix_of(page)
+  claim is_escaped(page[(old page).size..], :whole_link, schemes.names)
+
+  spec start = page.size
+  if is_blocked(link, schemes) {
+    page.extend(blocked_link)
+    proof first_deciding_byte_settles(page[start..], 0, schemes.names)
+    return
+  }
 
   end = link.find_in_or_end(scheme_ends)
-  for at, byte in link {
-    if plain_in_link.has(byte) {
-      page.push(byte)
-    } else if byte == '&' and at > end {
-      // Only here can it be part of a query, where it has to stay an ampersand.
+  if link.get(end) == ':' {
+    page.extend(link[..end])
+  } else {
+    add_encoded(edit page, link[..end], kept_in_first_segment)
+  }
+
+  spec head = page[start..]
+  prove every byte in head { is_inert(byte) and not decides(byte) }
+  proof undecided_until_a_byte_decides(head, schemes.names)
+  if end == link.size { return }
+
+  page.push(link[end])
+  add_encoded(edit page, link[end + 1..], kept_in_link)
+  prove page[start..][..head.size] == head
+  proof first_deciding_byte_settles(page[start..], head.size, schemes.names)
+}
+
+// Writes each byte that isn't in `kept` as `%XX`.
+fn add_encoded(edit page: List<u8>, bytes: [u8], kept: AsciiSet) {
+  claim (old page).is_prefix_of(page)
+  claim every i in (old page).size..page.size { is_encoding_of(page[i], bytes, kept) }
+
+  for byte in bytes {
+    invariant (old page).is_prefix_of(page)
+    invariant every i in (old page).size..page.size { is_encoding_of(page[i], bytes, kept) }
+
+    if not kept.has(byte) {
+      page.extend(['%', hex_digit(byte >> 4), hex_digit(byte & 15)])
+    } else if byte == '&' {
       page.extend("&amp;")
     } else {
-      page.extend(['%', hex_digit(byte >> 4), hex_digit(byte & 15)])
+      page.push(byte)
     }
   }
+}
+
+spec fn is_encoding_of(byte: u8, bytes: [u8], kept: AsciiSet) -> Bool {
+  (kept.has(byte) and bytes.has(byte)) or byte is '%' | ';' | '0'..='9' | 'A'..='F' | 'a'..='z'
 }
 
 fn hex_digit(nibble: u8) -> u8 {

@@ -9,6 +9,9 @@ pub type Schemes { pub readonly names: List<List<u8>> }
   claim every name in @names {
     name != "javascript" and name != "vbscript" and name != "data"
   }
+  claim every name in @names {
+    every byte in name { scheme_bytes.has(byte) }
+  }
 
 // Returns none if a name isn't a scheme, or is one whose links can hold scripts.
 pub fn Schemes.of(names: [[u8]]) -> Schemes? {
@@ -25,5 +28,10 @@ pub fn Schemes.of(names: [[u8]]) -> Schemes? {
 }
 
 pub fn Schemes.approves(self, scheme: [u8]) -> Bool {
-  @names.any(name => name.equals_no_case_ascii(scheme))
+  claim result == @names.has(scheme.lower_ascii())
+  claim if result {
+    every byte in scheme { scheme_bytes.has(byte) }
+  }
+
+  @names.any(name => name.size == scheme.size and name == scheme.lower_ascii())
 }
