@@ -39,3 +39,26 @@ pub proof fn a_verdict_is_final(link: [u8], more: [u8], approved: [List<u8>]) {
   find_join(link, more, decides)
   if link.find_where(decides) is some(at) { prove (link + more)[..at] == link[..at] }
 }
+
+// What one more byte does to a link's verdict.
+pub proof fn verdict_after(link: [u8], byte: u8, approved: [List<u8>]) {
+  about verdict(link + [byte], approved)
+  claim verdict(link + [byte], approved)
+    == if verdict(link, approved) != :undecided {
+      verdict(link, approved)
+    } else if not decides(byte) {
+      :undecided
+    } else if byte is '/' | '?' | '#' or (byte == ':' and approved.has(link.lower_ascii())) {
+      :safe
+    } else {
+      :unsafe
+    }
+
+  a_verdict_is_final(link, [byte], approved)
+  undecided_until_a_byte_decides(link, approved)
+  undecided_until_a_byte_decides(link + [byte], approved)
+  if verdict(link, approved) == :undecided and decides(byte) {
+    first_deciding_byte_settles(link + [byte], link.size, approved)
+    prove (link + [byte])[..link.size] == link
+  }
+}

@@ -1,6 +1,8 @@
 // Follows a template's markup a byte at a time, as a browser's tokenizer would, to learn what
 // surrounds each blank.
 
+part proofs/place
+
 import ./escape { Escaping }
 import ./names { Attribute, Element, attribute_named, element_named }
 import ./refusal { Reason }
@@ -48,6 +50,14 @@ pub type CommentPart =
 
 // Returns the place after one more byte of the template's own markup.
 pub fn Place.after(take self, byte: u8, schemes: Schemes) -> Place fails Reason {
+  claim if succeeds {
+    every browser: Browser {
+      if (old self).describes(browser, schemes.names) {
+        result.describes(browser.after(byte, schemes.names), schemes.names)
+      }
+    }
+  }
+
   match take self {
     :text => after_text(byte)
     :tag_open => match byte {
@@ -271,7 +281,7 @@ fn Contents.after(take self, byte: u8, schemes: Schemes) -> Contents fails Reaso
       '/' | '?' | '#' => :link_settled
       ':' if schemes.approves(start) => :link_settled
       ':' | '&' => :closed_to_blanks(:unapproved_scheme)
-      else => :link_start(with_byte(start, byte))
+      else => :link_start(start + [byte])
     }
     :link_undecided => match byte {
       '/' | '?' | '#' => :link_settled
