@@ -95,7 +95,7 @@ fn Fragment.check_utf8(self) fails Refusal {
   if @source.find_invalid_utf8() is some(at) { fail @refusal(:not_utf8, at) }
 }
 
-fn Fragment.refusal(self, reason: Reason, offset: Size) -> Refusal {
+fn Fragment.refusal(self, reason: Reason, offset: Int) -> Refusal {
   before = @source.slice(0, offset) else panic("the offset came from this source")
   line = before.count(byte => byte == '\n') + 1
   line_start = before.find_last('\n').map(at => at + 1) else 0

@@ -4,9 +4,10 @@
 // are markup and not raw text. The contents of <noscript> are raw text, but only if scripts are on.
 // Instead of guessing which reading applies, we accept only the markup on which they agree.
 
+import ./browser { Browser }
 import ./escape { Escaping }
 import ./names { Element }
-import ./place { Place }
+import ./place { Place, blanks_are_harmless }
 import ./refusal { Reason }
 import ./schemes { Schemes }
 
@@ -14,6 +15,14 @@ pub data Context { place: Place = :text, enclosures: List<Element> = [] }
 
 // Follows one more byte of the template's own markup.
 pub fn Context.follow(edit self, byte: u8, schemes: Schemes) fails Reason {
+  claim if succeeds {
+    every browser: Browser {
+      if (old @place).describes(browser, schemes.names) {
+        @place.describes(browser.after(byte, schemes.names), schemes.names)
+      }
+    }
+  }
+
   if @is_ambiguous(byte) { fail :ambiguous_markup }
 
   if byte == '>' and @place.unquoted_tag() is some(tag) and tag.element.is_enclosure {
@@ -36,8 +45,11 @@ fn Context.is_ambiguous(self, byte: u8) -> Bool {
 }
 
 // Follows a blank, and returns how to escape it.
-pub fn Context.follow_blank(edit self) -> Escaping fails Reason {
+pub fn Context.follow_blank(edit self, schemes: Schemes) -> Escaping fails Reason {
+  claim if succeeds { (old @place).leads_by_blank(result, @place, schemes.names) }
+
   (escaping, place) = @place.after_blank()
+  proof blanks_are_harmless(@place, escaping, place, schemes.names)
   @place = place
   escaping
 }

@@ -1,8 +1,9 @@
 // A compiled template, which is a list of steps and the markup context that each one starts
 // from. Steps are only added here, so that none goes in without its markup being followed.
 
-import ./escape { Escaping }
+import ./browser { Browser }
 import ./context { Context }
+import ./escape { Escaping }
 import ./refusal { Reason }
 import ./schemes { Schemes }
 import ./values { Path }
@@ -21,6 +22,23 @@ pub type Plan {
   pub readonly steps: List<Step> = [],
   pub readonly contexts: List<Context> = [Context {}],
 } where contexts.size == steps.size + 1
+  // A page begins in text, and each step leads to the context of every step that can come next. So
+  // however a page branches and repeats, each blank is reached in the context it was escaped for.
+  claim @contexts[0].place.describes(Browser {}, @schemes.names)
+  claim every at in 0..@steps.size { keeps_context(@steps[at], at, @contexts, @schemes.names) }
+
+pub spec fn keeps_context(step: Step, at: Int, contexts: [Context], approved: [List<u8>]) -> Bool {
+  require 0 <= at < contexts.size - 1
+
+  (place, next) = (contexts[at].place, contexts[at + 1].place)
+  match step {
+    :markup(markup) => place.leads_by_markup(markup, next, approved)
+    :blank(_, escaping) => place.leads_by_blank(escaping, next, approved)
+    :jump(when, to) => to < contexts.size
+      and place.leads_by_jump(contexts[to].place, approved)
+      and (when is :always or place.leads_by_jump(next, approved))
+  }
+}
 
 // `offset` is that of the byte which was refused.
 pub data BadMarkup { reason: Reason, offset: Size }
@@ -32,6 +50,8 @@ pub fn Plan.context(self) -> read Context { @contexts[@steps.size] }
 pub fn Plan.add_markup(edit self, markup: [u8]) fails BadMarkup {
   var context = copy @context()
   for offset, byte in markup {
+    invariant @context().place.leads_by_markup(markup[..offset], context.place, @schemes.names)
+
     context.follow(byte, @schemes) catch reason { fail BadMarkup { reason, offset } }
   }
 
@@ -40,7 +60,7 @@ pub fn Plan.add_markup(edit self, markup: [u8]) fails BadMarkup {
 
 pub fn Plan.add_blank(edit self, take path: Path) fails Reason {
   var context = copy @context()
-  escaping = context.follow_blank()
+  escaping = context.follow_blank(@schemes)
   @add(:blank(path, escaping), context)
 }
 
@@ -90,6 +110,7 @@ fn Plan.check_is_jump(self, at: Size) {
 
 fn Plan.aim_at_next_step(edit self, jump: Size) {
   require jump < @steps.size and @steps[jump] is :jump(_, _)
+  proved require @contexts[jump].place.leads_by_jump(@context().place, @schemes.names)
 
   next = @steps.size
   :jump(_, to) = edit @steps[jump] else never
@@ -97,6 +118,8 @@ fn Plan.aim_at_next_step(edit self, jump: Size) {
 }
 
 fn Plan.add(edit self, take step: Step, take context: Context) {
+  proved require keeps_context(step, @steps.size, @contexts + [context], @schemes.names)
+
   @steps.push(step)
   @contexts.push(context)
 }

@@ -3,7 +3,8 @@
 part of place
 
 import /src/browser { Browser, State, holds_code, holds_link, holds_link_list, holds_raw_text }
-import /src/links { verdict }
+import /src/escape { is_escaped, is_inert }
+import /src/links { a_verdict_is_final, decides, undecided_until_a_byte_decides, verdict }
 
 // No place describes a browser that has been harmed.
 pub spec fn Place.describes(self, browser: Browser, approved: [List<u8>]) -> Bool {
@@ -37,6 +38,38 @@ pub spec fn Place.describes(self, browser: Browser, approved: [List<u8>]) -> Boo
     :script_bang => is_in(:script, browser) and state == :script_escape_start
   }
 }
+
+// The next three say that every browser which one place describes ends up as the other describes.
+pub spec fn Place.leads_by_markup(self, markup: [u8], next: Place, approved: [List<u8>]) -> Bool {
+  every browser: Browser {
+    if @describes(browser, approved) {
+      next.describes(browser.after_markup(markup, approved), approved)
+    }
+  }
+}
+
+pub spec fn Place.leads_by_blank(
+  self,
+  escaping: Escaping,
+  next: Place,
+  approved: [List<u8>],
+) -> Bool {
+  every browser: Browser {
+    every written: Written {
+      if @describes(browser, approved) and is_escaped(written.bytes, escaping, approved) {
+        next.describes(browser.after_blank(written.bytes, approved), approved)
+      }
+    }
+  }
+}
+
+pub spec fn Place.leads_by_jump(self, next: Place, approved: [List<u8>]) -> Bool {
+  every browser: Browser {
+    if @describes(browser, approved) { next.describes(browser, approved) }
+  }
+}
+
+pub spec data Written { bytes: List<u8> }
 
 spec fn Contents.describes(self, browser: Browser, approved: [List<u8>]) -> Bool {
   judged = verdict(browser.value, approved)
@@ -83,5 +116,42 @@ spec fn comment_state(part: CommentPart) -> State {
     :two_dashes => :comment_end
     :two_dashes_bang => :comment_end_bang
     :declaration => :bogus_comment
+  }
+}
+
+proof fn inert_bytes_stay_put(browser: Browser, written: [u8], approved: [List<u8>]) {
+  require browser.allows_blank(), every byte in written { is_inert(byte) }
+  require if browser.state is :quoted_value(quote) { quote is '"' | '\'' }
+  claim browser.after_blank(written, approved) == Browser {
+    ..browser,
+    has_blank: true,
+    value: if browser.state is :quoted_value(_) { browser.value + written } else { browser.value },
+  }
+
+  if written.size > 0 {
+    inert_bytes_stay_put(browser, written[..written.size - 1], approved)
+  }
+}
+
+pub proof fn blanks_are_harmless(
+  place: Place,
+  escaping: Escaping,
+  next: Place,
+  approved: [List<u8>],
+) {
+  require place.after_blank() returns pair and pair.0 == escaping and pair.1 == next
+  claim place.leads_by_blank(escaping, next, approved)
+
+  prove every browser: Browser {
+    every written: Written {
+      if place.describes(browser, approved) and is_escaped(written.bytes, escaping, approved) {
+        next.describes(browser.after_blank(written.bytes, approved), approved)
+      }
+    }
+  } by {
+    inert_bytes_stay_put(browser, written.bytes, approved)
+    a_verdict_is_final(browser.value, written.bytes, approved)
+    undecided_until_a_byte_decides(browser.value, approved)
+    undecided_until_a_byte_decides(browser.value + written.bytes, approved)
   }
 }
