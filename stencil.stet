@@ -13,12 +13,15 @@ import ./src/values { Field, RenderError }
 // A compiled template. It keeps no pointer to its source, and any number of threads may render it
 // at once.
 pub type Template { plan: Plan }
+  claim @plan.context().place == :text
 
 // Compiles a template. `schemes` names those that a link with a blank in it may have, such as
 // "https". A relative link needs none. `size_limit` is for the source, in which a fragment counts
 // each time that it's used.
 export fn compile(source: [u8], fragments: [Fragment], schemes: [[u8]], size_limit: u64) -> Template
     fails Refusal {
+  claim if succeeds { result.plan.schemes.are(schemes) }
+
   approved = Schemes.of(schemes) else fail Refusal { reason: :bad_scheme }
   Template { plan: compiler.compile(source, fragments, approved, size_limit) }
 }
@@ -27,5 +30,5 @@ export fn compile(source: [u8], fragments: [Fragment], schemes: [[u8]], size_lim
 export fn Template.render(self, record: [Field], size_limit: u64) -> List<u8> fails RenderError {
   claim if succeeds { result.size <= size_limit }
 
-  renderer.render(@plan, record, size_limit)
+  renderer.render(@plan, record, size_limit).into_bytes()
 }

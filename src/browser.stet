@@ -43,6 +43,19 @@ pub spec data Browser {
   has_blank: Bool = false,
 }
 
+// A run of a page's bytes, which is either the template's own or was written for one blank.
+pub spec data Piece { bytes: List<u8>, is_blank: Bool }
+
+pub spec fn read_page(pieces: [Piece], approved: [List<u8>]) -> Browser {
+  last = pieces.last() else return Browser {}
+  before = read_page(pieces[..pieces.size - 1], approved)
+  if last.is_blank {
+    before.after_blank(last.bytes, approved)
+  } else {
+    before.after_markup(last.bytes, approved)
+  }
+}
+
 // Reads some of the template's own markup.
 pub spec fn Browser.after_markup(self, markup: [u8], approved: [List<u8>]) -> Browser {
   last = markup.last() else return self

@@ -27,6 +27,10 @@ type Compiler { plan: Plan, bindings: List<Binding> = [], loop_depth: Size = 0 }
 
 pub fn compile(source: [u8], fragments: [Fragment], take schemes: Schemes, size_limit: u64) -> Plan
     fails Refusal {
+  claim if succeeds {
+    result.context().place == :text and result.schemes.names == (old schemes).names
+  }
+
   template = Fragment { name: "", source }
   check_sources(template, fragments)
 

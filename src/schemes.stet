@@ -13,8 +13,14 @@ pub type Schemes { pub readonly names: List<List<u8>> }
     every byte in name { scheme_bytes.has(byte) }
   }
 
+pub spec fn Schemes.are(self, given: [[u8]]) -> Bool {
+  @names.size == given.size and every i in 0..given.size { @names[i] == given[i].lower_ascii() }
+}
+
 // Returns none if a name isn't a scheme, or is one whose links can hold scripts.
 pub fn Schemes.of(names: [[u8]]) -> Schemes? {
+  claim if result is some(schemes) { schemes.are(names) }
+
   var approved = List<List<u8>>()
   for name in names {
     if not (try name.first()).is_letter() or name.skip(0, scheme_bytes) < name.size { return none }
