@@ -4,7 +4,7 @@
 import html
 import random
 import /src/compiler { Fragment }
-import /src/values { Value }
+import /src/values { RenderError, Value }
 import /stencil { Template }
 import ./helpers { compiled, flag, list, text }
 
@@ -150,7 +150,14 @@ test "no value changes the markup of any template that's accepted" (seed: u32) {
   }
 }
 
-test "any source is compiled or refused, and any value renders" (
+// Returns why the template doesn't render, or none if it gives a page in UTF-8.
+fn error_for(template: Template, value: [u8]) -> RenderError? {
+  bytes = template.render([text("v", value)], 1_000_000) catch error { return error }
+  if bytes.utf8() is none { panic("a page is always UTF-8") }
+  none
+}
+
+test "any source is compiled or refused, and any bytes render if letters do" (
   source: List<u8>,
   value: List<u8>,
 ) {
@@ -159,5 +166,7 @@ test "any source is compiled or refused, and any value renders" (
     return
   }
 
-  expect template.render([text("v", value)], 1_000_000).utf8() is not none
+  expect error_for(template, value) == error_for(template, "a".repeat(value.size))
 }
+
+expect error_for(compiled(`{{0}}`), "") == RenderError.missing_field("0")
