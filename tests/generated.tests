@@ -12,9 +12,9 @@ const markup_pieces: List<Text> = [
   "<", "</", ">", "/", "/>", " ", "\n", "=", "\"", "'", "-", "--", "-->", "--!>", "<!", "<!--",
   "<?", "a", "p", "on", "click", "href", "title", "script", "java", "javascript:", "https:", ":",
   "?", "#", "&amp;", "&colon;", "<p>", "</p>", "<a ", "<a href=\"", "<a href='", "<p title=\"",
-  "\">", "'>", " href=\"", " onclick='", " style=\"", "<script>", "</script>", "</script",
-  "<style>", "</style>", "<title>", "</title>", "<textarea>", "</textarea>", "<xmp>", "</xmp>",
-  "<svg>", "</svg>",
+  "<p title='", "\">", "'>", " href=\"", " onclick='", " style=\"", "<script>", "</script>",
+  "</script", "<style>", "</style>", "<title>", "</title>", "<textarea>", "</textarea>", "<xmp>",
+  "</xmp>", "<svg>", "</svg>",
 ]
 
 const closings: List<Text> = [
@@ -107,6 +107,10 @@ fn links(tokens: [html.Token]) -> List<Text> {
   tokens.filter_map(token => if token is :start(tag) { copy (try tag.get("href")) } else { none })
 }
 
+fn has_marker_in_attribute(tokens: [html.Token]) -> Bool {
+  tokens.any(token => token is :start(tag) and tag.attributes.any(pair => pair.1.contains(marker)))
+}
+
 // The tokenizer gives a raw element's contents as one token, straight after its start tag.
 fn has_marker_in_code(tokens: [html.Token]) -> Bool {
   for at, token in tokens {
@@ -129,14 +133,16 @@ fn has_marker_in_code(tokens: [html.Token]) -> Bool {
 
 test "no value changes the markup of any template that's accepted" (seed: u32) {
   set_time_limit(120s)
-  var rng = random.new(seed), pages_with_values = 0
-  while pages_with_values < 60 {
+  var rng = random.new(seed), pages_with_attributes = 0
+
+  // Most of these templates have blanks only in text, where little can go wrong.
+  while pages_with_attributes < 10 {
     source = random_source(edit rng, 0)
     template = accepted(source) else continue
     (a, passes) = (rng.below(2) == 0, rng.below(3))
     harmless = tokens_of(template, marker, marker, a, passes)
     expect not has_marker_in_code(harmless)
-    if harmless != tokens_of(template, "", "", a, passes) { pages_with_values += 1 }
+    if has_marker_in_attribute(harmless) { pages_with_attributes += 1 }
 
     for v in hostile_values {
       hostile = tokens_of(template, v, pick(edit rng, hostile_values), a, passes)
