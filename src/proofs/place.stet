@@ -55,9 +55,9 @@ pub spec fn Place.leads_by_blank(
   approved: [List<u8>],
 ) -> Bool {
   every browser: Browser {
-    every written: Written {
-      if @describes(browser, approved) and is_escaped(written.bytes, escaping, approved) {
-        next.describes(browser.after_blank(written.bytes, approved), approved)
+    every written: List<u8> {
+      if @describes(browser, approved) and is_escaped(written, escaping, approved) {
+        next.describes(browser.after_blank(written, approved), approved)
       }
     }
   }
@@ -68,8 +68,6 @@ pub spec fn Place.leads_by_jump(self, next: Place, approved: [List<u8>]) -> Bool
     if @describes(browser, approved) { next.describes(browser, approved) }
   }
 }
-
-pub spec data Written { bytes: List<u8> }
 
 spec fn Contents.describes(self, browser: Browser, approved: [List<u8>]) -> Bool {
   judged = verdict(browser.value, approved)
@@ -143,15 +141,15 @@ pub proof fn blanks_are_harmless(
   claim place.leads_by_blank(escaping, next, approved)
 
   prove every browser: Browser {
-    every written: Written {
-      if place.describes(browser, approved) and is_escaped(written.bytes, escaping, approved) {
-        next.describes(browser.after_blank(written.bytes, approved), approved)
+    every written: List<u8> {
+      if place.describes(browser, approved) and is_escaped(written, escaping, approved) {
+        next.describes(browser.after_blank(written, approved), approved)
       }
     }
   } by {
-    inert_bytes_stay_put(browser, written.bytes, approved)
-    a_verdict_is_final(browser.value, written.bytes, approved)
+    inert_bytes_stay_put(browser, written, approved)
+    a_verdict_is_final(browser.value, written, approved)
     undecided_until_a_byte_decides(browser.value, approved)
-    undecided_until_a_byte_decides(browser.value + written.bytes, approved)
+    undecided_until_a_byte_decides(browser.value + written, approved)
   }
 }
