@@ -61,9 +61,6 @@ fn add_valid_text(edit page: List<u8>, text: [u8]) {
 
   var at = 0
   while at < text.size {
-    invariant (old page).is_prefix_of(page)
-    invariant every i in (old page).size..page.size { is_inert(page[i]) }
-
     next = at + text[at..].find_in_or_end(special_in_text)
     page.extend(text[at..next])
     if next == text.size { return }
@@ -108,7 +105,6 @@ fn add_link(edit page: List<u8>, link: [u8], schemes: Schemes) {
   spec start = page.size
   if is_blocked(link, schemes) {
     page.extend(blocked_link)
-    proof first_deciding_byte_settles(page[start..], 0, schemes.names)
     return
   }
 
@@ -121,12 +117,10 @@ fn add_link(edit page: List<u8>, link: [u8], schemes: Schemes) {
 
   spec head = page[start..]
   prove every byte in head { is_inert(byte) and not decides(byte) }
-  proof undecided_until_a_byte_decides(head, schemes.names)
   if end == link.size { return }
 
   page.push(link[end])
   add_encoded(edit page, link[end + 1..], kept_in_link)
-  prove page[start..][..head.size] == head
   proof first_deciding_byte_settles(page[start..], head.size, schemes.names)
 }
 
@@ -136,7 +130,6 @@ fn add_encoded(edit page: List<u8>, bytes: [u8], kept: AsciiSet) {
   claim every i in (old page).size..page.size { is_encoding_of(page[i], bytes, kept) }
 
   for byte in bytes {
-    invariant (old page).is_prefix_of(page)
     invariant every i in (old page).size..page.size { is_encoding_of(page[i], bytes, kept) }
 
     if not kept.has(byte) {

@@ -23,8 +23,6 @@ pub proof fn first_deciding_byte_settles(link: [u8], at: Int, approved: [List<u8
   claim verdict(link, approved) != :undecided
   claim (verdict(link, approved) == :safe)
     == (link[at] is '/' | '?' | '#' or (link[at] == ':' and approved.has(link[..at].lower_ascii())))
-
-  find_at(link, decides, at)
 }
 
 pub proof fn undecided_until_a_byte_decides(link: [u8], approved: [List<u8>]) {
@@ -35,9 +33,6 @@ pub proof fn a_verdict_is_final(link: [u8], more: [u8], approved: [List<u8>]) {
   claim if verdict(link, approved) != :undecided {
     verdict(link + more, approved) == verdict(link, approved)
   }
-
-  find_join(link, more, decides)
-  if link.find_where(decides) is some(at) { prove (link + more)[..at] == link[..at] }
 }
 
 // What one more byte does to a link's verdict.
@@ -53,12 +48,4 @@ pub proof fn verdict_after(link: [u8], byte: u8, approved: [List<u8>]) {
     } else {
       :unsafe
     }
-
-  a_verdict_is_final(link, [byte], approved)
-  undecided_until_a_byte_decides(link, approved)
-  undecided_until_a_byte_decides(link + [byte], approved)
-  if verdict(link, approved) == :undecided and decides(byte) {
-    first_deciding_byte_settles(link + [byte], link.size, approved)
-    prove (link + [byte])[..link.size] == link
-  }
 }

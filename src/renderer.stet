@@ -15,7 +15,6 @@ pub fn render(plan: Plan, record: [Field], size_limit: u64) -> Page fails Render
 
   var page = Page.new(size_limit), scope = Scope.new(record), next: Size = 0
   while plan.steps.get(next) is some(step) {
-    invariant next <= plan.steps.size and page.size_limit == size_limit
     invariant plan.contexts[next].place.describes(
       read_page(page.pieces, plan.schemes.names),
       plan.schemes.names,

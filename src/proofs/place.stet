@@ -149,7 +149,5 @@ pub proof fn blanks_are_harmless(
   } by {
     inert_bytes_stay_put(browser, written, approved)
     a_verdict_is_final(browser.value, written, approved)
-    undecided_until_a_byte_decides(browser.value, approved)
-    undecided_until_a_byte_decides(browser.value + written, approved)
   }
 }
