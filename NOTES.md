@@ -12,3 +12,15 @@
 4. A template is refused if two branches end in different markup contexts.
 5. I get the whole page within my size limit, or an error and no page.
 6. No job name, whatever its bytes, crashes my server or keeps a page that fits from rendering.
+
+## Other rules
+- In text and ordinary attributes, invalid UTF-8 and ASCII control characters other than tab, line feed and carriage return become U+FFFD. In links they're percent-encoded.
+- A whole link counts as having a scheme if a colon comes before any `/`, `?` or `#`, so `a b:c` is blocked too.
+- After a blank near the start of a link, the template needs a `/`, `?` or `#` before any `:` or `&`, which could otherwise finish a scheme.
+- A page exactly at its size limit is allowed.
+- A missing field is an error once it's reached, even in a condition. Of two fields with one name, the first is used.
+- A template has to be UTF-8, and has to end in text.
+- A fragment can't use itself, and a block has to end in the source that began it. A fragment that's never used is only checked for UTF-8 and a repeated name.
+- Compiling has its own size limit, which the caller sets. A fragment counts toward it at each use.
+- `<plaintext>`, CDATA sections and `<!-` in a script are refused, as their ends are hard to find.
+- Inside `<svg>`, `<math>`, `<select>` and `<noscript>`, a script, style, title or textarea can't hold anything that looks like a tag, so write `a < b` there. Inside `<noscript>`, an attribute or a comment can't hold `<`. Those four elements have to nest, and `<svg/>` counts as left open.
