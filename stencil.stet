@@ -30,5 +30,10 @@ export fn compile(source: [u8], fragments: [Fragment], schemes: [[u8]], size_lim
 export fn Template.render(self, record: [Field], size_limit: u64) -> List<u8> fails RenderError {
   claim if succeeds { result.size <= size_limit }
 
+  // The page is the very one that the renderer's claims are about.
+  claim if succeeds and renderer.render(@plan, record, size_limit) returns page {
+    result == page.bytes
+  }
+
   renderer.render(@plan, record, size_limit).into_bytes()
 }
