@@ -69,7 +69,7 @@ For every template that compiles and every record that it renders, whichever bra
 - No link with a value in it has a scheme that you didn't approve.
 - The page is within its size limit. An error carries none of the page, which its type ensures.
 
-The first two are about a model of the HTML standard's tokenizer, in src/browser.stet, with its own list of the attributes that hold links. The model has scripting off, and leaves out how browsers build the tree. No index or sum in the library can fail either.
+The first two are about a model of the HTML standard's tokenizer, in src/browser.stet, with its own list of the attributes that hold links. The model has scripting off, and leaves out how browsers build the tree. It's also proved that no index or sum in the library can fail, apart from the count of nested loops, which would have to pass 2^56.
 
 ## What's only tested
 - The error that each refused template gets, that safe templates are accepted, that a page which fits is rendered, and that it says what its template and values mean.
