@@ -76,9 +76,25 @@ pub spec fn Browser.allows_blank(self) -> Bool {
     :text => true
     :raw_text => @tag == "title" or @tag == "textarea"
     :quoted_value(_) =>
-      @tag != "script" and not holds_code(@attribute) and not holds_link_list(@attribute)
+      not controls_page(@tag) and not holds_code(@attribute) and not holds_link_list(@attribute)
     else => false
   }
+}
+
+// By the attributes of these, a value could load code, restyle or redirect the page, or change a
+// link elsewhere in it.
+pub spec fn controls_page(tag: [u8]) -> Bool {
+  tag == "script"
+    or tag == "style"
+    or tag == "base"
+    or tag == "link"
+    or tag == "meta"
+    or tag == "object"
+    or tag == "embed"
+    or tag == "param"
+    or tag == "applet"
+    or tag == "animate"
+    or tag == "set"
 }
 
 pub spec fn holds_code(attribute: [u8]) -> Bool {
@@ -104,7 +120,10 @@ pub spec fn holds_link(attribute: [u8]) -> Bool {
 }
 
 pub spec fn holds_link_list(attribute: [u8]) -> Bool {
-  attribute == "srcset" or attribute == "imagesrcset" or attribute == "ping"
+  attribute == "srcset"
+    or attribute == "imagesrcset"
+    or attribute == "ping"
+    or attribute == "attributionsrc"
 }
 
 pub spec fn holds_raw_text(tag: [u8]) -> Bool {

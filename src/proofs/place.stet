@@ -2,7 +2,9 @@
 
 part of place
 
-import /src/browser { Browser, State, holds_code, holds_link, holds_link_list, holds_raw_text }
+import /src/browser {
+  Browser, State, controls_page, holds_code, holds_link, holds_link_list, holds_raw_text,
+}
 import /src/escape { is_escaped, is_inert }
 import /src/links { a_verdict_is_final, decides, undecided_until_a_byte_decides, verdict }
 
@@ -94,6 +96,7 @@ spec fn is_in(element: Element, browser: Browser) -> Bool {
 spec fn is_element(element: Element, name: [u8]) -> Bool {
   element.is_raw == holds_raw_text(name)
     and (element == :plaintext) == (name == "plaintext")
+    and element.allows_blanks_in_tag == not (controls_page(name) or name == "plaintext")
     and if element.is_raw { name == element.name }
 }
 

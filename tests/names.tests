@@ -1,0 +1,61 @@
+// Tries every element and attribute that gets treatment of its own, in both cases of letter.
+
+import /src/refusal { Refusal }
+import ./helpers { compiled, page, text }
+
+const blank = `{{v}}`
+
+fn in_either_case(name: Str) -> Text { each(name.lower_ascii(), name.upper_ascii()) }
+
+test "no attribute of a tag that controls the page may have a blank" {
+  tag = in_either_case(
+    each("base", "link", "meta", "object", "embed", "param", "applet", "animate", "set", "style")
+  )
+  attribute = each("src", "title")
+  expect compiled("<{tag} {attribute}='{blank}'></{tag}>") fails Refusal {
+    reason: :blank_in_page_setting,
+    ..,
+  }
+
+  expect compiled("<{tag} {attribute}='a'></{tag}>{blank}") succeeds
+}
+
+test "a list of links may not have a blank" {
+  attribute = in_either_case(each("srcset", "imagesrcset", "ping", "attributionsrc"))
+  expect compiled("<img {attribute}='{blank}'>") fails Refusal { reason: :blank_in_link_list, .. }
+}
+
+test "an unapproved scheme is blocked in every attribute that holds a link" {
+  attribute = in_either_case(
+    each(
+      "href",
+      "xlink:href",
+      "src",
+      "action",
+      "formaction",
+      "poster",
+      "cite",
+      "background",
+      "data",
+      "longdesc",
+      "manifest",
+      "usemap",
+      "xml:base",
+    )
+  )
+  expect page("<a {attribute}='{blank}'>", [text("v", "javascript:a")])
+    == "<a {attribute}='#blocked'>"
+}
+
+test "an element whose text has no escapes may not hold a blank" {
+  tag = in_either_case(each("iframe", "noembed", "noframes", "xmp"))
+  expect compiled("<{tag}>{blank}</{tag}>") fails Refusal { reason: :blank_in_raw_text, .. }
+  expect page("<{tag} id='{blank}'><a b='</{tag}>{blank}", [text("v", "<")])
+    == "<{tag} id='&lt;'><a b='</{tag}>&lt;"
+}
+
+test "a name that only resembles one of those is ordinary" {
+  tag = each("embeds", "x-embed", "metadata", "settings", "scripts")
+  attribute = each("hrefs", "data-src", "pin", "o", "styles")
+  expect page("<{tag} {attribute}='{blank}'>", [text("v", "a:b")]) == "<{tag} {attribute}='a:b'>"
+}
