@@ -28,6 +28,45 @@ test "a value can't help to end noscript from inside an attribute" {
   }
 }
 
+test "nothing inside noscript but text may hold a <" {
+  start = each("<noscript>", "<noscript><svg>", "<svg><noscript>")
+  before = each(
+    "<!--",
+    "<!-- a ",
+    "<!-- -",
+    "<!-- --",
+    "<!-- --!",
+    "<!---",
+    "<!",
+    "<!-",
+    "<!doctype ",
+    "<?",
+    "<",
+    "</",
+    "<p",
+    "<p ",
+    "<p a",
+    "<p a ",
+    "<p a=",
+    "<p a=b",
+    "<p a='",
+    "<a href='/",
+    "<style><",
+  )
+  expect compiled(start + before + "<") fails Refusal { reason: :ambiguous_markup, .. }
+}
+
+test "a comment can't hide the end of noscript" {
+  source = `<noscript><!-- </noscript><script> --></noscript>{{v}}<!-- </script> -->`
+  expect compiled(source) fails Refusal { reason: :ambiguous_markup, column: 16, .. }
+}
+
+test "a comment or an attribute may hold a < inside the others" {
+  name = each("svg", "math", "select")
+  source = "<{name}><!-- <a> --><a title='<'></{name}>"
+  expect page(source, []) == source
+}
+
 test "a script is free again once those elements have ended" {
   source = `<svg><!-- <path/> --></svg><noscript></noscript><script>if (a<b) c("</p>")</script>`
   expect page(source, []) == source
