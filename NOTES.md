@@ -23,4 +23,4 @@
 - A fragment can't use itself, and a block has to end in the source that began it. A fragment that's never used is only checked for UTF-8 and a repeated name.
 - Compiling has its own size limit, which the caller sets. A fragment counts toward it at each use.
 - `<plaintext>`, CDATA sections and `<!-` in a script are refused, as their ends are hard to find.
-- Inside `<svg>`, `<math>`, `<select>` and `<noscript>`, a script, style, title or textarea can't hold anything that looks like a tag, so write `a < b` there. Inside `<noscript>`, an attribute or a comment can't hold `<`. Those four elements have to nest, and `<svg/>` counts as left open.
+- Inside `<svg>`, `<math>`, `<select>`, `<template>` and `<noscript>`, a script, style, title or textarea can't hold anything that looks like a tag, so write `a < b` there. Inside `<noscript>`, an attribute or a comment can't hold `<`. Those five elements have to nest, and `<svg/>` counts as left open.

@@ -1,8 +1,9 @@
 // A place in the markup, with the elements around it that change how a browser reads what's inside.
 //
 // In SVG and MathML, and in <select> in older browsers, the contents of an element such as <style>
-// are markup and not raw text. The contents of <noscript> are raw text, but only if scripts are on.
-// Instead of guessing which reading applies, we accept only the markup on which they agree.
+// are markup and not raw text. So they are in a <template> that begins with <col>. The contents of
+// <noscript> are raw text, but only if scripts are on. Instead of guessing which reading applies,
+// we accept only the markup on which they agree.
 
 import ./browser { Browser }
 import ./escape { Escaping }

@@ -18,6 +18,7 @@ pub table Element | is_raw: Bool | allows_blanks_in_tag: Bool | is_enclosure: Bo
   math            | false        | true                       | true
   select          | false        | true                       | true
   noscript        | false        | true                       | true
+  template        | false        | true                       | true
   xmp             | true         | true
 }
 
@@ -34,6 +35,7 @@ pub table element_named(name: [u8]) -> Element {
   "math"             => :math
   "select"           => :select
   "noscript"         => :noscript
+  "template"         => :template
   "plaintext"        => :plaintext
 
   // These load code, or redirect the page or its links, even with an approved scheme.

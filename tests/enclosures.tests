@@ -10,7 +10,7 @@ test "blanks work in SVG and in noscript" {
 }
 
 test "raw text that a browser may read as markup is refused" {
-  start = each("<svg>", "<MATH a=b>", "<select >", "<noscript>", "<svg><svg></svg>")
+  start = each("<svg>", "<MATH a=b>", "<select >", "<noscript>", "<template>", "<svg><svg></svg>")
   rest = each(
     `<title><a href="</title>{{v}}">`,
     `<textarea><script></textarea>{{v}}</script>`,
@@ -19,6 +19,19 @@ test "raw text that a browser may read as markup is refused" {
     `<script></scripts></script>`,
   )
   expect compiled(start + rest) fails Refusal { reason: :ambiguous_markup, .. }
+}
+
+test "a template element can keep raw text from beginning" {
+  source = each(
+    `<template><col><textarea></template><a href="{{v}}"></textarea>`,
+    `<template><col><style></template><script></style>{{v}}</script>`,
+  )
+  expect compiled(source) fails Refusal { reason: :ambiguous_markup, .. }
+}
+
+test "a template element can keep select from ending" {
+  source = `<select><template></select></template><title></select><a href="{{v}}"></title>`
+  expect compiled(source) fails Refusal { reason: :misnested_element, .. }
 }
 
 test "a value can't help to end noscript from inside an attribute" {
@@ -62,7 +75,7 @@ test "a comment can't hide the end of noscript" {
 }
 
 test "a comment or an attribute may hold a < inside the others" {
-  name = each("svg", "math", "select")
+  name = each("svg", "math", "select", "template")
   source = "<{name}><!-- <a> --><a title='<'></{name}>"
   expect page(source, []) == source
 }
