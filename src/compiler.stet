@@ -1,7 +1,7 @@
-// Turns a template's source into a plan, in one pass. A fragment is compiled afresh at each use, so
-// its blanks are escaped for wherever that is.
+// Turns a template's source into a plan. A fragment is compiled afresh at each use, so its blanks
+// are escaped for wherever that is.
 
-import ./plan { BadMarkup, Plan }
+import ./plan { BadMarkup, LoopLosesTrack, Plan }
 import ./refusal { Reason, Refusal }
 import ./schemes { Schemes }
 import ./syntax { Argument, Dotted, Piece, first_piece }
@@ -25,16 +25,31 @@ type Reading { fragment: Fragment, outer_bindings: Size, at: Size = 0, blocks: L
 
 type Compiler { plan: Plan, bindings: List<Binding> = [], loop_depth: Size = 0 }
 
-pub fn compile(source: [u8], fragments: [Fragment], take schemes: Schemes, size_limit: u64) -> Plan
+pub fn compile(source: [u8], fragments: [Fragment], schemes: Schemes, size_limit: u64) -> Plan
     fails Refusal {
   claim if succeeds {
-    result.context().place == :text and result.schemes.names == (old schemes).names
+    result.context().place == :text and result.schemes.names == schemes.names
   }
 
   template = Fragment { name: "", source }
   check_sources(template, fragments)
 
-  var compiler = Compiler { plan: Plan.new(schemes) }, room = size_limit
+  fill(Plan.new(schemes, :intact), template, fragments, size_limit) catch LoopLosesTrack(_) {
+    // What such a loop's body ends with comes before what it begins with, so start again.
+    fill(Plan.new(schemes, :lost), template, fragments, size_limit) catch LoopLosesTrack(_) {
+      panic("tracking that's lost stays lost")
+    }
+  }
+}
+
+// Adds the whole template to an empty plan, in one pass.
+fn fill(take plan: Plan, template: Fragment, fragments: [Fragment], size_limit: u64) -> Plan
+    fails Refusal | LoopLosesTrack {
+  claim if succeeds {
+    result.context().place == :text and result.schemes.names == (old plan).schemes.names
+  }
+
+  var compiler = Compiler { plan }, room = size_limit
   var readings: List<Reading> = [Reading { fragment: template, outer_bindings: 0 }]
   while readings.pop() is some(popped) {
     var reading = popped
@@ -57,9 +72,10 @@ pub fn compile(source: [u8], fragments: [Fragment], take schemes: Schemes, size_
 
     outer_bindings = compiler.bindings.size
     compiler.add(piece, edit reading.blocks, at) catch e {
-      fail match e {
-        BadMarkup(bad) => fragment.refusal(bad.reason, at + bad.offset)
-        Reason(reason) => fragment.refusal(reason, at)
+      match e {
+        BadMarkup(bad) => fail fragment.refusal(bad.reason, at + bad.offset)
+        Reason(reason) => fail fragment.refusal(reason, at)
+        LoopLosesTrack(loss) => fail loss
       }
     }
 
@@ -78,7 +94,7 @@ pub fn compile(source: [u8], fragments: [Fragment], take schemes: Schemes, size_
 
   // Whatever the caller sent after such a page would land inside its last tag.
   if compiler.plan.context().place != :text {
-    fail template.refusal(:unfinished_markup, source.size)
+    fail template.refusal(:unfinished_markup, template.source.size)
   }
 
   compiler.plan
@@ -107,7 +123,7 @@ fn Fragment.refusal(self, reason: Reason, offset: Int) -> Refusal {
 }
 
 fn Compiler.add(edit self, piece: Piece, edit blocks: List<Block>, at: Size)
-    fails Reason | BadMarkup {
+    fails Reason | BadMarkup | LoopLosesTrack {
   match piece {
     :markup(markup) => @plan.add_markup(markup)
     :comment => {}

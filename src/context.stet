@@ -8,11 +8,16 @@
 import ./browser { Browser }
 import ./escape { Escaping }
 import ./names { Element }
-import ./place { Place, blanks_are_harmless }
+import ./place { Place, Tag, blanks_are_harmless }
 import ./refusal { Reason }
 import ./schemes { Schemes }
+import ./tracking { Tracking }
 
-pub data Context { place: Place = :text, enclosures: List<Element> = [] }
+pub data Context {
+  place: Place = :text,
+  enclosures: List<Element> = [],
+  tracking: Tracking = :intact,
+}
 
 // Follows one more byte of the template's own markup.
 pub fn Context.follow(edit self, byte: u8, schemes: Schemes) fails Reason {
@@ -26,20 +31,25 @@ pub fn Context.follow(edit self, byte: u8, schemes: Schemes) fails Reason {
 
   if @is_ambiguous(byte) { fail :ambiguous_markup }
 
-  if byte == '>' and @place.unquoted_tag() is some(tag) and tag.element.is_enclosure {
-    if not tag.is_end {
-      @enclosures.push(tag.element)
-    } else if @enclosures.pop() != tag.element {
-      fail :misnested_element
-    }
-  }
-
+  if byte == '>' and @place.unquoted_tag() is some(tag) { @follow_tag(tag) }
   @place = replace(edit @place, :text).after(byte, schemes)
 }
 
+fn Context.follow_tag(edit self, tag: Tag) fails Reason {
+  @tracking = @tracking.after(tag, @enclosures)
+  if tag.element.role != :enclosure { return }
+
+  if not tag.is_end {
+    @enclosures.push(tag.element)
+  } else if @enclosures.pop() != tag.element {
+    fail :misnested_element
+  }
+}
+
 fn Context.is_ambiguous(self, byte: u8) -> Bool {
-  if @enclosures.is_empty() { return false }
-  if @place.is_raw_lookalike(byte) { return true }
+  if @place.raw_lookalike(byte) is some(element) {
+    return not @enclosures.is_empty() or not @tracking.vouches_for(element)
+  }
 
   // With scripts on, `</noscript` ends the element even in an attribute or a comment.
   byte == '<' and @place is not :text | :raw_text(_) and @enclosures.has(:noscript)
@@ -57,9 +67,10 @@ pub fn Context.follow_blank(edit self, schemes: Schemes) -> Escaping fails Reaso
 
 pub fn Context.meet(self, other: Context) -> Context? {
   if @enclosures != other.enclosures { return none }
-  Context { ..self, place: try @place.meet(other.place) }
+  Context { ..self, place: try @place.meet(other.place), tracking: @tracking.meet(other.tracking) }
 }
 
+// This leaves out `tracking`, which is no part of the markup context that an author has to match.
 pub fn Context.covers(self, other: Context) -> Bool {
   @enclosures == other.enclosures and @place.covers(other.place)
 }

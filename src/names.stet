@@ -2,25 +2,37 @@
 // is in lower case.
 
 // The elements that need treatment of their own. A raw element's contents are text up to its end
-// tag, whatever they look like. An enclosure can change that, as context.stet explains.
-pub table Element | is_raw: Bool | allows_blanks_in_tag: Bool | is_enclosure: Bool = false {
+// tag, whatever they look like. An enclosure can change that, as context.stet explains. Inside SVG
+// or MathML, some elements hold HTML, which tracking.stet looks out for.
+pub table Element | is_raw: Bool | allows_blanks_in_tag: Bool | role: Role = :plain {
   ordinary        | false        | true
   page_setting    | false        | false
   plaintext       | false        | false
+  frameset        | false        | true
   script          | true         | false
   style           | true         | false
-  title           | true         | true
+  title           | true         | true                       | :html_holder
   textarea        | true         | true
   iframe          | true         | true
   noembed         | true         | true
   noframes        | true         | true
-  svg             | false        | true                       | true
-  math            | false        | true                       | true
-  select          | false        | true                       | true
-  noscript        | false        | true                       | true
-  template        | false        | true                       | true
   xmp             | true         | true
+  svg             | false        | true                       | :enclosure
+  math            | false        | true                       | :enclosure
+  select          | false        | true                       | :enclosure
+  noscript        | false        | true                       | :enclosure
+  template        | false        | true                       | :enclosure
+  foreignobject   | false        | true                       | :html_holder
+  desc            | false        | true                       | :html_holder
+  mi              | false        | true                       | :html_holder
+  mo              | false        | true                       | :html_holder
+  mn              | false        | true                       | :html_holder
+  ms              | false        | true                       | :html_holder
+  mtext           | false        | true                       | :html_holder
+  annotation_xml  | false        | true                       | :html_holder
 }
+
+pub type Role = plain | enclosure | html_holder
 
 pub table element_named(name: [u8]) -> Element {
   "script"           => :script
@@ -36,6 +48,15 @@ pub table element_named(name: [u8]) -> Element {
   "select"           => :select
   "noscript"         => :noscript
   "template"         => :template
+  "foreignobject"    => :foreignobject
+  "desc"             => :desc
+  "mi"               => :mi
+  "mo"               => :mo
+  "mn"               => :mn
+  "ms"               => :ms
+  "mtext"            => :mtext
+  "annotation-xml"   => :annotation_xml
+  "frameset"         => :frameset
   "plaintext"        => :plaintext
 
   // These load code, or redirect the page or its links, even with an approved scheme.

@@ -206,19 +206,25 @@ pub fn Place.unquoted_tag(self) -> Tag? {
     :tag_name(name, is_end) => Tag { element: element_named(name), is_end }
     :in_tag(tag) | :needs_gap(tag) | :attribute_name(tag, _) | :unquoted_value(tag) => tag
     :after_attribute_name(tag, _) | :before_value(tag, _) => tag
+    :raw_end_tag(element, matched) if matched == element.name.size => Tag { element, is_end: true }
     else => none
   }
 }
 
-// Returns true if `byte` makes raw text look like a tag or a comment, other than its own end tag.
-pub fn Place.is_raw_lookalike(self, byte: u8) -> Bool {
+// Returns the raw element in which `byte` makes the text look like a tag or a comment, other than
+// its own end tag.
+pub fn Place.raw_lookalike(self, byte: u8) -> Element? {
   match self {
-    :raw_open(_) => byte.is_letter() or byte is '!' | '?'
-    :raw_end_tag(element, matched) => match element.name.get(matched) {
-      some(letter) => byte.lower_ascii() != letter
-      none => not ends_name(byte)
+    :raw_open(element) if byte.is_letter() or byte is '!' | '?' => element
+    :raw_end_tag(element, matched) => {
+      is_own_end_tag = match element.name.get(matched) {
+        some(letter) => byte.lower_ascii() == letter
+        none => ends_name(byte)
+      }
+
+      if is_own_end_tag { none } else { element }
     }
-    else => false
+    else => none
   }
 }
 

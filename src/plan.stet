@@ -6,6 +6,7 @@ import ./context { Context }
 import ./escape { Escaping }
 import ./refusal { Reason }
 import ./schemes { Schemes }
+import ./tracking { Tracking }
 import ./values { Path }
 
 pub type Step = markup(List<u8>) | blank(Path, Escaping) | jump(When, to: Size)
@@ -20,7 +21,7 @@ pub type When =
 pub type Plan {
   pub readonly schemes: Schemes,
   pub readonly steps: List<Step> = [],
-  pub readonly contexts: List<Context> = [Context {}],
+  pub readonly contexts: List<Context>,
 } where contexts.size == steps.size + 1
   // A page begins in text, and each step leads to the context of every step that can come next. So
   // however a page branches and repeats, each blank is reached in the context it was escaped for.
@@ -43,7 +44,14 @@ pub spec fn keeps_context(step: Step, at: Int, contexts: [Context], approved: [L
 // `offset` is that of the byte which was refused.
 pub data BadMarkup { reason: Reason, offset: Size }
 
-pub fn Plan.new(take schemes: Schemes) -> Plan { Plan { schemes } }
+// A loop's body was followed with better tracking than it leaves for its next pass.
+pub data LoopLosesTrack {}
+
+pub fn Plan.new(take schemes: Schemes, tracking: Tracking) -> Plan {
+  require tracking is :intact | :lost
+
+  Plan { schemes, contexts: [Context { tracking }] }
+}
 
 pub fn Plan.context(self) -> read Context { @contexts[@steps.size] }
 
@@ -95,9 +103,10 @@ pub fn Plan.begin_loop(edit self, take list: Path) -> Size {
 }
 
 // Ends the loop that was begun at `begin`, if its body can follow itself.
-pub fn Plan.end_loop(edit self, begin: Size) fails Reason {
+pub fn Plan.end_loop(edit self, begin: Size) fails Reason | LoopLosesTrack {
   @check_is_jump(begin)
-  if not @contexts[begin + 1].covers(@context()) { fail :loop_changes_context }
+  if not @contexts[begin + 1].covers(@context()) { fail Reason.loop_changes_context }
+  if not @contexts[begin + 1].tracking.covers(@context().tracking) { fail LoopLosesTrack {} }
   @add(:jump(:another_item, begin + 1), copy @context())
   @land(begin)
 }

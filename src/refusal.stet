@@ -25,7 +25,7 @@ pub table Reason        | message: Str {
   unclear_scheme        | "this could end a scheme: put /, ? or # earlier in the link"
   unclear_attribute     | "it's unclear which attribute this belongs to"
   comment_in_script     | "<!- can hide a script's end tag: write \\x3C!- in its place"
-  ambiguous_markup      | "browsers differ on this < inside svg, math, select, template or noscript: escape it"
+  ambiguous_markup      | "svg, math, select, template, noscript or frameset can give this < two meanings: escape it"
   misnested_element     | "this isn't the last svg, math, select, template or noscript that was opened"
   unsupported_markup    | "<plaintext> and CDATA sections aren't supported"
 }
