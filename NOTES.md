@@ -25,4 +25,4 @@
 - `<plaintext>`, CDATA sections and `<!-` in a script are refused, as their ends are hard to find.
 - Inside `<svg>`, `<math>`, `<select>`, `<template>` and `<noscript>`, a script, style, title or textarea can't hold anything that looks like a tag, so write `a < b` there. Inside `<noscript>`, an attribute or a comment can't hold `<`. Those five elements have to nest, and `<svg/>` counts as left open.
 - After `<frameset>`, no raw element but `<noframes>` can hold anything that looks like a tag.
-- Nor can any raw element, for the rest of the template, once a browser may still be inside one of those five after its end tag. That's after a tag inside `<foreignObject>`, `<desc>`, `<mi>`, `<mo>`, `<mn>`, `<ms>`, `<mtext>` or `<annotation-xml>` (`<desc/>` counts as left open), a `<noscript>` in a `<noscript>`, or a `<frameset>` in just one branch. If any of these or a `<frameset>` is in a loop, it holds for the whole template.
+- Nor can any raw element, for the rest of the template, once a browser may still be inside one of those five after its end tag. That's after a tag inside `<foreignObject>`, `<desc>`, `<mi>`, `<mo>`, `<mn>`, `<ms>`, `<mtext>` or `<annotation-xml>` (`<desc/>` counts as left open), or a `<frameset>` in just one branch. If any of these or a `<frameset>` is in a loop, it holds for the whole template.

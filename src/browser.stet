@@ -1,8 +1,9 @@
 // A model of how a browser reads a page, and of the harm that a value could do to it. It's only for
 // proofs, and shares nothing with the code that follows a template's markup.
 //
-// It's the HTML standard's tokenizer with scripting off, outside SVG and MathML. States that differ
-// only in the errors they report are merged, and the few that it leaves out count as harm.
+// It's the HTML standard's tokenizer. States that differ only in the errors they report are merged,
+// and the few that it leaves out count as harm. Here a start tag begins raw text if it usually
+// does, and tree.stet overrules that.
 
 import ./links { verdict }
 
@@ -46,22 +47,6 @@ pub spec data Browser {
 // A run of a page's bytes, which is either the template's own or was written for one blank.
 pub spec data Piece { bytes: List<u8>, is_blank: Bool }
 
-pub spec fn read_page(pieces: [Piece], approved: [List<u8>]) -> Browser {
-  last = pieces.last() else return Browser {}
-  before = read_page(pieces[..pieces.size - 1], approved)
-  if last.is_blank {
-    before.after_blank(last.bytes, approved)
-  } else {
-    before.after_markup(last.bytes, approved)
-  }
-}
-
-// Reads some of the template's own markup.
-pub spec fn Browser.after_markup(self, markup: [u8], approved: [List<u8>]) -> Browser {
-  last = markup.last() else return self
-  @after_markup(markup[..markup.size - 1], approved).after(last, approved)
-}
-
 // Reads what was written for a blank. That does harm unless the browser is in text or in a harmless
 // attribute, and no byte takes it anywhere else.
 pub spec fn Browser.after_blank(self, written: [u8], approved: [List<u8>]) -> Browser {
@@ -74,7 +59,7 @@ pub spec fn Browser.after_blank(self, written: [u8], approved: [List<u8>]) -> Br
 pub spec fn Browser.allows_blank(self) -> Bool {
   match @state {
     :text => true
-    :raw_text => @tag == "title" or @tag == "textarea"
+    :raw_text => @tag == "title" or @tag == "textarea" or @tag == "noscript"
     :quoted_value(_) =>
       not controls_page(@tag) and not holds_code(@attribute) and not holds_link_list(@attribute)
     else => false
@@ -236,6 +221,16 @@ pub spec fn Browser.after(self, byte: u8, approved: [List<u8>]) -> Browser {
   }
 }
 
+// Returns true if `byte` finishes a start tag or an end tag.
+pub spec fn Browser.ends_tag(self, byte: u8) -> Bool {
+  byte == '>' and match @state {
+    :tag_name | :before_attribute_name | :attribute_name | :after_attribute_name => true
+    :before_attribute_value | :unquoted_value => true
+    :raw_end_tag(matched) => matched == @tag.size
+    else => false
+  }
+}
+
 spec fn Browser.in_tag(self, byte: u8) -> Browser {
   if is_whitespace(byte) or byte == '/' { return @to(:before_attribute_name) }
   if byte != '>' {
@@ -259,6 +254,6 @@ spec fn Browser.in_bogus_comment(self, byte: u8) -> Browser {
   @to(if byte == '>' { :text } else { :bogus_comment })
 }
 
-spec fn Browser.to(self, state: State) -> Browser { Browser { ..self, state } }
+pub spec fn Browser.to(self, state: State) -> Browser { Browser { ..self, state } }
 
 spec fn is_whitespace(byte: u8) -> Bool { byte is 9 | 10 | 12 | 13 | 32 }

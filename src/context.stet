@@ -5,7 +5,8 @@
 // <noscript> are raw text, but only if scripts are on. Instead of guessing which reading applies,
 // we accept only the markup on which they agree.
 
-import ./browser { Browser }
+part proofs/context
+
 import ./escape { Escaping }
 import ./names { Element }
 import ./place { Place, Tag, blanks_are_harmless }
@@ -22,9 +23,9 @@ pub data Context {
 // Follows one more byte of the template's own markup.
 pub fn Context.follow(edit self, byte: u8, schemes: Schemes) fails Reason {
   claim if succeeds {
-    every browser: Browser {
-      if (old @place).describes(browser, schemes.names) {
-        @place.describes(browser.after(byte, schemes.names), schemes.names)
+    every reader: Reader {
+      if (old self).describes(reader, schemes.names) {
+        @describes(reader.after(byte, schemes.names), schemes.names)
       }
     }
   }
@@ -33,6 +34,13 @@ pub fn Context.follow(edit self, byte: u8, schemes: Schemes) fails Reason {
 
   if byte == '>' and @place.unquoted_tag() is some(tag) { @follow_tag(tag) }
   @place = replace(edit @place, :text).after(byte, schemes)
+  prove every reader: Reader {
+    if (old self).describes(reader, schemes.names) {
+      @describes(reader.after(byte, schemes.names), schemes.names)
+    }
+  } by {
+    a_byte_is_followed(old self, self, byte, reader, schemes.names)
+  }
 }
 
 fn Context.follow_tag(edit self, tag: Tag) fails Reason {
@@ -47,17 +55,20 @@ fn Context.follow_tag(edit self, tag: Tag) fails Reason {
 }
 
 fn Context.is_ambiguous(self, byte: u8) -> Bool {
-  if @place.raw_lookalike(byte) is some(element) {
-    return not @enclosures.is_empty() or not @tracking.vouches_for(element)
-  }
+  if @place.raw_lookalike(byte) is some(element) { return @doubts(element) }
 
   // With scripts on, `</noscript` ends the element even in an attribute or a comment.
   byte == '<' and @place is not :text | :raw_text(_) and @enclosures.has(:noscript)
 }
 
+// Returns true if a browser may take this raw element's contents for markup.
+fn Context.doubts(self, element: Element) -> Bool {
+  not @enclosures.is_empty() or not @tracking.vouches_for(element)
+}
+
 // Follows a blank, and returns how to escape it.
 pub fn Context.follow_blank(edit self, schemes: Schemes) -> Escaping fails Reason {
-  claim if succeeds { (old @place).leads_by_blank(result, @place, schemes.names) }
+  claim if succeeds { (old self).leads_by_blank(result, self, schemes.names) }
 
   (escaping, place) = @place.after_blank()
   proof blanks_are_harmless(@place, escaping, place, schemes.names)

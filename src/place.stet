@@ -1,7 +1,7 @@
 // Follows a template's markup a byte at a time, as a browser's tokenizer would, to learn what
 // surrounds each blank.
 
-part proofs/place
+part proofs/place, proofs/readings
 
 import ./escape { Escaping }
 import ./names { Attribute, Element, attribute_named, element_named }
@@ -50,13 +50,7 @@ pub type CommentPart =
 
 // Returns the place after one more byte of the template's own markup.
 pub fn Place.after(take self, byte: u8, schemes: Schemes) -> Place fails Reason {
-  claim if succeeds {
-    every browser: Browser {
-      if (old self).describes(browser, schemes.names) {
-        result.describes(browser.after(byte, schemes.names), schemes.names)
-      }
-    }
-  }
+  claim if succeeds { (old self).steps_to(result, byte, schemes.names) }
 
   match take self {
     :text => after_text(byte)

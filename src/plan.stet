@@ -1,12 +1,12 @@
 // A compiled template, which is a list of steps and the markup context that each one starts
 // from. Steps are only added here, so that none goes in without its markup being followed.
 
-import ./browser { Browser }
 import ./context { Context }
 import ./escape { Escaping }
 import ./refusal { Reason }
 import ./schemes { Schemes }
 import ./tracking { Tracking }
+import ./tree { Reader }
 import ./values { Path }
 
 pub type Step = markup(List<u8>) | blank(Path, Escaping) | jump(When, to: Size)
@@ -25,19 +25,19 @@ pub type Plan {
 } where contexts.size == steps.size + 1
   // A page begins in text, and each step leads to the context of every step that can come next. So
   // however a page branches and repeats, each blank is reached in the context it was escaped for.
-  claim @contexts[0].place.describes(Browser {}, @schemes.names)
+  claim every choices: List<Bool> { @contexts[0].describes(Reader { choices }, @schemes.names) }
   claim every at in 0..@steps.size { keeps_context(@steps[at], at, @contexts, @schemes.names) }
 
 pub spec fn keeps_context(step: Step, at: Int, contexts: [Context], approved: [List<u8>]) -> Bool {
   require 0 <= at < contexts.size - 1
 
-  (place, next) = (contexts[at].place, contexts[at + 1].place)
+  (context, next) = (contexts[at], contexts[at + 1])
   match step {
-    :markup(markup) => place.leads_by_markup(markup, next, approved)
-    :blank(_, escaping) => place.leads_by_blank(escaping, next, approved)
+    :markup(markup) => context.leads_by_markup(markup, next, approved)
+    :blank(_, escaping) => context.leads_by_blank(escaping, next, approved)
     :jump(when, to) => to < contexts.size
-      and place.leads_by_jump(contexts[to].place, approved)
-      and (when is :always or place.leads_by_jump(next, approved))
+      and context.leads_by_jump(contexts[to], approved)
+      and (when is :always or context.leads_by_jump(next, approved))
   }
 }
 
@@ -58,7 +58,7 @@ pub fn Plan.context(self) -> read Context { @contexts[@steps.size] }
 pub fn Plan.add_markup(edit self, markup: [u8]) fails BadMarkup {
   var context = copy @context()
   for offset, byte in markup {
-    invariant @context().place.leads_by_markup(markup[..offset], context.place, @schemes.names)
+    invariant @context().leads_by_markup(markup[..offset], context, @schemes.names)
 
     context.follow(byte, @schemes) catch reason { fail BadMarkup { reason, offset } }
   }
@@ -119,7 +119,7 @@ fn Plan.check_is_jump(self, at: Size) {
 
 fn Plan.aim_at_next_step(edit self, jump: Size) {
   require jump < @steps.size and @steps[jump] is :jump(_, _)
-  proved require @contexts[jump].place.leads_by_jump(@context().place, @schemes.names)
+  proved require @contexts[jump].leads_by_jump(@context(), @schemes.names)
 
   next = @steps.size
   :jump(_, to) = edit @steps[jump] else never

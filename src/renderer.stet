@@ -1,8 +1,8 @@
 // Runs a plan on a record.
 
-import ./browser { read_page }
 import ./page { Page }
 import ./plan { Plan, When }
+import ./tree { read_page }
 import ./values { Field, RenderError, Scope }
 
 pub fn render(plan: Plan, record: [Field], size_limit: u64) -> Page fails RenderError {
@@ -10,15 +10,21 @@ pub fn render(plan: Plan, record: [Field], size_limit: u64) -> Page fails Render
   claim if succeeds { result.bytes.size <= size_limit }
 
   // No value opens a tag, ends an attribute, lands in a script or gives a link an unapproved
-  // scheme. Any of those would leave the browser harmed for good, and not back in text.
-  claim if succeeds { read_page(result.pieces, plan.schemes.names).state == :text }
+  // scheme. Any of those would leave the browser harmed for good.
+  claim if succeeds {
+    every choices: List<Bool> {
+      read_page(result.pieces, choices, plan.schemes.names).is_unharmed()
+    }
+  }
 
   var page = Page.new(size_limit), scope = Scope.new(record), next: Size = 0
   while plan.steps.get(next) is some(step) {
-    invariant plan.contexts[next].place.describes(
-      read_page(page.pieces, plan.schemes.names),
-      plan.schemes.names,
-    )
+    invariant every choices: List<Bool> {
+      plan.contexts[next].describes(
+        read_page(page.pieces, choices, plan.schemes.names),
+        plan.schemes.names,
+      )
+    }
 
     next += 1
     match step {

@@ -21,10 +21,6 @@ pub fn Tracking.after(self, tag: Tag, enclosures: [Element]) -> Tracking {
 
   if tag.is_end or self == :lost { return self }
   if tag.element == :frameset { return :after_frameset }
-
-  // With scripts on, the inner one's end tag would end the outer one.
-  if tag.element == :noscript and enclosures.has(:noscript) { return :lost }
-
   if enclosures.is_empty() or tag.element.role != :html_holder { return self }
   if self == :intact { :in_html_holder(tag.element) } else { :lost }
 }

@@ -52,11 +52,12 @@ test "blanks still work in and after HTML inside SVG" {
       + `<textarea>a:&lt;</textarea><script>a < b</script><a href="#blocked">`
 }
 
-test "raw text stays free after SVG or MathML that holds no HTML" {
+test "raw text stays free after enclosures that are sure to have ended" {
   start = each(
     "<svg><title>a</title ><desc>b</desc><path/></svg>",
     "<math><mi>a</mi><mo>=</mo><mn>1</mn></math>",
     "<desc><p></desc>",
+    "<noscript><noscript></noscript></noscript>",
   )
   expect page(start + hidden_link, [text("v", "<")])
     == start + `<textarea><a href="&lt;"></textarea>`
@@ -64,10 +65,6 @@ test "raw text stays free after SVG or MathML that holds no HTML" {
 
 test "raw text is free before track is lost" {
   expect compiled(hidden_link + each(html_in_svg, "<frameset>")) succeeds
-}
-
-test "a noscript inside another loses track" {
-  expect_ambiguous("<noscript><noscript></noscript></noscript>" + hidden_link)
 }
 
 test "track is lost if either branch loses it" {

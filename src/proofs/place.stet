@@ -7,6 +7,7 @@ import /src/browser {
 }
 import /src/escape { is_escaped, is_inert }
 import /src/links { a_verdict_is_final, decides, undecided_until_a_byte_decides, verdict }
+import /src/tree { is_container, is_integration_point }
 
 // No place describes a browser that has been harmed.
 pub spec fn Place.describes(self, browser: Browser, approved: [List<u8>]) -> Bool {
@@ -41,15 +42,7 @@ pub spec fn Place.describes(self, browser: Browser, approved: [List<u8>]) -> Boo
   }
 }
 
-// The next three say that every browser which one place describes ends up as the other describes.
-pub spec fn Place.leads_by_markup(self, markup: [u8], next: Place, approved: [List<u8>]) -> Bool {
-  every browser: Browser {
-    if @describes(browser, approved) {
-      next.describes(browser.after_markup(markup, approved), approved)
-    }
-  }
-}
-
+// Every browser that this place describes ends up as `next` describes.
 pub spec fn Place.leads_by_blank(
   self,
   escaping: Escaping,
@@ -62,12 +55,6 @@ pub spec fn Place.leads_by_blank(
         next.describes(browser.after_blank(written, approved), approved)
       }
     }
-  }
-}
-
-pub spec fn Place.leads_by_jump(self, next: Place, approved: [List<u8>]) -> Bool {
-  every browser: Browser {
-    if @describes(browser, approved) { next.describes(browser, approved) }
   }
 }
 
@@ -85,7 +72,7 @@ spec fn Contents.describes(self, browser: Browser, approved: [List<u8>]) -> Bool
   }
 }
 
-spec fn is_tag(tag: Tag, browser: Browser) -> Bool {
+pub spec fn is_tag(tag: Tag, browser: Browser) -> Bool {
   tag.is_end == browser.is_end_tag and is_element(tag.element, browser.tag)
 }
 
@@ -93,11 +80,18 @@ spec fn is_in(element: Element, browser: Browser) -> Bool {
   element.is_raw and is_element(element, browser.tag)
 }
 
-spec fn is_element(element: Element, name: [u8]) -> Bool {
+pub spec fn is_element(element: Element, name: [u8]) -> Bool {
   element.is_raw == holds_raw_text(name)
     and (element == :plaintext) == (name == "plaintext")
     and element.allows_blanks_in_tag == not (controls_page(name) or name == "plaintext")
-    and if element.is_raw { name == element.name }
+    and (element == :frameset) == (name == "frameset")
+    and (element.role == :enclosure) == is_container(name)
+    and (element.role == :html_holder) == is_integration_point(name)
+    and if element.is_raw or element.role != :plain { name == spelling(element) }
+}
+
+pub spec fn spelling(element: Element) -> [u8] {
+  if element == :annotation_xml { "annotation-xml" } else { element.name }
 }
 
 spec fn is_attribute(attribute: Attribute, name: [u8]) -> Bool {
@@ -120,7 +114,7 @@ spec fn comment_state(part: CommentPart) -> State {
   }
 }
 
-proof fn inert_bytes_stay_put(browser: Browser, written: [u8], approved: [List<u8>]) {
+pub proof fn inert_bytes_stay_put(browser: Browser, written: [u8], approved: [List<u8>]) {
   require browser.allows_blank(), every byte in written { is_inert(byte) }
   require if browser.state is :quoted_value(quote) { quote is '"' | '\'' }
   claim browser.after_blank(written, approved) == Browser {

@@ -1,0 +1,177 @@
+// How a context corresponds to a reader that has read the same page, whatever it chose on the way.
+
+part of context
+
+import /src/browser { Browser }
+import /src/escape { is_escaped }
+import /src/place { ends_noscript, is_element, is_tag, spelling, tags_end_together }
+import /src/tree { Reader, Tree }
+
+// No context describes a reader that has been harmed.
+pub spec fn Context.describes(self, reader: Reader, approved: [List<u8>]) -> Bool {
+  opaque
+
+  (browser, tree) = (reader.browser, reader.tree)
+  are_among(tree.open, @enclosures)
+    and tracks(@tracking, tree)
+    and (if tree.is_in_code() {
+      @place.leaving() is some(element) and element.name == tree.current
+    })
+    and (@place.describes(browser, approved)
+      or (@place.describes_as_markup(browser)
+        and @place.leaving() is some(element)
+        and @doubts(element))
+      or (@place.describes_in_noscript(browser)
+        and tree.open.last() == "noscript"
+        and tree.current == "noscript"))
+}
+
+// The next three say that every reader which one context describes ends up as the other describes.
+pub spec fn Context.leads_by_markup(
+  self,
+  markup: [u8],
+  next: Context,
+  approved: [List<u8>],
+) -> Bool {
+  every reader: Reader {
+    if @describes(reader, approved) {
+      next.describes(reader.after_markup(markup, approved), approved)
+    }
+  }
+}
+
+pub spec fn Context.leads_by_blank(
+  self,
+  escaping: Escaping,
+  next: Context,
+  approved: [List<u8>],
+) -> Bool {
+  every reader: Reader {
+    every written: List<u8> {
+      if @describes(reader, approved) and is_escaped(written, escaping, approved) {
+        next.describes(reader.after_blank(written, approved), approved)
+      }
+    }
+  }
+}
+
+pub spec fn Context.leads_by_jump(self, next: Context, approved: [List<u8>]) -> Bool {
+  every reader: Reader {
+    if @describes(reader, approved) { next.describes(reader, approved) }
+  }
+}
+
+spec fn tracks(tracking: Tracking, tree: Tree) -> Bool {
+  tracking == :lost
+    or (not tree.may_have_anything_open
+      and (if tree.has_frameset { tracking == :after_frameset })
+      and if tree.is_at_integration_point() {
+        tracking is :in_html_holder(holder) and spelling(holder) == tree.current
+      })
+}
+
+// The names are those of some of the enclosures, in the same order. A reader doesn't see the ones
+// that begin in a raw <noscript>.
+spec fn are_among(names: [List<u8>], enclosures: [Element]) -> Bool {
+  name = names.last() else return true
+  innermost = enclosures.last() else return false
+  rest = if innermost.name == name { names[..names.size - 1] } else { names }
+  are_among(rest, enclosures[..enclosures.size - 1])
+}
+
+proof fn fewer_are_among(names: [List<u8>], enclosures: [Element]) {
+  require are_among(names, enclosures), names.size > 0
+  claim are_among(names[..names.size - 1], enclosures)
+
+  if enclosures.last() is some(innermost) {
+    (rest, outer) = (names[..names.size - 1], enclosures[..enclosures.size - 1])
+    if innermost.name != names[names.size - 1] { fewer_are_among(names, outer) }
+
+    if rest.size > 0 { fewer_are_among(rest, outer) }
+  }
+}
+
+proof fn noscript_is_among(names: [List<u8>], enclosures: [Element]) {
+  require are_among(names, enclosures), names.last() == "noscript"
+  claim enclosures.has(:noscript)
+
+  if enclosures.last() is some(innermost) and innermost != :noscript {
+    noscript_is_among(names, enclosures[..enclosures.size - 1])
+  }
+}
+
+// What `follow_tag` does to the enclosures.
+spec fn nests(before: [Element], tag: Tag, after: [Element]) -> Bool {
+  if tag.element.role != :enclosure {
+    after == before
+  } else if tag.is_end {
+    before == after + [tag.element]
+  } else {
+    after == before + [tag.element]
+  }
+}
+
+proof fn a_seen_tag_nests(before: [Element], tag: Tag, after: [Element], tree: Tree, name: [u8]) {
+  require nests(before, tag, after), is_element(tag.element, name), are_among(tree.open, before)
+  claim are_among(tree.after_tag(name, tag.is_end).open, after)
+
+  if tag.is_end and tag.element.role != :enclosure and tree.open.last() == name {
+    fewer_are_among(tree.open, before)
+  }
+}
+
+proof fn a_hidden_tag_nests(before: [Element], tag: Tag, after: [Element], names: [List<u8>]) {
+  require nests(before, tag, after), are_among(names, before)
+  require names.last() == "noscript", not ends_noscript(tag)
+  claim are_among(names, after)
+
+  fewer_are_among(names, before)
+}
+
+proof fn a_seen_tag_is_tracked(before: Context, tag: Tag, tree: Tree, name: [u8]) {
+  require is_element(tag.element, name), are_among(tree.open, before.enclosures)
+  require tracks(before.tracking, tree)
+  claim tracks(before.tracking.after(tag, before.enclosures), tree.after_tag(name, tag.is_end))
+}
+
+// What `follow` does with a byte that it accepts.
+spec fn Context.steps_to(self, next: Context, byte: u8, approved: [List<u8>]) -> Bool {
+  not @is_ambiguous(byte)
+    and @place.steps_to(next.place, byte, approved)
+    and if byte == '>' and @place.unquoted_tag() is some(tag) {
+      nests(@enclosures, tag, next.enclosures)
+        and next.tracking == @tracking.after(tag, @enclosures)
+    } else {
+      next.enclosures == @enclosures and next.tracking == @tracking
+    }
+}
+
+proof fn a_byte_is_followed(
+  before: Context,
+  after: Context,
+  byte: u8,
+  reader: Reader,
+  approved: [List<u8>],
+) {
+  require before.steps_to(after, byte, approved), before.describes(reader, approved)
+  claim after.describes(reader.after(byte, approved), approved)
+
+  (browser, tree) = (reader.browser, reader.tree)
+  next = browser.after(byte, approved)
+  if tree.open.last() == "noscript" { noscript_is_among(tree.open, before.enclosures) }
+  tags_end_together(before.place, browser, byte, approved)
+  if byte == '>' and before.place.unquoted_tag() is some(tag) {
+    if browser.ends_tag(byte) {
+      prove is_tag(tag, next)
+      a_seen_tag_nests(before.enclosures, tag, after.enclosures, tree, next.tag)
+      a_seen_tag_is_tracked(before, tag, tree, next.tag)
+      prove after.describes(reader.after(byte, approved), approved)
+    } else {
+      a_hidden_tag_nests(before.enclosures, tag, after.enclosures, tree.open)
+      prove after.describes(reader.after(byte, approved), approved)
+    }
+  } else {
+    prove not browser.ends_tag(byte)
+    prove after.describes(reader.after(byte, approved), approved)
+  }
+}
