@@ -1,5 +1,8 @@
 // Writes a supplied value, which may be any bytes at all, in a form that suits its place in a page.
 
+part proofs/escape
+
+import ./escaped { escaped, in_text }
 import ./links { decides, first_deciding_byte_settles, undecided_until_a_byte_decides, verdict }
 import ./schemes { Schemes }
 
@@ -25,9 +28,10 @@ pub spec fn is_escaped(bytes: [u8], escaping: Escaping, approved: [List<u8>]) ->
 }
 
 pub fn add_value(edit page: List<u8>, value: [u8], escaping: Escaping, schemes: Schemes) {
-  claim (old page).is_prefix_of(page)
+  claim page == old page + escaped(value, escaping, schemes.names)
   claim is_escaped(page[(old page).size..], escaping, schemes.names)
 
+  proof encodings_agree(value)
   match escaping {
     :text => add_text(edit page, value)
     :link_part => add_encoded(edit page, value, kept_in_part)
@@ -37,6 +41,14 @@ pub fn add_value(edit page: List<u8>, value: [u8], escaping: Escaping, schemes: 
 
 // Returns a size that the value is sure to reach once it's escaped, without escaping it.
 pub fn least_size(value: [u8], escaping: Escaping, schemes: Schemes) -> Size {
+  claim result <= escaped(value, escaping, schemes.names).size
+
+  spec end = value.find_in_or_end(scheme_ends)
+  proof a_link_is_escaped_in_two_parts(value, schemes.names)
+  proof escaping_never_shortens(value)
+  proof escaping_never_shortens(value.utf8_lossy().bytes)
+  proof escaping_never_shortens(value[..end])
+  proof escaping_never_shortens(value[end..])
   if escaping == :whole_link and is_blocked(value, schemes) {
     blocked_link.size
   } else {
@@ -56,16 +68,22 @@ const special_in_text =
   ascii_set_where(byte => byte is '<' | '>' | '&' | '"' | '\'' | 0..=8 | 11..=31 | 127)
 
 fn add_valid_text(edit page: List<u8>, text: [u8]) {
-  claim (old page).is_prefix_of(page)
+  claim page == old page + text.flat_map(in_text)
   claim every i in (old page).size..page.size { is_inert(page[i]) }
 
   var at = 0
   while at < text.size {
+    invariant page == old page + text[..at].flat_map(in_text)
+
     next = at + text[at..].find_in_or_end(special_in_text)
     page.extend(text[at..next])
+    proof plain_text_is_kept(text[at..next])
+    proof flat_map_join(text[..at], text[at..next], in_text)
+    prove page == old page + text[..next].flat_map(in_text)
     if next == text.size { return }
 
     page.extend(text_in_place_of(text[next]))
+    prove text_in_place_of(text[next]).bytes == in_text(text[next])
     at = next + 1
   }
 }
@@ -99,10 +117,11 @@ fn is_blocked(link: [u8], schemes: Schemes) -> Bool {
 }
 
 fn add_link(edit page: List<u8>, link: [u8], schemes: Schemes) {
-  claim (old page).is_prefix_of(page)
+  claim page == old page + escaped(link, :whole_link, schemes.names)
   claim is_escaped(page[(old page).size..], :whole_link, schemes.names)
 
   spec start = page.size
+  proof a_link_is_escaped_in_two_parts(link, schemes.names)
   if is_blocked(link, schemes) {
     page.extend(blocked_link)
     return
@@ -111,9 +130,13 @@ fn add_link(edit page: List<u8>, link: [u8], schemes: Schemes) {
   end = link.find_in_or_end(scheme_ends)
   if link.get(end) == ':' {
     page.extend(link[..end])
+    proof a_scheme_is_kept(link[..end])
   } else {
     add_encoded(edit page, link[..end], kept_in_first_segment)
+    proof encodings_agree(link[..end])
   }
+
+  prove page == old page + link[..end].flat_map(in_first_segment)
 
   spec head = page[start..]
   prove every byte in head { is_inert(byte) and not decides(byte) }
@@ -121,12 +144,15 @@ fn add_link(edit page: List<u8>, link: [u8], schemes: Schemes) {
 
   page.push(link[end])
   add_encoded(edit page, link[end + 1..], kept_in_link)
+  proof encodings_agree(link[end + 1..])
+  proof flat_map_join([link[end]], link[end + 1..], in_whole_link)
+  prove link[end..].flat_map(in_whole_link) == [link[end]] + link[end + 1..].flat_map(in_whole_link)
   proof first_deciding_byte_settles(page[start..], head.size, schemes.names)
 }
 
 // Writes each byte that isn't in `kept` as `%XX`.
 fn add_encoded(edit page: List<u8>, bytes: [u8], kept: AsciiSet) {
-  claim (old page).is_prefix_of(page)
+  claim page == old page + bytes.flat_map(byte => encoded(byte, kept))
   claim every i in (old page).size..page.size { is_encoding_of(page[i], bytes, kept) }
 
   for byte in bytes {
@@ -140,10 +166,6 @@ fn add_encoded(edit page: List<u8>, bytes: [u8], kept: AsciiSet) {
       page.push(byte)
     }
   }
-}
-
-spec fn is_encoding_of(byte: u8, bytes: [u8], kept: AsciiSet) -> Bool {
-  (kept.has(byte) and bytes.has(byte)) or byte is '%' | ';' | '0'..='9' | 'A'..='F' | 'a'..='z'
 }
 
 fn hex_digit(nibble: u8) -> u8 {

@@ -2,13 +2,13 @@ import html
 
 fn approved() -> Schemes { Schemes.of(["https", "ipp"]) else panic("these are schemes") }
 
-fn escaped(value: [u8], escaping: Escaping) -> Text {
+fn written(value: [u8], escaping: Escaping) -> Text {
   var page = List<u8>()
   add_value(edit page, value, escaping, approved())
   page.into_text() else panic("an escaped value is always UTF-8")
 }
 
-test escaped {
+test written {
   `<b a="1" c='2'>&`, :text                      => "&lt;b a=&quot;1&quot; c=&#39;2&#39;&gt;&amp;"
   "Résumé\t✓\r\n", :text                         => "Résumé\t✓&#13;\n"
   "a\u{0}b\u{1b}(B\u{7f}", :text                 => "a\u{fffd}b\u{fffd}(B\u{fffd}"
@@ -38,16 +38,16 @@ test "a link with an unapproved scheme is blocked, however it's spelled" {
     ":",
     "javascript:https://a.example/",
   )
-  expect escaped(link, :whole_link) == "#blocked"
+  expect written(link, :whole_link) == "#blocked"
 }
 
 test "a character reference can't supply a scheme's colon" {
-  expect escaped("javascript&colon;alert(1)", :whole_link) == "javascript%26colon;alert(1)"
-  expect escaped("javascript&#58;alert(1)", :whole_link) == "javascript%26#58;alert(1)"
+  expect written("javascript&colon;alert(1)", :whole_link) == "javascript%26colon;alert(1)"
+  expect written("javascript&#58;alert(1)", :whole_link) == "javascript%26#58;alert(1)"
 }
 
 test "bytes that aren't UTF-8 are replaced, and swallow nothing after them" {
-  expect escaped(['a', 0xff, 0xe2, '"', 0xc0, 0xbc], :text)
+  expect written(['a', 0xff, 0xe2, '"', 0xc0, 0xbc], :text)
     == "a\u{fffd}\u{fffd}&quot;\u{fffd}\u{fffd}"
 }
 
@@ -58,17 +58,17 @@ test "text reads back as it was given, apart from control characters" (value: Te
     shown.push_char(if is_control { '\u{fffd}' } else { char })
   }
 
-  expect html.unescape(escaped(value, :text)) == shown
+  expect html.unescape(written(value, :text)) == shown
 }
 
 test "a part of a link reads back as it was given" (value: List<u8>) {
-  expect escaped(value, :link_part).bytes.percent_decode() == value
+  expect written(value, :link_part).bytes.percent_decode() == value
 }
 
 test "no bytes become markup" (value: List<u8>, escaping: Escaping) {
-  expect escaped(value, escaping).find_in(ascii_set("<>\"'")) is none
+  expect written(value, escaping).find_in(ascii_set("<>\"'")) is none
 }
 
 test "no value is shorter than its least size" (value: List<u8>, escaping: Escaping) {
-  expect least_size(value, escaping, approved()) <= escaped(value, escaping).size
+  expect least_size(value, escaping, approved()) <= written(value, escaping).size
 }
