@@ -4,6 +4,7 @@
 must only panic explicitly
 
 import ./src/compiler { Fragment }
+import ./src/draft { a_record_has_one_outcome, is_deserved, is_page }
 import ./src/plan { Plan }
 import ./src/refusal { Refusal }
 import ./src/renderer
@@ -29,6 +30,17 @@ export fn compile(source: [u8], fragments: [Fragment], schemes: [[u8]], size_lim
 // Returns the whole page, in UTF-8 and at most `size_limit` bytes long, or fails with none of it.
 export fn Template.render(self, record: [Field], size_limit: u64) -> List<u8> fails RenderError {
   claim if succeeds { result.size <= size_limit }
+  claim if succeeds { is_page(result, @plan, record) }
+  claim if fails error { is_deserved(error, @plan, record, size_limit) }
+
+  // A page that fits is rendered, and one that doesn't is too_large.
+  claim every page: List<u8> {
+    if is_page(page, @plan, record) {
+      if page.size <= size_limit { succeeds and result == page } else { fails :too_large }
+    }
+  } by {
+    a_record_has_one_outcome(page, @plan, record, size_limit)
+  }
 
   // The page is the very one that the renderer's claims are about.
   claim if succeeds and renderer.render(@plan, record, size_limit) returns page {

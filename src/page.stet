@@ -2,6 +2,7 @@
 
 import ./browser { Piece }
 import ./escape { Escaping, add_value, is_escaped, least_size }
+import ./escaped { escaped }
 import ./schemes { Schemes }
 import ./values { RenderError }
 
@@ -18,6 +19,12 @@ pub fn Page.new(size_limit: u64) -> Page { Page { size_limit } }
 
 pub fn Page.add_markup(edit self, markup: [u8]) fails RenderError {
   claim @size_limit == old @size_limit
+  claim if (old @bytes).size + markup.size > @size_limit {
+    fails :too_large
+  } else {
+    succeeds and @bytes == old @bytes + markup
+  }
+
   claim if succeeds {
     @pieces == old @pieces + [Piece { bytes: markup, is_blank: false }]
   }
@@ -30,6 +37,8 @@ pub fn Page.add_markup(edit self, markup: [u8]) fails RenderError {
 pub fn Page.add_blank(edit self, value: [u8], escaping: Escaping, schemes: Schemes)
     fails RenderError {
   claim @size_limit == old @size_limit
+  spec longer = old @bytes + escaped(value, escaping, schemes.names)
+  claim if longer.size > @size_limit { fails :too_large } else { succeeds and @bytes == longer }
   claim if succeeds {
     @pieces == old @pieces + [Piece { bytes: @bytes[(old @bytes).size..], is_blank: true }]
       and is_escaped(@bytes[(old @bytes).size..], escaping, schemes.names)

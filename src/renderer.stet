@@ -1,5 +1,6 @@
 // Runs a plan on a record.
 
+import ./draft { Draft, Steps, draft, is_deserved, is_page }
 import ./page { Page }
 import ./plan { Plan, When }
 import ./tree { read_page }
@@ -17,6 +18,10 @@ pub fn render(plan: Plan, record: [Field], size_limit: u64) -> Page fails Render
     }
   }
 
+  claim if succeeds { is_page(result.bytes, plan, record) }
+  claim if fails error { is_deserved(error, plan, record, size_limit) }
+
+  spec var steps = Steps { count: 0 }
   var page = Page.new(size_limit), scope = Scope.new(record), next: Size = 0
   while plan.steps.get(next) is some(step) {
     invariant every choices: List<Bool> {
@@ -26,6 +31,16 @@ pub fn render(plan: Plan, record: [Field], size_limit: u64) -> Page fails Render
       )
     }
 
+    invariant steps.count >= 0 and page.size_limit == size_limit and identical(scope.record, record)
+    invariant identical(draft(plan, record, steps), Draft {
+      page: page.bytes,
+      next,
+      loops: scope.loops,
+    })
+
+    spec before = draft(plan, record, steps)
+    spec steps = Steps { count: steps.count + 1 }
+    prove identical(draft(plan, record, steps), before.after_step(plan, record))
     next += 1
     match step {
       :markup(markup) => page.add_markup(markup)

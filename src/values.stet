@@ -1,5 +1,7 @@
 // The caller's data, which is read where it lies.
 
+import ./draft { inside, value_at }
+
 // Text may be any bytes. It's taken as UTF-8, but doesn't have to be valid.
 pub type Value = text([u8]) | number(Int) | flag(Bool) | list([Value]) | record([Field])
 
@@ -34,15 +36,20 @@ export fn RenderError.describe(self) -> Text {
 }
 
 // The values that a template can reach at one moment of rendering.
-pub type Scope { record: [Field], loops: List<Loop> = [] }
+pub type Scope { pub readonly record: [Field], pub readonly loops: List<Loop> = [] }
 
-type Loop { items: [Value], at: Size = 0 } where at < items.size
+pub data Loop { items: [Value], at: Size = 0 } where at < items.size
 
 pub fn Scope.new(record: [Field]) -> Scope { Scope { record } }
 
 // This changes nothing. With `edit self`, the result borrows the caller's data and not the scope.
 pub fn Scope.find(edit self, path: Path) -> Value fails RenderError {
   from self
+  claim identical(self, old self)
+  claim if succeeds { identical(value_at(path, @record, @loops), some(result)) }
+  claim if fails error {
+    value_at(path, @record, @loops) is none and error == :missing_field(path.written)
+  }
 
   var value: Value = match path.origin {
     :record => :record(@record)
@@ -52,7 +59,9 @@ pub fn Scope.find(edit self, path: Path) -> Value fails RenderError {
     }
   }
 
-  for name in path.fields {
+  for at, name in path.fields {
+    invariant identical(inside(value, path.fields[at..]), value_at(path, @record, @loops))
+
     :record(fields) = value else fail :missing_field(path.written)
     field = fields.first_where(field => field.name == name) else fail :missing_field(path.written)
     value = field.value

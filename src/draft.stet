@@ -1,0 +1,155 @@
+// What a plan means: the page that it gives for a record, with no size limit. This is only for
+// proofs, and shares nothing with the renderer but its types.
+
+import ./escaped { escaped }
+import ./plan { Plan, Step, When }
+import ./values { Field, Loop, Path, RenderError, Value }
+
+// `page` is the whole page for this record.
+pub spec fn is_page(page: [u8], plan: Plan, record: [Field]) -> Bool {
+  any steps: Steps {
+    draft(plan, record, steps).is_whole(plan) and draft(plan, record, steps).page == page
+  }
+}
+
+// The page really outgrows the limit, or really meets the fault that the error names.
+pub spec fn is_deserved(error: RenderError, plan: Plan, record: [Field], size_limit: Int) -> Bool {
+  any steps: Steps {
+    reached = draft(plan, record, steps)
+    if error == :too_large { reached.page.size > size_limit } else { reached.fault == error }
+  }
+}
+
+// A page partway through being written. `next` is a position in the plan.
+pub spec data Draft {
+  page: List<u8> = [],
+  next: Int = 0,
+  loops: List<Loop> = [],
+  fault: RenderError? = none,
+}
+
+// A number of steps, which may be more than an Int holds.
+pub spec data Steps { count: Int }
+
+pub spec fn draft(plan: Plan, record: [Field], steps: Steps) -> Draft {
+  decreases steps.count
+
+  if steps.count <= 0 { return Draft {} }
+  draft(plan, record, Steps { count: steps.count - 1 }).after_step(plan, record)
+}
+
+pub spec fn Draft.is_whole(self, plan: Plan) -> Bool { @fault is none and @next == plan.steps.size }
+
+// A draft that's whole, or has met a fault, stays as it is.
+pub spec fn Draft.after_step(self, plan: Plan, record: [Field]) -> Draft {
+  if @fault is not none { return self }
+
+  step = plan.steps.get(@next) else return self
+  moved = Draft { ..self, next: @next + 1 }
+  match step {
+    :markup(markup) => moved.with_bytes(markup)
+    :blank(path, escaping) => match @value_at(path, record) {
+      some(:text(text)) => moved.with_bytes(escaped(text, escaping, plan.schemes.names))
+      some(:number(number)) =>
+        moved.with_bytes(escaped(signed_decimal(number), escaping, plan.schemes.names))
+      some(_) => @with_fault(:wrong_kind(path.written))
+      none => @with_fault(:missing_field(path.written))
+    }
+    :jump(when, to) => moved.after_jump(when, to, record)
+  }
+}
+
+pub spec fn Draft.after_jump(self, when: When, to: Int, record: [Field]) -> Draft {
+  jumped = Draft { ..self, next: to }
+  match when {
+    :always => jumped
+    :unless(path, wanted) => {
+      value = @value_at(path, record) else return @with_fault(:missing_field(path.written))
+      if is_nothing(value) == wanted { jumped } else { self }
+    }
+    :no_first_item(path) => {
+      value = @value_at(path, record) else return @with_fault(:missing_field(path.written))
+      :list(items) = value else return @with_fault(:wrong_kind(path.written))
+      if items.size == 0 { jumped } else { Draft { ..self, loops: @loops + [Loop { items }] } }
+    }
+    :another_item => {
+      running = @loops.last() else return self
+      outer = @loops[..@loops.size - 1]
+      if running.at + 1 >= running.items.size { return Draft { ..self, loops: outer } }
+      Draft { ..jumped, loops: outer + [Loop { ..running, at: running.at + 1 }] }
+    }
+  }
+}
+
+spec fn Draft.with_bytes(self, bytes: [u8]) -> Draft { Draft { ..self, page: @page + bytes } }
+
+spec fn Draft.with_fault(self, fault: RenderError) -> Draft { Draft { ..self, fault } }
+
+spec fn Draft.value_at(self, path: Path, record: [Field]) -> Value? {
+  value_at(path, record, @loops)
+}
+
+pub spec fn value_at(path: Path, record: [Field], loops: [Loop]) -> Value? {
+  match path.origin {
+    :record => inside(:record(record), path.fields)
+    :loop_item(depth) => {
+      running = try loops.get(depth)
+      inside(running.items[running.at], path.fields)
+    }
+  }
+}
+
+pub spec fn inside(value: Value, names: [Text]) -> Value? {
+  name = names.first() else return value
+  :record(fields) = value else return none
+  inside(fields[try fields.find_where(field => field.name == name)].value, names[1..])
+}
+
+pub spec fn is_nothing(value: Value) -> Bool {
+  match value {
+    :text(text) => text.size == 0
+    :number(number) => number == 0
+    :flag(flag) => not flag
+    :list(items) => items.size == 0
+    :record(fields) => fields.size == 0
+  }
+}
+
+pub proof fn a_record_has_one_outcome(page: [u8], plan: Plan, record: [Field], size_limit: Int) {
+  require is_page(page, plan, record)
+  claim every other: List<u8> {
+    if is_page(other, plan, record) { other == page }
+  }
+
+  claim every error: RenderError {
+    if is_deserved(error, plan, record, size_limit) {
+      error == :too_large and page.size > size_limit
+    }
+  }
+
+  prove every earlier: Steps {
+    every later: Steps {
+      if earlier.count <= later.count {
+        draft(plan, record, earlier).leads_to(draft(plan, record, later), plan)
+      }
+    }
+  } by {
+    a_draft_only_grows(plan, record, earlier, later)
+  }
+}
+
+spec fn Draft.leads_to(self, later: Draft, plan: Plan) -> Bool {
+  @page.size <= later.page.size
+    and if @is_whole(plan) or @fault is not none { identical(later, self) }
+}
+
+proof fn a_draft_only_grows(plan: Plan, record: [Field], earlier: Steps, later: Steps) {
+  require earlier.count <= later.count
+  decreases later.count - earlier.count
+
+  claim draft(plan, record, earlier).leads_to(draft(plan, record, later), plan)
+
+  if earlier.count < later.count {
+    a_draft_only_grows(plan, record, earlier, Steps { count: later.count - 1 })
+  }
+}
