@@ -5,6 +5,7 @@ must only panic explicitly
 
 import ./src/compiler { Fragment }
 import ./src/draft { a_record_has_one_outcome, is_deserved, is_page }
+import ./src/flow { is_well_nested, nests }
 import ./src/plan { Plan }
 import ./src/refusal { Refusal }
 import ./src/renderer
@@ -15,6 +16,7 @@ import ./src/values { Field, RenderError }
 // at once.
 pub type Template { plan: Plan }
   claim @plan.context().place == :text
+  claim is_well_nested(@plan.steps)
 
 // Compiles a template. `schemes` names those that a link with a blank in it may have, such as
 // "https". A relative link needs none. `size_limit` is for the source, in which a fragment counts
@@ -24,11 +26,14 @@ export fn compile(source: [u8], fragments: [Fragment], schemes: [[u8]], size_lim
   claim if succeeds { result.plan.schemes.are(schemes) }
 
   approved = Schemes.of(schemes) else fail Refusal { reason: :bad_scheme }
-  Template { plan: compiler.compile(source, fragments, approved, size_limit) }
+  plan = compiler.compile(source, fragments, approved, size_limit)
+  if not nests(plan.steps) { panic("the compiler's blocks nest") }
+  Template { plan }
 }
 
 // Returns the whole page, in UTF-8 and at most `size_limit` bytes long, or fails with none of it.
 export fn Template.render(self, record: [Field], size_limit: u64) -> List<u8> fails RenderError {
+  claim never panics
   claim if succeeds { result.size <= size_limit }
   claim if succeeds { is_page(result, @plan, record) }
   claim if fails error { is_deserved(error, @plan, record, size_limit) }

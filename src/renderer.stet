@@ -1,13 +1,15 @@
 // Runs a plan on a record.
 
 import ./draft { Draft, Steps, draft, is_deserved, is_page }
+import ./flow { depth_at, is_well_nested }
 import ./page { Page }
 import ./plan { Plan, When }
 import ./tree { read_page }
 import ./values { Field, RenderError, Scope }
 
 pub fn render(plan: Plan, record: [Field], size_limit: u64) -> Page fails RenderError {
-  proved require plan.context().place == :text
+  proved require plan.context().place == :text, is_well_nested(plan.steps)
+  claim never panics
   claim if succeeds { result.bytes.size <= size_limit }
 
   // No value opens a tag, ends an attribute, lands in a script or gives a link an unapproved
@@ -31,6 +33,7 @@ pub fn render(plan: Plan, record: [Field], size_limit: u64) -> Page fails Render
       )
     }
 
+    invariant scope.loops.size == depth_at(plan.steps, next)
     invariant steps.count >= 0 and page.size_limit == size_limit and identical(scope.record, record)
     invariant identical(draft(plan, record, steps), Draft {
       page: page.bytes,

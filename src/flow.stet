@@ -1,0 +1,89 @@
+// Checks that a finished plan's jumps and loops nest, so that no record can make rendering panic or
+// go on forever. A fault in the compiler then shows when a template is compiled, and can't lie in
+// wait for the job that takes an unusual branch.
+
+import ./plan { Step }
+import ./values { Origin }
+
+pub spec fn is_well_nested(steps: [Step]) -> Bool {
+  every at in 0..steps.size { nests_at(steps, at) }
+}
+
+// How many loops are running as the step at `at` begins.
+pub spec fn depth_at(steps: [Step], at: Int) -> Int {
+  claim result <= max(at, 0)
+
+  step = steps.get(at - 1) else return 0
+  depth_at(steps, at - 1) + match step {
+    :jump(:no_first_item(_), _) => 1
+    :jump(:another_item, _) => -1
+    else => 0
+  }
+}
+
+// A step names only the items of running loops, and a jump neither enters nor leaves a loop. Only
+// a loop's end jumps back.
+pub spec fn nests_at(steps: [Step], at: Int) -> Bool {
+  require 0 <= at < steps.size
+
+  depth = depth_at(steps, at)
+  (if origin_of(steps[at]) is :loop_item(named) { named < depth }) and match steps[at] {
+    :jump(:another_item, to) => depth > 0
+      and to <= at
+      and depth_at(steps, to) == depth
+      and every inside in to..at { depth_at(steps, inside) >= depth }
+    :jump(_, to) => at < to <= steps.size and depth_at(steps, to) == depth
+    else => true
+  }
+}
+
+pub fn nests(steps: [Step]) -> Bool {
+  claim if result { is_well_nested(steps) }
+
+  depths = depths_of(steps)
+  var bodies = List<Size>()  // where the body of each running loop begins
+  for at, step in steps {
+    invariant every done in 0..at { nests_at(steps, done) }
+    invariant bodies.size == depths[at]
+    invariant every outer, body in bodies {
+      body <= at
+        and depths[body] == outer + 1
+        and every inside in body..at { depths[inside] > outer }
+    }
+
+    if origin_of(step) is :loop_item(depth) and depth >= bodies.size { return false }
+
+    :jump(when, to) = step else continue
+    if when is :another_item {
+      if bodies.pop() != to { return false }
+    } else {
+      if to <= at or depths.get(to) != bodies.size { return false }
+      if when is :no_first_item(_) { bodies.push(at + 1) }
+    }
+  }
+
+  true
+}
+
+fn depths_of(steps: [Step]) -> List<Int> {
+  claim result.size == steps.size + 1
+  claim every at, depth in result { depth == depth_at(steps, at) }
+
+  var depths: List<Int> = [0], depth = 0
+  for at, step in steps {
+    invariant -at <= depth <= at and depth == depth_at(steps, at) and depths.size == at + 1
+
+    if step is :jump(:no_first_item(_), _) { depth += 1 }
+    if step is :jump(:another_item, _) { depth -= 1 }
+    depths.push(depth)
+  }
+
+  depths
+}
+
+fn origin_of(step: Step) -> Origin {
+  match step {
+    :blank(path, _) | :jump(:unless(path, _), _) | :jump(:no_first_item(path), _) => path.origin
+    :markup(_) | :jump(:always | :another_item, _) => :record
+  }
+}
