@@ -34,6 +34,7 @@ export fn compile(source: [u8], fragments: [Fragment], schemes: [[u8]], size_lim
 // Returns the whole page, in UTF-8 and at most `size_limit` bytes long, or fails with none of it.
 export fn Template.render(self, record: [Field], size_limit: u64) -> List<u8> fails RenderError {
   claim never panics
+  claim terminates
   claim if succeeds { result.size <= size_limit }
   claim if succeeds { is_page(result, @plan, record) }
   claim if fails error { is_deserved(error, @plan, record, size_limit) }

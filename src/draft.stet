@@ -1,6 +1,8 @@
 // What a plan means: the page that it gives for a record, with no size limit. This is only for
 // proofs, and shares nothing with the renderer but its types.
 
+part proofs/draft
+
 import ./escaped { escaped }
 import ./plan { Plan, Step, When }
 import ./values { Field, Loop, Path, RenderError, Value }

@@ -1,6 +1,6 @@
 // Runs a plan on a record.
 
-import ./draft { Draft, Steps, draft, is_deserved, is_page }
+import ./draft { Draft, Steps, draft, each_step_leaves_less_work, is_deserved, is_page }
 import ./flow { depth_at, is_well_nested }
 import ./page { Page }
 import ./plan { Plan, When }
@@ -10,6 +10,7 @@ import ./values { Field, RenderError, Scope }
 pub fn render(plan: Plan, record: [Field], size_limit: u64) -> Page fails RenderError {
   proved require plan.context().place == :text, is_well_nested(plan.steps)
   claim never panics
+  claim terminates
   claim if succeeds { result.bytes.size <= size_limit }
 
   // No value opens a tag, ends an attribute, lands in a script or gives a link an unapproved
@@ -26,6 +27,7 @@ pub fn render(plan: Plan, record: [Field], size_limit: u64) -> Page fails Render
   spec var steps = Steps { count: 0 }
   var page = Page.new(size_limit), scope = Scope.new(record), next: Size = 0
   while plan.steps.get(next) is some(step) {
+    decreases draft(plan, record, steps).work_left(plan.steps)
     invariant every choices: List<Bool> {
       plan.contexts[next].describes(
         read_page(page.pieces, choices, plan.schemes.names),
@@ -44,6 +46,7 @@ pub fn render(plan: Plan, record: [Field], size_limit: u64) -> Page fails Render
     spec before = draft(plan, record, steps)
     spec steps = Steps { count: steps.count + 1 }
     prove identical(draft(plan, record, steps), before.after_step(plan, record))
+    proof each_step_leaves_less_work(before, plan, record)
     next += 1
     match step {
       :markup(markup) => page.add_markup(markup)
