@@ -1,7 +1,7 @@
 // What a plan means: the page that it gives for a record, with no size limit. This is only for
 // proofs, and shares nothing with the renderer but its types.
 
-part proofs/draft
+part proofs/draft, proofs/job_names
 
 import ./escaped { escaped }
 import ./plan { Plan, Step, When }
