@@ -77,6 +77,9 @@ pub fn Context.follow_blank(edit self, schemes: Schemes) -> Escaping fails Reaso
 }
 
 pub fn Context.meet(self, other: Context) -> Context? {
+  claim (result is not none) == @is_same_as(other)
+  claim if result is some(both) { both.stands_for(self) and both.stands_for(other) }
+
   if @enclosures != other.enclosures { return none }
   Context { ..self, place: try @place.meet(other.place), tracking: @tracking.meet(other.tracking) }
 }

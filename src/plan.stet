@@ -1,7 +1,7 @@
 // A compiled template, which is a list of steps and the markup context that each one starts
 // from. Steps are only added here, so that none goes in without its markup being followed.
 
-import ./context { Context }
+import ./context { Context, a_wider_context_describes_more }
 import ./escape { Escaping }
 import ./refusal { Reason }
 import ./schemes { Schemes }
@@ -91,8 +91,21 @@ pub fn Plan.add_other_branch(edit self, branch: Size) -> Size {
 
 // Makes an earlier jump lead to whatever is added next, if both ways there end in one context.
 pub fn Plan.land(edit self, jump: Size) fails Reason {
+  claim if jump < (old @steps).size {
+    if (old self).context().is_same_as((old @contexts)[jump]) {
+      succeeds
+    } else {
+      fails :branches_differ
+    }
+  }
+
   @check_is_jump(jump)
-  @contexts[@steps.size] = @context().meet(@contexts[jump]) else fail :branches_differ
+  both = @context().meet(@contexts[jump]) else fail :branches_differ
+
+  // The proof is slow without these.
+  proof a_wider_context_describes_more(@context(), both, @schemes.names)
+  proof a_wider_context_describes_more(@contexts[jump], both, @schemes.names)
+  @contexts[@steps.size] = both
   @aim_at_next_step(jump)
 }
 
@@ -104,6 +117,10 @@ pub fn Plan.begin_loop(edit self, take list: Path) -> Size {
 
 // Ends the loop that was begun at `begin`, if its body can follow itself.
 pub fn Plan.end_loop(edit self, begin: Size) fails Reason | LoopLosesTrack {
+  claim if succeeds and begin < (old @steps).size {
+    (old self).context().is_same_as((old @contexts)[begin + 1])
+  }
+
   @check_is_jump(begin)
   if not @contexts[begin + 1].covers(@context()) { fail Reason.loop_changes_context }
   if not @contexts[begin + 1].tracking.covers(@context().tracking) { fail LoopLosesTrack {} }

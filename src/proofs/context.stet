@@ -26,6 +26,24 @@ pub spec fn Context.describes(self, reader: Reader, approved: [List<u8>]) -> Boo
         and tree.current == "noscript"))
 }
 
+// What NOTES.md counts as one markup context.
+pub spec fn Context.is_same_as(self, other: Context) -> Bool {
+  @enclosures == other.enclosures and in_outline(@place) == in_outline(other.place)
+}
+
+// Anywhere between the attributes of one tag is the same, and so is any point of one link after its
+// very start.
+spec fn in_outline(place: Place) -> Place {
+  match place {
+    :tag_name(_, _) | :needs_gap(_) | :attribute_name(_, _) | :after_attribute_name(_, _) =>
+      place.unquoted_tag().map(tag => Place.in_tag(tag)) else place
+    :quoted_value(tag, quote, :link_settled) => :quoted_value(tag, quote, :link_undecided)
+    :quoted_value(tag, quote, :link_start(start)) if start.size > 0 =>
+      :quoted_value(tag, quote, :link_undecided)
+    else => place
+  }
+}
+
 // The next three say that every reader which one context describes ends up as the other describes.
 pub spec fn Context.leads_by_markup(
   self,
@@ -59,6 +77,14 @@ pub spec fn Context.leads_by_jump(self, next: Context, approved: [List<u8>]) -> 
   every reader: Reader {
     if @describes(reader, approved) { next.describes(reader, approved) }
   }
+}
+
+pub spec fn Context.stands_for(self, other: Context) -> Bool {
+  @covers(other) and @tracking.covers(other.tracking)
+}
+
+pub proof fn a_wider_context_describes_more(narrow: Context, wide: Context, approved: [List<u8>]) {
+  claim if wide.stands_for(narrow) { narrow.leads_by_jump(wide, approved) }
 }
 
 spec fn tracks(tracking: Tracking, tree: Tree) -> Bool {
