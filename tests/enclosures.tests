@@ -15,6 +15,7 @@ test "raw text that a browser may read as markup is refused" {
     `<title><a href="</title>{{v}}">`,
     `<textarea><script></textarea>{{v}}</script>`,
     `<style><!--</style><a title="--><p onclick='{{v}}'>">`,
+    `<title><?</title><a title="><p onclick='{{v}}'>">`,
     `<script></a></script>`,
     `<script></scripts></script>`,
   )
