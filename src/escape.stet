@@ -78,12 +78,10 @@ fn add_valid_text(edit page: List<u8>, text: [u8]) {
     next = at + text[at..].find_in_or_end(special_in_text)
     page.extend(text[at..next])
     proof plain_text_is_kept(text[at..next])
-    proof flat_map_join(text[..at], text[at..next], in_text)
     prove page == old page + text[..next].flat_map(in_text)
     if next == text.size { return }
 
     page.extend(text_in_place_of(text[next]))
-    prove text_in_place_of(text[next]).bytes == in_text(text[next])
     at = next + 1
   }
 }
@@ -156,8 +154,6 @@ fn add_encoded(edit page: List<u8>, bytes: [u8], kept: AsciiSet) {
   claim every i in (old page).size..page.size { is_encoding_of(page[i], bytes, kept) }
 
   for byte in bytes {
-    invariant every i in (old page).size..page.size { is_encoding_of(page[i], bytes, kept) }
-
     if not kept.has(byte) {
       page.extend(['%', hex_digit(byte >> 4), hex_digit(byte & 15)])
     } else if byte == '&' {

@@ -80,10 +80,11 @@ pub proof fn each_step_leaves_less_work(before: Draft, plan: Plan, record: [Fiel
   claim if after.fault is none { after.work_left(plan.steps) < before.work_left(plan.steps) }
 
   (steps, at, depth) = (plan.steps, before.next, before.loops.size)
-  prove nests_at(steps, at)
   if steps[at] is :jump(when, to) {
     if when is :another_item {
       jumping_back_adds_little(steps, at, to, depth)
+
+      // Going back costs less than the pass that it uses up.
       prove work_from(steps, to) < work_from(steps, at) + work_of_pass(steps, depth)
     } else {
       jumping_ahead_saves_work(steps, at + 1, to)

@@ -45,7 +45,4 @@ proof fn a_link_is_escaped_in_two_parts(link: [u8], approved: [List<u8>]) {
     } else {
       link[..end].flat_map(in_first_segment) + link[end..].flat_map(in_whole_link)
     }
-
-  prove end == (link.find_where(byte => byte is ':' | '/' | '?' | '#') else link.size)
-  escaping_never_shortens(link[..end])
 }

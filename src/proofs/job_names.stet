@@ -60,9 +60,9 @@ proof fn alike_inside(a: Value, b: Value, names: [Text]) {
   claim are_found_alike(inside(a, names), inside(b, names))
 
   if names.first() is some(name) and a is :record(fields) and b is :record(others) {
-    found = fields.find_where(field => field.name == name)
-    prove found == others.find_where(field => field.name == name)
-    if found is some(at) { alike_inside(fields[at].value, others[at].value, names[1..]) }
+    if fields.find_where(field => field.name == name) is some(at) {
+      alike_inside(fields[at].value, others[at].value, names[1..])
+    }
   }
 }
 

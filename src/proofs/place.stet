@@ -114,7 +114,7 @@ spec fn comment_state(part: CommentPart) -> State {
   }
 }
 
-pub proof fn inert_bytes_stay_put(browser: Browser, written: [u8], approved: [List<u8>]) {
+proof fn inert_bytes_stay_put(browser: Browser, written: [u8], approved: [List<u8>]) {
   require browser.allows_blank(), every byte in written { is_inert(byte) }
   require if browser.state is :quoted_value(quote) { quote is '"' | '\'' }
   claim browser.after_blank(written, approved) == Browser {
@@ -145,6 +145,8 @@ pub proof fn blanks_are_harmless(
     }
   } by {
     inert_bytes_stay_put(browser, written, approved)
+
+    // A value can't undo a scheme that was settled before it.
     a_verdict_is_final(browser.value, written, approved)
   }
 }
