@@ -4,6 +4,7 @@
 - **Which schemes are approved?** The spec doesn't say, so the caller lists them when it compiles a template. `javascript`, `vbscript` and `data` can't be approved, since a blank in such a link is a blank inside a script.
 - **What becomes of a link with an unapproved scheme?** It's written as `#blocked`, and the page still renders. Failing the page would let anyone take it down by naming a job.
 - **Is `<input {{if on}}checked{{end}}>` two different contexts?** We say no, as both branches end between the attributes of one tag. The template is refused if what follows could continue the name or give it a value. Likewise, two branches may end at different points of one link, unless only one of them is at its very start.
+- **May a script hold `a<b` after HTML inside SVG?** We say no, even if that HTML is well nested, since it takes a whole tree builder to know that the `</svg>` wasn't ignored. Write `a < b`, or put the script first.
 
 ## Rules that must always hold
 1. A supplied value never opens a tag or ends an attribute.
@@ -24,5 +25,7 @@
 - Compiling has its own size limit, which the caller sets. A fragment counts toward it at each use.
 - `<plaintext>`, CDATA sections and `<!-` in a script are refused, as their ends are hard to find.
 - Inside `<svg>`, `<math>`, `<select>`, `<template>` and `<noscript>`, a script, style, title or textarea can't hold anything that looks like a tag, so write `a < b` there. Inside `<noscript>`, an attribute or a comment can't hold `<`. Those five elements have to nest, and `<svg/>` counts as left open.
-- After `<frameset>`, no raw element but `<noframes>` can hold anything that looks like a tag.
-- Nor can any raw element, for the rest of the template, once a browser may still be inside one of those five after its end tag. That's after a tag inside `<foreignObject>`, `<desc>`, `<mi>`, `<mo>`, `<mn>`, `<ms>`, `<mtext>` or `<annotation-xml>` (`<desc/>` counts as left open), or a `<frameset>` in just one branch. If any of these or a `<frameset>` is in a loop, it holds for the whole template.
+- The same goes for raw text after `<frameset>`, apart from that of `<noframes>`. If the `<frameset>` is in just one branch, `<noframes>` isn't let off.
+- It also goes for the rest of the template once, inside one of those five, a `<foreignObject>`, `<desc>`, `<mi>`, `<mo>`, `<mn>`, `<ms>`, `<mtext>` or `<annotation-xml>` is followed by any tag but its own end tag, or is left open by just one branch. `<desc/>` counts as left open.
+- If either of those last two rules first comes into force in a loop, the whole template is held to it, `<noframes>` included.
+- Branches that choose a tag's name, as in `<{{if a}}b{{else}}i{{end}}>`, have to choose names that are treated alike. Each raw element, and each one that's named in these rules, is only like itself.
