@@ -71,7 +71,7 @@ Escaping doesn't decide where a link leads. A whole link may name any host, and 
 Those are about a model of a browser. src/browser.stet is the HTML standard's tokenizer, with its own lists of the tags and attributes that matter. src/tree.stet says when a browser may or may not take an element as raw text, as in `<svg>`, `<select>` or `<noscript>`, or after `<frameset>`, and the proof covers every such choice. The model reads the page as a whole UTF-8 document, and not as a piece of another.
 
 **A page that fits is rendered.** For every compiled template, record and limit, unless memory or time runs out:
-- Rendering finishes, and doesn't panic.
+- Rendering finishes, and doesn't panic. The one exception is a record that's nested so deeply that taking it from C uses up the stack, which no text in it can cause.
 - If the whole page fits, you get exactly that page, and if it doesn't you get `too_large`. An error carries none of the page, which its type ensures.
 - `too_large` means that the page outgrew the limit, and any other error means that the field it names was reached, and was missing or of the wrong kind.
 - If a record has a page, changing the bytes of its texts can cause no error but `too_large`. Making a text empty, or no longer empty, can choose another branch, whose fields have to be there.

@@ -33,7 +33,8 @@ export fn compile(source: [u8], fragments: [Fragment], schemes: [[u8]], size_lim
 
 // Returns the whole page, in UTF-8 and at most `size_limit` bytes long, or fails with none of it.
 export fn Template.render(self, record: [Field], size_limit: u64) -> List<u8> fails RenderError {
-  claim never panics
+  // Taking a record from C uses stack for each level of it. The renderer's claim has no exception.
+  claim never panics except ["deep values"]
   claim terminates
   claim if succeeds { result.size <= size_limit }
   claim if succeeds { is_page(result, @plan, record) }
