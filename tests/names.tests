@@ -25,6 +25,35 @@ test "a list of links may not have a blank" {
   expect compiled("<img {attribute}='{blank}'>") fails Refusal { reason: :blank_in_link_list, .. }
 }
 
+// A value of `url(http://a.example/)` in any of these is a link that a browser may fetch.
+test "an attribute whose CSS can hold a link may not have a blank" {
+  attribute = in_either_case(
+    each(
+      "fill",
+      "stroke",
+      "filter",
+      "mask",
+      "clip-path",
+      "marker-start",
+      "marker-mid",
+      "marker-end",
+      "cursor",
+    )
+  )
+  value = each("{blank}", "url({blank})")
+  expect compiled("<svg><path {attribute}='{value}'/></svg>") fails Refusal {
+    reason: :blank_in_style,
+    ..,
+  }
+
+  expect compiled("<svg><path {attribute}='url(#a)'/></svg>") succeeds
+}
+
+test "a value may still choose a shape's color" {
+  source = `<svg><rect fill="currentColor" color="{{v}}"/></svg>`
+  expect page(source, [text("v", "#00ffff")]) == source.replace(blank, "#00ffff")
+}
+
 test "an unapproved scheme is blocked in every attribute that holds a link" {
   attribute = in_either_case(
     each(
