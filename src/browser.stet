@@ -85,7 +85,22 @@ pub spec fn controls_page(tag: [u8]) -> Bool {
 pub spec fn holds_code(attribute: [u8]) -> Bool {
   (attribute.size >= 2 and attribute[0] == 'o' and attribute[1] == 'n')
     or attribute == "srcdoc"
-    or attribute == "style"
+    or holds_css_with_links(attribute)
+}
+
+// A browser reads these as CSS in which `url(…)` is a link. All but the first are presentation
+// attributes of SVG 2, and they're all of those whose grammar has a <url>.
+spec fn holds_css_with_links(attribute: [u8]) -> Bool {
+  attribute == "style"
+    or attribute == "clip-path"
+    or attribute == "cursor"
+    or attribute == "fill"
+    or attribute == "filter"
+    or attribute == "marker-end"
+    or attribute == "marker-mid"
+    or attribute == "marker-start"
+    or attribute == "mask"
+    or attribute == "stroke"
 }
 
 pub spec fn holds_link(attribute: [u8]) -> Bool {
