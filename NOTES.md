@@ -5,6 +5,7 @@
 - **What becomes of a link with an unapproved scheme?** It's written as `#blocked`, and the page still renders. Failing the page would let anyone take it down by naming a job.
 - **Is `<input {{if on}}checked{{end}}>` two different contexts?** We say no, as both branches end between the attributes of one tag. The template is refused if what follows could continue the name or give it a value. Likewise, two branches may end at different points of one link, unless only one of them is at its very start.
 - **May a script hold `a<b` after HTML inside SVG?** We say no, even if that HTML is well nested, since it takes a whole tree builder to know that the `</svg>` wasn't ignored. Write `a < b`, or put the script first.
+- **May a value be a shape's `fill` or `stroke`?** We say no, as with a style, since `url(…)` there is a link with any scheme. That also refuses `fill="url(#{{id}})"`, and an attribute of the same name outside SVG. The alternative is a fourth escaping, for CSS.
 
 ## Rules that must always hold
 1. A supplied value never opens a tag or ends an attribute.

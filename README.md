@@ -57,6 +57,7 @@ A value is text, a number, a flag, a list or a record.
 | At the start of a link: `href="{{url}}"` | Kept if it's relative or has a scheme that you approved, and otherwise written as `#blocked`. |
 | Later in a link: `href="/jobs/{{name}}"` | Percent-encoded. |
 | In a script, an `on…` handler, `srcdoc`, a style, a comment, `srcset`, a name or an unquoted attribute | Refused when you compile. |
+| In `fill`, `stroke`, `filter`, `mask`, `clip-path`, `cursor` or `marker-…`, where SVG takes `url(…)` as a link | Refused when you compile. For a color, write `fill="currentColor" color="{{ink}}"`. |
 | In a tag that controls the page, such as `<base>`, `<meta>`, `<link>` or `<object>`, or after an unapproved scheme | Refused when you compile. |
 
 A template is also refused if two branches end in different markup contexts, or a loop's body ends in another context than it began in. In and after a few elements, such as `<svg>`, a browser may read the inside of a `<script>` or `<textarea>` as markup, so nothing there may look like a tag. NOTES.md says where.

@@ -80,6 +80,11 @@ pub fn attribute_named(name: [u8]) -> Attribute {
     "srcset" | "imagesrcset" | "ping" | "attributionsrc" => :link_list
     "srcdoc" => :script
     "style" => :style
+
+    // In SVG these hold CSS, in which `url(…)` is a link.
+    "fill" | "stroke" | "filter" | "mask" | "clip-path" | "cursor" => :style
+    "marker-start" | "marker-mid" | "marker-end" => :style
+
     else => :ordinary
   }
 }

@@ -15,7 +15,7 @@ pub table Reason        | message: Str {
   unfinished_markup     | "the template ends inside a tag, a comment or an element such as <script>"
   bad_scheme            | "an approved scheme has to be a bare name, and not javascript, vbscript or data"
   blank_in_script       | "a blank can't be in a script, an event handler or srcdoc"
-  blank_in_style        | "a blank can't be in a style"
+  blank_in_style        | "a blank can't be in a style, or in an attribute such as fill that can hold a url()"
   blank_in_raw_text     | "a blank can't be in an element whose text has no escapes"
   blank_in_comment      | "a blank can't be in a comment or a doctype"
   blank_in_tag          | "a blank in a tag has to be inside an attribute's quotes"
