@@ -1,6 +1,6 @@
 import /src/compiler { Fragment }
 import /src/refusal { Refusal }
-import /src/values { Value }
+import /src/values { RenderError, Value }
 import /stencil { compile }
 import ./helpers { compiled, list, page, record, text }
 
@@ -50,6 +50,22 @@ test "arguments give values other names, only inside the fragment" {
   job = [text("name", "memo")]
   values = [text("a", "1"), text("b", "2"), record("job", job)]
   expect page(`{{use pair a=b b=a}}{{use name of=job}}{{a}}`, values, fragments) == "(2 1)(memo 2)1"
+}
+
+test "an error names the field that was passed to a fragment" {
+  fragments = [fragment("head", `{{title}}`)]
+  expect page(
+    `{{use head title=printer}}`,
+    [text("title", "a")],
+    fragments,
+  ) fails RenderError.missing_field("printer")
+
+  jobs = [Value.record([list("name", [])])]
+  expect page(
+    `{{for job in jobs}}{{use head title=job.name}}{{end}}`,
+    [list("jobs", jobs)],
+    fragments,
+  ) fails RenderError.wrong_kind("job.name")
 }
 
 test "a block ends in the source that began it" {
