@@ -80,7 +80,13 @@ fn source_of(nodes: [Node], edit fragments: List<Text>) -> Text {
 }
 
 // An argument that names nothing has no value, which is an error only once it's used.
-data Named { name: Text, value: Value? }
+data Named { name: Text, value: Value?, passed_from: Text? = none }
+
+// An error names a field of the record or of a loop's item, and never a fragment's argument.
+fn Name.as_reported(self, scope: [Named]) -> Text {
+  named = scope.last_where(each => each.name == @first) else return @written()
+  Name { ..self, first: named.passed_from else @first }.written()
+}
 
 fn found(name: Name, scope: [Named]) -> Value? {
   from scope
@@ -97,24 +103,29 @@ fn page_of(nodes: [Node], scope: [Named]) -> Text fails RenderError {
     match node {
       :markup(markup) => page += markup
       :blank(name) => {
-        value = found(name, scope) else fail :missing_field(name.written())
-        :text(bytes) = value else fail :wrong_kind(name.written())
+        value = found(name, scope) else fail :missing_field(name.as_reported(scope))
+        :text(bytes) = value else fail :wrong_kind(name.as_reported(scope))
         page += bytes.utf8_lossy()
       }
       :choice(name, is_negated, first, second) => {
-        value = found(name, scope) else fail :missing_field(name.written())
+        value = found(name, scope) else fail :missing_field(name.as_reported(scope))
         is_empty = value is :text([]) | :list([])
         page += page_of(if is_empty == is_negated { first } else { second }, scope)
       }
       :repeat(item, name, body) => {
-        value = found(name, scope) else fail :missing_field(name.written())
-        :list(items) = value else fail :wrong_kind(name.written())
+        value = found(name, scope) else fail :missing_field(name.as_reported(scope))
+        :list(items) = value else fail :wrong_kind(name.as_reported(scope))
         for each in items {
           page += page_of(body, scope + [Named { name: item, value: each }])
         }
       }
       :fragment(arguments, body) => {
-        added = arguments.map(((to, name)) => Named { name: to, value: found(name, scope) })
+        added = arguments.map(((to, name)) => Named {
+          name: to,
+          value: found(name, scope),
+          passed_from: name.as_reported(scope),
+        })
+
         page += page_of(body, scope + added)
       }
     }
