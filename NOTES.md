@@ -21,6 +21,7 @@
 - After a blank near the start of a link, the template needs a `/`, `?` or `#` before any `:` or `&`, which could otherwise finish a scheme.
 - A page exactly at its size limit is allowed.
 - A missing field is an error once it's reached, even in a condition. Of two fields with one name, the first is used.
+- An error inside a fragment names the field that was passed to it, so for `{{use link to=job.url}}` it says `job.url` and not `to`.
 - A template has to be UTF-8, and has to end in text.
 - A fragment can't use itself, and a block has to end in the source that began it. A fragment that's never used is only checked for UTF-8 and a repeated name.
 - Compiling has its own size limit, which the caller sets. A fragment counts toward it at each use.

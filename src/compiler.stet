@@ -5,7 +5,7 @@ import ./plan { BadMarkup, LoopLosesTrack, Plan }
 import ./refusal { Reason, Refusal }
 import ./schemes { Schemes }
 import ./syntax { Argument, Dotted, Piece, first_piece }
-import ./values { Origin, Path }
+import ./values { Path }
 
 // A piece of source that templates can share, by `{{use name}}`.
 pub data Fragment { name: [u8], source: [u8] }
@@ -16,7 +16,7 @@ type Block { kind: BlockKind, jump: Size, opened_at: Size }
 type BlockKind = first_branch | second_branch | loop_body(outer_depth: Size)
 
 // A name for a loop's item or a fragment's argument.
-type Binding { name: Text, origin: Origin, fields: List<Text> }
+type Binding { name: Text, path: Path }
 
 // The template or a fragment, partway through being read. A block has to end in the source that
 // began it. `outer_bindings` counts those that outlast this source.
@@ -135,7 +135,8 @@ fn Compiler.add(edit self, piece: Piece, edit blocks: List<Block>, at: Size)
     :begin_for(item, list) => {
       jump = @plan.begin_loop(@path_of(list))
       blocks.push(Block { kind: :loop_body(@loop_depth), jump, opened_at: at })
-      @bindings.push(Binding { name: item, origin: :loop_item(@loop_depth), fields: [] })
+      path = Path { origin: :loop_item(@loop_depth), fields: [], written: item }
+      @bindings.push(Binding { name: item, path })
       @loop_depth += 1
     }
     :otherwise => {
@@ -160,15 +161,15 @@ fn Compiler.add(edit self, piece: Piece, edit blocks: List<Block>, at: Size)
 }
 
 fn Compiler.binding_of(self, argument: Argument) -> Binding {
-  path = @path_of(argument.value)
-  Binding { name: argument.name, origin: path.origin, fields: path.fields }
+  Binding { name: argument.name, path: @path_of(argument.value) }
 }
 
 fn Compiler.path_of(self, name: Dotted) -> Path {
-  all = [name.first] + name.fields
-  written = all.join(".")
-  match @bindings.last_where(binding => binding.name == name.first) {
-    some(binding) => Path { origin: binding.origin, fields: binding.fields + name.fields, written }
-    none => Path { origin: :record, fields: all, written }
+  start = match @bindings.last_where(binding => binding.name == name.first) {
+    some(binding) => binding.path
+    none => Path { origin: :record, fields: [name.first], written: name.first }
   }
+
+  written = ([start.written] + name.fields).join(".")
+  Path { origin: start.origin, fields: start.fields + name.fields, written }
 }

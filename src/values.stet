@@ -17,7 +17,8 @@ pub fn Value.is_true(self) -> Bool {
   }
 }
 
-// Where a template finds a value. `written` is how the template spells that, for error messages.
+// Where a template finds a value. `written` is how the template spells that, for error messages,
+// with each of a fragment's arguments replaced by what was passed for it.
 pub data Path { origin: Origin, fields: List<Text>, written: Text }
 
 // The page's record, or the current item of one of the running loops, where 0 is the outermost.
