@@ -158,7 +158,7 @@ test "no value changes the markup of any template that's accepted" (seed: u32) {
 
 // Returns why the template doesn't render, or none if it gives a page in UTF-8.
 fn error_for(template: Template, value: [u8]) -> RenderError? {
-  bytes = template.render([text("v", value)], 1_000_000) catch error { return error }
+  bytes = template.render([text("v", value)], u64.max_value()) catch error { return error }
   if bytes.utf8() is none { panic("a page is always UTF-8") }
   none
 }
@@ -176,3 +176,6 @@ test "any source is compiled or refused, and any bytes render if letters do" (
 }
 
 expect error_for(compiled(`{{0}}`), "") == RenderError.missing_field("0")
+
+// Escaping makes this page three times as large as one of letters.
+expect error_for(compiled(`{{v}}`.repeat(151)), List.filled(2299, u8(0))) == none
