@@ -38,7 +38,11 @@ int main(void) {
   stencil_drop_U8List(&page.ok);
 }
 ```
-Serve the page as `text/html; charset=utf-8`. It has no zero byte after it. Threads may share a compiled template. Running out of memory, or passing a record that contains itself, aborts the process unless the call is inside `stencil_TRY`.
+Serve the page as `text/html; charset=utf-8`. It has no zero byte after it. Threads may share a compiled template.
+
+Leave `stencil_stet_stack` bytes of stack for each call. A thread with 128 KB has enough, and one with 64 KB can't render even a flat record. Running out of stack or memory, or passing a record that contains itself or a value with no valid `kind`, aborts the process unless the call is inside `stencil_TRY`.
+
+Each render first checks the whole record, even what the template doesn't use, and a list that many rows share is checked once for each row. `size_limit` doesn't bound that work.
 
 ## Templates
 A value is text, a number, a flag, a list or a record.

@@ -128,15 +128,28 @@ static void *use_deep_template(void *unused) {
   return unused;
 }
 
-static void test_nesting_needs_no_stack(void) {
+static void run_on_stack(size_t size, void *(*run)(void *)) {
   pthread_attr_t attributes;
   pthread_t thread;
   EXPECT(pthread_attr_init(&attributes) == 0);
-  EXPECT(pthread_attr_setstacksize(&attributes, 256 << 10) == 0);
-  EXPECT(pthread_create(&thread, &attributes, use_deep_template, NULL) == 0);
+  EXPECT(pthread_attr_setstacksize(&attributes, size) == 0);
+  EXPECT(pthread_create(&thread, &attributes, run, NULL) == 0);
   EXPECT(pthread_join(thread, NULL) == 0);
   pthread_attr_destroy(&attributes);
 }
+
+static void test_nesting_needs_no_stack(void) { run_on_stack(256 << 10, use_deep_template); }
+
+static void *render_a_job(void *unused) {
+  stencil_Field name = stencil_field("name", stencil_text("<"));
+  stencil_Value job = stencil_record(&name, 1);
+  stencil_Template page = compiled("{{for job in v}}{{job.name}}{{end}}");
+  expect_page(&page, stencil_list(&job, 1), "&lt;");
+  stencil_drop_Template(&page);
+  return unused;
+}
+
+static void test_the_stack_that_the_readme_asks_for(void) { run_on_stack(128 << 10, render_a_job); }
 
 static void test_a_million_items(void) {
   enum { COUNT = 1000000 };
@@ -181,6 +194,7 @@ int main(void) {
   test_errors_describe_themselves();
   test_threads_share_a_template();
   test_nesting_needs_no_stack();
+  test_the_stack_that_the_readme_asks_for();
   test_a_million_items();
   test_a_huge_value_is_not_copied();
   puts("library_test: passed");
