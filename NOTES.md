@@ -4,6 +4,8 @@
 - **Which schemes are approved?** The spec doesn't say, so the caller lists them when it compiles a template. `javascript`, `vbscript` and `data` can't be approved, since a blank in such a link is a blank inside a script.
 - **What becomes of a link with an unapproved scheme?** It's written as `#blocked`, and the page still renders. Failing the page would let anyone take it down by naming a job.
 - **Is `<input {{if on}}checked{{end}}>` two different contexts?** We say no, as both branches end between the attributes of one tag. The template is refused if what follows could continue the name or give it a value. Likewise, two branches may end at different points of one link, unless only one of them is at its very start.
+- **May just one branch write a link with an unapproved scheme?** We say no, as a blank could follow only the other, so `href="{{if a}}{{url}}{{else}}mailto:help{{end}}"` is refused unless `mailto` is approved. Put the quotes inside the branches. The alternative is to accept it, and refuse only a later blank.
+- **May a loop end in an attribute's name if it didn't begin in one?** We say no, so `<option value="a"{{for x in xs}} selected{{end}}>` is refused as `loop_changes_context`, though it's safe and the same `if` is accepted. End the body with a space. The alternative is to compile such a body twice.
 - **May a script hold `a<b` after HTML inside SVG?** We say no, even if that HTML is well nested, since it takes a whole tree builder to know that the `</svg>` wasn't ignored. Write `a < b`, or put the script first.
 - **May a value be a shape's `fill` or `stroke`?** We say no, as with a style, since `url(…)` there is a link with any scheme. That also refuses `fill="url(#{{id}})"`, and an attribute of the same name outside SVG. The alternative is a fourth escaping, for CSS.
 
@@ -18,7 +20,8 @@
 ## Other rules
 - In text and ordinary attributes, invalid UTF-8 and ASCII control characters other than tab, line feed and carriage return become U+FFFD. In links they're percent-encoded.
 - A whole link counts as having a scheme if a colon comes before any `/`, `?` or `#`, so `a b:c` is blocked too.
-- After a blank near the start of a link, the template needs a `/`, `?` or `#` before any `:` or `&`, which could otherwise finish a scheme.
+- An unquoted attribute value is a context of its own, so `<td {{if a}}colspan=2{{end}}>` needs quotes around the 2.
+- After a blank, a loop or a choice near the start of a link, the template needs a `/`, `?` or `#` before any `:` or `&`, which could otherwise finish a scheme.
 - A page exactly at its size limit is allowed.
 - A missing field is an error once it's reached, even in a condition. Of two fields with one name, the first is used.
 - An error inside a fragment names the field that was passed to it, so for `{{use link to=job.url}}` it says `job.url` and not `to`.

@@ -73,6 +73,21 @@ test "branches may choose a link, but can't spell a scheme" {
   }
 }
 
+test "branches may choose a link with an unapproved scheme only if they also close it" {
+  expect compiled(`<a href="{{if a}}{{v}}{{else}}mailto:b{{end}}">`) fails Refusal {
+    reason: :branches_differ,
+    ..,
+  }
+
+  expect page(`<a href={{if a}}"{{v}}"{{else}}"mailto:b"{{end}}>`, [flag("a", false)])
+    == `<a href="mailto:b">`
+}
+
+test "an unquoted value is a context of its own" {
+  expect compiled(`<td {{if a}}colspan=2{{end}}>`) fails Refusal { reason: :branches_differ, .. }
+  expect compiled(`<td {{if a}}colspan="2"{{end}}>`) succeeds
+}
+
 test "a script may have a condition, but no blank in either branch" {
   expect page(`<script>{{if a}}go(){{end}}</script>`, [flag("a", true)]) == "<script>go()</script>"
   expect compiled(`<script>{{if a}}{{else}}{{v}}{{end}}</script>`) fails Refusal {

@@ -53,6 +53,16 @@ test "a loop whose body ends in another context is refused" {
   expect compiled(source) fails Refusal { reason: :loop_changes_context, .. }
 }
 
+test "a loop that begins after an attribute's value can't end in a name" {
+  expect compiled(`<option value="a"{{for v in vs}} selected{{end}}>`) fails Refusal {
+    reason: :loop_changes_context,
+    ..,
+  }
+
+  expect page(`<option value="a" {{for v in vs}}selected {{end}}>`, [list("vs", [:number(1)])])
+    == `<option value="a" selected >`
+}
+
 test "a loop has to be well formed" {
   expect compiled(`{{for a in b}}{{else}}{{end}}`) fails Refusal { reason: :stray_directive, .. }
   expect compiled(`{{for a in b}}`) fails Refusal { reason: :unclosed_block, .. }

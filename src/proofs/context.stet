@@ -32,7 +32,7 @@ pub spec fn Context.is_same_as(self, other: Context) -> Bool {
 }
 
 // Anywhere between the attributes of one tag is the same, and so is any point of one link after its
-// very start.
+// very start, as long as it's still open to blanks.
 spec fn in_outline(place: Place) -> Place {
   match place {
     :tag_name(_, _) | :needs_gap(_) | :attribute_name(_, _) | :after_attribute_name(_, _) =>
