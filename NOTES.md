@@ -8,6 +8,8 @@
 - **May a loop end in an attribute's name if it didn't begin in one?** We say no, so `<option value="a"{{for x in xs}} selected{{end}}>` is refused as `loop_changes_context`, though it's safe and the same `if` is accepted. End the body with a space. The alternative is to compile such a body twice.
 - **May a script hold `a<b` after HTML inside SVG?** We say no, even if that HTML is well nested, since it takes a whole tree builder to know that the `</svg>` wasn't ignored. Write `a < b`, or put the script first.
 - **May a value be a shape's `fill` or `stroke`?** We say no, as with a style, since `url(…)` there is a link with any scheme. That also refuses `fill="url(#{{id}})"`, and an attribute of the same name outside SVG. The alternative is a fourth escaping, for CSS.
+- **May a value send a link to another host without naming a scheme?** We say yes, as the spec limits only schemes. So `//host` is kept, and on an `http` page it's an `http` link. An empty value makes one of `/{{a}}/{{b}}` too. The alternative is to block the first and refuse the second.
+- **May a blank follow a bare `&`?** We say yes, since `?a=1&{{key}}=2` is common, and no rule below is broken. But a browser reads a key of `copy_count` as `©_count`. The alternative is to refuse the template.
 
 ## Rules that must always hold
 1. A supplied value never opens a tag or ends an attribute.
@@ -27,7 +29,7 @@
 - An error inside a fragment names the field that was passed to it, so for `{{use link to=job.url}}` it says `job.url` and not `to`.
 - A template has to be UTF-8, and has to end in text.
 - A fragment can't use itself, and a block has to end in the source that began it. A fragment that's never used is only checked for UTF-8 and a repeated name.
-- Compiling has its own size limit, which the caller sets. A fragment counts toward it at each use.
+- Compiling has its own size limit, which the caller sets. A fragment counts toward it at each use. It doesn't bound time or memory, which can grow with the square of an odd template's size, as when thousands of `<svg>` are left open.
 - `<plaintext>`, CDATA sections and `<!-` in a script are refused, as their ends are hard to find.
 - Inside `<svg>`, `<math>`, `<select>`, `<template>` and `<noscript>`, a script, style, title or textarea can't hold anything that looks like a tag, so write `a < b` there. Inside `<noscript>`, an attribute or a comment can't hold `<`. Those five elements have to nest, and `<svg/>` counts as left open.
 - The same goes for raw text after `<frameset>`, apart from that of `<noframes>`. If the `<frameset>` is in just one branch, `<noframes>` isn't let off.

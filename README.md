@@ -66,24 +66,28 @@ A value is text, a number, a flag, a list or a record.
 
 A template is also refused if two branches end in different markup contexts, or a loop's body ends in another context than it began in. In and after a few elements, such as `<svg>`, a browser may read the inside of a `<script>` or `<textarea>` as markup, so nothing there may look like a tag. NOTES.md says where.
 
-Escaping doesn't decide where a link leads. A whole link may name any host, and a part of a path may be `..` or empty, so put strangers' text in the query. An attribute that only your own scripts treat as code or as a link counts as ordinary.
+Escaping doesn't decide where a link leads. A whole link may name any host, and `//host` counts as relative, so it gets the page's own scheme even if you didn't approve that. A part of a path may be `..` or empty, and `/{{a}}/{{b}}` leads to the host `b` if `a` is empty. So put strangers' text in the query.
+
+An attribute that src/names.stet doesn't list counts as ordinary. That includes `sandbox`, `id`, and any that your own scripts treat as code or as a link.
+
+Write `&amp;` and not a bare `&` before a blank, or a browser may join the two, and show `R&{{name}}` as `R©.pdf` for `copy.pdf`. Begin a `<pre>` or a `<textarea>` with a line feed, since a browser drops the first one, even if it's a value's.
 
 ## What's proved
 **A value does no harm.** For every template that compiles and every record that it renders, whichever branches are taken:
 - No value opens a tag, ends an attribute, or lands in a script, an event handler, a style, a list of links or a tag that controls the page.
-- No link with a value in it has a scheme that you didn't approve.
+- Every link with a value in it is relative, or has a scheme that you approved.
 
-Those are about a model of a browser. src/browser.stet is the HTML standard's tokenizer, with its own lists of the tags and attributes that matter. src/tree.stet says when a browser may or may not take an element as raw text, as in `<svg>`, `<select>` or `<noscript>`, or after `<frameset>`, and the proof covers every such choice. The model reads the page as a whole UTF-8 document, and not as a piece of another.
+Those are about a model of a browser. src/browser.stet is the HTML standard's tokenizer, with its own lists of the tags and attributes that matter. Nothing is proved about a link or a script in an attribute that those lists leave out. src/tree.stet says when a browser may or may not take an element as raw text, as in `<svg>`, `<select>` or `<noscript>`, or after `<frameset>`, and the proof covers every such choice. The model reads the page as a whole UTF-8 document, and not as a piece of another.
 
 **A page that fits is rendered.** For every compiled template, record and limit, unless memory or time runs out:
-- Rendering finishes, and doesn't panic. The one exception is a record that's nested so deeply that taking it from C uses up the stack, which no text in it can cause.
+- Rendering finishes, and doesn't panic. That leaves out taking the record from C, which stops the call if a value is malformed or the stack is too small for the record's depth. No text in it can cause either.
 - If the whole page fits, you get exactly that page, and if it doesn't you get `too_large`. An error carries none of the page, which its type ensures.
-- `too_large` means that the page outgrew the limit, and any other error means that the field it names was reached, and was missing or of the wrong kind.
+- `too_large` means that the page outgrew the limit, and any other error means that a field was reached, and was missing or of the wrong kind.
 - If a record has a page, changing the bytes of its texts can cause no error but `too_large`. Making a text empty, or no longer empty, can choose another branch, whose fields have to be there.
 
-Here "the page" is what src/draft.stet gives for the compiled steps, with each value escaped as src/escaped.stet says. That the steps say what your source does is only tested.
+Here "the page" is what src/draft.stet gives for the compiled steps, with each value escaped as src/escaped.stet says. That the steps say what your source does, and that an error gives the right field's name, is only tested.
 
-**Branches end in one context.** Two branches are joined exactly when they end in the same markup context, as NOTES.md defines that, and a loop is closed only if its body ends in the one it began in. That each `{{end}}` is matched with the right block is only tested.
+**Branches end in one context.** Two branches are joined exactly when they end in the same markup context, as NOTES.md defines that, and a loop is closed only if its body ends in the one it began in. A few loops that do are refused too, as NOTES.md says. That each `{{end}}` is matched with the right block is only tested.
 
 It's also proved that no index or sum in compiling can fail, apart from the count of nested loops, which would have to pass 2^56.
 
@@ -96,4 +100,4 @@ The compiled steps' jumps and loops have to nest (src/flow.stet), which the proo
 - That the model is right. Pages from random templates, with hostile values, are read by an independent tokenizer. Runs of up to six tags, from eleven names and at most four enclosures deep, are read by a cut-down tree builder that we wrote from the standard. No real browser was used.
 - That a page is valid UTF-8.
 - That compiling finishes, and never reaches the four internal checks that would stop the call, of which the one above is the last.
-- The C side: shared templates, small stacks, a million rows and a huge value. test/hosts.sh runs those.
+- The C side: shared templates, a 128 KB stack, a million rows and a huge value. test/hosts.sh runs those.
