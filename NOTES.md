@@ -1,13 +1,6 @@
 # Notes
 
 ## Open questions about the spec
-- **Which schemes are approved?** The spec doesn't say, so the caller lists them when it compiles a template. `javascript`, `vbscript` and `data` can't be approved, since a blank in such a link is a blank inside a script.
-- **What becomes of a link with an unapproved scheme?** It's written as `#blocked`, and the page still renders. Failing the page would let anyone take it down by naming a job.
-- **Is `<input {{if on}}checked{{end}}>` two different contexts?** We say no, as both branches end between the attributes of one tag. The template is refused if what follows could continue the name or give it a value. Likewise, two branches may end at different points of one link, unless only one of them is at its very start.
-- **May just one branch write a link with an unapproved scheme?** We say no, as a blank could follow only the other, so `href="{{if a}}{{url}}{{else}}mailto:help{{end}}"` is refused unless `mailto` is approved. Put the quotes inside the branches. The alternative is to accept it, and refuse only a later blank.
-- **May a loop end in an attribute's name if it didn't begin in one?** We say no, so `<option value="a"{{for x in xs}} selected{{end}}>` is refused as `loop_changes_context`, though it's safe and the same `if` is accepted. End the body with a space. The alternative is to compile such a body twice.
-- **May a script hold `a<b` after HTML inside SVG?** We say no, even if that HTML is well nested, since it takes a whole tree builder to know that the `</svg>` wasn't ignored. Write `a < b`, or put the script first.
-- **May a value be a shape's `fill` or `stroke`?** We say no, as with a style, since `url(…)` there is a link with any scheme. That also refuses `fill="url(#{{id}})"`, and an attribute of the same name outside SVG. The alternative is a fourth escaping, for CSS.
 - **May a value send a link to another host without naming a scheme?** We say yes, as the spec limits only schemes. So `//host` is kept, and on an `http` page it's an `http` link. An empty value makes one of `/{{a}}/{{b}}` too. The alternative is to block the first and refuse the second.
 - **May a blank follow a bare `&`?** We say yes, since `?a=1&{{key}}=2` is common, and no rule below is broken. But a browser reads a key of `copy_count` as `©_count`. The alternative is to refuse the template.
 
@@ -20,6 +13,13 @@
 6. No job name, whatever its bytes, crashes my server or keeps a page that fits from rendering.
 
 ## Other rules
+- The caller lists the approved schemes when it compiles a template. `javascript`, `vbscript` and `data` can't be approved, since a blank in such a link is a blank inside a script.
+- A whole-link value with an unapproved scheme is written as `#blocked`, and the page still renders.
+- `<input {{if on}}checked{{end}}>` is one context, as both branches end between the attributes of one tag. The template is refused if what follows could continue the name or give it a value. Likewise, two branches may end at different points of one link, unless only one of them is at its very start.
+- Just one branch can't write a link with an unapproved scheme, so `href="{{if a}}{{url}}{{else}}mailto:help{{end}}"` is refused unless `mailto` is approved. Put the quotes inside the branches.
+- A loop can't end in an attribute's name unless it began in one, so `<option value="a"{{for x in xs}} selected{{end}}>` is refused as `loop_changes_context`. End the body with a space.
+- A script can't hold `a<b` after HTML inside SVG, even if that HTML is well nested. Write `a < b`, or put the script first.
+- A blank can't be in `fill` or `stroke`, even in `fill="url(#{{id}})"` or outside SVG.
 - In text and ordinary attributes, invalid UTF-8 and ASCII control characters other than tab, line feed and carriage return become U+FFFD. In links they're percent-encoded.
 - A whole link counts as having a scheme if a colon comes before any `/`, `?` or `#`, so `a b:c` is blocked too.
 - An unquoted attribute value is a context of its own, so `<td {{if a}}colspan=2{{end}}>` needs quotes around the 2.
