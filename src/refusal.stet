@@ -28,6 +28,7 @@ pub table Reason        | message: Str {
   ambiguous_markup      | "svg, math, select, template, noscript or frameset can give this < two meanings: escape it"
   misnested_element     | "this isn't the last svg, math, select, template or noscript that was opened"
   unsupported_markup    | "<plaintext> and CDATA sections aren't supported"
+  unlisted_attribute    | "a blank can only be in a link, data-*, aria-* or an attribute that README.md lists"
 }
 
 // `fragment` is empty for the template itself. Lines and columns count from 1, and a column counts
