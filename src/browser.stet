@@ -66,6 +66,10 @@ pub spec fn Browser.allows_blank(self) -> Bool {
   }
 }
 
+pub spec fn Browser.is_in_unknown_attribute(self) -> Bool {
+  @state is :quoted_value(_) and not is_known(@attribute)
+}
+
 // By the attributes of these, a value could load code, restyle or redirect the page, or change a
 // link elsewhere in it.
 pub spec fn controls_page(tag: [u8]) -> Bool {
@@ -124,6 +128,49 @@ pub spec fn holds_link_list(attribute: [u8]) -> Bool {
     or attribute == "imagesrcset"
     or attribute == "ping"
     or attribute == "attributionsrc"
+}
+
+// Any other attribute may mean anything, to a browser or to the page's own scripts.
+pub spec fn is_known(attribute: [u8]) -> Bool {
+  opaque
+
+  holds_link(attribute)
+    or attribute.starts_with("data-")
+    or attribute.starts_with("aria-")
+    or holds_text(attribute)
+    or holds_number(attribute)
+    or holds_color(attribute)
+    or holds_shape(attribute)
+}
+
+spec fn holds_text(attribute: [u8]) -> Bool {
+  attribute is "abbr" | "align" | "alt" | "class" | "datetime" | "dir" | "dominant-baseline"
+    or attribute is "download" | "font-family" | "font-style" | "font-weight" | "for" | "headers"
+    or attribute is "hreflang" | "id" | "label" | "lang" | "list" | "name" | "placeholder" | "role"
+    or attribute is "scope" | "srclang" | "summary" | "text-anchor" | "title" | "valign" | "value"
+    or attribute is "xml:lang"
+}
+
+spec fn holds_number(attribute: [u8]) -> Bool {
+  attribute is "border" | "cellpadding" | "cellspacing" | "cols" | "colspan" | "fill-opacity"
+    or attribute is "flood-opacity" | "font-size" | "height" | "high" | "letter-spacing" | "low"
+    or attribute is "max" | "maxlength" | "min" | "minlength" | "offset" | "opacity" | "optimum"
+    or attribute is "pathlength" | "rows" | "rowspan" | "size" | "span" | "start" | "startoffset"
+    or attribute is "step" | "stop-opacity" | "stroke-dasharray" | "stroke-dashoffset"
+    or attribute is "stroke-miterlimit" | "stroke-opacity" | "stroke-width" | "tabindex"
+    or attribute is "textlength" | "width" | "word-spacing"
+}
+
+spec fn holds_color(attribute: [u8]) -> Bool {
+  attribute is "bgcolor" | "color" | "flood-color" | "lighting-color" | "stop-color"
+}
+
+spec fn holds_shape(attribute: [u8]) -> Bool {
+  attribute is "coords" | "cx" | "cy" | "d" | "dx" | "dy" | "fr" | "fx" | "fy"
+    or attribute is "gradienttransform" | "markerheight" | "markerwidth" | "patterntransform"
+    or attribute is "points" | "preserveaspectratio" | "r" | "refx" | "refy" | "rotate" | "rx"
+    or attribute is "ry" | "shape" | "stroke-linecap" | "stroke-linejoin" | "transform"
+    or attribute is "transform-origin" | "viewbox" | "x" | "x1" | "x2" | "y" | "y1" | "y2"
 }
 
 pub spec fn holds_raw_text(tag: [u8]) -> Bool {

@@ -43,10 +43,11 @@ pub spec fn Reader.after_markup(self, markup: [u8], approved: [List<u8>]) -> Rea
 // Reads what was written for a blank. In SVG, a script's or a style's code is ordinary text.
 pub spec fn Reader.after_blank(self, written: [u8], approved: [List<u8>]) -> Reader {
   is_code = @browser.state == :text and @tree.is_in_code()
-  Reader {
-    ..self,
-    browser: if is_code { @browser.to(:harmed) } else { @browser.after_blank(written, approved) },
+  if is_code or @browser.is_in_unknown_attribute() {
+    return Reader { ..self, browser: @browser.to(:harmed) }
   }
+
+  Reader { ..self, browser: @browser.after_blank(written, approved) }
 }
 
 pub spec fn Reader.after(self, byte: u8, approved: [List<u8>]) -> Reader {
