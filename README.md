@@ -57,27 +57,37 @@ A value is text, a number, a flag, a list or a record.
 
 | A blank | Is |
 |-|-|
-| In text, `<title>`, `<textarea>` or a quoted attribute | Escaped as HTML. |
+| In text, `<title>`, `<textarea>`, or a quoted attribute that's listed below and isn't a link | Escaped as HTML. |
 | At the start of a link: `href="{{url}}"` | Kept if it's relative or has a scheme that you approved, and otherwise written as `#blocked`. |
 | Later in a link: `href="/jobs/{{name}}"` | Percent-encoded. |
 | In a script, an `on…` handler, `srcdoc`, a style, a comment, `srcset`, a name or an unquoted attribute | Refused when you compile. |
 | In `fill`, `stroke`, `filter`, `mask`, `clip-path`, `cursor` or `marker-…`, where SVG takes `url(…)` as a link | Refused when you compile. For a color, write `fill="currentColor" color="{{ink}}"`. |
 | In a tag that controls the page, such as `<base>`, `<meta>`, `<link>` or `<object>`, or after an unapproved scheme | Refused when you compile. |
+| In any other attribute, such as `sandbox`, `type`, `target` or `hx-get` | Refused when you compile, as `unlisted_attribute`. Choose among your own words with `{{if}}`. |
 
 A template is also refused if two branches end in different markup contexts, or a loop's body ends in another context than it began in. In and after a few elements, such as `<svg>`, a browser may read the inside of a `<script>` or `<textarea>` as markup, so nothing there may look like a tag. NOTES.md says where.
 
 Escaping doesn't decide where a link leads. A whole link may name any host, and `//host` counts as relative, so it gets the page's own scheme even if you didn't approve that. A part of a path may be `..` or empty, and `/{{a}}/{{b}}` leads to the host `b` if `a` is empty. So put strangers' text in the query.
 
-An attribute that src/names.stet doesn't list counts as ordinary. That includes `sandbox`, `id`, and any that your own scripts treat as code or as a link.
-
 Write `&amp;` and not a bare `&` before a blank, or a browser may join the two, and show `R&{{name}}` as `R©.pdf` for `copy.pdf`. Begin a `<pre>` or a `<textarea>` with a line feed, since a browser drops the first one, even if it's a value's.
+
+### Attributes that take a blank
+Names may be in either case. An attribute with no blank may have any name.
+
+- **Links:** `action`, `background`, `cite`, `data`, `formaction`, `href`, `longdesc`, `manifest`, `poster`, `src`, `usemap`, `xlink:href`, `xml:base`
+- **Your own:** any that begins with `data-` or `aria-`. They're escaped as text, even if your scripts treat one as code or as a link.
+- **Text:** `abbr`, `align`, `alt`, `class`, `datetime`, `dir`, `dominant-baseline`, `download`, `font-family`, `font-style`, `font-weight`, `for`, `headers`, `hreflang`, `id`, `label`, `lang`, `list`, `name`, `placeholder`, `role`, `scope`, `srclang`, `summary`, `text-anchor`, `title`, `valign`, `value`, `xml:lang`
+- **Numbers:** `border`, `cellpadding`, `cellspacing`, `cols`, `colspan`, `fill-opacity`, `flood-opacity`, `font-size`, `height`, `high`, `letter-spacing`, `low`, `max`, `maxlength`, `min`, `minlength`, `offset`, `opacity`, `optimum`, `pathlength`, `rows`, `rowspan`, `size`, `span`, `start`, `startoffset`, `step`, `stop-opacity`, `stroke-dasharray`, `stroke-dashoffset`, `stroke-miterlimit`, `stroke-opacity`, `stroke-width`, `tabindex`, `textlength`, `width`, `word-spacing`
+- **Colors:** `bgcolor`, `color`, `flood-color`, `lighting-color`, `stop-color`
+- **Shapes:** `coords`, `cx`, `cy`, `d`, `dx`, `dy`, `fr`, `fx`, `fy`, `gradienttransform`, `markerheight`, `markerwidth`, `patterntransform`, `points`, `preserveaspectratio`, `r`, `refx`, `refy`, `rotate`, `rx`, `ry`, `shape`, `stroke-linecap`, `stroke-linejoin`, `transform`, `transform-origin`, `viewbox`, `x`, `x1`, `x2`, `y`, `y1`, `y2`
 
 ## What's proved
 **A value does no harm.** For every template that compiles and every record that it renders, whichever branches are taken:
 - No value opens a tag, ends an attribute, or lands in a script, an event handler, a style, a list of links or a tag that controls the page.
+- No value lands in an attribute that isn't listed above.
 - Every link with a value in it is relative, or has a scheme that you approved.
 
-Those are about a model of a browser. src/browser.stet is the HTML standard's tokenizer, with its own lists of the tags and attributes that matter. Nothing is proved about a link or a script in an attribute that those lists leave out. src/tree.stet says when a browser may or may not take an element as raw text, as in `<svg>`, `<select>` or `<noscript>`, or after `<frameset>`, and the proof covers every such choice. The model reads the page as a whole UTF-8 document, and not as a piece of another.
+Those are about a model of a browser. src/browser.stet is the HTML standard's tokenizer, with its own lists of the tags and attributes that matter. It takes an attribute that it doesn't list as dangerous. src/tree.stet says when a browser may or may not take an element as raw text, as in `<svg>`, `<select>` or `<noscript>`, or after `<frameset>`, and the proof covers every such choice. The model reads the page as a whole UTF-8 document, and not as a piece of another.
 
 **A page that fits is rendered.** For every compiled template, record and limit, unless memory or time runs out:
 - Rendering finishes, and doesn't panic. That leaves out taking the record from C, which stops the call if a value is malformed or the stack is too small for the record's depth. No text in it can cause either.

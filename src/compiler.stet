@@ -1,10 +1,12 @@
 // Turns a template's source into a plan. A fragment is compiled afresh at each use, so its blanks
 // are escaped for wherever that is.
 
-import ./plan { BadMarkup, LoopLosesTrack, Plan }
+import ./plan { BadMarkup, LoopLeavesTrail, LoopLosesTrack, Plan }
 import ./refusal { Reason, Refusal }
 import ./schemes { Schemes }
 import ./syntax { Argument, Dotted, Piece, first_piece }
+import ./tracking { Tracking }
+import ./trail { BadTrail, Trail }
 import ./values { Path }
 
 // A piece of source that templates can share, by `{{use name}}`.
@@ -13,7 +15,7 @@ pub data Fragment { name: [u8], source: [u8] }
 // A block whose end hasn't been reached. `jump` is the step that has to land there, and `opened_at`
 // is an offset in the source.
 type Block { kind: BlockKind, jump: Size, opened_at: Size }
-type BlockKind = first_branch | second_branch | loop_body(outer_depth: Size)
+type BlockKind = first_branch | second_branch | loop_body(outer_depth: Size, number: Size)
 
 // A name for a loop's item or a fragment's argument.
 type Binding { name: Text, path: Path }
@@ -23,7 +25,20 @@ type Binding { name: Text, path: Path }
 type Reading { fragment: Fragment, outer_bindings: Size, at: Size = 0, blocks: List<Block> = [] }
   where at <= fragment.source.size
 
-type Compiler { plan: Plan, bindings: List<Binding> = [], loop_depth: Size = 0 }
+// The trail that one pass of a loop leaves for the next, for each loop that's known to need one.
+// Loops are numbered in the order that they begin.
+type LoopTrails = Map<Size, Trail>
+
+type Compiler {
+  plan: Plan,
+  loop_trails: LoopTrails,
+  bindings: List<Binding> = [],
+  loop_depth: Size = 0,
+  loops_begun: Size = 0,
+}
+
+// Some loops turned out to need a trail that they weren't begun with.
+data FoundTrails { loop_trails: LoopTrails }
 
 pub fn compile(source: [u8], fragments: [Fragment], schemes: Schemes, size_limit: u64) -> Plan
     fails Refusal {
@@ -34,22 +49,38 @@ pub fn compile(source: [u8], fragments: [Fragment], schemes: Schemes, size_limit
   template = Fragment { name: "", source }
   check_sources(template, fragments)
 
-  fill(Plan.new(schemes, :intact), template, fragments, size_limit) catch LoopLosesTrack(_) {
-    // What such a loop's body ends with comes before what it begins with, so start again.
-    fill(Plan.new(schemes, :lost), template, fragments, size_limit) catch LoopLosesTrack(_) {
-      panic("tracking that's lost stays lost")
+  // What a loop's body ends with comes before what it begins with, so we may have to start again.
+  var tracking: Tracking = :intact, loop_trails = LoopTrails()
+  loop {
+    return fill(Plan.new(schemes, tracking), loop_trails, template, fragments, size_limit) catch e {
+      match e {
+        Refusal(refusal) => fail refusal
+        FoundTrails(found) => loop_trails = found.loop_trails
+        LoopLosesTrack(_) => {
+          if tracking == :lost { panic("tracking that's lost stays lost") }
+          tracking = :lost
+        }
+      }
+
+      continue
     }
   }
 }
 
 // Adds the whole template to an empty plan, in one pass.
-fn fill(take plan: Plan, template: Fragment, fragments: [Fragment], size_limit: u64) -> Plan
-    fails Refusal | LoopLosesTrack {
+fn fill(
+  take plan: Plan,
+  loop_trails: LoopTrails,
+  template: Fragment,
+  fragments: [Fragment],
+  size_limit: u64,
+) -> Plan fails Refusal | LoopLosesTrack | FoundTrails {
   claim if succeeds {
     result.context().place == :text and result.schemes.names == (old plan).schemes.names
   }
 
-  var compiler = Compiler { plan }, room = size_limit
+  var compiler = Compiler { plan, loop_trails }, room = size_limit
+  var bad_trail: Refusal? = none  // Any other reason to refuse the template comes before this one.
   var readings: List<Reading> = [Reading { fragment: template, outer_bindings: 0 }]
   while readings.pop() is some(popped) {
     var reading = popped
@@ -76,6 +107,7 @@ fn fill(take plan: Plan, template: Fragment, fragments: [Fragment], size_limit: 
         BadMarkup(bad) => fail fragment.refusal(bad.reason, at + bad.offset)
         Reason(reason) => fail fragment.refusal(reason, at)
         LoopLosesTrack(loss) => fail loss
+        BadTrail(bad) => if bad_trail is none { bad_trail = fragment.refusal(bad.reason, at) }
       }
     }
 
@@ -97,6 +129,8 @@ fn fill(take plan: Plan, template: Fragment, fragments: [Fragment], size_limit: 
     fail template.refusal(:unfinished_markup, template.source.size)
   }
 
+  if bad_trail is some(refusal) { fail refusal }
+  if compiler.loop_trails != loop_trails { fail FoundTrails { loop_trails: compiler.loop_trails } }
   compiler.plan
 }
 
@@ -123,7 +157,7 @@ fn Fragment.refusal(self, reason: Reason, offset: Int) -> Refusal {
 }
 
 fn Compiler.add(edit self, piece: Piece, edit blocks: List<Block>, at: Size)
-    fails Reason | BadMarkup | LoopLosesTrack {
+    fails Reason | BadMarkup | BadTrail | LoopLosesTrack {
   match piece {
     :markup(markup) => @plan.add_markup(markup)
     :comment => {}
@@ -133,11 +167,12 @@ fn Compiler.add(edit self, piece: Piece, edit blocks: List<Block>, at: Size)
       blocks.push(Block { kind: :first_branch, jump, opened_at: at })
     }
     :begin_for(item, list) => {
-      jump = @plan.begin_loop(@path_of(list))
-      blocks.push(Block { kind: :loop_body(@loop_depth), jump, opened_at: at })
+      jump = @plan.begin_loop(@path_of(list), @loop_trails.get(@loops_begun) else Trail {})
+      blocks.push(Block { kind: :loop_body(@loop_depth, @loops_begun), jump, opened_at: at })
       path = Path { origin: :loop_item(@loop_depth), fields: [], written: item }
       @bindings.push(Binding { name: item, path })
       @loop_depth += 1
+      @loops_begun += 1
     }
     :otherwise => {
       block = blocks.pop() else fail Reason.stray_directive
@@ -148,9 +183,14 @@ fn Compiler.add(edit self, piece: Piece, edit blocks: List<Block>, at: Size)
     }
     :end => {
       block = blocks.pop() else fail Reason.stray_directive
-      :loop_body(outer_depth) = block.kind else return @plan.land(block.jump)
+      :loop_body(outer_depth, number) = block.kind else return @plan.land(block.jump)
 
-      @plan.end_loop(block.jump)
+      @plan.end_loop(block.jump) catch LoopLeavesTrail(_) {
+        // This plan won't be used. End the loop as a branch, to find all the others in one pass.
+        @loop_trails[number] = @plan.context().trail
+        @plan.land(block.jump)
+      }
+
       _ = @bindings.pop()
       @loop_depth = outer_depth
     }

@@ -13,11 +13,13 @@ import ./place { Place, Tag, blanks_are_harmless }
 import ./refusal { Reason }
 import ./schemes { Schemes }
 import ./tracking { Tracking }
+import ./trail { BadTrail, Trail }
 
 pub data Context {
   place: Place = :text,
   enclosures: List<Element> = [],
   tracking: Tracking = :intact,
+  trail: Trail = Trail {},
 }
 
 // Follows one more byte of the template's own markup.
@@ -34,6 +36,7 @@ pub fn Context.follow(edit self, byte: u8, schemes: Schemes) fails Reason {
 
   if byte == '>' and @place.unquoted_tag() is some(tag) { @follow_tag(tag) }
   @place = replace(edit @place, :text).after(byte, schemes)
+  @trail = @trail.after(@place)
   prove every reader: Reader {
     if (old self).describes(reader, schemes.names) {
       @describes(reader.after(byte, schemes.names), schemes.names)
@@ -67,10 +70,11 @@ fn Context.doubts(self, element: Element) -> Bool {
 }
 
 // Follows a blank, and returns how to escape it.
-pub fn Context.follow_blank(edit self, schemes: Schemes) -> Escaping fails Reason {
+pub fn Context.follow_blank(edit self, schemes: Schemes) -> Escaping fails Reason | BadTrail {
   claim if succeeds { (old self).leads_by_blank(result, self, schemes.names) }
 
   (escaping, place) = @place.after_blank()
+  @trail.check_blank()
   proof blanks_are_harmless(@place, escaping, place, schemes.names)
   @place = place
   escaping
@@ -81,12 +85,20 @@ pub fn Context.meet(self, other: Context) -> Context? {
   claim if result is some(both) { both.stands_for(self) and both.stands_for(other) }
 
   if @enclosures != other.enclosures { return none }
-  Context { ..self, place: try @place.meet(other.place), tracking: @tracking.meet(other.tracking) }
+  Context {
+    ..self,
+    place: try @place.meet(other.place),
+    tracking: @tracking.meet(other.tracking),
+    trail: @trail.meet(other.trail),
+  }
 }
 
-// This leaves out `tracking`, which is no part of the markup context that an author has to match.
+// This leaves out `tracking` and `trail`, which an author doesn't have to match.
 pub fn Context.covers(self, other: Context) -> Bool {
   @enclosures == other.enclosures and @place.covers(other.place)
 }
 
-pub fn Context.as_loop_start(self) -> Context { Context { ..self, place: @place.as_loop_start() } }
+// `trail` is what one pass of the loop may leave for the next.
+pub fn Context.as_loop_start(self, trail: Trail) -> Context {
+  Context { ..self, place: @place.as_loop_start(), trail: @trail.meet(trail) }
+}

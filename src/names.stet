@@ -1,6 +1,8 @@
 // What the names of elements and attributes mean for the blanks in and around them. Every name here
 // is in lower case.
 
+import ./browser { is_known }
+
 // The elements that need treatment of their own. A raw element's contents are text up to its end
 // tag, whatever they look like. An enclosure can change that, as context.stet explains. Inside SVG
 // or MathML, some elements hold HTML, which tracking.stet looks out for.
@@ -86,5 +88,37 @@ pub fn attribute_named(name: [u8]) -> Attribute {
     "marker-start" | "marker-mid" | "marker-end" => :style
 
     else => :ordinary
+  }
+}
+
+// The standard attributes that hold only text, a number, a color or a shape, as README.md lists
+// them. Any other could be a link, a script or a permission that we don't know of.
+pub fn takes_blanks(name: [u8]) -> Bool {
+  claim result == is_known(name)
+
+  match name {
+    "abbr" | "align" | "alt" | "class" | "datetime" | "dir" | "dominant-baseline" => true
+    "download" | "font-family" | "font-style" | "font-weight" | "for" | "headers" => true
+    "hreflang" | "id" | "label" | "lang" | "list" | "name" | "placeholder" | "role" => true
+    "scope" | "srclang" | "summary" | "text-anchor" | "title" | "valign" | "value" => true
+    "xml:lang" => true
+
+    "border" | "cellpadding" | "cellspacing" | "cols" | "colspan" | "fill-opacity" => true
+    "flood-opacity" | "font-size" | "height" | "high" | "letter-spacing" | "low" | "max" => true
+    "maxlength" | "min" | "minlength" | "offset" | "opacity" | "optimum" | "pathlength" => true
+    "rows" | "rowspan" | "size" | "span" | "start" | "startoffset" | "step" => true
+    "stop-opacity" | "stroke-dasharray" | "stroke-dashoffset" | "stroke-miterlimit" => true
+    "stroke-opacity" | "stroke-width" | "tabindex" | "textlength" | "width" => true
+    "word-spacing" => true
+
+    "bgcolor" | "color" | "flood-color" | "lighting-color" | "stop-color" => true
+
+    "coords" | "cx" | "cy" | "d" | "dx" | "dy" | "fr" | "fx" | "fy" | "gradienttransform" => true
+    "markerheight" | "markerwidth" | "patterntransform" | "points" | "preserveaspectratio" => true
+    "r" | "refx" | "refy" | "rotate" | "rx" | "ry" | "shape" | "stroke-linecap" => true
+    "stroke-linejoin" | "transform" | "transform-origin" | "viewbox" | "x" | "x1" | "x2" => true
+    "y" | "y1" | "y2" => true
+
+    else => name.starts_with("data-") or name.starts_with("aria-") or attribute_named(name) == :link
   }
 }

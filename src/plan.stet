@@ -6,6 +6,7 @@ import ./escape { Escaping }
 import ./refusal { Reason }
 import ./schemes { Schemes }
 import ./tracking { Tracking }
+import ./trail { BadTrail, Trail }
 import ./tree { Reader }
 import ./values { Path }
 
@@ -47,7 +48,10 @@ pub data BadMarkup { reason: Reason, offset: Size }
 // A loop's body was followed with better tracking than it leaves for its next pass.
 pub data LoopLosesTrack {}
 
-pub fn Plan.new(take schemes: Schemes, tracking: Tracking) -> Plan {
+// A loop's body was followed from less of a trail than it leaves for its next pass.
+pub data LoopLeavesTrail {}
+
+pub fn Plan.new(schemes: Schemes, tracking: Tracking) -> Plan {
   require tracking is :intact | :lost
 
   Plan { schemes, contexts: [Context { tracking }] }
@@ -66,7 +70,7 @@ pub fn Plan.add_markup(edit self, markup: [u8]) fails BadMarkup {
   @add(:markup(copy markup), context)
 }
 
-pub fn Plan.add_blank(edit self, take path: Path) fails Reason {
+pub fn Plan.add_blank(edit self, take path: Path) fails Reason | BadTrail {
   var context = copy @context()
   escaping = context.follow_blank(@schemes)
   @add(:blank(path, escaping), context)
@@ -110,13 +114,13 @@ pub fn Plan.land(edit self, jump: Size) fails Reason {
 }
 
 // Adds the jump that skips a loop, and returns its position. The loop's body comes next.
-pub fn Plan.begin_loop(edit self, take list: Path) -> Size {
-  @contexts[@steps.size] = @context().as_loop_start()
+pub fn Plan.begin_loop(edit self, take list: Path, trail: Trail) -> Size {
+  @contexts[@steps.size] = @context().as_loop_start(trail)
   @add_branch(:no_first_item(list))
 }
 
 // Ends the loop that was begun at `begin`, if its body can follow itself.
-pub fn Plan.end_loop(edit self, begin: Size) fails Reason | LoopLosesTrack {
+pub fn Plan.end_loop(edit self, begin: Size) fails Reason | LoopLosesTrack | LoopLeavesTrail {
   claim if succeeds and begin < (old @steps).size {
     (old self).context().is_same_as((old @contexts)[begin + 1])
   }
@@ -124,6 +128,7 @@ pub fn Plan.end_loop(edit self, begin: Size) fails Reason | LoopLosesTrack {
   @check_is_jump(begin)
   if not @contexts[begin + 1].covers(@context()) { fail Reason.loop_changes_context }
   if not @contexts[begin + 1].tracking.covers(@context().tracking) { fail LoopLosesTrack {} }
+  if not @contexts[begin + 1].trail.covers(@context().trail) { fail LoopLeavesTrail {} }
   @add(:jump(:another_item, begin + 1), copy @context())
   @land(begin)
 }

@@ -43,6 +43,17 @@ test "a listed attribute is escaped as text" {
   expect page("<p {name}=" + `"{{v}}">`, [text("v", `a"b`)]) == "<p {name}=" + `"a&quot;b">`
 }
 
+const readme: [u8] = embed "../README.md"
+
+test "every attribute that README.md lists takes a blank" {
+  start = each("- **Links:**", "- **Text:**", "- **Numbers:**", "- **Colors:**", "- **Shapes:**")
+  line = readme.split('\n').first_where(line => line.starts_with(start)) else panic("it has a list")
+  for word in line[start.size..].split(',') {
+    name = word.trim_chars(ascii_set(" `"))
+    expect compiled(concat(["<p ", name, `="{{v}}">`])) succeeds
+  }
+}
+
 test "any other reason to refuse a template comes first" {
   expect compiled(each(`<b onclick="{{v}}">`, `<b a="{{v}}" onclick="{{v}}">`)) fails Refusal {
     reason: :blank_in_script,

@@ -40,7 +40,7 @@ test "a loop may build a query, a path or a tag's attributes" {
   expect page(`<a href="?{{for v in vs}}v={{v}}&amp;{{end}}">`, values)
     == `<a href="?v=a%26&amp;v=b&amp;">`
   expect page(`<a href="jobs{{for v in vs}}/{{v}}{{end}}">`, values) == `<a href="jobs/a%26/b">`
-  expect page(`<p{{for v in vs}} a="{{v}}"{{end}}>`, values) == `<p a="a&amp;" a="b">`
+  expect page(`<p{{for v in vs}} x="{{v}}"{{end}}>`, values) == `<p x="a&amp;" x="b">`
 }
 
 test "a loop whose body ends in another context is refused" {

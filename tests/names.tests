@@ -83,8 +83,10 @@ test "an element whose text has no escapes may not hold a blank" {
     == "<{tag} id='&lt;'><a b='</{tag}>&lt;"
 }
 
-test "a name that only resembles one of those is ordinary" {
+test "a name that only resembles one of those isn't treated as it is" {
   tag = each("embeds", "x-embed", "metadata", "settings", "scripts")
-  attribute = each("hrefs", "data-src", "pin", "o", "styles")
-  expect page("<{tag} {attribute}='{blank}'>", [text("v", "a:b")]) == "<{tag} {attribute}='a:b'>"
+  expect page("<{tag} data-src='{blank}'>", [text("v", "a:b")]) == "<{tag} data-src='a:b'>"
+
+  attribute = each("hrefs", "pin", "o", "styles")
+  expect compiled("<{tag} {attribute}='{blank}'>") fails Refusal { reason: :unlisted_attribute, .. }
 }

@@ -2,7 +2,7 @@
 
 part of context
 
-import /src/browser { Browser }
+import /src/browser { Browser, is_known }
 import /src/escape { is_escaped }
 import /src/place { ends_noscript, is_element, is_tag, spelling, tags_end_together }
 import /src/tree { Reader, Tree }
@@ -14,6 +14,7 @@ pub spec fn Context.describes(self, reader: Reader, approved: [List<u8>]) -> Boo
   (browser, tree) = (reader.browser, reader.tree)
   are_among(tree.open, @enclosures)
     and tracks(@tracking, tree)
+    and @keeps_trail_of(reader)
     and (if tree.is_in_code() {
       @place.leaving() is some(element) and element.name == tree.current
     })
@@ -24,6 +25,16 @@ pub spec fn Context.describes(self, reader: Reader, approved: [List<u8>]) -> Boo
       or (@place.describes_in_noscript(browser)
         and tree.open.last() == "noscript"
         and tree.current == "noscript"))
+}
+
+spec fn Context.keeps_trail_of(self, reader: Reader) -> Bool {
+  browser = reader.browser
+  is_in_attribute = browser.state is :attribute_name
+      | :after_attribute_name
+      | :before_attribute_value
+      | :quoted_value(_)
+    and @place is not :in_tag(_) | :needs_gap(_)
+  if is_in_attribute and not is_known(browser.attribute) { @trail.is_in_unlisted_attribute }
 }
 
 // What NOTES.md counts as one markup context.
@@ -80,7 +91,7 @@ pub spec fn Context.leads_by_jump(self, next: Context, approved: [List<u8>]) -> 
 }
 
 pub spec fn Context.stands_for(self, other: Context) -> Bool {
-  @covers(other) and @tracking.covers(other.tracking)
+  @covers(other) and @tracking.covers(other.tracking) and @trail.covers(other.trail)
 }
 
 pub proof fn a_wider_context_describes_more(narrow: Context, wide: Context, approved: [List<u8>]) {
@@ -164,6 +175,7 @@ proof fn a_seen_tag_is_tracked(before: Context, tag: Tag, tree: Tree, name: [u8]
 spec fn Context.steps_to(self, next: Context, byte: u8, approved: [List<u8>]) -> Bool {
   not @is_ambiguous(byte)
     and @place.steps_to(next.place, byte, approved)
+    and next.trail == @trail.after(next.place)
     and if byte == '>' and @place.unquoted_tag() is some(tag) {
       nests(@enclosures, tag, next.enclosures)
         and next.tracking == @tracking.after(tag, @enclosures)

@@ -68,9 +68,16 @@ pub spec fn Place.leaving(self) -> Element? {
   }
 }
 
+spec fn Place.is_past_attribute_name(self) -> Bool {
+  self is :after_attribute_name(_, _) | :before_value(_, _) | :quoted_value(_, _, _)
+}
+
 // What `after` promises of the next place, under each of the three readings.
 pub spec fn Place.steps_to(self, next: Place, byte: u8, approved: [List<u8>]) -> Bool {
   @keeps_element(next, byte)
+    and (if next.is_past_attribute_name() {
+      self is :attribute_name(_, _) or @is_past_attribute_name()
+    })
     and every browser: Browser { @keeps_reading(next, browser, byte, approved) }
 }
 

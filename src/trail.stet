@@ -1,0 +1,33 @@
+// What any of the ways to a place may have left behind. Branches needn't agree on it, so it's no
+// part of the markup context that an author has to match.
+
+import ./names { takes_blanks }
+import ./place { Place }
+import ./refusal { Reason }
+
+pub data Trail { is_in_unlisted_attribute: Bool = false }
+
+// Returns the trail after one more byte of the template's own markup, which has led to `place`.
+pub fn Trail.after(self, place: Place) -> Trail {
+  Trail {
+    is_in_unlisted_attribute: match place {
+      :attribute_name(_, name) => not takes_blanks(name)
+      :after_attribute_name(_, _) | :before_value(_, _) | :quoted_value(_, _, _) =>
+        @is_in_unlisted_attribute
+      else => false
+    },
+  }
+}
+
+// A blank that its place allows, but its trail doesn't.
+pub data BadTrail { reason: Reason }
+
+pub fn Trail.check_blank(self) fails BadTrail {
+  if @is_in_unlisted_attribute { fail BadTrail { reason: :unlisted_attribute } }
+}
+
+pub fn Trail.meet(self, other: Trail) -> Trail {
+  Trail { is_in_unlisted_attribute: @is_in_unlisted_attribute or other.is_in_unlisted_attribute }
+}
+
+pub fn Trail.covers(self, other: Trail) -> Bool { @meet(other) == self }
