@@ -29,6 +29,7 @@ pub table Reason        | message: Str {
   misnested_element     | "this isn't the last svg, math, select, template or noscript that was opened"
   unsupported_markup    | "<plaintext> and CDATA sections aren't supported"
   unlisted_attribute    | "a blank can only be in a link, data-*, aria-* or an attribute that README.md lists"
+  blank_after_ampersand | "a value here could finish the & before it: write &amp; in place of that &"
 }
 
 // `fragment` is empty for the template itself. Lines and columns count from 1, and a column counts

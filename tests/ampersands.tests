@@ -1,0 +1,104 @@
+// A value mustn't finish a character reference that the template began.
+
+import random
+import /src/compiler { Fragment }
+import /src/refusal { Reason, Refusal }
+import /src/values { Value }
+import ./helpers { compiled, flag, list, page, text }
+
+test "a blank that could join an & is refused" {
+  source = each(
+    `R&{{v}}`,
+    `&#{{n}};`,
+    `<title>R&D{{v}}</title>`,
+    `<p title='&#x2{{v}}'>`,
+    `<a href="?a=1&{{key}}=2">`,
+    `R&{{! a comment }}{{v}}`,
+    `{{if a}}R&{{end}}{{v}}`,
+    `{{for x in xs}}{{x}}&{{end}}`,
+    `{{for x in xs}}{{for y in ys}}a{{y}}{{end}}&{{end}}`,
+  )
+  expect compiled(source) fails Refusal { reason: :blank_after_ampersand, .. }
+  expect Reason.blank_after_ampersand.message.contains("write &amp;")
+}
+
+test "the refusal points at the blank, even if the & comes later in a loop" {
+  fragments = [Fragment { name: "item", source: `ab{{x}}` }, Fragment { name: "and", source: "&" }]
+  expect compiled(`{{for x in xs}}{{use item}}{{use and}}{{end}}`, fragments) fails Refusal {
+    reason: :blank_after_ampersand,
+    fragment: "item",
+    line: 1,
+    column: 3,
+  }
+}
+
+test "an & that no blank can join is written as it stands" {
+  items = [Value.text("a"), :text("b")]
+  values = [text("v", "copy"), text("n", "2"), flag("a", true), list("xs", items)]
+  expect page(`R&amp;{{v}}`, values) == "R&amp;copy"
+  expect page(`R&D {{v}}`, values) == "R&D copy"
+  expect page(`<a href="?a=1&page={{n}}">`, values) == `<a href="?a=1&page=2">`
+  expect page(`{{if a}}R&D{{end}}<br>{{v}}`, values) == "R&D<br>copy"
+  expect page(`{{for x in xs}}<br>{{x}}&{{end}}`, values) == "<br>a&<br>b&"
+  expect page(`{{if a}}&{{else}}{{v}}{{end}}`, values) == "&"
+}
+
+test "a blank after an & keeps any other reason to refuse it" {
+  expect compiled(`<script>a&{{v}}</script>`) fails Refusal { reason: :blank_in_script, .. }
+  expect compiled(`<a href="&{{v}}">`) fails Refusal { reason: :unapproved_scheme, .. }
+}
+
+// A source, and all that it can write with up to two passes of each loop. A $ stands for a blank.
+data Sample { source: Text, pages: List<Text> }
+
+fn joined(starts: [Text], ends: [Text]) -> List<Text> {
+  Set.of(starts.flat_map(start => ends.map(end => start + end))).keys()
+}
+
+fn random_sample(edit rng: random.Rng, depth: Int) -> Sample {
+  var sample = Sample { source: "", pages: [""] }
+  for _ in 0..rng.below(4 - depth) {
+    part = match rng.below(if depth < 2 { 9 } else { 5 }) {
+      0 | 1 => Sample { source: `{{v}}`, pages: ["$"] }
+      2..=4 => {
+        markup: Text = ["&", "&", "a", "Z", "9", "#", ";", "é"][rng.below(8)]
+        Sample { source: markup, pages: [markup] }
+      }
+      5 | 6 => {
+        (first, second) = (random_sample(edit rng, depth + 1), random_sample(edit rng, depth + 1))
+        Sample {
+          source: `{{if a}}` + first.source + `{{else}}` + second.source + `{{end}}`,
+          pages: first.pages + second.pages,
+        }
+      }
+      else => {
+        body = random_sample(edit rng, depth + 1)
+        at_most_once = body.pages + [""]
+        Sample {
+          source: `{{for v in vs}}` + body.source + `{{end}}`,
+          pages: joined(at_most_once, at_most_once),
+        }
+      }
+    }
+
+    sample = Sample { source: sample.source + part.source, pages: joined(sample.pages, part.pages) }
+  }
+
+  sample
+}
+
+fn has_joined_blank(written: Str) -> Bool {
+  written.replace("a", "").replace("Z", "").replace("9", "").replace("#", "").contains("&$")
+}
+
+test "a template is refused exactly if some way through it lets a blank join an &" (seed: u32) {
+  var rng = random.new(seed)
+  for _ in 0..20 {
+    sample = random_sample(edit rng, 0)
+    if sample.pages.any(written => has_joined_blank(written)) {
+      expect compiled(sample.source) fails Refusal { reason: :blank_after_ampersand, .. }
+    } else {
+      expect compiled(sample.source) succeeds
+    }
+  }
+}
