@@ -318,4 +318,9 @@ spec fn Browser.in_bogus_comment(self, byte: u8) -> Browser {
 
 pub spec fn Browser.to(self, state: State) -> Browser { Browser { ..self, state } }
 
+// After an `&`, these may be part of a name or a number that stands for another character.
+pub spec fn continues_reference(byte: u8) -> Bool {
+  byte is 'a'..='z' | 'A'..='Z' | '0'..='9' | '#'
+}
+
 spec fn is_whitespace(byte: u8) -> Bool { byte is 9 | 10 | 12 | 13 | 32 }

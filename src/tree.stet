@@ -5,7 +5,7 @@
 // keeps just enough to know when that could go either way, and then follows a list of choices. The
 // proofs are for every such list, so they cover scripts being on or off, and old and new browsers.
 
-import ./browser { Browser, Piece, holds_raw_text }
+import ./browser { Browser, Piece, continues_reference, holds_raw_text }
 
 // `open` has the containers that may be open, outermost first. `current` is the latest tag's name,
 // if that was a start tag.
@@ -17,7 +17,13 @@ pub spec data Tree {
 }
 
 // Each tag uses up one choice. If it could go either way, true means that it begins raw text.
-pub spec data Reader { browser: Browser = Browser {}, tree: Tree = Tree {}, choices: List<Bool> }
+// `is_in_reference` says that the template has begun what may be a character reference.
+pub spec data Reader {
+  browser: Browser = Browser {},
+  tree: Tree = Tree {},
+  choices: List<Bool>,
+  is_in_reference: Bool = false,
+}
 
 pub spec fn read_page(pieces: [Piece], choices: [Bool], approved: [List<u8>]) -> Reader {
   last = pieces.last() else return Reader { choices }
@@ -43,7 +49,7 @@ pub spec fn Reader.after_markup(self, markup: [u8], approved: [List<u8>]) -> Rea
 // Reads what was written for a blank. In SVG, a script's or a style's code is ordinary text.
 pub spec fn Reader.after_blank(self, written: [u8], approved: [List<u8>]) -> Reader {
   is_code = @browser.state == :text and @tree.is_in_code()
-  if is_code or @browser.is_in_unknown_attribute() {
+  if is_code or @is_in_reference or @browser.is_in_unknown_attribute() {
     return Reader { ..self, browser: @browser.to(:harmed) }
   }
 
@@ -51,7 +57,12 @@ pub spec fn Reader.after_blank(self, written: [u8], approved: [List<u8>]) -> Rea
 }
 
 pub spec fn Reader.after(self, byte: u8, approved: [List<u8>]) -> Reader {
-  next = Reader { ..self, browser: @browser.after(byte, approved) }
+  next = Reader {
+    ..self,
+    browser: @browser.after(byte, approved),
+    is_in_reference: byte == '&' or (@is_in_reference and continues_reference(byte)),
+  }
+
   if @browser.ends_tag(byte) and next.browser.state != :harmed { next.after_tag() } else { next }
 }
 
@@ -67,6 +78,7 @@ pub spec fn Reader.after_tag(self) -> Reader {
   }
 
   Reader {
+    ..self,
     browser,
     tree: @tree.after_tag(name, is_end),
     choices: @choices[min(1, @choices.size)..],
