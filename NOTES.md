@@ -2,7 +2,6 @@
 
 ## Open questions about the spec
 - **May a value send a link to another host without naming a scheme?** We say yes, as the spec limits only schemes. So `//host` is kept, and on an `http` page it's an `http` link. An empty value makes one of `/{{a}}/{{b}}` too. The alternative is to block the first and refuse the second.
-- **May a blank follow a bare `&`?** We say yes, since `?a=1&{{key}}=2` is common, and no rule below is broken. But a browser reads a key of `copy_count` as `©_count`. The alternative is to refuse the template.
 
 ## Rules that must always hold
 1. A supplied value never opens a tag or ends an attribute.
@@ -11,7 +10,7 @@
 4. A template is refused if two branches end in different markup contexts.
 5. I get the whole page within my size limit, or an error and no page.
 6. No job name, whatever its bytes, crashes my server or keeps a page that fits from rendering.
-7. A value never lands in an attribute that the library doesn't know.
+7. A value never joins an `&` of mine, or lands in an attribute that the library doesn't know.
 
 ## Other rules
 - The caller lists the approved schemes when it compiles a template. `javascript`, `vbscript` and `data` can't be approved, since a blank in such a link is a blank inside a script.
@@ -25,7 +24,7 @@
 - A whole link counts as having a scheme if a colon comes before any `/`, `?` or `#`, so `a b:c` is blocked too.
 - An unquoted attribute value is a context of its own, so `<td {{if a}}colspan=2{{end}}>` needs quotes around the 2.
 - After a blank, a loop or a choice near the start of a link, the template needs a `/`, `?` or `#` before any `:` or `&`, which could otherwise finish a scheme.
-- A blank is refused as `unlisted_attribute` only if nothing else is wrong with the template.
+- A blank is refused as `unlisted_attribute` or `blank_after_ampersand` only if nothing else is wrong with the template. Any branch counts as one that may be taken, so `{{if a}}&{{end}}{{if not a}}{{v}}{{end}}` is refused.
 - A page exactly at its size limit is allowed.
 - A missing field is an error once it's reached, even in a condition. Of two fields with one name, the first is used.
 - An error inside a fragment names the field that was passed to it, so for `{{use link to=job.url}}` it says `job.url` and not `to`.

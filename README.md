@@ -64,12 +64,13 @@ A value is text, a number, a flag, a list or a record.
 | In `fill`, `stroke`, `filter`, `mask`, `clip-path`, `cursor` or `marker-…`, where SVG takes `url(…)` as a link | Refused when you compile. For a color, write `fill="currentColor" color="{{ink}}"`. |
 | In a tag that controls the page, such as `<base>`, `<meta>`, `<link>` or `<object>`, or after an unapproved scheme | Refused when you compile. |
 | In any other attribute, such as `sandbox`, `type`, `target` or `hx-get` | Refused when you compile, as `unlisted_attribute`. Choose among your own words with `{{if}}`. |
+| After a bare `&`, with only ASCII letters, digits or `#` between, by any branch, loop or fragment | Refused when you compile, as `blank_after_ampersand`. Write `&amp;`. |
 
 A template is also refused if two branches end in different markup contexts, or a loop's body ends in another context than it began in. In and after a few elements, such as `<svg>`, a browser may read the inside of a `<script>` or `<textarea>` as markup, so nothing there may look like a tag. NOTES.md says where.
 
 Escaping doesn't decide where a link leads. A whole link may name any host, and `//host` counts as relative, so it gets the page's own scheme even if you didn't approve that. A part of a path may be `..` or empty, and `/{{a}}/{{b}}` leads to the host `b` if `a` is empty. So put strangers' text in the query.
 
-Write `&amp;` and not a bare `&` before a blank, or a browser may join the two, and show `R&{{name}}` as `R©.pdf` for `copy.pdf`. Begin a `<pre>` or a `<textarea>` with a line feed, since a browser drops the first one, even if it's a value's.
+Begin a `<pre>` or a `<textarea>` with a line feed, since a browser drops the first one, even if it's a value's.
 
 ### Attributes that take a blank
 Names may be in either case. An attribute with no blank may have any name.
@@ -84,7 +85,7 @@ Names may be in either case. An attribute with no blank may have any name.
 ## What's proved
 **A value does no harm.** For every template that compiles and every record that it renders, whichever branches are taken:
 - No value opens a tag, ends an attribute, or lands in a script, an event handler, a style, a list of links or a tag that controls the page.
-- No value lands in an attribute that isn't listed above.
+- No value lands in an attribute that isn't listed above, or where it could finish an `&` of yours.
 - Every link with a value in it is relative, or has a scheme that you approved.
 
 Those are about a model of a browser. src/browser.stet is the HTML standard's tokenizer, with its own lists of the tags and attributes that matter. It takes an attribute that it doesn't list as dangerous. src/tree.stet says when a browser may or may not take an element as raw text, as in `<svg>`, `<select>` or `<noscript>`, or after `<frameset>`, and the proof covers every such choice. The model reads the page as a whole UTF-8 document, and not as a piece of another.

@@ -36,7 +36,7 @@ pub fn Context.follow(edit self, byte: u8, schemes: Schemes) fails Reason {
 
   if byte == '>' and @place.unquoted_tag() is some(tag) { @follow_tag(tag) }
   @place = replace(edit @place, :text).after(byte, schemes)
-  @trail = @trail.after(@place)
+  @trail = @trail.after(byte, @place)
   prove every reader: Reader {
     if (old self).describes(reader, schemes.names) {
       @describes(reader.after(byte, schemes.names), schemes.names)

@@ -115,7 +115,11 @@ pub fn Plan.land(edit self, jump: Size) fails Reason {
 
 // Adds the jump that skips a loop, and returns its position. The loop's body comes next.
 pub fn Plan.begin_loop(edit self, take list: Path, trail: Trail) -> Size {
-  @contexts[@steps.size] = @context().as_loop_start(trail)
+  start = @context().as_loop_start(trail)
+
+  // The proof is slow without this.
+  proof a_wider_context_describes_more(@context(), start, @schemes.names)
+  @contexts[@steps.size] = start
   @add_branch(:no_first_item(list))
 }
 

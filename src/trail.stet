@@ -5,10 +5,13 @@ import ./names { takes_blanks }
 import ./place { Place }
 import ./refusal { Reason }
 
-pub data Trail { is_in_unlisted_attribute: Bool = false }
+pub data Trail {
+  is_in_unlisted_attribute: Bool = false,
+  is_after_ampersand: Bool = false,  // with only letters, digits or # since
+}
 
 // Returns the trail after one more byte of the template's own markup, which has led to `place`.
-pub fn Trail.after(self, place: Place) -> Trail {
+pub fn Trail.after(self, byte: u8, place: Place) -> Trail {
   Trail {
     is_in_unlisted_attribute: match place {
       :attribute_name(_, name) => not takes_blanks(name)
@@ -16,6 +19,8 @@ pub fn Trail.after(self, place: Place) -> Trail {
         @is_in_unlisted_attribute
       else => false
     },
+    is_after_ampersand: byte == '&'
+      or (@is_after_ampersand and (byte.is_letter() or byte.is_digit() or byte == '#')),
   }
 }
 
@@ -24,10 +29,14 @@ pub data BadTrail { reason: Reason }
 
 pub fn Trail.check_blank(self) fails BadTrail {
   if @is_in_unlisted_attribute { fail BadTrail { reason: :unlisted_attribute } }
+  if @is_after_ampersand { fail BadTrail { reason: :blank_after_ampersand } }
 }
 
 pub fn Trail.meet(self, other: Trail) -> Trail {
-  Trail { is_in_unlisted_attribute: @is_in_unlisted_attribute or other.is_in_unlisted_attribute }
+  Trail {
+    is_in_unlisted_attribute: @is_in_unlisted_attribute or other.is_in_unlisted_attribute,
+    is_after_ampersand: @is_after_ampersand or other.is_after_ampersand,
+  }
 }
 
 pub fn Trail.covers(self, other: Trail) -> Bool { @meet(other) == self }

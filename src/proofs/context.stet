@@ -34,7 +34,8 @@ spec fn Context.keeps_trail_of(self, reader: Reader) -> Bool {
       | :before_attribute_value
       | :quoted_value(_)
     and @place is not :in_tag(_) | :needs_gap(_)
-  if is_in_attribute and not is_known(browser.attribute) { @trail.is_in_unlisted_attribute }
+  (if is_in_attribute and not is_known(browser.attribute) { @trail.is_in_unlisted_attribute })
+    and if reader.is_in_reference { @trail.is_after_ampersand }
 }
 
 // What NOTES.md counts as one markup context.
@@ -175,7 +176,7 @@ proof fn a_seen_tag_is_tracked(before: Context, tag: Tag, tree: Tree, name: [u8]
 spec fn Context.steps_to(self, next: Context, byte: u8, approved: [List<u8>]) -> Bool {
   not @is_ambiguous(byte)
     and @place.steps_to(next.place, byte, approved)
-    and next.trail == @trail.after(next.place)
+    and next.trail == @trail.after(byte, next.place)
     and if byte == '>' and @place.unquoted_tag() is some(tag) {
       nests(@enclosures, tag, next.enclosures)
         and next.tracking == @tracking.after(tag, @enclosures)
