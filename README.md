@@ -58,7 +58,7 @@ A value is text, a number, a flag, a list or a record.
 | A blank | Is |
 |-|-|
 | In text, `<title>`, `<textarea>`, or a quoted attribute that's listed below and isn't a link | Escaped as HTML. |
-| At the start of a link: `href="{{url}}"` | Kept if it's relative or has a scheme that you approved, and otherwise written as `#blocked`. |
+| At the start of a link: `href="{{url}}"` | Kept if it's relative or has a scheme that you approved. It's written as `#blocked` if it has another, or begins with `//`. |
 | Later in a link: `href="/jobs/{{name}}"` | Percent-encoded. |
 | In a script, an `on…` handler, `srcdoc`, a style, a comment, `srcset`, a name or an unquoted attribute | Refused when you compile. |
 | In `fill`, `stroke`, `filter`, `mask`, `clip-path`, `cursor` or `marker-…`, where SVG takes `url(…)` as a link | Refused when you compile. For a color, write `fill="currentColor" color="{{ink}}"`. |

@@ -11,7 +11,8 @@ pub type Escaping =
   | link_part   // after the start of a link, as a segment of its path or a value in its query
   | whole_link  // at the start of a link, where the value chooses the scheme
 
-// What's written in place of a link whose scheme isn't approved. It leads nowhere.
+// What's written in place of a link that names a host or a scheme without our approval. It leads
+// nowhere.
 const blocked_link = "#blocked"
 
 const replacement_character = "\u{fffd}"
@@ -110,6 +111,8 @@ const kept_in_link =
 const kept_in_first_segment = kept_in_link.without("&")
 
 fn is_blocked(link: [u8], schemes: Schemes) -> Bool {
+  if link.starts_with("//") { return true }
+
   end = link.find_in_or_end(scheme_ends)
   link.get(end) == ':' and not schemes.approves(link[..end])
 }

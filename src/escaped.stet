@@ -8,6 +8,8 @@ pub spec fn escaped(value: [u8], escaping: Escaping, approved: [List<u8>]) -> [u
     :text => value.utf8_lossy().bytes.flat_map(in_text)
     :link_part => value.flat_map(in_link_part)
     :whole_link => {
+      if value.starts_with("//") { return "#blocked" }
+
       end = value.find_where(byte => byte is ':' | '/' | '?' | '#') else value.size
       if value.get(end) == ':' and not approved.has(value[..end].lower_ascii()) {
         return "#blocked"

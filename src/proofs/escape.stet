@@ -40,9 +40,10 @@ proof fn escaping_never_shortens(bytes: [u8]) {
 proof fn a_link_is_escaped_in_two_parts(link: [u8], approved: [List<u8>]) {
   spec end = link.find_in_or_end(scheme_ends)
   claim escaped(link, :whole_link, approved)
-    == if link.get(end) == ':' and not approved.has(link[..end].lower_ascii()) {
-      blocked_link.bytes
-    } else {
-      link[..end].flat_map(in_first_segment) + link[end..].flat_map(in_whole_link)
-    }
+    == if link.starts_with("//")
+        or (link.get(end) == ':' and not approved.has(link[..end].lower_ascii())) {
+          blocked_link.bytes
+        } else {
+          link[..end].flat_map(in_first_segment) + link[end..].flat_map(in_whole_link)
+        }
 }
