@@ -3,6 +3,8 @@
 
 part proofs/draft, proofs/job_names
 
+import ./address { Address }
+import ./escape { Escaping }
 import ./escaped { escaped }
 import ./plan { Plan, Step, When }
 import ./values { Field, Loop, Path, RenderError, Value }
@@ -27,7 +29,33 @@ pub spec data Draft {
   page: List<u8> = [],
   next: Int = 0,
   loops: List<Loop> = [],
+  link: OpenLink? = none,
   fault: RenderError? = none,
+}
+
+// A link that hasn't ended yet. `start` is its position in the page.
+pub spec data OpenLink { start: Int, address: Address = Address {} }
+
+pub spec fn OpenLink.after(self, bytes: [u8]) -> OpenLink {
+  OpenLink { ..self, address: @address.after(bytes) }
+}
+
+pub spec fn OpenLink.after_seam(self) -> OpenLink {
+  OpenLink { ..self, address: @address.after_seam() }
+}
+
+pub spec fn OpenLink.after_blank(self, written: [u8]) -> OpenLink { @after(written).after_seam() }
+
+// Returns the page once this link has ended.
+pub spec fn OpenLink.ended(self, page: [u8], has_blank: Bool) -> [u8] {
+  claim result.size >= page.size
+
+  start = @start.clamp(0, page.size)
+  if has_blank and @address.is_steered() {
+    page[..start] + "#blocked".bytes + page[start..]
+  } else {
+    page
+  }
 }
 
 // A number of steps, which may be more than an Int holds.
@@ -49,15 +77,20 @@ pub spec fn Draft.after_step(self, plan: Plan, record: [Field]) -> Draft {
   step = plan.steps.get(@next) else return self
   moved = Draft { ..self, next: @next + 1 }
   match step {
-    :markup(markup) => moved.with_bytes(markup)
+    :markup(markup) => moved.with_markup(markup)
     :blank(path, escaping) => match @value_at(path, record) {
-      some(:text(text)) => moved.with_bytes(escaped(text, escaping, plan.schemes.names))
-      some(:number(number)) =>
-        moved.with_bytes(escaped(signed_decimal(number), escaping, plan.schemes.names))
+      some(:text(text)) => moved.with_value(text, escaping, plan)
+      some(:number(number)) => moved.with_value(signed_decimal(number), escaping, plan)
       some(_) => @with_fault(:wrong_kind(path.written))
       none => @with_fault(:missing_field(path.written))
     }
-    :jump(when, to) => moved.after_jump(when, to, record)
+    :jump(when, to) => moved.with_seam().after_jump(when, to, record)
+    :begin_link => Draft { ..moved, link: OpenLink { start: @page.size } }
+    :end_link(has_blank) => Draft {
+      ..moved,
+      page: if @link is some(open) { open.ended(@page, has_blank) } else { @page },
+      link: none,
+    }
   }
 }
 
@@ -83,7 +116,18 @@ pub spec fn Draft.after_jump(self, when: When, to: Int, record: [Field]) -> Draf
   }
 }
 
-spec fn Draft.with_bytes(self, bytes: [u8]) -> Draft { Draft { ..self, page: @page + bytes } }
+spec fn Draft.with_markup(self, markup: [u8]) -> Draft {
+  Draft { ..self, page: @page + markup, link: @link.map(open => open.after(markup)) }
+}
+
+spec fn Draft.with_value(self, value: [u8], escaping: Escaping, plan: Plan) -> Draft {
+  written = escaped(value, escaping, plan.schemes.names)
+  Draft { ..self, page: @page + written, link: @link.map(open => open.after_blank(written)) }
+}
+
+spec fn Draft.with_seam(self) -> Draft {
+  Draft { ..self, link: @link.map(open => open.after_seam()) }
+}
 
 spec fn Draft.with_fault(self, fault: RenderError) -> Draft { Draft { ..self, fault } }
 

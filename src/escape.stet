@@ -13,7 +13,7 @@ pub type Escaping =
 
 // What's written in place of a link that names a host or a scheme without our approval. It leads
 // nowhere.
-const blocked_link = "#blocked"
+pub const blocked_link = "#blocked"
 
 const replacement_character = "\u{fffd}"
 

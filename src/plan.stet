@@ -1,8 +1,8 @@
 // A compiled template, which is a list of steps and the markup context that each one starts
 // from. Steps are only added here, so that none goes in without its markup being followed.
 
-import ./context { Context, a_wider_context_describes_more }
-import ./escape { Escaping }
+import ./context { Context, a_link_may_be_blocked, a_wider_context_describes_more }
+import ./escape { Escaping, blocked_link }
 import ./refusal { Reason }
 import ./schemes { Schemes }
 import ./tracking { Tracking }
@@ -10,7 +10,13 @@ import ./trail { BadTrail, Trail }
 import ./tree { Reader }
 import ./values { Path }
 
-pub type Step = markup(List<u8>) | blank(Path, Escaping) | jump(When, to: Size)
+// A link that's all in one run of markup has no steps for its two ends.
+pub type Step =
+  | markup(List<u8>)
+  | blank(Path, Escaping)
+  | jump(When, to: Size)
+  | begin_link                 // just after the opening quote
+  | end_link(has_blank: Bool)  // just before the closing one. A blank counts even if it's skipped.
 
 pub type When =
   | always
@@ -39,6 +45,9 @@ pub spec fn keeps_context(step: Step, at: Int, contexts: [Context], approved: [L
     :jump(when, to) => to < contexts.size
       and context.leads_by_jump(contexts[to], approved)
       and (when is :always or context.leads_by_jump(next, approved))
+    :begin_link => context.leads_by_jump(next, approved)
+      and context.leads_by_markup(blocked_link, next, approved)
+    :end_link(_) => context.leads_by_jump(next, approved)
   }
 }
 
@@ -60,14 +69,52 @@ pub fn Plan.new(schemes: Schemes, tracking: Tracking) -> Plan {
 pub fn Plan.context(self) -> read Context { @contexts[@steps.size] }
 
 pub fn Plan.add_markup(edit self, markup: [u8]) fails BadMarkup {
-  var context = copy @context()
-  for offset, byte in markup {
-    invariant @context().leads_by_markup(markup[..offset], context, @schemes.names)
-
-    context.follow(byte, @schemes) catch reason { fail BadMarkup { reason, offset } }
+  var start: Size = 0
+  if @context().place.link_quote() is some(quote) and markup.find(quote) is some(closing) {
+    @add_run(markup, 0, closing)
+    @add(:end_link(@context().trail.is_in_link_with_blank), copy @context())
+    start = closing
   }
 
-  @add(:markup(copy markup), context)
+  last = @context_after(markup, start, markup.size)
+  if last.place.link_quote() is some(quote) and markup[start..].find_last(quote) is some(opening) {
+    @add_run(markup, start, start + opening + 1)
+    @begin_link()
+    @add_run(markup, start + opening + 1, markup.size)
+  } else {
+    @add(:markup(copy markup[start..]), last)
+  }
+}
+
+fn Plan.begin_link(edit self) {
+  if @context().place is not :quoted_value(_, _, _) { panic("a link begins after its last quote") }
+  proof a_link_may_be_blocked(@context(), @schemes.names)
+  @add(:begin_link, copy @context())
+}
+
+fn Plan.add_run(edit self, markup: [u8], start: Size, end: Size) fails BadMarkup {
+  require start <= end <= markup.size
+
+  if start < end {
+    @add(:markup(copy markup[start..end]), @context_after(markup, start, end))
+  }
+}
+
+fn Plan.context_after(self, markup: [u8], start: Size, end: Size) -> Context fails BadMarkup {
+  require start <= end <= markup.size
+  claim if succeeds {
+    @context().leads_by_markup(markup[start..end], result, @schemes.names)
+  }
+
+  run = markup[start..end]
+  var context = copy @context()
+  for at, byte in run {
+    invariant @context().leads_by_markup(run[..at], context, @schemes.names)
+
+    context.follow(byte, @schemes) catch reason { fail BadMarkup { reason, offset: start + at } }
+  }
+
+  context
 }
 
 pub fn Plan.add_blank(edit self, take path: Path) fails Reason | BadTrail {

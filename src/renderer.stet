@@ -1,5 +1,6 @@
 // Runs a plan on a record.
 
+import ./context { a_reader_in_text_is_unharmed }
 import ./draft { Draft, Steps, draft, each_step_leaves_less_work, is_deserved, is_page }
 import ./flow { depth_at, is_well_nested }
 import ./page { Page }
@@ -35,12 +36,21 @@ pub fn render(plan: Plan, record: [Field], size_limit: u64) -> Page fails Render
       )
     }
 
+    invariant every choices: List<Bool> {
+      page.open_link is none
+        or plan.contexts[next].describes(
+          read_page(page.blocked_pieces, choices, plan.schemes.names),
+          plan.schemes.names,
+        )
+    }
+
     invariant scope.loops.size == depth_at(plan.steps, next)
     invariant steps.count >= 0 and page.size_limit == size_limit and identical(scope.record, record)
     invariant identical(draft(plan, record, steps), Draft {
       page: page.bytes,
       next,
       loops: scope.loops,
+      link: page.open_link,
     })
 
     spec before = draft(plan, record, steps)
@@ -55,10 +65,17 @@ pub fn render(plan: Plan, record: [Field], size_limit: u64) -> Page fails Render
         :number(number) => page.add_blank("{number}", escaping, plan.schemes)
         else => fail :wrong_kind(path.written)
       }
-      :jump(when, to) => if is_taken(when, edit scope) { next = to }
+      :jump(when, to) => {
+        page.add_seam()
+        if is_taken(when, edit scope) { next = to }
+      }
+      :begin_link => page.begin_link()
+      :end_link(has_blank) => page.end_link(has_blank)
     }
   }
 
+  prove next == plan.steps.size
+  proof a_reader_in_text_is_unharmed(plan.contexts[next], plan.schemes.names)
   page
 }
 

@@ -48,10 +48,16 @@ test "other slashes at the start of a link are kept" {
 }
 
 test "a slash counts however a browser lets it be spelled" {
-  start = each("/", " /", "\u{1}\n\\", "/\t", "/&Tab;", "/&#10;")
+  start = each("/", " /", "\u{1}\n/", "/\t", "/&Tab;", "/&#10;")
   second = each("/", "\\", "\r/", "&sol;", "&bsol;", "&#47;", "&#X02f", `&#4{{if b}}7{{end}};`)
   values = [text("a", ""), flag("b", true)]
   expect href(start + `{{a}}` + second, values).starts_with("#blocked" + start)
+  expect href(`\{{a}}\`, values) == `#blocked\\`
+}
+
+test "a reference that isn't a slash doesn't count as one" {
+  second = each("&sol", "&Sol;", "&solidus;", "&#;", "&#x;", "&#470;", "&#4294967343;", "&amp;#47;")
+  expect href(`/{{a}}` + second, [text("a", "")]) == "/" + second
 }
 
 test "a missing field in a blocked link is still an error" {

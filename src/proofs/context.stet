@@ -3,7 +3,8 @@
 part of context
 
 import /src/browser { Browser, is_known }
-import /src/escape { is_escaped }
+import /src/escape { blocked_link, is_escaped }
+import /src/links { verdict }
 import /src/place { ends_noscript, is_element, is_tag, spelling, tags_end_together }
 import /src/tree { Reader, Tree }
 
@@ -97,6 +98,47 @@ pub spec fn Context.stands_for(self, other: Context) -> Bool {
 
 pub proof fn a_wider_context_describes_more(narrow: Context, wide: Context, approved: [List<u8>]) {
   claim if wide.stands_for(narrow) { narrow.leads_by_jump(wide, approved) }
+}
+
+pub proof fn a_reader_in_text_is_unharmed(context: Context, approved: [List<u8>]) {
+  require context.place == :text
+  claim every reader: Reader {
+    if context.describes(reader, approved) { reader.is_unharmed() }
+  }
+}
+
+// A link that begins with `#` is relative, so it's safe to go on with it in any way.
+pub proof fn a_link_may_be_blocked(context: Context, approved: [List<u8>]) {
+  require context.place is :quoted_value(_, _, _)
+  claim context.leads_by_markup(blocked_link, context, approved)
+
+  prove every reader: Reader {
+    if context.describes(reader, approved) {
+      context.describes(reader.after_markup(blocked_link, approved), approved)
+    }
+  } by {
+    a_fragment_changes_nothing(context, reader, blocked_link, approved)
+  }
+}
+
+proof fn a_fragment_changes_nothing(
+  context: Context,
+  reader: Reader,
+  fragment: [u8],
+  approved: [List<u8>],
+) {
+  require context.place is :quoted_value(_, _, _), context.describes(reader, approved)
+  require fragment.first() == '#', every byte in fragment { byte is '#' | 'a'..='z' }
+
+  spec after = reader.after_markup(fragment, approved)
+  claim context.describes(after, approved)
+  claim if after.browser.state is :quoted_value(_) {
+    verdict(after.browser.value, approved) != :undecided
+  }
+
+  if fragment.size > 1 {
+    a_fragment_changes_nothing(context, reader, fragment[..fragment.size - 1], approved)
+  }
 }
 
 spec fn tracks(tracking: Tracking, tree: Tree) -> Bool {

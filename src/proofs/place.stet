@@ -64,8 +64,7 @@ spec fn Contents.describes(self, browser: Browser, approved: [List<u8>]) -> Bool
     :plain => browser.allows_blank() and not holds_link(browser.attribute)
     :link_start(start) => browser.allows_blank()
       and not browser.has_blank
-      and browser.value == start
-      and judged == :undecided
+      and ((browser.value == start and judged == :undecided) or judged == :safe)  // if it's blocked
     :link_undecided => browser.allows_blank() and judged != :unsafe
     :link_settled => browser.allows_blank() and judged == :safe
     :closed_to_blanks(_) => not browser.has_blank

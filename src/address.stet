@@ -1,0 +1,67 @@
+// A model of how a browser reads a link, and of when a value has steered it. It's only for proofs,
+// and shares nothing with link.stet but the decoding of character references.
+
+import ./references { Reference }
+
+// A link as far as it has been read. After any scheme, it consists of `before`, which is empty or
+// ends in `/`, `?` or `#`, then `segment`, and then any unfinished `reference`.
+pub spec data Address {
+  has_scheme: Bool = false,
+  before: List<u8> = [],
+  segment: List<u8> = [],
+  reference: Reference? = none,
+  is_parted: Bool = false,  // a blank or a directive came straight after a slash that began it
+  was_steered: Bool = false,
+}
+
+// Judges a link that ends here.
+pub spec fn Address.is_steered(self) -> Bool { @after_reference().was_steered }
+
+// Reads some bytes of the page.
+pub spec fn Address.after(self, bytes: [u8]) -> Address {
+  last = bytes.last() else return self
+  @after(bytes[..bytes.size - 1]).after_byte(last)
+}
+
+// Notes that the template has a blank or a directive here.
+pub spec fn Address.after_seam(self) -> Address {
+  Address { ..self, is_parted: @is_parted or (not @has_scheme and @before + @segment == "/") }
+}
+
+pub spec fn Address.after_byte(self, byte: u8) -> Address {
+  if @reference is some(reference) and reference.after(byte) is some(longer) {
+    continued = Address { ..self, reference: longer }
+    return if byte == ';' { continued.after_reference() } else { continued }
+  }
+
+  ended = @after_reference()
+  if byte == '&' {
+    Address { ..ended, reference: Reference.new() }
+  } else {
+    ended.after_character(byte)
+  }
+}
+
+pub spec fn Address.after_reference(self) -> Address {
+  reference = @reference else return self
+  (first, second) = reference.characters()
+  ended = Address { ..self, reference: none }.after_character(first)
+  if second is some(character) { ended.after_character(character) } else { ended }
+}
+
+pub spec fn Address.after_character(self, character: u8) -> Address {
+  may_be_in_scheme = not @has_scheme and @before.size == 0
+  if character is '\t' | '\n' | '\r' { return self }
+  if character <= ' ' and may_be_in_scheme and @segment.size == 0 { return self }
+  if character == ':' and may_be_in_scheme {
+    return Address { ..self, has_scheme: true, segment: [] }
+  }
+
+  if character is not '/' | '\\' | '?' | '#' {
+    return Address { ..self, segment: @segment + [character] }
+  }
+
+  before = @before + @segment + [if character == '\\' { '/' } else { character }]
+  leaves_host = before == "//" and @is_parted
+  Address { ..self, before, segment: [], was_steered: @was_steered or leaves_host }
+}
