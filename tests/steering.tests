@@ -80,3 +80,63 @@ test "the size limit counts a blocked link as it's written" {
   expect template.render([text("a", "")], 22) == `<a href="#blocked//b">`
   expect template.render([text("a", "")], u64(each(0..22))) fails :too_large
 }
+
+test "a job's name can't climb out of its path" {
+  (name, link) = each(
+    ("..", "#blocked/jobs/../delete"),
+    (".", "#blocked/jobs/./delete"),
+    ("...", "/jobs/.../delete"),
+    ("../x", "/jobs/..%2Fx/delete"),
+    ("%2e%2e", "/jobs/%252e%252e/delete"),
+    ("", "/jobs//delete"),
+  )
+  expect page(`<form action="/jobs/{{name}}/delete">`, [text("name", name)])
+    == `<form action="` + link + `">`
+}
+
+test "a segment is judged whole, whoever wrote its dots" {
+  expect href(`/files/{{a}}.{{b}}`, [text("a", "."), text("b", "")]) == "#blocked/files/.."
+  expect href(`/files/{{a}}.{{b}}`, [text("a", ""), text("b", "")]) == "#blocked/files/."
+  expect href(`/files/{{a}}.{{b}}`, [text("a", "memo"), text("b", "pdf")]) == "/files/memo.pdf"
+  expect href(`{{a}}{{b}}`, [text("a", "/files/%2e"), text("b", ".")]) == "#blocked/files/%2e."
+  expect href(`/%{{a}}`, [text("a", "2E")]) == "#blocked/%2E"
+}
+
+test "a segment of dots counts however a browser lets it be spelled" {
+  link = each(
+    `.{{v}}`,
+    ` {{v}}`,
+    `https:{{v}}`,
+    `https://a.example/{{v}}?q`,
+    `/a/{{v}}#top`,
+    `/a/{{v}} `,
+    `/a\{{v}}\b`,
+    `/a/%2E{{v}}`,
+    `/a/&period;{{v}}&sol;b`,
+    `/a/{{v}}&percnt;2&#101`,
+    "/a/.\n" + `{{v}}` + "\t/b",
+  )
+  expect href(link, [text("v", ".")]) == "#blocked" + link.replace(`{{v}}`, ".")
+}
+
+test "dots stay in a query, a fragment, a host, a longer name or a segment with no blank" {
+  link = each(
+    `../find?q=/{{v}}/#/{{v}}`,
+    `/a&num;/{{v}}`,
+    `//{{v}}/a`,
+    `https://{{v}}`,
+    `/a/{{v}} /b`,
+    `/a/{{v}}&#top`,
+    `/a{{v}}/../b`,
+  )
+  expect href(link, [text("v", "..")]) == link.replace(`{{v}}`, "..")
+  expect href(`/a/{{if up}}..{{else}}{{v}}{{end}}`, [flag("up", true)]) == "/a/.."
+}
+
+test "only the row whose link climbs is blocked" {
+  template = compiled(`{{for x in xs}}<a href="/jobs/{{x}}/log">{{x}}</a>{{end}}`)
+  names = [Value.text(".."), :text("a")]
+  whole = `<a href="#blocked/jobs/../log">..</a><a href="/jobs/a/log">a</a>`
+  expect template.render([list("xs", names)], u64(whole.size)) == whole
+  expect template.render([list("xs", names)], u64(whole.size - 1)) fails :too_large
+}
