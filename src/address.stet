@@ -10,12 +10,27 @@ pub spec data Address {
   before: List<u8> = [],
   segment: List<u8> = [],
   reference: Reference? = none,
+  segment_has_blank: Bool = false,  // one that's percent-encoded
   is_parted: Bool = false,  // a blank or a directive came straight after a slash that began it
   was_steered: Bool = false,
 }
 
 // Judges a link that ends here.
-pub spec fn Address.is_steered(self) -> Bool { @after_reference().was_steered }
+pub spec fn Address.is_steered(self) -> Bool {
+  ended = @after_reference()
+  ended.was_steered or ended.climbs_by(without_last_spaces(ended.segment))
+}
+
+// Returns true if the latest segment is in the path, has a blank and comes to `.` or `..`.
+spec fn Address.climbs_by(self, segment: [u8]) -> Bool {
+  is_in_path = @before != "//" and not @before.has('?') and not @before.has('#')
+  is_in_path and @segment_has_blank and (segment == "." or segment == "..")
+}
+
+pub spec fn without_last_spaces(segment: [u8]) -> [u8] {
+  last = segment.last() else return segment
+  if last <= ' ' { without_last_spaces(segment[..segment.size - 1]) } else { segment }
+}
 
 // Reads some bytes of the page.
 pub spec fn Address.after(self, bytes: [u8]) -> Address {
@@ -26,6 +41,11 @@ pub spec fn Address.after(self, bytes: [u8]) -> Address {
 // Notes that the template has a blank or a directive here.
 pub spec fn Address.after_seam(self) -> Address {
   Address { ..self, is_parted: @is_parted or (not @has_scheme and @before + @segment == "/") }
+}
+
+// Notes that a blank here was percent-encoded.
+pub spec fn Address.after_encoded_blank(self) -> Address {
+  Address { ..self, segment_has_blank: true }
 }
 
 pub spec fn Address.after_byte(self, byte: u8) -> Address {
@@ -54,14 +74,22 @@ pub spec fn Address.after_character(self, character: u8) -> Address {
   if character is '\t' | '\n' | '\r' { return self }
   if character <= ' ' and may_be_in_scheme and @segment.size == 0 { return self }
   if character == ':' and may_be_in_scheme {
-    return Address { ..self, has_scheme: true, segment: [] }
+    return Address { ..self, has_scheme: true, segment: [], segment_has_blank: false }
   }
 
   if character is not '/' | '\\' | '?' | '#' {
-    return Address { ..self, segment: @segment + [character] }
+    return Address { ..self, segment: longer_segment(@segment, character) }
   }
 
   before = @before + @segment + [if character == '\\' { '/' } else { character }]
   leaves_host = before == "//" and @is_parted
-  Address { ..self, before, segment: [], was_steered: @was_steered or leaves_host }
+  was_steered = @was_steered or leaves_host or @climbs_by(@segment)
+  Address { ..self, before, segment: [], segment_has_blank: false, was_steered }
+}
+
+// A browser takes `%2e` for a dot.
+pub spec fn longer_segment(segment: [u8], character: u8) -> [u8] {
+  at = segment.size - 2
+  is_dot = at >= 0 and segment[at] == '%' and segment[at + 1] == '2' and character is 'e' | 'E'
+  if is_dot { segment[..at] + ['.'] } else { segment + [character] }
 }

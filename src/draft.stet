@@ -44,7 +44,11 @@ pub spec fn OpenLink.after_seam(self) -> OpenLink {
   OpenLink { ..self, address: @address.after_seam() }
 }
 
-pub spec fn OpenLink.after_blank(self, written: [u8]) -> OpenLink { @after(written).after_seam() }
+pub spec fn OpenLink.after_blank(self, written: [u8], escaping: Escaping) -> OpenLink {
+  after = @after(written).after_seam()
+  if escaping != :link_part { return after }
+  OpenLink { ..after, address: after.address.after_encoded_blank() }
+}
 
 // Returns the page once this link has ended.
 pub spec fn OpenLink.ended(self, page: [u8], has_blank: Bool) -> [u8] {
@@ -122,7 +126,7 @@ spec fn Draft.with_markup(self, markup: [u8]) -> Draft {
 
 spec fn Draft.with_value(self, value: [u8], escaping: Escaping, plan: Plan) -> Draft {
   written = escaped(value, escaping, plan.schemes.names)
-  Draft { ..self, page: @page + written, link: @link.map(open => open.after_blank(written)) }
+  Draft { ..self, page: @page + written, link: @link.map(open => open.after_blank(written, escaping)) }
 }
 
 spec fn Draft.with_seam(self) -> Draft {

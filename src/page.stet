@@ -66,7 +66,7 @@ pub fn Page.add_blank(edit self, value: [u8], escaping: Escaping, schemes: Schem
     written = escaped(value, escaping, schemes.names)
     @pieces == old @pieces + [Piece { bytes: written, is_blank: true }]
       and @blocked_pieces == old @blocked_pieces + [Piece { bytes: written, is_blank: true }]
-      and identical(@open_link, (old @open_link).map(open => open.after_blank(written)))
+      and identical(@open_link, (old @open_link).map(open => open.after_blank(written, escaping)))
       and is_escaped(written, escaping, schemes.names)
   }
 
@@ -89,7 +89,7 @@ pub fn Page.add_blank(edit self, value: [u8], escaping: Escaping, schemes: Schem
   prove @bytes[start..] == piece.bytes
   @pieces = proof_only(@pieces + [piece])
   @blocked_pieces = proof_only(@blocked_pieces + [piece])
-  @open_link = proof_only(@open_link.map(open => open.after_blank(piece.bytes)))
+  @open_link = proof_only(@open_link.map(open => open.after_blank(piece.bytes, escaping)))
 }
 
 // Notes that the template has a directive here.

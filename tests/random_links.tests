@@ -3,6 +3,7 @@
 
 import html
 import random
+import url
 import ./helpers { compiled, flag, text }
 
 const markup_pieces: List<Text> = [
@@ -114,6 +115,18 @@ fn leaves_host(link: Str) -> Bool {
   unmarked(link).starts_with("//") and not link[link.find_or_end('/')..].starts_with("//")
 }
 
+fn climbs(link: Str) -> Bool {
+  var path = link[..link.find_in_or_end(ascii_set("?#"))]
+  if unmarked(path).starts_with("https:") { path = path[path.find_or_end(':') + 1..] }
+
+  segments = path.split('/').list()
+  after_host = if unmarked(path).starts_with("//") { 3 } else { 0 }
+  segments[after_host..].any(segment => {
+    among_others = "/a/{unmarked(segment)}/b"
+    segment.contains(blank_mark) and url.remove_dot_segments(among_others) != among_others
+  })
+}
+
 test "a link is blocked exactly if a value steers it" (seed: u32) {
   set_time_limit(120s)
   names = List.filled_by(values.size, at => "v{at}")
@@ -127,7 +140,7 @@ test "a link is blocked exactly if a value steers it" (seed: u32) {
     }
 
     link = cleaned(sample.marked)
-    is_steered = sample.has_blank and leaves_host(link)
+    is_steered = sample.has_blank and (leaves_host(link) or climbs(link))
     expected = (if is_steered { "#blocked" } else { "" }) + unmarked(sample.marked)
     expect template.render(record, 1000) == `<a href="` + expected + `">`
   }
