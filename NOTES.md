@@ -2,6 +2,7 @@
 
 ## Open questions about the spec
 - **Is a link with a condition but no blank ever blocked?** We say no, as the ticket names only links with a blank and keeps every other page. So `href="/{{if a}}lab{{end}}/jobs"` leads to the host `jobs` if `a` is false, though no value can name the host. The alternative is to block it too.
+- **Does a segment hold a blank that was skipped?** We say no, as its dots are then all the template's own. So `/a/{{if up}}..{{else}}{{name}}{{end}}` still goes up, and so does `/a/..{{if b}}{{b}}{{end}}` if `b` is empty. The alternative is to block both.
 
 ## Rules that must always hold
 1. A supplied value never opens a tag or ends an attribute.
@@ -10,13 +11,14 @@
 4. A template is refused if two branches end in different markup contexts.
 5. I get the whole page within my size limit, or an error and no page.
 6. No job name, whatever its bytes, crashes my server or keeps a page that fits from rendering.
-7. A value never sends a link to another host, unless the link has an approved scheme or I wrote its `//`.
+7. A value never sends a link to another host, unless the link has an approved scheme or I wrote its `//`. It never climbs out of a path that I wrote.
 8. A value never joins an `&` of mine, or lands in an attribute that the library doesn't know.
 
 ## Other rules
 - The caller lists the approved schemes when it compiles a template. `javascript`, `vbscript` and `data` can't be approved, since a blank in such a link is a blank inside a script.
 - A whole-link value that has an unapproved scheme, or begins with `//`, is replaced by `#blocked`, and the rest of the link follows that. In any other blocked link, `#blocked` is followed by the whole link as it would have been written, as in `#blocked//evil.example`. The page still renders.
 - Two slashes aren't side by side if a blank, an `{{if}}`, an `{{else}}`, a `{{for}}` or an `{{end}}` comes between them. A comment or the edge of a fragment doesn't part them. A link has a blank in it even if that's in a branch or a loop that was skipped.
+- A host isn't a segment of the path, so `//{{h}}/x` is kept for `..`. It's what comes between exactly two slashes and the next. All else after a scheme is path, so `mailto:{{to}}` is blocked for `..`.
 - `<input {{if on}}checked{{end}}>` is one context, as both branches end between the attributes of one tag. The template is refused if what follows could continue the name or give it a value. Likewise, two branches may end at different points of one link, unless only one of them is at its very start.
 - Just one branch can't write a link with an unapproved scheme, so `href="{{if a}}{{url}}{{else}}mailto:help{{end}}"` is refused unless `mailto` is approved. Put the quotes inside the branches.
 - A loop can't end in an attribute's name unless it began in one, so `<option value="a"{{for x in xs}} selected{{end}}>` is refused as `loop_changes_context`. End the body with a space.

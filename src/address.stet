@@ -88,7 +88,7 @@ pub spec fn Address.after_character(self, character: u8) -> Address {
 }
 
 // A browser takes `%2e` for a dot.
-pub spec fn longer_segment(segment: [u8], character: u8) -> [u8] {
+spec fn longer_segment(segment: [u8], character: u8) -> [u8] {
   at = segment.size - 2
   is_dot = at >= 0 and segment[at] == '%' and segment[at + 1] == '2' and character is 'e' | 'E'
   if is_dot { segment[..at] + ['.'] } else { segment + [character] }

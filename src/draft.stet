@@ -126,7 +126,11 @@ spec fn Draft.with_markup(self, markup: [u8]) -> Draft {
 
 spec fn Draft.with_value(self, value: [u8], escaping: Escaping, plan: Plan) -> Draft {
   written = escaped(value, escaping, plan.schemes.names)
-  Draft { ..self, page: @page + written, link: @link.map(open => open.after_blank(written, escaping)) }
+  Draft {
+    ..self,
+    page: @page + written,
+    link: @link.map(open => open.after_blank(written, escaping)),
+  }
 }
 
 spec fn Draft.with_seam(self) -> Draft {

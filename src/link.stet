@@ -1,5 +1,5 @@
 // Follows a link as it's written to a page, to learn whether a value has steered it to another
-// host.
+// host or out of its path.
 
 part proofs/link
 
@@ -9,14 +9,35 @@ import ./references { Reference }
 pub type Link { route: Route = Route {}, reference: Reference? = none }
 
 // Where the link's characters have led so far.
-data Route { part: Part = :start }
+data Route {
+  part: Part = :first_segment,
+  segment: Segment = :empty,
+  segment_has_blank: Bool = false,
+  has_scheme: Bool = false,
+  // a blank or a directive came straight after a slash that began the link
+  is_parted: Bool = false,
+}
 
+// The first three come after any scheme.
 type Part =
-  | start
-  | after_slash
-  | after_parted_slash  // the same, with a blank or a directive since
-  | harmless            // whatever follows
+  | first_segment
+  | after_slash  // after one slash, and nothing before it
+  | host         // after two
+  | path
+  | past_path
   | steered
+
+// The latest segment, as far as it may yet come to `.` or `..`. A dot may be spelled `%2e`.
+type Segment =
+  | empty
+  | percent
+  | percent_2
+  | dot
+  | dot_percent
+  | dot_percent_2
+  | two_dots
+  | dots_and_spaces  // A browser trims the spaces if they end the link.
+  | name
 
 pub fn Link.new() -> Link { Link {} }
 
@@ -51,7 +72,18 @@ pub fn Link.add_seam(edit self) {
     if (old self).describes(address) { @describes(address.after_seam()) }
   }
 
-  if @route.part == :after_slash { @route.part = :after_parted_slash }
+  if @route.part == :after_slash and @route.segment == :empty and not @route.has_scheme {
+    @route.is_parted = true
+  }
+}
+
+// Notes that a blank here was percent-encoded.
+pub fn Link.add_encoded_blank(edit self) {
+  claim every address: Address {
+    if (old self).describes(address) { @describes(address.after_encoded_blank()) }
+  }
+
+  @route.segment_has_blank = true
 }
 
 // Judges a link that ends here.
@@ -62,7 +94,9 @@ pub fn Link.is_steered(self) -> Bool {
 
   var ended = self
   ended.end_reference()
-  ended.route.part == :steered
+  route = ended.route
+  route.part == :steered
+    or (route.may_climb() and route.segment is :dot | :two_dots | :dots_and_spaces)
 }
 
 fn Link.add_byte(edit self, byte: u8) {
@@ -92,7 +126,11 @@ fn Link.end_reference(edit self) {
   if second is some(character) { @route = @route.after(character) }
 }
 
-fn Route.is_settled(self) -> Bool { @part is :harmless | :steered }
+fn Route.is_settled(self) -> Bool { @part is :past_path | :steered }
+
+fn Route.may_climb(self) -> Bool {
+  @segment_has_blank and @part is :first_segment | :after_slash | :path
+}
 
 // A browser drops tabs and line breaks, and spaces at the start. It takes a backslash for a slash.
 fn Route.after(self, character: u8) -> Route {
@@ -102,14 +140,36 @@ fn Route.after(self, character: u8) -> Route {
   }
 
   if @is_settled() or character is '\t' | '\n' | '\r' { return self }
-  if character <= ' ' and @part == :start { return self }
-  if character is not '/' | '\\' { return Route { part: :harmless } }
-
-  Route {
-    part: match @part {
-      :start => :after_slash
-      :after_parted_slash => :steered
-      else => :harmless
-    },
+  if @part == :first_segment and not @has_scheme {
+    if character <= ' ' and @segment == :empty { return self }
+    if character == ':' { return Route { has_scheme: true } }
   }
+
+  if character is not '/' | '\\' | '?' | '#' {
+    return Route { ..self, segment: segment_after(@segment, character) }
+  }
+
+  if @may_climb() and @segment is :dot | :two_dots { return Route { part: :steered } }
+  if character is '?' | '#' { return Route { part: :past_path } }
+
+  part: Part = match (@part, @segment) {
+    (:first_segment, :empty) => :after_slash
+    (:after_slash, :empty) => if @is_parted { :steered } else { :host }
+    else => :path
+  }
+
+  Route { ..self, part, segment: :empty, segment_has_blank: false }
+}
+
+table segment_after(segment: Segment, character: u8) -> Segment {
+  :empty                                | '.'        => :dot
+  :empty                                | '%'        => :percent
+  :percent                              | '2'        => :percent_2
+  :percent_2                            | 'e' or 'E' => :dot
+  :dot                                  | '.'        => :two_dots
+  :dot                                  | '%'        => :dot_percent
+  :dot_percent                          | '2'        => :dot_percent_2
+  :dot_percent_2                        | 'e' or 'E' => :two_dots
+  :dot or :two_dots or :dots_and_spaces | 0..=32     => :dots_and_spaces
+  _                                     | _          => :name
 }

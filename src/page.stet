@@ -83,6 +83,7 @@ pub fn Page.add_blank(edit self, value: [u8], escaping: Escaping, schemes: Schem
   if edit @link is some(link) {
     link.add(@bytes[start..])
     link.add_seam()
+    if escaping == :link_part { link.add_encoded_blank() }
   }
 
   spec piece = Piece { bytes: escaped(value, escaping, schemes.names), is_blank: true }

@@ -2,24 +2,42 @@
 
 part of link
 
-import /src/address { Address }
+import /src/address { Address, without_last_spaces }
 
 pub spec fn Link.describes(self, address: Address) -> Bool {
   @route.describes(address) and (@route.is_settled() or @reference == address.reference)
 }
 
 spec fn Route.describes(self, address: Address) -> Bool {
-  is_bare = not address.has_scheme and address.segment.size == 0
   (@part == :steered) == address.was_steered and match @part {
-    :start => is_bare and address.before.size == 0 and not address.is_parted
-    :after_slash => is_bare and address.before == "/" and not address.is_parted
-    :after_parted_slash => is_bare and address.before == "/" and address.is_parted
-    :harmless => if address.has_scheme or address.before.size == 0 {
-      not is_bare and not address.is_parted and not address.segment.has('/')
-    } else {
-      not (address.before + address.segment).is_prefix_of("/")
-    }
     :steered => true
+    :past_path => part_after(address.before) == :past_path
+    else => @part == part_after(address.before)
+      and @segment == segment_of(address.segment)
+      and @segment_has_blank == address.segment_has_blank
+      and @has_scheme == address.has_scheme
+      and @is_parted == address.is_parted
+      and not (@part == :first_segment and @is_parted)
+      and every byte in address.segment { byte is not '/' | '?' | '#' }
+  }
+}
+
+spec fn part_after(before: [u8]) -> Part {
+  if before.has('?') or before.has('#') { return :past_path }
+  if before.size == 0 { return :first_segment }
+  if before == "/" { :after_slash } else if before == "//" { :host } else { :path }
+}
+
+spec fn segment_of(segment: [u8]) -> Segment {
+  match segment {
+    "" => :empty
+    "%" => :percent
+    "%2" => :percent_2
+    "." => :dot
+    ".%" => :dot_percent
+    ".%2" => :dot_percent_2
+    ".." => :two_dots
+    else => if without_last_spaces(segment) is "." | ".." { :dots_and_spaces } else { :name }
   }
 }
 
