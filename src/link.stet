@@ -39,6 +39,8 @@ type Segment =
   | dots_and_spaces  // A browser trims the spaces if they end the link.
   | name
 
+const may_end_name = ascii_set(`/\?#:&`)
+
 pub fn Link.new() -> Link { Link {} }
 
 // Reads some bytes of the page.
@@ -47,22 +49,24 @@ pub fn Link.add(edit self, bytes: [u8]) {
     if (old self).describes(address) { @describes(address.after(bytes)) }
   }
 
-  for at, byte in bytes {
+  var at = 0
+  while at < bytes.size {
+    decreases bytes.size - at
     invariant every address: Address {
       if (old self).describes(address) { @describes(address.after(bytes[..at])) }
     }
 
-    if @route.is_settled() {
-      prove every address: Address {
-        if (old self).describes(address) { @describes(address.after(bytes)) }
-      } by {
-        a_settled_route_ignores_bytes(@route, address, bytes, at)
-      }
-
-      return
+    end = at + @count_ignored(bytes[at..])
+    prove every address: Address {
+      if (old self).describes(address) { @describes(address.after(bytes[..end])) }
+    } by {
+      ignored_bytes_change_nothing(self, address, bytes, at, end)
     }
 
-    @add_byte(byte)
+    if end == bytes.size { return }
+
+    @add_byte(bytes[end])
+    at = end + 1
   }
 }
 
@@ -97,6 +101,16 @@ pub fn Link.is_steered(self) -> Bool {
   route = ended.route
   route.part == :steered
     or (route.may_climb() and route.segment is :dot | :two_dots | :dots_and_spaces)
+}
+
+// Returns how many bytes can be skipped, which is most of a link.
+fn Link.count_ignored(self, bytes: [u8]) -> Size {
+  if @route.is_settled() { return bytes.size }
+  if @route.segment == :name and @reference is none {
+    bytes.find_in_or_end(may_end_name)
+  } else {
+    0
+  }
 }
 
 fn Link.add_byte(edit self, byte: u8) {

@@ -41,11 +41,24 @@ spec fn segment_of(segment: [u8]) -> Segment {
   }
 }
 
-proof fn a_settled_route_ignores_bytes(route: Route, address: Address, bytes: [u8], at: Int) {
-  require route.is_settled(), 0 <= at <= bytes.size, route.describes(address.after(bytes[..at]))
-  claim route.describes(address.after(bytes))
+spec fn Link.ignores(self, byte: u8) -> Bool {
+  @route.is_settled()
+    or (@route.segment == :name and @reference is none and not may_end_name.has(byte))
+}
 
-  if at < bytes.size {
-    a_settled_route_ignores_bytes(route, address, bytes[..bytes.size - 1], at)
+proof fn ignored_bytes_change_nothing(
+  link: Link,
+  address: Address,
+  bytes: [u8],
+  at: Int,
+  end: Int,
+) {
+  require 0 <= at <= end <= bytes.size, every i in at..end { link.ignores(bytes[i]) }
+  require link.describes(address.after(bytes[..at]))
+  decreases end - at
+  claim link.describes(address.after(bytes[..end]))
+
+  if at < end {
+    ignored_bytes_change_nothing(link, address, bytes, at, end - 1)
   }
 }
