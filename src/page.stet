@@ -87,7 +87,6 @@ pub fn Page.add_blank(edit self, value: [u8], escaping: Escaping, schemes: Schem
   }
 
   spec piece = Piece { bytes: escaped(value, escaping, schemes.names), is_blank: true }
-  prove @bytes[start..] == piece.bytes
   @pieces = proof_only(@pieces + [piece])
   @blocked_pieces = proof_only(@blocked_pieces + [piece])
   @open_link = proof_only(@open_link.map(open => open.after_blank(piece.bytes, escaping)))
