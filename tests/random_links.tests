@@ -4,7 +4,7 @@
 import html
 import random
 import url
-import ./helpers { compiled, flag, text }
+import ./helpers { compiled, flag, list, text }
 
 const markup_pieces: List<Text> = [
   "/",
@@ -53,6 +53,14 @@ const values: List<Text> = [
   "", "", "", ".", ".", "..", "/", "/", "a", "2e", "e", "/a/.", "/%2e", "/%2", "//a", "?", "https:",
 ]
 
+// Each of these writes its $ once.
+const directives: List<Text> = [
+  `{{if on}}${{end}}`,
+  `{{if on}}${{else}}${{end}}`,
+  `{{if not on}}${{else}}${{end}}`,
+  `{{for x in one}}${{end}}`,
+]
+
 // These are written into a link to show where it has a percent-encoded blank, and any directive.
 const blank_mark = "□"
 const seam_mark = "¦"
@@ -79,8 +87,9 @@ fn random_sample(edit rng: random.Rng) -> Sample {
         sample.has_blank = true
       }
       3 => {
-        sample.source += `{{if on}}{{end}}`
-        sample.marked += seam_mark
+        markup = ["", "/", "."][rng.below(3)]
+        sample.source += directives[rng.below(directives.size)].replace("$", markup)
+        sample.marked += seam_mark + markup + seam_mark
       }
       else => {
         markup = markup_pieces[rng.below(markup_pieces.size)]
@@ -130,12 +139,14 @@ fn climbs(link: Str) -> Bool {
 test "a link is blocked exactly if a value steers it" (seed: u32) {
   set_time_limit(120s)
   names = List.filled_by(values.size, at => "v{at}")
-  record = List.filled_by(values.size, at => text(names[at], values[at])) + [flag("on", true)]
+  record = List.filled_by(values.size, at => text(names[at], values[at]))
+    + [flag("on", true), list("one", [:number(1)])]
   var rng = random.new(seed)
   for _ in 0..100 {
     sample = random_sample(edit rng)
     template = compiled(`<a href="` + sample.source + `">`) catch refusal {
-      expect refusal.reason is :unapproved_scheme | :unclear_scheme | :blank_after_ampersand
+      expect refusal.reason is :unapproved_scheme | :unclear_scheme | :branches_differ
+        | :loop_changes_context
       continue
     }
 

@@ -27,6 +27,9 @@ test "a link is blocked if it begins with two slashes that the template didn't p
     (`/{{if a}}{{a}}{{end}}/evil.example`, ""),
     (`/{{for x in xs}}{{x}}{{end}}/evil.example`, ""),
     (`/{{if a}}/{{b}}{{end}}`, "yes"),
+    (`{{if a}}/jobs{{else}}/{{end}}/{{b}}`, ""),
+    (`{{if a}}/{{else}}/jobs{{end}}/{{b}}`, "yes"),
+    (`{{a}}{{if b}}/{{end}}/{{b}}`, ""),
     (`{{a}}/{{b}}`, "/"),
   )
   expect href(link, [text("a", a), text("b", "evil.example"), list("xs", [])])
