@@ -183,7 +183,10 @@ fn Compiler.add(edit self, piece: Piece, edit blocks: List<Block>, at: Size)
     }
     :end => {
       block = blocks.pop() else fail Reason.stray_directive
-      :loop_body(outer_depth, number) = block.kind else return @plan.land(block.jump)
+      :loop_body(outer_depth, number) = block.kind else {
+        @plan.add_seam()
+        return @plan.land(block.jump)
+      }
 
       @plan.end_loop(block.jump) catch LoopLeavesTrail(_) {
         // This plan won't be used. End the loop as a branch, to find all the others in one pass.

@@ -160,6 +160,13 @@ pub fn Plan.land(edit self, jump: Size) fails Reason {
   @aim_at_next_step(jump)
 }
 
+// In a link, a jump parts the markup on either side of it. This adds one that skips nothing.
+pub fn Plan.add_seam(edit self) {
+  if @context().place.link_quote() is not none {
+    @add(:jump(:always, @steps.size + 1), copy @context())
+  }
+}
+
 // Adds the jump that skips a loop, and returns its position. The loop's body comes next.
 pub fn Plan.begin_loop(edit self, take list: Path, trail: Trail) -> Size {
   start = @context().as_loop_start(trail)
