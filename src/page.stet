@@ -57,7 +57,8 @@ pub fn Page.add_markup(edit self, markup: [u8]) fails RenderError {
   @open_link = proof_only(@open_link.map(open => open.after(markup)))
 }
 
-pub fn Page.add_blank(edit self, value: [u8], escaping: Escaping, schemes: Schemes)
+// A page of plain text is slower if this isn't inlined.
+pub inline fn Page.add_blank(edit self, value: [u8], escaping: Escaping, schemes: Schemes)
     fails RenderError {
   claim @size_limit == old @size_limit
   spec longer = old @bytes + escaped(value, escaping, schemes.names)
