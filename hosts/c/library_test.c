@@ -188,6 +188,41 @@ static void test_a_huge_value_is_not_copied(void) {
   free(name);
 }
 
+static void test_a_huge_link_is_blocked_by_its_last_segment(void) {
+  enum { COUNT = 1000000 };
+  stencil_Value *items = malloc(COUNT * sizeof *items);
+  char *expected = malloc(COUNT * 2 + 64);
+  EXPECT(items != NULL && expected != NULL);
+  char *end = stpcpy(expected, "<a href='#blocked/jobs");
+  for (int i = 0; i < COUNT; i++) {
+    const char *name = i < COUNT - 1 ? "a" : "..";
+    items[i] = stencil_text(name);
+    end = stpcpy(stpcpy(end, "/"), name);
+  }
+  strcpy(end, "'>");
+
+  stencil_Template page = compiled("<a href='/jobs{{for item in v}}/{{item}}{{end}}'>");
+  expect_page(&page, stencil_list(items, COUNT), expected);
+  stencil_drop_Template(&page);
+  free(expected);
+  free(items);
+}
+
+// Compiling again for each of these loops would take hours.
+static void test_many_loops_may_end_in_an_ampersand(void) {
+  enum { DEPTH = 100000 };
+  char *source = malloc(DEPTH * 32), *end = source;
+  EXPECT(source != NULL);
+  for (int i = 0; i < DEPTH; i++) end = stpcpy(end, "{{for v in v}}<br>");
+  for (int i = 0; i < DEPTH; i++) end = stpcpy(end, "&{{end}}");
+  strcpy(end, ".");
+
+  stencil_Template page = compiled(source);
+  expect_page(&page, stencil_list(NULL, 0), ".");
+  stencil_drop_Template(&page);
+  free(source);
+}
+
 int main(void) {
   test_a_template_outlives_its_source();
   test_any_bytes_are_a_value();
@@ -197,5 +232,7 @@ int main(void) {
   test_the_stack_that_the_readme_asks_for();
   test_a_million_items();
   test_a_huge_value_is_not_copied();
+  test_a_huge_link_is_blocked_by_its_last_segment();
+  test_many_loops_may_end_in_an_ampersand();
   puts("library_test: passed");
 }
