@@ -24,7 +24,7 @@
 - A loop can't end in an attribute's name unless it began in one, so `<option value="a"{{for x in xs}} selected{{end}}>` is refused as `loop_changes_context`. End the body with a space.
 - A script can't hold `a<b` after HTML inside SVG, even if that HTML is well nested. Write `a < b`, or put the script first.
 - A blank can't be in `fill` or `stroke`, even in `fill="url(#{{id}})"` or outside SVG.
-- In text and ordinary attributes, invalid UTF-8 and ASCII control characters other than tab, line feed and carriage return become U+FFFD. In links they're percent-encoded.
+- In text, and in attributes that aren't links, invalid UTF-8 and ASCII control characters other than tab, line feed and carriage return become U+FFFD. In links they're percent-encoded.
 - A whole link counts as having a scheme if a colon comes before any `/`, `?` or `#`, so `a b:c` is blocked too.
 - An unquoted attribute value is a context of its own, so `<td {{if a}}colspan=2{{end}}>` needs quotes around the 2.
 - After a blank, a loop or a choice near the start of a link, the template needs a `/`, `?` or `#` before any `:` or `&`, which could otherwise finish a scheme.

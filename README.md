@@ -59,7 +59,7 @@ A value is text, a number, a flag, a list or a record.
 |-|-|
 | In text, `<title>`, `<textarea>`, or a quoted attribute that's listed below and isn't a link | Escaped as HTML. |
 | At the start of a link: `href="{{url}}"` | Kept if it's relative or has a scheme that you approved. It's written as `#blocked` if it has another, or begins with `//`. |
-| Later in a link: `href="/jobs/{{name}}"` | Percent-encoded. |
+| Later in a link: `href="/jobs/{{name}}"` | Percent-encoded. The link is blocked if the value steers it, as below. |
 | In a script, an `on…` handler, `srcdoc`, a style, a comment, `srcset`, a name or an unquoted attribute | Refused when you compile. |
 | In `fill`, `stroke`, `filter`, `mask`, `clip-path`, `cursor` or `marker-…`, where SVG takes `url(…)` as a link | Refused when you compile. For a color, write `fill="currentColor" color="{{ink}}"`. |
 | In a tag that controls the page, such as `<base>`, `<meta>`, `<link>` or `<object>`, or after an unapproved scheme | Refused when you compile. |
@@ -68,7 +68,11 @@ A value is text, a number, a flag, a list or a record.
 
 A template is also refused if two branches end in different markup contexts, or a loop's body ends in another context than it began in. In and after a few elements, such as `<svg>`, a browser may read the inside of a `<script>` or `<textarea>` as markup, so nothing there may look like a tag. NOTES.md says where.
 
-Escaping doesn't decide where a link leads. A whole link may name any host, and `//host` counts as relative, so it gets the page's own scheme even if you didn't approve that. A part of a path may be `..` or empty, and `/{{a}}/{{b}}` leads to the host `b` if `a` is empty. So put strangers' text in the query.
+A link with a blank in it gets `#blocked` put in front of it, and the page still renders, if:
+- it comes to begin with two slashes that you didn't write side by side, as `/{{a}}/{{b}}` does if `a` is empty, or
+- a segment of its path has a percent-encoded blank, and comes to `.` or `..`, as in `/jobs/{{name}}/delete` for a job named `..`.
+
+That's judged as a browser reads the link, so `\`, `&#47;` and `%2e` count too. A whole link may still name any host under an approved scheme, or any path on yours, and a value after your own `//` chooses the host. A segment may come out empty.
 
 Begin a `<pre>` or a `<textarea>` with a line feed, since a browser drops the first one, even if it's a value's.
 
@@ -85,10 +89,10 @@ Names may be in either case. An attribute with no blank may have any name.
 ## What's proved
 **A value does no harm.** For every template that compiles and every record that it renders, whichever branches are taken:
 - No value opens a tag, ends an attribute, or lands in a script, an event handler, a style, a list of links or a tag that controls the page.
-- No value lands in an attribute that isn't listed above, or where it could finish an `&` of yours.
+- No value lands in an attribute that the model doesn't list, or where it could finish an `&` of yours. The code's list is exactly the model's. That they include every name above is only tested.
 - Every link with a value in it is relative, or has a scheme that you approved.
 
-Those are about a model of a browser. src/browser.stet is the HTML standard's tokenizer, with its own lists of the tags and attributes that matter. It takes an attribute that it doesn't list as dangerous. src/tree.stet says when a browser may or may not take an element as raw text, as in `<svg>`, `<select>` or `<noscript>`, or after `<frameset>`, and the proof covers every such choice. The model reads the page as a whole UTF-8 document, and not as a piece of another.
+Those are about a model of a browser. src/browser.stet is the HTML standard's tokenizer, with its own lists of the tags and attributes that matter. src/tree.stet says when a browser may or may not take an element as raw text, as in `<svg>`, `<select>` or `<noscript>`, or after `<frameset>`, and the proof covers every such choice. The model reads the page as a whole UTF-8 document, and not as a piece of another.
 
 **A page that fits is rendered.** For every compiled template, record and limit, unless memory or time runs out:
 - Rendering finishes, and doesn't panic. That leaves out taking the record from C, which stops the call if a value is malformed or the stack is too small for the record's depth. No text in it can cause either.
@@ -98,17 +102,20 @@ Those are about a model of a browser. src/browser.stet is the HTML standard's to
 
 Here "the page" is what src/draft.stet gives for the compiled steps, with each value escaped as src/escaped.stet says. That the steps say what your source does, and that an error gives the right field's name, is only tested.
 
+**A link is blocked exactly when it's steered.** A whole-link value that begins with `//` is written as `#blocked`. A link that the steps mark as having a blank gets `#blocked` in front exactly when src/address.stet, a model of how a browser reads a link, says that it breaks one of the two rules above. That the steps mark each link's ends, blanks and directives in the right places is only tested. So is decoding its character references, which the model shares with the code.
+
 **Branches end in one context.** Two branches are joined exactly when they end in the same markup context, as NOTES.md defines that, and a loop is closed only if its body ends in the one it began in. A few loops that do are refused too, as NOTES.md says. That each `{{end}}` is matched with the right block is only tested.
 
-It's also proved that no index or sum in compiling can fail, apart from the count of nested loops, which would have to pass 2^56.
+It's also proved that no index or sum in compiling can fail, apart from counting its loops, which would have to pass 2^56.
 
 ## What's checked on every compile
 The compiled steps' jumps and loops have to nest (src/flow.stet), which the proof that rendering finishes without a panic relies on. If they didn't, compiling would panic.
 
 ## What's only tested
 - That the source is parsed, and its names are looked up, as this page says. Random templates are compared with a plain reading of them.
+- That the model of a link is right. Random links are compared with a plain reading of them, after an independent decoder of character references.
 - The error that each refused template gets, and that safe templates are accepted.
 - That the model is right. Pages from random templates, with hostile values, are read by an independent tokenizer. Runs of up to six tags, from eleven names and at most four enclosures deep, are read by a cut-down tree builder that we wrote from the standard. No real browser was used.
 - That a page is valid UTF-8.
-- That compiling finishes, and never reaches the four internal checks that would stop the call, of which the one above is the last.
-- The C side: shared templates, a 128 KB stack, a million rows and a huge value. test/hosts.sh runs those.
+- That compiling finishes, and never reaches the five internal checks that would stop the call, of which the one above is the last.
+- The C side: shared templates, a 128 KB stack, a million rows, a huge value, a huge link and 100,000 loops that end in `&`. test/hosts.sh runs those.

@@ -11,7 +11,7 @@ pub spec data Address {
   segment: List<u8> = [],
   reference: Reference? = none,
   segment_has_blank: Bool = false,  // one that's percent-encoded
-  is_parted: Bool = false,  // a blank or a directive came straight after a slash that began it
+  is_parted: Bool = false,          // by a blank or a directive, after a slash that began the link
   was_steered: Bool = false,
 }
 

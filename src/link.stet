@@ -14,8 +14,7 @@ data Route {
   segment: Segment = :empty,
   segment_has_blank: Bool = false,
   has_scheme: Bool = false,
-  // a blank or a directive came straight after a slash that began the link
-  is_parted: Bool = false,
+  is_parted: Bool = false,  // by a blank or a directive, after a slash that began the link
 }
 
 // The first three come after any scheme.
