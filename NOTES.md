@@ -1,8 +1,8 @@
 # Notes
 
 ## Open questions about the spec
-- **Is a link with a condition but no blank ever blocked?** We say no, as the ticket names only links with a blank and keeps every other page. So `href="/{{if a}}lab{{end}}/jobs"` leads to the host `jobs` if `a` is false, though no value can name the host. The alternative is to block it too.
-- **Does a segment hold a blank that was skipped?** We say no, as its dots are then all the template's own. So `/a/{{if up}}..{{else}}{{name}}{{end}}` still goes up, and so does `/a/..{{if b}}{{b}}{{end}}` if `b` is empty. The alternative is to block both.
+- **Which links with no blank are blocked?** We say any in an attribute that README.md lists as a link, even in a tag that takes no blank, so `<script src="/{{if a}}lab{{end}}/a.js">` is blocked if `a` is false. A list of links such as `srcset`, and a `url(…)` in a style, are written as they stand. The alternative is to read those too.
+- **Is `max 10k` or `max 1.5` a malformed limit for a loop?** We say no, since `{{10k}}` and `{{1.5}}` are names. So it compiles, and is `missing_field` when it's reached. The alternative is to refuse a limit's name if it begins with a digit.
 
 ## Rules that must always hold
 1. A supplied value never opens a tag or ends an attribute.
@@ -13,11 +13,13 @@
 6. No job name, whatever its bytes, crashes my server or keeps a page that fits from rendering.
 7. A value never sends a link to another host, unless the link has an approved scheme or I wrote its `//`. It never climbs out of a path that I wrote.
 8. A value never joins an `&` of mine, or lands in an attribute that the library doesn't know.
+9. Every item of a limited loop is either shown whole, in order, or counted among the rest. A loop never passes its limits, or leaves out an item that they have room for.
 
 ## Other rules
 - The caller lists the approved schemes when it compiles a template. `javascript`, `vbscript` and `data` can't be approved, since a blank in such a link is a blank inside a script.
 - A whole-link value that has an unapproved scheme, or begins with `//`, is replaced by `#blocked`, and the rest of the link follows that. In any other blocked link, `#blocked` is followed by the whole link as it would have been written, as in `#blocked//evil.example`. The page still renders.
-- Two slashes aren't side by side if a blank, an `{{if}}`, an `{{else}}`, a `{{for}}` or an `{{end}}` comes between them. A comment or the edge of a fragment doesn't part them. A link has a blank in it even if that's in a branch or a loop that was skipped.
+- Two slashes aren't side by side if a blank, an `{{if}}`, an `{{else}}`, a `{{for}}`, a `{{more}}` or an `{{end}}` comes between them, or inside a character reference that spells one. A comment or the edge of a fragment doesn't part them. A link that begins with two such slashes is blocked even if it has no blank.
+- A segment doesn't hold a blank that was skipped, as its dots are then all the template's own. So `/a/{{if up}}..{{else}}{{name}}{{end}}` goes up, and so does `/a/..{{if b}}{{b}}{{end}}` if `b` is empty.
 - A host isn't a segment of the path, so `//{{h}}/x` is kept for `..`. It's what comes between exactly two slashes and the next. All else after a scheme is path, so `mailto:{{to}}` is blocked for `..`.
 - `<input {{if on}}checked{{end}}>` is one context, as both branches end between the attributes of one tag. The template is refused if what follows could continue the name or give it a value. Likewise, two branches may end at different points of one link, unless only one of them is at its very start.
 - Just one branch can't write a link with an unapproved scheme, so `href="{{if a}}{{url}}{{else}}mailto:help{{end}}"` is refused unless `mailto` is approved. Put the quotes inside the branches.
@@ -29,7 +31,11 @@
 - An unquoted attribute value is a context of its own, so `<td {{if a}}colspan=2{{end}}>` needs quotes around the 2.
 - After a blank, a loop or a choice near the start of a link, the template needs a `/`, `?` or `#` before any `:` or `&`, which could otherwise finish a scheme.
 - A blank is refused as `unlisted_attribute` or `blank_after_ampersand` only if nothing else is wrong with the template. Any branch counts as one that may be taken, so `{{if a}}&{{end}}{{if not a}}{{v}}{{end}}` is refused.
-- A page exactly at its size limit is allowed.
+- A shortened blank is refused as `shortened_in_link` only in a link that's open to blanks. Wherever else a blank is refused, it gets the same reason.
+- A page exactly at its size limit is allowed. The limit counts the page as finally written, so an item of a loop with `within` can only cause `too_large` once it has been tried to its end, and shown.
+- A text can cause an error only by making the page too large, by being empty or not in a condition, or by a length that decides whether a later item or a `more` part is reached.
+- A loop reads its list, then its `max`, then its `within`. Their names are looked up outside the loop, so in `{{for x in xs max x}}` the limit isn't the item.
+- A `{{more}}` has to be directly inside its loop, and in the same source. Its part can't have an `{{else}}`.
 - A missing field is an error once it's reached, even in a condition. Of two fields with one name, the first is used.
 - An error inside a fragment names the field that was passed to it, so for `{{use link to=job.url}}` it says `job.url` and not `to`.
 - A template has to be UTF-8, and has to end in text.
