@@ -77,8 +77,12 @@ pub fn Context.follow_blank(edit self, schemes: Schemes) -> Escaping fails Reaso
   @trail.check_blank()
   proof blanks_are_harmless(@place, escaping, place, schemes.names)
   @place = place
-  if escaping != :text { @trail.is_in_link_with_blank = true }
   escaping
+}
+
+// Returns the quote that would end the link that we may be in.
+pub fn Context.link_quote(self) -> u8? {
+  if @trail.is_in_link and @place is :quoted_value(_, quote, _) { quote } else { none }
 }
 
 pub fn Context.meet(self, other: Context) -> Context? {

@@ -51,15 +51,11 @@ pub spec fn OpenLink.after_blank(self, written: [u8], escaping: Escaping) -> Ope
 }
 
 // Returns the page once this link has ended.
-pub spec fn OpenLink.ended(self, page: [u8], has_blank: Bool) -> [u8] {
+pub spec fn OpenLink.ended(self, page: [u8]) -> [u8] {
   claim result.size >= page.size
 
   start = @start.clamp(0, page.size)
-  if has_blank and @address.is_steered() {
-    page[..start] + "#blocked".bytes + page[start..]
-  } else {
-    page
-  }
+  if @address.is_steered() { page[..start] + "#blocked".bytes + page[start..] } else { page }
 }
 
 // A number of steps, which may be more than an Int holds.
@@ -90,9 +86,9 @@ pub spec fn Draft.after_step(self, plan: Plan, record: [Field]) -> Draft {
     }
     :jump(when, to) => moved.with_seam().after_jump(when, to, record)
     :begin_link => Draft { ..moved, link: OpenLink { start: @page.size } }
-    :end_link(has_blank) => Draft {
+    :end_link => Draft {
       ..moved,
-      page: if @link is some(open) { open.ended(@page, has_blank) } else { @page },
+      page: if @link is some(open) { open.ended(@page) } else { @page },
       link: none,
     }
   }

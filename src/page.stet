@@ -112,13 +112,9 @@ pub fn Page.begin_link(edit self) {
 }
 
 // Blocks the link if a value has steered it. All that was written stays, so a page only ever grows.
-pub fn Page.end_link(edit self, has_blank: Bool) fails RenderError {
+pub fn Page.end_link(edit self) fails RenderError {
   claim @size_limit == old @size_limit
-  spec ended = if old @open_link is some(open) {
-    open.ended(old @bytes, has_blank)
-  } else {
-    old @bytes
-  }
+  spec ended = if old @open_link is some(open) { open.ended(old @bytes) } else { old @bytes }
 
   claim if ended.size > @size_limit { fails :too_large } else { succeeds and @bytes == ended }
   claim if succeeds {
@@ -127,7 +123,7 @@ pub fn Page.end_link(edit self, has_blank: Bool) fails RenderError {
         or (old @open_link is not none and @pieces == old @blocked_pieces))
   }
 
-  if has_blank and @link is some(link) and link.is_steered() {
+  if @link is some(link) and link.is_steered() {
     if u64(@bytes.size + blocked_link.size) > @size_limit { fail :too_large }
     @bytes.replace_range(@link_start, @link_start, copy blocked_link.bytes)
     @pieces = @blocked_pieces

@@ -205,16 +205,6 @@ pub fn Place.unquoted_tag(self) -> Tag? {
   }
 }
 
-// Returns the quote that would end the link that we're in.
-pub fn Place.link_quote(self) -> u8? {
-  :quoted_value(_, quote, contents) = self else return none
-  is_link = contents is :link_start(_)
-    | :link_undecided
-    | :link_settled
-    | :closed_to_blanks(:unapproved_scheme)
-  if is_link { quote } else { none }
-}
-
 // Returns the raw element in which `byte` makes the text look like a tag or a comment, other than
 // its own end tag.
 pub fn Place.raw_lookalike(self, byte: u8) -> Element? {

@@ -15,8 +15,8 @@ pub type Step =
   | markup(List<u8>)
   | blank(Path, Escaping)
   | jump(When, to: Size)
-  | begin_link                 // just after the opening quote
-  | end_link(has_blank: Bool)  // just before the closing one. A blank counts even if it's skipped.
+  | begin_link  // just after the opening quote
+  | end_link    // just before the closing one
 
 pub type When =
   | always
@@ -47,7 +47,7 @@ pub spec fn keeps_context(step: Step, at: Int, contexts: [Context], approved: [L
       and (when is :always or context.leads_by_jump(next, approved))
     :begin_link => context.leads_by_jump(next, approved)
       and context.leads_by_markup(blocked_link, next, approved)
-    :end_link(_) => context.leads_by_jump(next, approved)
+    :end_link => context.leads_by_jump(next, approved)
   }
 }
 
@@ -70,14 +70,14 @@ pub fn Plan.context(self) -> read Context { @contexts[@steps.size] }
 
 pub fn Plan.add_markup(edit self, markup: [u8]) fails BadMarkup {
   var start: Size = 0
-  if @context().place.link_quote() is some(quote) and markup.find(quote) is some(closing) {
+  if @context().link_quote() is some(quote) and markup.find(quote) is some(closing) {
     @add_run(markup, 0, closing)
-    @add(:end_link(@context().trail.is_in_link_with_blank), copy @context())
+    @add(:end_link, copy @context())
     start = closing
   }
 
   last = @context_after(markup, start, markup.size)
-  if last.place.link_quote() is some(quote) and markup[start..].find_last(quote) is some(opening) {
+  if last.link_quote() is some(quote) and markup[start..].find_last(quote) is some(opening) {
     @add_run(markup, start, start + opening + 1)
     @begin_link()
     @add_run(markup, start + opening + 1, markup.size)
@@ -162,9 +162,7 @@ pub fn Plan.land(edit self, jump: Size) fails Reason {
 
 // In a link, a jump parts the markup on either side of it. This adds one that skips nothing.
 pub fn Plan.add_seam(edit self) {
-  if @context().place.link_quote() is not none {
-    @add(:jump(:always, @steps.size + 1), copy @context())
-  }
+  if @context().link_quote() is not none { @add(:jump(:always, @steps.size + 1), copy @context()) }
 }
 
 // Adds the jump that skips a loop, and returns its position. The loop's body comes next.

@@ -70,7 +70,7 @@ pub fn render(plan: Plan, record: [Field], size_limit: u64) -> Page fails Render
         if is_taken(when, edit scope) { next = to }
       }
       :begin_link => page.begin_link()
-      :end_link(has_blank) => page.end_link(has_blank)
+      :end_link => page.end_link()
     }
   }
 

@@ -8,7 +8,7 @@ import ./refusal { Reason }
 pub data Trail {
   is_in_unlisted_attribute: Bool = false,
   is_after_ampersand: Bool = false,  // with only letters, digits or # since
-  is_in_link_with_blank: Bool = false,
+  is_in_link: Bool = false,          // even in a tag that takes no blanks
 }
 
 // Returns the trail after one more byte of the template's own markup, which has led to `place`.
@@ -22,7 +22,8 @@ pub fn Trail.after(self, byte: u8, place: Place) -> Trail {
     },
     is_after_ampersand: byte == '&'
       or (@is_after_ampersand and (byte.is_letter() or byte.is_digit() or byte == '#')),
-    is_in_link_with_blank: @is_in_link_with_blank and place is :quoted_value(_, _, _),
+    is_in_link: place is :before_value(_, :link)
+      or (@is_in_link and place is :quoted_value(_, _, _)),
   }
 }
 
@@ -38,7 +39,7 @@ pub fn Trail.meet(self, other: Trail) -> Trail {
   Trail {
     is_in_unlisted_attribute: @is_in_unlisted_attribute or other.is_in_unlisted_attribute,
     is_after_ampersand: @is_after_ampersand or other.is_after_ampersand,
-    is_in_link_with_blank: @is_in_link_with_blank or other.is_in_link_with_blank,
+    is_in_link: @is_in_link or other.is_in_link,
   }
 }
 

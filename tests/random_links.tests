@@ -151,7 +151,7 @@ test "a link is blocked exactly if a value steers it" (seed: u32) {
     }
 
     link = cleaned(sample.marked)
-    is_steered = sample.has_blank and (leaves_host(link) or climbs(link))
+    is_steered = leaves_host(link) or climbs(link)
     expected = (if is_steered { "#blocked" } else { "" }) + unmarked(sample.marked)
     expect template.render(record, 1000) == `<a href="` + expected + `">`
   }

@@ -36,6 +36,35 @@ test "a link is blocked if it begins with two slashes that the template didn't p
     == "#blocked//evil.example"
 }
 
+test "a link with no blank is blocked for those slashes too" {
+  expect href(`/{{if a}}lab{{end}}/jobs`, [flag("a", false)]) == "#blocked//jobs"
+  expect href(`/{{if a}}lab{{end}}/jobs`, [flag("a", true)]) == "/lab/jobs"
+  expect href(`&sol;{{for x in xs}}a{{end}}\jobs`, [list("xs", [])]) == `#blocked&sol;\jobs`
+  expect href(`//cdn.example/{{if a}}x{{end}}`, [flag("a", false)]) == "//cdn.example/"
+  expect href(`//cdn.example/{{if a}}x{{end}}`, [flag("a", true)]) == "//cdn.example/x"
+
+  scheme = each("http:", "http&colon;", "http&#58;")
+  expect href(scheme + `/{{if a}}x{{end}}/b`, [flag("a", false)]) == scheme + "//b"
+}
+
+test "a link is blocked even in a tag that takes no blanks" {
+  (start, end) =
+    each((`<script src="`, `"></script>`), (`<link href='`, `'>`), (`<base href = "`, `">`))
+  source = start + `/{{if a}}lab{{end}}/x` + end
+  expect page(source, [flag("a", false)]) == start + "#blocked//x" + end
+  expect page(source, [flag("a", true)]) == start + "/lab/x" + end
+}
+
+test "in such a tag, only the branch or the pass that began a link is blocked" {
+  source = `<link {{if a}}href="/{{else}}title="/{{end}}/x">`
+  expect page(source, [flag("a", true)]) == `<link href="#blocked//x">`
+  expect page(source, [flag("a", false)]) == `<link title="//x">`
+
+  twice = [Value.number(1), :number(2)]
+  expect page(`<link title="/{{for x in xs}}/x"><link href="/{{end}}">`, [list("xs", twice)])
+    == `<link title="//x"><link href="#blocked//x"><link href="/">`
+}
+
 test "other slashes at the start of a link are kept" {
   values = [text("a", "lab"), text("b", "evil.example"), text("h", "cdn.example"), text("no", "")]
   expect href(`//{{h}}/x`, values) == "//cdn.example/x"
@@ -43,7 +72,6 @@ test "other slashes at the start of a link are kept" {
   expect href(`{{no}}/{{b}}`, values) == "/evil.example"
   expect href(`{{no}}//{{h}}`, values) == "//cdn.example"
   expect href(`https:/{{no}}/{{h}}`, values) == "https://cdn.example"
-  expect href(`/{{if no}}a{{end}}/b`, values) == "//b"
 
   rest = [Fragment { name: "rest", source: `/{{h}}` }]
   expect page(`<a href="/{{! a comment }}{{use rest}}">`, values, rest)
