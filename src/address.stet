@@ -38,9 +38,12 @@ pub spec fn Address.after(self, bytes: [u8]) -> Address {
   @after(bytes[..bytes.size - 1]).after_byte(last)
 }
 
-// Notes that the template has a blank or a directive here.
+// Notes that the template has a blank or a directive here. An unfinished reference may turn out to
+// be the first slash.
 pub spec fn Address.after_seam(self) -> Address {
-  Address { ..self, is_parted: @is_parted or (not @has_scheme and @before + @segment == "/") }
+  so_far = @before + @segment
+  is_after_slash = so_far == "/" or (so_far.size == 0 and @reference is not none)
+  Address { ..self, is_parted: @is_parted or (not @has_scheme and is_after_slash) }
 }
 
 // Notes that a blank here was percent-encoded.
@@ -65,7 +68,8 @@ pub spec fn Address.after_byte(self, byte: u8) -> Address {
 pub spec fn Address.after_reference(self) -> Address {
   reference = @reference else return self
   (first, second) = reference.characters()
-  ended = Address { ..self, reference: none }.after_character(first)
+  is_parted = @is_parted and (@before.size > 0 or first is '/' | '\\')
+  ended = Address { ..self, reference: none, is_parted }.after_character(first)
   if second is some(character) { ended.after_character(character) } else { ended }
 }
 
@@ -74,7 +78,13 @@ pub spec fn Address.after_character(self, character: u8) -> Address {
   if character is '\t' | '\n' | '\r' { return self }
   if character <= ' ' and may_be_in_scheme and @segment.size == 0 { return self }
   if character == ':' and may_be_in_scheme {
-    return Address { ..self, has_scheme: true, segment: [], segment_has_blank: false }
+    return Address {
+      ..self,
+      has_scheme: true,
+      segment: [],
+      segment_has_blank: false,
+      is_parted: false,
+    }
   }
 
   if character is not '/' | '\\' | '?' | '#' {

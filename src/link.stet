@@ -75,7 +75,10 @@ pub fn Link.add_seam(edit self) {
     if (old self).describes(address) { @describes(address.after_seam()) }
   }
 
-  if @route.part == :after_slash and @route.segment == :empty and not @route.has_scheme {
+  // An unfinished reference may turn out to be the first slash.
+  is_after_slash =
+    @route.part == :after_slash or (@route.part == :first_segment and @reference is not none)
+  if is_after_slash and @route.segment == :empty and not @route.has_scheme {
     @route.is_parted = true
   }
 }
@@ -135,6 +138,7 @@ fn Link.end_reference(edit self) {
 
   reference = @reference.take() else return
   (first, second) = reference.characters()
+  if @route.part == :first_segment and first is not '/' | '\\' { @route.is_parted = false }
   @route = @route.after(first)
   if second is some(character) { @route = @route.after(character) }
 }

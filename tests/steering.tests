@@ -86,6 +86,15 @@ test "a slash counts however a browser lets it be spelled" {
   expect href(`\{{a}}\`, values) == `#blocked\\`
 }
 
+test "a directive parts two slashes even if the first one's reference hasn't ended" {
+  values = [flag("on", true), flag("off", false)]
+  expect href(`&#47{{if off}}a{{end}}/b`, values) == "#blocked&#47/b"
+  expect href(`&#4{{if on}}7{{else}}8{{end}};/b`, values) == "#blocked&#47;/b"
+  expect href(`&{{if on}}bsol{{end}};/b`, values) == "#blocked&bsol;/b"
+  expect href(`&#32{{if off}}a{{end}}//b`, values) == "&#32//b"
+  expect href(`&#104{{if off}}a{{end}}ttps://b`, values) == "&#104ttps://b"
+}
+
 test "a reference that isn't a slash doesn't count as one" {
   second = each("&sol", "&Sol;", "&solidus;", "&#;", "&#x;", "&#470;", "&#4294967343;", "&amp;#47;")
   expect href(`/{{a}}` + second, [text("a", "")]) == "/" + second

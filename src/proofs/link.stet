@@ -17,7 +17,6 @@ spec fn Route.describes(self, address: Address) -> Bool {
       and @segment_has_blank == address.segment_has_blank
       and @has_scheme == address.has_scheme
       and @is_parted == address.is_parted
-      and not (@part == :first_segment and @is_parted)
       and every byte in address.segment { byte is not '/' | '?' | '#' }
   }
 }
