@@ -162,6 +162,7 @@ fn Compiler.add(edit self, piece: Piece, edit blocks: List<Block>, at: Size)
     :markup(markup) => @plan.add_markup(markup)
     :comment => {}
     :blank(name) => @plan.add_blank(@path_of(name))
+    :shortened_blank(name, max) => @plan.add_shortened_blank(@path_of(name), max)
     :begin_if(name, wanted) => {
       jump = @plan.add_branch(:unless(@path_of(name), wanted))
       blocks.push(Block { kind: :first_branch, jump, opened_at: at })

@@ -5,7 +5,7 @@ part proofs/draft, proofs/job_names
 
 import ./address { Address }
 import ./escape { Escaping }
-import ./escaped { escaped }
+import ./escaped { escaped, shortened }
 import ./plan { Plan, Step, When }
 import ./values { Field, Loop, Path, RenderError, Value }
 
@@ -84,6 +84,12 @@ pub spec fn Draft.after_step(self, plan: Plan, record: [Field]) -> Draft {
       some(_) => @with_fault(:wrong_kind(path.written))
       none => @with_fault(:missing_field(path.written))
     }
+    :shortened_blank(path, max) => match @value_at(path, record) {
+      some(:text(text)) => moved.with_texts(shortened(text, max), plan)
+      some(:number(number)) => moved.with_texts((signed_decimal(number), ""), plan)
+      some(_) => @with_fault(:wrong_kind(path.written))
+      none => @with_fault(:missing_field(path.written))
+    }
     :jump(when, to) => moved.with_seam().after_jump(when, to, record)
     :begin_link => Draft { ..moved, link: OpenLink { start: @page.size } }
     :end_link => Draft {
@@ -127,6 +133,10 @@ spec fn Draft.with_value(self, value: [u8], escaping: Escaping, plan: Plan) -> D
     page: @page + written,
     link: @link.map(open => open.after_blank(written, escaping)),
   }
+}
+
+spec fn Draft.with_texts(self, texts: ([u8], [u8]), plan: Plan) -> Draft {
+  @with_value(texts.0, :text, plan).with_value(texts.1, :text, plan)
 }
 
 spec fn Draft.with_seam(self) -> Draft {

@@ -20,6 +20,22 @@ pub spec fn escaped(value: [u8], escaping: Escaping, approved: [List<u8>]) -> [u
   }
 }
 
+// What a shortened blank keeps of a text, and what it puts after that.
+pub spec fn shortened(text: [u8], max: Int) -> ([u8], [u8]) {
+  if first_characters(text, max) == text {
+    (text, "")
+  } else {
+    (first_characters(text, max - 1), "…")
+  }
+}
+
+pub spec fn first_characters(text: [u8], count: Int) -> [u8] {
+  if count <= 0 or text.size == 0 { return [] }
+
+  size = utf8_first_size(text)
+  text[..size] + first_characters(text[size..], count - 1)
+}
+
 pub spec fn in_text(byte: u8) -> List<u8> {
   match byte {
     '<' => "&lt;"

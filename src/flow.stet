@@ -83,7 +83,8 @@ fn depths_of(steps: [Step]) -> List<Int> {
 
 fn origin_of(step: Step) -> Origin {
   match step {
-    :blank(path, _) | :jump(:unless(path, _), _) | :jump(:no_first_item(path), _) => path.origin
+    :blank(path, _) | :shortened_blank(path, _) => path.origin
+    :jump(:unless(path, _), _) | :jump(:no_first_item(path), _) => path.origin
     :markup(_) | :jump(:always | :another_item, _) | :begin_link | :end_link => :record
   }
 }

@@ -93,6 +93,12 @@ pub inline fn Page.add_blank(edit self, value: [u8], escaping: Escaping, schemes
   @open_link = proof_only(@open_link.map(open => open.after_blank(piece.bytes, escaping)))
 }
 
+// Adds the two parts of a shortened blank.
+pub fn Page.add_texts(edit self, texts: ([u8], [u8]), schemes: Schemes) fails RenderError {
+  @add_blank(texts.0, :text, schemes)
+  @add_blank(texts.1, :text, schemes)
+}
+
 // Notes that the template has a directive here.
 pub fn Page.add_seam(edit self) {
   claim identical(@open_link, (old @open_link).map(open => open.after_seam()))

@@ -1,6 +1,7 @@
 // A compiled template, which is a list of steps and the markup context that each one starts
 // from. Steps are only added here, so that none goes in without its markup being followed.
 
+import ./characters { Length }
 import ./context { Context, a_link_may_be_blocked, a_wider_context_describes_more }
 import ./escape { Escaping, blocked_link }
 import ./refusal { Reason }
@@ -14,6 +15,7 @@ import ./values { Path }
 pub type Step =
   | markup(List<u8>)
   | blank(Path, Escaping)
+  | shortened_blank(Path, max: Length)
   | jump(When, to: Size)
   | begin_link  // just after the opening quote
   | end_link    // just before the closing one
@@ -42,6 +44,11 @@ pub spec fn keeps_context(step: Step, at: Int, contexts: [Context], approved: [L
   match step {
     :markup(markup) => context.leads_by_markup(markup, next, approved)
     :blank(_, escaping) => context.leads_by_blank(escaping, next, approved)
+
+    // It's written as two values, of which the second is the `…`.
+    :shortened_blank(_, _) =>
+      context.leads_by_blank(:text, context, approved) and context.leads_by_jump(next, approved)
+
     :jump(when, to) => to < contexts.size
       and context.leads_by_jump(contexts[to], approved)
       and (when is :always or context.leads_by_jump(next, approved))
@@ -121,6 +128,13 @@ pub fn Plan.add_blank(edit self, take path: Path) fails Reason | BadTrail {
   var context = copy @context()
   escaping = context.follow_blank(@schemes)
   @add(:blank(path, escaping), context)
+}
+
+pub fn Plan.add_shortened_blank(edit self, take path: Path, max: Length) fails Reason | BadTrail {
+  var context = copy @context()
+  if context.place.after_blank().0 != :text { fail Reason.shortened_in_link }
+  _ = context.follow_blank(@schemes)
+  @add(:shortened_blank(path, max), context)
 }
 
 // Adds a jump that may not be taken, and returns its position. It leads to itself until `land`.

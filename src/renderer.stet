@@ -1,5 +1,6 @@
 // Runs a plan on a record.
 
+import ./characters { shorten }
 import ./context { a_reader_in_text_is_unharmed }
 import ./draft { Draft, Steps, draft, each_step_leaves_less_work, is_deserved, is_page }
 import ./flow { depth_at, is_well_nested }
@@ -63,6 +64,11 @@ pub fn render(plan: Plan, record: [Field], size_limit: u64) -> Page fails Render
       :blank(path, escaping) => match scope.find(path) {
         :text(text) => page.add_blank(text, escaping, plan.schemes)
         :number(number) => page.add_blank("{number}", escaping, plan.schemes)
+        else => fail :wrong_kind(path.written)
+      }
+      :shortened_blank(path, max) => match scope.find(path) {
+        :text(text) => page.add_texts(shorten(text, max), plan.schemes)
+        :number(number) => page.add_texts(("{number}", ""), plan.schemes)
         else => fail :wrong_kind(path.written)
       }
       :jump(when, to) => {

@@ -1,5 +1,6 @@
 // Splits a template's source into markup and the directives in double braces.
 
+import ./characters { Length }
 import ./refusal { Reason }
 
 // A name and the fields to follow from it, as in `job.owner.name`.
@@ -12,6 +13,7 @@ pub type Piece =
   | markup([u8])
   | comment
   | blank(Dotted)
+  | shortened_blank(Dotted, max: Length)
   | begin_if(Dotted, wanted: Bool)
   | begin_for(item: Text, list: Dotted)
   | otherwise
@@ -48,6 +50,8 @@ fn directive(inside: [u8]) -> Piece? {
     ["else"] => :otherwise
     ["end"] => :end
     [word] => :blank(try dotted(word))
+    [word, "max", digits] =>
+      :shortened_blank(try dotted(word), try Length.of(try digits.parse_digits(10)))
     else => none
   }
 }

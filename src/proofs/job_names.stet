@@ -83,8 +83,12 @@ proof fn a_step_keeps_in_step(a: Draft, b: Draft, plan: Plan, record: [Field], r
   require a.is_in_step_with(b), are_alike(:record(record), :record(renamed))
   claim a.after_step(plan, record).is_in_step_with(b.after_step(plan, renamed))
 
-  if plan.steps.get(a.next)
-      is some(:blank(path, _) | :jump(:unless(path, _), _) | :jump(:no_first_item(path), _)) {
+  if plan.steps.get(a.next) is some(
+    :blank(path, _)
+      | :shortened_blank(path, _)
+      | :jump(:unless(path, _), _)
+      | :jump(:no_first_item(path), _)
+  ) {
     paths_find_alike(path, a, b, record, renamed)
   }
 }
