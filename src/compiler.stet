@@ -4,10 +4,10 @@
 import ./plan { BadMarkup, LoopLeavesTrail, LoopLosesTrack, Plan }
 import ./refusal { Reason, Refusal }
 import ./schemes { Schemes }
-import ./syntax { Argument, Dotted, Piece, first_piece }
+import ./syntax { Argument, Bound, Dotted, Piece, first_piece }
 import ./tracking { Tracking }
 import ./trail { BadTrail, Trail }
-import ./values { Path }
+import ./values { Limit, Limits, Path, no_limit }
 
 // A piece of source that templates can share, by `{{use name}}`.
 pub data Fragment { name: [u8], source: [u8] }
@@ -15,7 +15,10 @@ pub data Fragment { name: [u8], source: [u8] }
 // A block whose end hasn't been reached. `jump` is the step that has to land there, and `opened_at`
 // is an offset in the source.
 type Block { kind: BlockKind, jump: Size, opened_at: Size }
-type BlockKind = first_branch | second_branch | loop_body(outer_depth: Size, number: Size)
+type BlockKind = first_branch | second_branch | loop_body(Body)
+
+// `skip` is the jump over the body, which only a limited loop has.
+data Body { outer_depth: Size, number: Size, skip: Size? }
 
 // A name for a loop's item or a fragment's argument.
 type Binding { name: Text, path: Path }
@@ -167,9 +170,12 @@ fn Compiler.add(edit self, piece: Piece, edit blocks: List<Block>, at: Size)
       jump = @plan.add_branch(:unless(@path_of(name), wanted))
       blocks.push(Block { kind: :first_branch, jump, opened_at: at })
     }
-    :begin_for(item, list) => {
-      jump = @plan.begin_loop(@path_of(list), @loop_trails.get(@loops_begun) else Trail {})
-      blocks.push(Block { kind: :loop_body(@loop_depth, @loops_begun), jump, opened_at: at })
+    :begin_for(item, list, max) => {
+      limits = Limits { max: @limit_of(max) }
+      jump = @plan.begin_loop(@path_of(list), limits, @loop_trails.get(@loops_begun) else Trail {})
+      skip: Size? = if max is :absent { none } else { @plan.add_branch(:max_is_zero) }
+      body = Body { outer_depth: @loop_depth, number: @loops_begun, skip }
+      blocks.push(Block { kind: :loop_body(body), jump, opened_at: at })
       path = Path { origin: :loop_item(@loop_depth), fields: [], written: item }
       @bindings.push(Binding { name: item, path })
       @loop_depth += 1
@@ -184,23 +190,36 @@ fn Compiler.add(edit self, piece: Piece, edit blocks: List<Block>, at: Size)
     }
     :end => {
       block = blocks.pop() else fail Reason.stray_directive
-      :loop_body(outer_depth, number) = block.kind else {
+      :loop_body(body) = block.kind else {
         @plan.add_seam()
         return @plan.land(block.jump)
       }
 
-      @plan.end_loop(block.jump) catch LoopLeavesTrail(_) {
-        // This plan won't be used. End the loop as a branch, to find all the others in one pass.
-        @loop_trails[number] = @plan.context().trail
-        @plan.land(block.jump)
-      }
-
-      _ = @bindings.pop()
-      @loop_depth = outer_depth
+      @end_body(body, block.jump)
+      @plan.end_loop(block.jump)
+      @loop_depth = body.outer_depth
     }
 
     // They're all looked up before any is bound, so that `a=b b=a` swaps the two.
     :use(_, arguments) => @bindings.append(arguments.map(argument => @binding_of(argument)))
+  }
+}
+
+fn Compiler.end_body(edit self, body: Body, begin: Size) fails Reason | LoopLosesTrack {
+  @plan.repeat_body(begin) catch LoopLeavesTrail(_) {
+    // This plan won't be used. End the loop as a branch, to find all the others in one pass.
+    @loop_trails[body.number] = @plan.context().trail
+  }
+
+  if body.skip is some(skip) { @plan.land(skip) }
+  _ = @bindings.pop()
+}
+
+fn Compiler.limit_of(self, bound: Bound) -> Limit {
+  match bound {
+    :absent => :fixed(no_limit)
+    :digits(amount) => :fixed(amount)
+    :name(name) => :named(@path_of(name))
   }
 }
 

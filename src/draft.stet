@@ -7,7 +7,7 @@ import ./address { Address }
 import ./escape { Escaping }
 import ./escaped { escaped, shortened }
 import ./plan { Plan, Step, When }
-import ./values { Field, Loop, Path, RenderError, Value }
+import ./values { Amount, Field, Limit, Loop, Path, RenderError, Value }
 
 // `page` is the whole page for this record.
 pub spec fn is_page(page: [u8], plan: Plan, record: [Field]) -> Bool {
@@ -91,6 +91,7 @@ pub spec fn Draft.after_step(self, plan: Plan, record: [Field]) -> Draft {
       none => @with_fault(:missing_field(path.written))
     }
     :jump(when, to) => moved.with_seam().after_jump(when, to, record)
+    :end_loop => Draft { ..moved, loops: @outer_loops() }
     :begin_link => Draft { ..moved, link: OpenLink { start: @page.size } }
     :end_link => Draft {
       ..moved,
@@ -108,19 +109,26 @@ pub spec fn Draft.after_jump(self, when: When, to: Int, record: [Field]) -> Draf
       value = @value_at(path, record) else return @with_fault(:missing_field(path.written))
       if is_nothing(value) == wanted { jumped } else { self }
     }
-    :no_first_item(path) => {
+    :no_first_item(path, limits) => {
       value = @value_at(path, record) else return @with_fault(:missing_field(path.written))
       :list(items) = value else return @with_fault(:wrong_kind(path.written))
-      if items.size == 0 { jumped } else { Draft { ..self, loops: @loops + [Loop { items }] } }
+      max = amount_at(limits.max, record, @loops) catch fault { return @with_fault(fault) }
+      if items.size == 0 { return jumped }
+      Draft { ..self, loops: @loops + [Loop { items, max, is_shown: max > 0 }] }
     }
+    :max_is_zero => if @loops.last() is some(running) and running.max == 0 { jumped } else { self }
     :another_item => {
       running = @loops.last() else return self
-      outer = @loops[..@loops.size - 1]
-      if running.at + 1 >= running.items.size { return Draft { ..self, loops: outer } }
-      Draft { ..jumped, loops: outer + [Loop { ..running, at: running.at + 1 }] }
+      shown = running.shown_before + Int(running.is_shown)
+      if running.at + 1 >= running.items.size or shown >= running.max { return self }
+
+      next = Loop { ..running, at: running.at + 1, shown_before: shown, is_shown: true }
+      Draft { ..jumped, loops: @outer_loops() + [next] }
     }
   }
 }
+
+spec fn Draft.outer_loops(self) -> [Loop] { @loops[..max(@loops.size - 1, 0)] }
 
 spec fn Draft.with_markup(self, markup: [u8]) -> Draft {
   Draft { ..self, page: @page + markup, link: @link.map(open => open.after(markup)) }
@@ -155,6 +163,17 @@ pub spec fn value_at(path: Path, record: [Field], loops: [Loop]) -> Value? {
     :loop_item(depth) => {
       running = try loops.get(depth)
       inside(running.items[running.at], path.fields)
+    }
+  }
+}
+
+pub spec fn amount_at(limit: Limit, record: [Field], loops: [Loop]) -> Amount fails RenderError {
+  match limit {
+    :fixed(amount) => amount
+    :named(path) => match value_at(path, record, loops) {
+      some(:number(number)) if number >= 0 => number
+      some(_) => fail :wrong_kind(path.written)
+      none => fail :missing_field(path.written)
     }
   }
 }

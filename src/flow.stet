@@ -3,7 +3,7 @@
 // wait for the job that takes an unusual branch.
 
 import ./plan { Step }
-import ./values { Origin }
+import ./values { Limit, Path }
 
 pub spec fn is_well_nested(steps: [Step]) -> Bool {
   every at in 0..steps.size { nests_at(steps, at) }
@@ -15,21 +15,20 @@ pub spec fn depth_at(steps: [Step], at: Int) -> Int {
 
   step = steps.get(at - 1) else return 0
   depth_at(steps, at - 1) + match step {
-    :jump(:no_first_item(_), _) => 1
-    :jump(:another_item, _) => -1
+    :jump(:no_first_item(_, _), _) => 1
+    :end_loop => -1
     else => 0
   }
 }
 
 // A step names only the items of running loops, and a jump neither enters nor leaves a loop. Only
-// a loop's end jumps back.
+// the end of a loop's body jumps back.
 pub spec fn nests_at(steps: [Step], at: Int) -> Bool {
   require 0 <= at < steps.size
 
   depth = depth_at(steps, at)
-  (if origin_of(steps[at]) is :loop_item(named) { named < depth }) and match steps[at] {
-    :jump(:another_item, to) => depth > 0
-      and to <= at
+  loops_needed(steps[at]) <= depth and match steps[at] {
+    :jump(:another_item, to) => to <= at
       and depth_at(steps, to) == depth
       and every inside in to..at { depth_at(steps, inside) >= depth }
     :jump(_, to) => at < to <= steps.size and depth_at(steps, to) == depth
@@ -51,14 +50,15 @@ pub fn nests(steps: [Step]) -> Bool {
         and every inside in body..at { depths[inside] > outer }
     }
 
-    if origin_of(step) is :loop_item(depth) and depth >= bodies.size { return false }
+    if loops_needed(step) > bodies.size { return false }
+    if step is :end_loop { _ = bodies.pop() }
 
     :jump(when, to) = step else continue
     if when is :another_item {
-      if bodies.pop() != to { return false }
+      if bodies.last() != to { return false }
     } else {
       if to <= at or depths.get(to) != bodies.size { return false }
-      if when is :no_first_item(_) { bodies.push(at + 1) }
+      if when is :no_first_item(_, _) { bodies.push(at + 1) }
     }
   }
 
@@ -73,18 +73,31 @@ fn depths_of(steps: [Step]) -> List<Int> {
   for at, step in steps {
     invariant -at <= depth <= at and depth == depth_at(steps, at) and depths.size == at + 1
 
-    if step is :jump(:no_first_item(_), _) { depth += 1 }
-    if step is :jump(:another_item, _) { depth -= 1 }
+    if step is :jump(:no_first_item(_, _), _) { depth += 1 }
+    if step is :end_loop { depth -= 1 }
     depths.push(depth)
   }
 
   depths
 }
 
-fn origin_of(step: Step) -> Origin {
+// Returns how many loops have to be running for the step to make sense.
+fn loops_needed(step: Step) -> Int {
   match step {
-    :blank(path, _) | :shortened_blank(path, _) => path.origin
-    :jump(:unless(path, _), _) | :jump(:no_first_item(path), _) => path.origin
-    :markup(_) | :jump(:always | :another_item, _) | :begin_link | :end_link => :record
+    :blank(path, _) | :shortened_blank(path, _) | :jump(:unless(path, _), _) => needed_by_path(path)
+    :jump(:no_first_item(list, limits), _) => max(needed_by_path(list), needed_by_limit(limits.max))
+    :jump(:max_is_zero | :another_item, _) | :end_loop => 1
+    :markup(_) | :jump(:always, _) | :begin_link | :end_link => 0
+  }
+}
+
+fn needed_by_limit(limit: Limit) -> Int {
+  if limit is :named(path) { needed_by_path(path) } else { 0 }
+}
+
+fn needed_by_path(path: Path) -> Int {
+  match path.origin {
+    :record => 0
+    :loop_item(depth) => depth + 1
   }
 }

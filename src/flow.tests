@@ -1,8 +1,10 @@
-import ./values { Path }
+import ./values { Limits, Origin }
 
 fn path(origin: Origin) -> Path { Path { origin, fields: [], written: "a" } }
 
-fn begin(to: Size) -> Step { :jump(:no_first_item(path(:record)), to) }
+fn begin(to: Size, max: Limit = :fixed(1)) -> Step {
+  :jump(:no_first_item(path(:record), Box.of(Limits { max })), to)
+}
 
 fn repeat(to: Size) -> Step { :jump(:another_item, to) }
 
@@ -11,16 +13,18 @@ fn skip(to: Size) -> Step { :jump(:always, to) }
 fn item(depth: Size) -> Step { :blank(path(:loop_item(depth)), :text) }
 
 test nests {
-  []                                         => true
-  [begin(6), begin(4), item(1), repeat(2), item(0), repeat(1)] => true
-  [skip(3), begin(3), repeat(2)]             => true
+  []                                        => true
+  [begin(8), begin(5), item(1), repeat(2), :end_loop, item(0), repeat(1), :end_loop] => true
+  [skip(4), begin(4), repeat(2), :end_loop] => true
 
-  [item(0)]                                  => false
-  [begin(3), item(1), repeat(1)]             => false
-  [skip(0)]                                  => false
-  [skip(2)]                                  => false
-  [repeat(0)]                                => false
-  [skip(2), begin(3), repeat(2)]             => false
-  [begin(3), skip(3), repeat(1)]             => false
-  [begin(2), repeat(1), begin(4), repeat(1)] => false
+  [item(0)]                                 => false
+  [begin(4), item(1), repeat(1), :end_loop] => false
+  [begin(3, :named(path(:loop_item(0)))), repeat(1), :end_loop] => false
+  [skip(0)]                                 => false
+  [skip(2)]                                 => false
+  [repeat(0)]                               => false
+  [:end_loop]                               => false
+  [skip(2), begin(4), repeat(2), :end_loop] => false
+  [begin(4), skip(4), repeat(1), :end_loop] => false
+  [begin(3), repeat(1), :end_loop, begin(6), repeat(1), :end_loop] => false
 }

@@ -9,7 +9,7 @@ import ./schemes { Schemes }
 import ./tracking { Tracking }
 import ./trail { BadTrail, Trail }
 import ./tree { Reader }
-import ./values { Path }
+import ./values { Limits, Path }
 
 // A link that's all in one run of markup has no steps for its two ends.
 pub type Step =
@@ -17,14 +17,16 @@ pub type Step =
   | blank(Path, Escaping)
   | shortened_blank(Path, max: Length)
   | jump(When, to: Size)
+  | end_loop
   | begin_link  // just after the opening quote
   | end_link    // just before the closing one
 
 pub type When =
   | always
   | unless(Path, wanted: Bool)
-  | no_first_item(Path)  // skips a loop, or else begins it
-  | another_item         // repeats a loop, or else ends it
+  | no_first_item(Path, Box<Limits>)  // skips a loop, or else begins it. The box keeps steps small.
+  | max_is_zero                       // skips a loop's body
+  | another_item                      // repeats it
 
 // `contexts` has one more item than `steps`, for where the last step ends.
 pub type Plan {
@@ -54,7 +56,7 @@ pub spec fn keeps_context(step: Step, at: Int, contexts: [Context], approved: [L
       and (when is :always or context.leads_by_jump(next, approved))
     :begin_link => context.leads_by_jump(next, approved)
       and context.leads_by_markup(blocked_link, next, approved)
-    :end_link => context.leads_by_jump(next, approved)
+    :end_link | :end_loop => context.leads_by_jump(next, approved)
   }
 }
 
@@ -180,17 +182,17 @@ pub fn Plan.add_seam(edit self) {
 }
 
 // Adds the jump that skips a loop, and returns its position. The loop's body comes next.
-pub fn Plan.begin_loop(edit self, take list: Path, trail: Trail) -> Size {
+pub fn Plan.begin_loop(edit self, take list: Path, take limits: Limits, trail: Trail) -> Size {
   start = @context().as_loop_start(trail)
 
   // The proof is slow without this.
   proof a_wider_context_describes_more(@context(), start, @schemes.names)
   @contexts[@steps.size] = start
-  @add_branch(:no_first_item(list))
+  @add_branch(:no_first_item(list, Box.of(limits)))
 }
 
-// Ends the loop that was begun at `begin`, if its body can follow itself.
-pub fn Plan.end_loop(edit self, begin: Size) fails Reason | LoopLosesTrack | LoopLeavesTrail {
+// Ends the body of the loop that was begun at `begin`, if it can follow itself.
+pub fn Plan.repeat_body(edit self, begin: Size) fails Reason | LoopLosesTrack | LoopLeavesTrail {
   claim if succeeds and begin < (old @steps).size {
     (old self).context().is_same_as((old @contexts)[begin + 1])
   }
@@ -200,6 +202,10 @@ pub fn Plan.end_loop(edit self, begin: Size) fails Reason | LoopLosesTrack | Loo
   if not @contexts[begin + 1].tracking.covers(@context().tracking) { fail LoopLosesTrack {} }
   if not @contexts[begin + 1].trail.covers(@context().trail) { fail LoopLeavesTrail {} }
   @add(:jump(:another_item, begin + 1), copy @context())
+}
+
+pub fn Plan.end_loop(edit self, begin: Size) fails Reason {
+  @add(:end_loop, copy @context())
   @land(begin)
 }
 

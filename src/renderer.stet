@@ -75,6 +75,7 @@ pub fn render(plan: Plan, record: [Field], size_limit: u64) -> Page fails Render
         page.add_seam()
         if is_taken(when, edit scope) { next = to }
       }
+      :end_loop => scope.end_loop()
       :begin_link => page.begin_link()
       :end_link => page.end_link()
     }
@@ -89,7 +90,8 @@ fn is_taken(when: When, edit scope: Scope) -> Bool fails RenderError {
   match when {
     :always => true
     :unless(path, wanted) => scope.find(path).is_true() != wanted
-    :no_first_item(list) => not scope.begin_loop(list)
+    :no_first_item(list, limits) => not scope.begin_loop(list, limits.value)
+    :max_is_zero => scope.innermost().max == 0
     :another_item => scope.next_item()
   }
 }

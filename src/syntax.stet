@@ -2,6 +2,7 @@
 
 import ./characters { Length }
 import ./refusal { Reason }
+import ./values { Amount }
 
 // A name and the fields to follow from it, as in `job.owner.name`.
 pub data Dotted { first: Text, fields: List<Text> }
@@ -9,13 +10,16 @@ pub data Dotted { first: Text, fields: List<Text> }
 // `name=value`, which gives a value another name inside a fragment.
 pub data Argument { name: Text, value: Dotted }
 
+// A loop's limit, as it's written.
+pub type Bound = absent | digits(Amount) | name(Dotted)
+
 pub type Piece =
   | markup([u8])
   | comment
   | blank(Dotted)
   | shortened_blank(Dotted, max: Length)
   | begin_if(Dotted, wanted: Bool)
-  | begin_for(item: Text, list: Dotted)
+  | begin_for(item: Text, list: Dotted, max: Bound)
   | otherwise
   | end
   | use(fragment: Text, arguments: List<Argument>)
@@ -44,8 +48,8 @@ fn directive(inside: [u8]) -> Piece? {
   match words {
     ["if", word] => :begin_if(try dotted(word), true)
     ["if", "not", word] => :begin_if(try dotted(word), false)
-    ["for", item, "in", list] if not is_keyword(item) =>
-      :begin_for(try name(item), try dotted(list))
+    ["for", item, "in", list, ..] if not is_keyword(item) =>
+      :begin_for(try name(item), try dotted(list), try bounds(words[4..]))
     ["use", fragment, ..] => :use(try name(fragment), try arguments(words[2..]))
     ["else"] => :otherwise
     ["end"] => :end
@@ -53,6 +57,22 @@ fn directive(inside: [u8]) -> Piece? {
     [word, "max", digits] =>
       :shortened_blank(try dotted(word), try Length.of(try digits.parse_digits(10)))
     else => none
+  }
+}
+
+fn bounds(words: [[u8]]) -> Bound? {
+  match words {
+    [] => :absent
+    ["max", items] => bound(items)
+    else => none
+  }
+}
+
+fn bound(word: [u8]) -> Bound? {
+  if word.all(byte => byte.is_digit()) {
+    :digits(try word.parse_digits(10))
+  } else {
+    :name(try dotted(word))
   }
 }
 

@@ -24,6 +24,16 @@ pub data Path { origin: Origin, fields: List<Text>, written: Text }
 // The page's record, or the current item of one of the running loops, where 0 is the outermost.
 pub type Origin = record | loop_item(depth: Size)
 
+// A number of items or bytes.
+pub type Amount = Int where it >= 0
+
+// More than any list has.
+pub const no_limit: Amount = Int.max_value()
+
+pub type Limit = fixed(Amount) | named(Path)
+
+pub data Limits { max: Limit }
+
 // The last two hold the name that the template asked for, such as `job.owner`.
 pub type RenderError = too_large | missing_field(Text) | wrong_kind(Text)
 
@@ -39,7 +49,11 @@ export fn RenderError.describe(self) -> Text {
 // The values that a template can reach at one moment of rendering.
 pub type Scope { pub readonly record: [Field], pub readonly loops: List<Loop> = [] }
 
-pub data Loop { items: [Value], at: Size = 0 } where at < items.size
+// `is_shown` is about the item at `at`. A loop stays at the last item that it tried until it ends.
+pub data Loop { items: [Value], max: Amount, at: Size = 0, shown_before: Size = 0, is_shown: Bool }
+  where shown_before <= at < items.size and shown_before + Int(is_shown) <= max
+
+pub fn Loop.shown(self) -> Size { @shown_before + Int(@is_shown) }
 
 pub fn Scope.new(record: [Field]) -> Scope { Scope { record } }
 
@@ -72,19 +86,42 @@ pub fn Scope.find(edit self, path: Path) -> Value fails RenderError {
 }
 
 // Moves to the first item of a list, or returns false if it has none.
-pub fn Scope.begin_loop(edit self, list: Path) -> Bool fails RenderError {
+pub fn Scope.begin_loop(edit self, list: Path, limits: Limits) -> Bool fails RenderError {
   :list(items) = @find(list) else fail :wrong_kind(list.written)
+  max = @amount_of(limits.max)
   if items.is_empty() { return false }
 
-  @loops.push(Loop { items })
+  @loops.push(Loop { items, max, is_shown: max > 0 })
   true
 }
 
-// Moves the innermost loop to its next item, or ends it and returns false.
-pub fn Scope.next_item(edit self) -> Bool {
-  running = @loops.pop() else panic("a loop's end is only reached from its body")
-  if running.at + 1 == running.items.size { return false }
+fn Scope.amount_of(edit self, limit: Limit) -> Amount fails RenderError {
+  match limit {
+    :fixed(amount) => amount
+    :named(path) => {
+      :number(number) = @find(path) else fail :wrong_kind(path.written)
+      Amount.of(number) else fail :wrong_kind(path.written)
+    }
+  }
+}
 
-  @loops.push(Loop { ..running, at: running.at + 1 })
+pub fn Scope.innermost(self) -> read Loop {
+  require @loops.size > 0
+
+  @loops[@loops.size - 1]
+}
+
+// Moves the innermost loop to its next item, or returns false if there's none to try.
+pub fn Scope.next_item(edit self) -> Bool {
+  require @loops.size > 0
+
+  edit running = @loops[@loops.size - 1]
+  if running.at + 1 == running.items.size or running.shown() == running.max { return false }
+
+  running = Loop { ..running, at: running.at + 1, shown_before: running.shown(), is_shown: true }
   true
+}
+
+pub fn Scope.end_loop(edit self) {
+  _ = @loops.pop() else panic("a loop's end is only reached from inside it")
 }

@@ -87,7 +87,7 @@ proof fn a_step_keeps_in_step(a: Draft, b: Draft, plan: Plan, record: [Field], r
     :blank(path, _)
       | :shortened_blank(path, _)
       | :jump(:unless(path, _), _)
-      | :jump(:no_first_item(path), _)
+      | :jump(:no_first_item(path, _), _)
   ) {
     paths_find_alike(path, a, b, record, renamed)
   }
