@@ -7,7 +7,7 @@ import ./schemes { Schemes }
 import ./syntax { Argument, Bound, Dotted, Piece, first_piece }
 import ./tracking { Tracking }
 import ./trail { BadTrail, Trail }
-import ./values { Limit, Limits, Path, no_limit }
+import ./values { Limit, Limits, Origin, Path, no_limit }
 
 // A piece of source that templates can share, by `{{use name}}`.
 pub data Fragment { name: [u8], source: [u8] }
@@ -15,12 +15,17 @@ pub data Fragment { name: [u8], source: [u8] }
 // A block whose end hasn't been reached. `jump` is the step that has to land there, and `opened_at`
 // is an offset in the source.
 type Block { kind: BlockKind, jump: Size, opened_at: Size }
-type BlockKind = first_branch | second_branch | loop_body(Body)
+
+type BlockKind =
+  | first_branch
+  | second_branch
+  | loop_body(Body)
+  | more_part(outer_depth: Size, branch: Size)
 
 // `skip` is the jump over the body, which only a limited loop has.
 data Body { outer_depth: Size, number: Size, skip: Size? }
 
-// A name for a loop's item or a fragment's argument.
+// A name for a loop's item, its count of the rest, or a fragment's argument.
 type Binding { name: Text, path: Path }
 
 // The template or a fragment, partway through being read. A block has to end in the source that
@@ -176,8 +181,7 @@ fn Compiler.add(edit self, piece: Piece, edit blocks: List<Block>, at: Size)
       skip: Size? = if max is :absent { none } else { @plan.add_branch(:max_is_zero) }
       body = Body { outer_depth: @loop_depth, number: @loops_begun, skip }
       blocks.push(Block { kind: :loop_body(body), jump, opened_at: at })
-      path = Path { origin: :loop_item(@loop_depth), fields: [], written: item }
-      @bindings.push(Binding { name: item, path })
+      @bind(item, :loop_item(@loop_depth))
       @loop_depth += 1
       @loops_begun += 1
     }
@@ -188,16 +192,30 @@ fn Compiler.add(edit self, piece: Piece, edit blocks: List<Block>, at: Size)
       jump = @plan.add_other_branch(block.jump)
       blocks.push(Block { ..block, kind: :second_branch, jump })
     }
-    :end => {
+    :more(count) => {
       block = blocks.pop() else fail Reason.stray_directive
-      :loop_body(body) = block.kind else {
-        @plan.add_seam()
-        return @plan.land(block.jump)
-      }
+      :loop_body(body) = block.kind else fail Reason.stray_directive
+      if body.skip is none { fail Reason.stray_directive }
 
       @end_body(body, block.jump)
-      @plan.end_loop(block.jump)
-      @loop_depth = body.outer_depth
+      @bind(count, :loop_rest(body.outer_depth))
+      branch = @plan.add_branch(:unless(@path_of(Dotted { first: count, fields: [] }), true))
+      blocks.push(Block { ..block, kind: :more_part(body.outer_depth, branch) })
+    }
+    :end => {
+      block = blocks.pop() else fail Reason.stray_directive
+      match block.kind {
+        :first_branch | :second_branch => @end_branch(block.jump)
+        :loop_body(body) => {
+          @end_body(body, block.jump)
+          @end_loop(block.jump, body.outer_depth)
+        }
+        :more_part(outer_depth, branch) => {
+          @end_branch(branch)
+          _ = @bindings.pop()
+          @end_loop(block.jump, outer_depth)
+        }
+      }
     }
 
     // They're all looked up before any is bound, so that `a=b b=a` swaps the two.
@@ -213,6 +231,20 @@ fn Compiler.end_body(edit self, body: Body, begin: Size) fails Reason | LoopLose
 
   if body.skip is some(skip) { @plan.land(skip) }
   _ = @bindings.pop()
+}
+
+fn Compiler.end_loop(edit self, begin: Size, outer_depth: Size) fails Reason {
+  @plan.end_loop(begin)
+  @loop_depth = outer_depth
+}
+
+fn Compiler.end_branch(edit self, branch: Size) fails Reason {
+  @plan.add_seam()
+  @plan.land(branch)
+}
+
+fn Compiler.bind(edit self, name: Text, origin: Origin) {
+  @bindings.push(Binding { name, path: Path { origin, fields: [], written: name } })
 }
 
 fn Compiler.limit_of(self, bound: Bound) -> Limit {

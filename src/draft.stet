@@ -164,6 +164,13 @@ pub spec fn value_at(path: Path, record: [Field], loops: [Loop]) -> Value? {
       running = try loops.get(depth)
       inside(running.items[running.at], path.fields)
     }
+    :loop_rest(depth) => {
+      running = try loops.get(depth)
+      inside(
+        :number(running.items.size - running.shown_before - Int(running.is_shown)),
+        path.fields,
+      )
+    }
   }
 }
 

@@ -98,6 +98,6 @@ fn needed_by_limit(limit: Limit) -> Int {
 fn needed_by_path(path: Path) -> Int {
   match path.origin {
     :record => 0
-    :loop_item(depth) => depth + 1
+    :loop_item(depth) | :loop_rest(depth) => depth + 1
   }
 }

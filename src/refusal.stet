@@ -4,7 +4,7 @@ pub table Reason        | message: Str {
   not_utf8              | "a template has to be UTF-8"
   unclosed_braces       | "these braces are never closed"
   bad_directive         | "these braces hold neither a name nor a directive"
-  stray_directive       | "this else or end has no block to belong to"
+  stray_directive       | "this else, more or end has no block to belong to"
   unclosed_block        | "this block has no end"
   branches_differ       | "the branches of this block end in different markup contexts"
   loop_changes_context  | "this loop ends in a different markup context from the one it begins in"

@@ -21,6 +21,7 @@ pub type Piece =
   | begin_if(Dotted, wanted: Bool)
   | begin_for(item: Text, list: Dotted, max: Bound)
   | otherwise
+  | more(count: Text)
   | end
   | use(fragment: Text, arguments: List<Argument>)
 
@@ -52,6 +53,7 @@ fn directive(inside: [u8]) -> Piece? {
       :begin_for(try name(item), try dotted(list), try bounds(words[4..]))
     ["use", fragment, ..] => :use(try name(fragment), try arguments(words[2..]))
     ["else"] => :otherwise
+    ["more", count] if not is_keyword(count) => :more(try name(count))
     ["end"] => :end
     [word] => :blank(try dotted(word))
     [word, "max", digits] =>

@@ -21,8 +21,9 @@ pub fn Value.is_true(self) -> Bool {
 // with each of a fragment's arguments replaced by what was passed for it.
 pub data Path { origin: Origin, fields: List<Text>, written: Text }
 
-// The page's record, or the current item of one of the running loops, where 0 is the outermost.
-pub type Origin = record | loop_item(depth: Size)
+// The page's record, the current item of one of the running loops, or the number of items that one
+// of them hasn't shown. The outermost loop is at depth 0.
+pub type Origin = record | loop_item(depth: Size) | loop_rest(depth: Size)
 
 // A number of items or bytes.
 pub type Amount = Int where it >= 0
@@ -71,6 +72,10 @@ pub fn Scope.find(edit self, path: Path) -> Value fails RenderError {
     :loop_item(depth) => {
       running = @loops.get(depth) else panic("an item is only named inside its loop")
       running.items[running.at]
+    }
+    :loop_rest(depth) => {
+      running = @loops.get(depth) else panic("the rest is only named inside its loop")
+      :number(running.items.size - running.shown())
     }
   }
 

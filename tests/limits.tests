@@ -1,6 +1,7 @@
 // A limited loop shows what it has room for, and counts the rest.
 
-import /src/refusal { Refusal }
+import /src/compiler { Fragment }
+import /src/refusal { Reason, Refusal }
 import /src/values { RenderError, Value }
 import ./helpers { compiled, flag, list, number, page, record, text }
 
@@ -53,4 +54,67 @@ test "a malformed limit is refused" {
     reason: :bad_directive,
     ..,
   }
+}
+
+test "the more part is written once, if any items weren't shown" {
+  source = `{{for x in xs max 2}}[{{x}}]{{more n}}+{{n}}{{end}}`
+  expect page(source, [list("xs", letters())]) == "[a][b]+3"
+  expect page(source, [list("xs", [:text("a"), :text("b")])]) == "[a][b]"
+  expect page(source, [list("xs", [])]) == ""
+  expect page(source, [list("xs", [:text("a"), :text("b"), :flag(true)])]) == "[a][b]+1"
+  expect page(source.replace("2", "m"), [list("xs", letters()), number("m", 0)]) == "+5"
+}
+
+test "the more part and its fragments see the count, and not the item" {
+  xs = letters()
+  values = [list("within", xs[..3]), number("max", 1), text("x", "top"), text("more", "!")]
+  expect page(`{{for x in within max max}}{{x}}{{more more}} {{more}} {{x}}{{end}}`, values)
+    == "a 2 top"
+
+  rest = [Fragment { name: "rest", source: `{{for y in within max more}}{{y}}{{more}}{{end}}` }]
+  expect page(`{{for x in within max 1}}{{more more}}{{use rest}}{{end}}{{more}}`, values, rest)
+    == "a2b2!"
+  expect page(
+    `{{for x in within max 1}}{{more n}}{{n.a}}{{end}}`,
+    values,
+  ) fails RenderError.missing_field("n.a")
+}
+
+test "more belongs directly in a limited loop, once" {
+  source = each(
+    `{{more n}}`,
+    `{{for x in xs}}{{more n}}{{end}}`,
+    `{{for x in xs max 1}}{{more n}}{{more m}}{{end}}`,
+    `{{for x in xs max 1}}{{more n}}{{else}}{{end}}`,
+    `{{for x in xs max 1}}{{if x}}{{more n}}{{end}}{{end}}`,
+    `{{for x in xs max 1}}{{use rest}}{{end}}`,
+  )
+  rest = [Fragment { name: "rest", source: `{{more n}}` }]
+  expect compiled(source, rest) fails Refusal { reason: :stray_directive, .. }
+}
+
+test "more takes any name that an item may have" {
+  source = each(`{{more end}}`, `{{more a.b}}`, `{{more a b}}`)
+  expect compiled(source) fails Refusal { reason: :bad_directive, .. }
+}
+
+test "the more part is held to the rules of an if after the loop" {
+  (source, reason) = each(
+    (`{{for x in xs max 1}}{{x}}{{more n}}<b title="{{end}}">`, Reason.branches_differ),
+    (`{{for x in xs max 1}}<b title="{{more n}}">{{end}}`, Reason.loop_changes_context),
+    (`{{for x in xs max 1}}<br>{{x}}&{{more n}}{{n}}{{end}}`, Reason.blank_after_ampersand),
+    (`&{{for x in xs max 1}}<br>{{more n}}{{n}}{{end}}`, Reason.blank_after_ampersand),
+    (`{{for x in xs max 1}}{{more n}}&{{end}}{{v}}`, Reason.blank_after_ampersand),
+  )
+  expect compiled(source) fails refusal and refusal.reason == reason
+}
+
+test "each end of a more part parts two slashes" {
+  link = each(
+    `/{{for x in xs max 1}}{{more n}}/{{end}}b`,
+    `{{no}}{{for x in xs max 1}}/{{more n}}/{{end}}b`,
+    `{{no}}{{for x in xs max 1}}{{more n}}/{{end}}/b`,
+  )
+  expect page(`<a href="` + link + `">`, [list("xs", letters()), text("no", "")])
+    == `<a href="#blocked//b">`
 }

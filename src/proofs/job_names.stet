@@ -76,6 +76,7 @@ proof fn paths_find_alike(path: Path, a: Draft, b: Draft, record: [Field], renam
       (running, other) = (a.loops[depth], b.loops[depth])
       alike_inside(running.items[running.at], other.items[other.at], path.fields)
     }
+    :loop_rest(_) => {}
   }
 }
 
