@@ -14,7 +14,8 @@ pub fn shorten(text: [u8], max: Length) -> ([u8], [u8]) {
   (text[..size_of_first(text, max - 1)], "…")
 }
 
-fn size_of_first(text: [u8], count: Int) -> Size {
+// Returns how many bytes the first `count` characters take up.
+pub fn size_of_first(text: [u8], count: Int) -> Size {
   claim result <= text.size and text[..result] == first_characters(text, count)
 
   var at: Size = 0, left = count

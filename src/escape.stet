@@ -2,7 +2,10 @@
 
 part proofs/escape
 
+import ./address { Address }
+import ./characters { size_of_first }
 import ./escaped { escaped, in_text }
+import ./link { Link }
 import ./links { decides, first_deciding_byte_settles, undecided_until_a_byte_decides, verdict }
 import ./schemes { Schemes }
 
@@ -55,6 +58,52 @@ pub fn least_size(value: [u8], escaping: Escaping, schemes: Schemes) -> Size {
   } else {
     value.size
   }
+}
+
+// Returns the size of what `add_value` would write, and has `link` read it. This takes little
+// memory, however large the value is.
+pub fn measure_value(edit link: Link, value: [u8], escaping: Escaping, schemes: Schemes) -> Size {
+  spec written = escaped(value, escaping, schemes.names)
+  claim result == written.size
+  claim every address: Address {
+    if (old link).describes(address) { link.describes(address.after(written)) }
+  }
+
+  match escaping {
+    :text => measure_in_runs(edit link, value, none)
+    :link_part => measure_in_runs(edit link, value, kept_in_part)
+    :whole_link if is_blocked(value, schemes) => {
+      link.add(blocked_link)
+      blocked_link.size
+    }
+    :whole_link => {
+      end = value.find_in_or_end(scheme_ends)
+      head = measure_in_runs(edit link, value[..end], kept_in_first_segment)
+      head + measure_in_runs(edit link, value[end..], kept_in_link)
+    }
+  }
+}
+
+const characters_per_run = 256
+
+// The value is percent-encoded if `kept` is given, and escaped as text if it isn't.
+fn measure_in_runs(edit link: Link, value: [u8], kept: AsciiSet?) -> Size {
+  var written = List<u8>(), at: Size = 0, size: Size = 0
+  while at < value.size {
+    run = value[at..at + size_of_first(value[at..], characters_per_run)]
+    written.clear()
+    if kept is some(set) {
+      add_encoded(edit written, run, set)
+    } else {
+      add_text(edit written, run)
+    }
+
+    link.add(written)
+    size += written.size
+    at += run.size
+  }
+
+  size
 }
 
 fn add_text(edit page: List<u8>, value: [u8]) {

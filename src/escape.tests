@@ -72,3 +72,13 @@ test "no bytes become markup" (value: List<u8>, escaping: Escaping) {
 test "no value is shorter than its least size" (value: List<u8>, escaping: Escaping) {
   expect least_size(value, escaping, approved()) <= written(value, escaping).size
 }
+
+test "a value measures what it's written as, in one run or several" (
+  bytes: List<u8>,
+  escaping: Escaping,
+) {
+  start = each("", "https:", "/" + "é".repeat(characters_per_run - 2))
+  value = concat([start, bytes])
+  var link = Link.new()
+  expect measure_value(edit link, value, escaping, approved()) == written(value, escaping).size
+}
