@@ -1,57 +1,79 @@
 // A page that's being written, which can't outgrow its limit.
+//
+// An item that may yet be left out is written to a page of its own. If that outgrows its limit, the
+// rest is only measured, to learn whether the item is left out or makes the whole page too large.
 
 import ./browser { Piece }
 import ./draft { OpenLink }
-import ./escape { Escaping, add_value, blocked_link, is_escaped, least_size }
+import ./escape { Escaping, add_value, blocked_link, is_escaped, least_size, measure_value }
 import ./escaped { escaped }
 import ./link { Link }
 import ./schemes { Schemes }
-import ./values { RenderError }
+import ./values { Amount, RenderError }
 
-// `link` is the one that's being written, if any. The last three fields are for proofs: `pieces`
-// says which of the bytes were written for blanks, `blocked_pieces` is what that would be if the
-// link were blocked, and `open_link` is what a browser has read of it.
+// Only an item's page has a `room`, which is the most that it may come to and be shown. `unkept`
+// counts the bytes that were only measured, and `link` is the one that's being written, if any.
+//
+// The other fields are for proofs. `whole` is all that was added, kept or not, and `before` is what
+// comes before an item. `pieces` says which bytes of both were written for blanks, `blocked_pieces`
+// is what that would be if the link were blocked, and `open_link` is what a browser has read of it.
 pub type Page {
   pub readonly size_limit: u64,
+  pub readonly room: Amount? = none,
   pub readonly bytes: List<u8> = [],
+  unkept: u64 = 0,
   link: Link? = none,
   link_start: Size = 0,
+  pub readonly whole: ProofOnly<List<u8>> = proof_only([]),
+  pub readonly before: ProofOnly<List<u8>> = proof_only([]),
   pub readonly pieces: ProofOnly<List<Piece>> = proof_only([]),
   pub readonly blocked_pieces: ProofOnly<List<Piece>> = proof_only([]),
   pub readonly open_link: ProofOnly<OpenLink?> = proof_only(none),
 }
-  claim @bytes.size <= @size_limit
-  claim @bytes == @pieces.flat_map(piece => piece.bytes)
+  claim @bytes.size <= @size_limit and if @room is some(room) { @size_limit <= room }
+  claim @bytes.size + @unkept <= min(@whole.size, u64.max_value())
+  claim @bytes.size + @unkept == @whole.size
+    or (@room is some(room) and @bytes.size + @unkept > room)
+  claim if @unkept == 0 {
+    @bytes == @whole
+  } else {
+    @room is not none and @bytes.size + @unkept > @size_limit
+  }
+  claim @before + @whole == @pieces.flat_map(piece => piece.bytes)
   claim (@link is none) == (@open_link is none)
   claim if @link is some(link) and @open_link is some(open) {
-    link.describes(open.address)
-      and open.start == @link_start
-      and @link_start <= @bytes.size
+    (link.describes(open.address)
+        or (@unkept > 0 and @room is some(room) and @bytes.size + @unkept > room))
+      and 0 <= open.start <= @whole.size
+      and (@unkept > 0 or open.start == @link_start)
       and @blocked_pieces.flat_map(piece => piece.bytes)
-        == @bytes[..@link_start] + blocked_link.bytes + @bytes[@link_start..]
+        == @before + (@whole[..open.start] + blocked_link.bytes + @whole[open.start..])
   }
 
 pub fn Page.new(size_limit: u64) -> Page { Page { size_limit } }
 
-pub fn Page.add_markup(edit self, markup: [u8]) fails RenderError {
-  claim @size_limit == old @size_limit
-  claim if (old @bytes).size + markup.size > @size_limit {
-    fails :too_large
-  } else {
-    succeeds and @bytes == old @bytes + markup
-  }
+// An item's page takes any number of bytes.
+pub spec fn Page.refuses(self, whole: [u8]) -> Bool { @room is none and whole.size > @size_limit }
 
+pub fn Page.add_markup(edit self, markup: [u8]) fails RenderError {
+  spec longer = old @whole + markup
+  claim if @refuses(longer) { fails :too_large } else { succeeds and @whole == longer }
   claim if succeeds {
     @pieces == old @pieces + [Piece { bytes: markup, is_blank: false }]
       and @blocked_pieces == old @blocked_pieces + [Piece { bytes: markup, is_blank: false }]
       and identical(@open_link, (old @open_link).map(open => open.after(markup)))
   }
 
-  if u64(@bytes.size + markup.size) > @size_limit { fail :too_large }
-  @bytes.extend(markup)
+  if @can_keep(markup.size) {
+    @bytes.extend(markup)
+  } else {
+    @unkept = @unkept_after(u64(markup.size))
+  }
+
   if edit @link is some(link) { link.add(markup) }
 
   spec piece = Piece { bytes: markup, is_blank: false }
+  @whole = proof_only(longer)
   @pieces = proof_only(@pieces + [piece])
   @blocked_pieces = proof_only(@blocked_pieces + [piece])
   @open_link = proof_only(@open_link.map(open => open.after(markup)))
@@ -60,11 +82,10 @@ pub fn Page.add_markup(edit self, markup: [u8]) fails RenderError {
 // A page of plain text is slower if this isn't inlined.
 pub inline fn Page.add_blank(edit self, value: [u8], escaping: Escaping, schemes: Schemes)
     fails RenderError {
-  claim @size_limit == old @size_limit
-  spec longer = old @bytes + escaped(value, escaping, schemes.names)
-  claim if longer.size > @size_limit { fails :too_large } else { succeeds and @bytes == longer }
+  spec written = escaped(value, escaping, schemes.names)
+  spec longer = old @whole + written
+  claim if @refuses(longer) { fails :too_large } else { succeeds and @whole == longer }
   claim if succeeds {
-    written = escaped(value, escaping, schemes.names)
     @pieces == old @pieces + [Piece { bytes: written, is_blank: true }]
       and @blocked_pieces == old @blocked_pieces + [Piece { bytes: written, is_blank: true }]
       and identical(@open_link, (old @open_link).map(open => open.after_blank(written, escaping)))
@@ -72,25 +93,42 @@ pub inline fn Page.add_blank(edit self, value: [u8], escaping: Escaping, schemes
   }
 
   // Checking first keeps a huge value from taking the memory that the limit was meant to save.
-  start = @bytes.size
-  if u64(start + least_size(value, escaping, schemes)) > @size_limit { fail :too_large }
+  (start, least) = (@bytes.size, least_size(value, escaping, schemes))
+  var is_kept = @can_keep(least)
+  if is_kept {
+    add_value(edit @bytes, value, escaping, schemes)
+    is_kept = u64(@bytes.size) <= @size_limit
+  }
 
-  add_value(edit @bytes, value, escaping, schemes)
-  if u64(@bytes.size) > @size_limit {
+  if is_kept {
+    if edit @link is some(link) { link.add(@bytes[start..]) }
+  } else {
     @bytes.truncate(start)
-    fail :too_large
+    (@unkept, @link) = @measured(value, escaping, schemes)
   }
 
   if edit @link is some(link) {
-    link.add(@bytes[start..])
     link.add_seam()
     if escaping == :link_part { link.add_encoded_blank() }
   }
 
-  spec piece = Piece { bytes: escaped(value, escaping, schemes.names), is_blank: true }
+  spec piece = Piece { bytes: written, is_blank: true }
+  @whole = proof_only(longer)
   @pieces = proof_only(@pieces + [piece])
   @blocked_pieces = proof_only(@blocked_pieces + [piece])
-  @open_link = proof_only(@open_link.map(open => open.after_blank(piece.bytes, escaping)))
+  @open_link = proof_only(@open_link.map(open => open.after_blank(written, escaping)))
+}
+
+// Returns `unkept` and `link` as they are after a value that can't be kept.
+fn Page.measured(self, value: [u8], escaping: Escaping, schemes: Schemes) -> (u64, Link?)
+    fails RenderError {
+  // A value that's sure to be too long isn't read.
+  at_least = @unkept_after(u64(least_size(value, escaping, schemes)))
+  if @is_over_with(at_least) { return (at_least, @link) }
+
+  var link = @link else Link.new()
+  size = measure_value(edit link, value, escaping, schemes)
+  (@unkept_after(u64(size)), @link.map(_ => link))
 }
 
 // Adds the two parts of a shortened blank.
@@ -109,20 +147,18 @@ pub fn Page.add_seam(edit self) {
 
 pub fn Page.begin_link(edit self) {
   claim @blocked_pieces == @pieces + [Piece { bytes: blocked_link.bytes, is_blank: false }]
-  claim identical(@open_link, some(OpenLink { start: @bytes.size }))
+  claim identical(@open_link, some(OpenLink { start: @whole.size }))
 
   @link = Link.new()
   @link_start = @bytes.size
   @blocked_pieces = proof_only(@pieces + [Piece { bytes: blocked_link.bytes, is_blank: false }])
-  @open_link = proof_only(some(OpenLink { start: @bytes.size }))
+  @open_link = proof_only(some(OpenLink { start: @whole.size }))
 }
 
 // Blocks the link if a value has steered it. All that was written stays, so a page only ever grows.
 pub fn Page.end_link(edit self) fails RenderError {
-  claim @size_limit == old @size_limit
-  spec ended = if old @open_link is some(open) { open.ended(old @bytes) } else { old @bytes }
-
-  claim if ended.size > @size_limit { fails :too_large } else { succeeds and @bytes == ended }
+  spec ended = if old @open_link is some(open) { open.ended(old @whole) } else { old @whole }
+  claim if @refuses(ended) { fails :too_large } else { succeeds and @whole == ended }
   claim if succeeds {
     @open_link is none
       and (@pieces == old @pieces
@@ -130,13 +166,97 @@ pub fn Page.end_link(edit self) fails RenderError {
   }
 
   if @link is some(link) and link.is_steered() {
-    if u64(@bytes.size + blocked_link.size) > @size_limit { fail :too_large }
-    @bytes.replace_range(@link_start, @link_start, copy blocked_link.bytes)
-    @pieces = @blocked_pieces
+    if @can_keep(blocked_link.size) {
+      @bytes.replace_range(@link_start, @link_start, copy blocked_link.bytes)
+    } else {
+      @unkept = @unkept_after(u64(blocked_link.size))
+    }
   }
 
+  spec is_blocked = @open_link is some(open) and open.address.is_steered()
+  @link = none
+  @whole = proof_only(ended)
+  @pieces = proof_only(if is_blocked { @blocked_pieces } else { @pieces })
+  @open_link = proof_only(none)
+}
+
+// Returns an empty page for the next item. It keeps no more than could be added to this one.
+pub fn Page.new_item(self, room: Amount) -> Page {
+  claim result.follows(self) and result.room == room
+  claim result.whole == [] and result.pieces == @pieces and result.open_link is none
+
+  spare = if @unkept == 0 { @size_limit - u64(@bytes.size) } else { 0 }
+  Page {
+    size_limit: min(u64(room), spare),
+    room,
+    before: proof_only(@before + @whole),
+    pieces: @pieces,
+  }
+}
+
+// This is an item's page, and whatever it's too large to keep is too large for its room or for
+// `outer`.
+pub spec fn Page.follows(self, outer: Page) -> Bool {
+  @before == outer.before + outer.whole
+    and @room is some(room)
+    and @size_limit >= min(room, outer.size_limit - outer.whole.size)
+}
+
+// Adds the whole item and returns the room that it leaves, or returns none if it doesn't fit.
+pub fn Page.add_item(edit self, item: Page) -> Amount? fails RenderError {
+  proved require item.follows(self)
+
+  spec longer = old @whole + item.whole
+  claim if item.room is some(room) and item.whole.size <= room {
+    if @refuses(longer) {
+      fails :too_large
+    } else {
+      succeeds
+        and result is some(left)
+        and left == room - item.whole.size
+        and @whole == longer
+        and @pieces == item.pieces
+    }
+  } else {
+    succeeds and result is none and @whole == old @whole and @pieces == old @pieces
+  }
+
+  claim @open_link is none
+
+  // An item begins and ends in text.
   @link = none
   @open_link = proof_only(none)
+
+  room = item.room else never
+  if item.is_over_with(item.unkept) { return none }
+
+  size = u64(item.bytes.size) + item.unkept
+  if item.unkept == 0 and @can_keep(item.bytes.size) {
+    @bytes.extend(item.bytes)
+  } else {
+    @unkept = @unkept_after(size)
+  }
+
+  @whole = proof_only(longer)
+  @pieces = item.pieces
+  room - Int(size)
+}
+
+fn Page.can_keep(self, size: Size) -> Bool {
+  @unkept == 0 and u64(@bytes.size + size) <= @size_limit
+}
+
+// Returns `unkept` as it is after more bytes that can't be kept. Once an item is over its room, it
+// doesn't matter by how much.
+fn Page.unkept_after(self, size: u64) -> u64 fails RenderError {
+  require size < 1 << 63
+
+  if @room is none { fail :too_large }
+  if @is_over_with(@unkept) { @unkept } else { @unkept + size }
+}
+
+fn Page.is_over_with(self, unkept: u64) -> Bool {
+  @room is some(room) and i128(unkept) > room - @bytes.size
 }
 
 pub fn Page.into_bytes(take self) -> List<u8> { @bytes }
