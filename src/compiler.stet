@@ -4,7 +4,7 @@
 import ./plan { BadMarkup, LoopLeavesTrail, LoopLosesTrack, Plan }
 import ./refusal { Reason, Refusal }
 import ./schemes { Schemes }
-import ./syntax { Argument, Bound, Dotted, Piece, first_piece }
+import ./syntax { Argument, Bound, Bounds, Dotted, Piece, first_piece }
 import ./tracking { Tracking }
 import ./trail { BadTrail, Trail }
 import ./values { Limit, Limits, Origin, Path, no_limit }
@@ -22,8 +22,9 @@ type BlockKind =
   | loop_body(Body)
   | more_part(outer_depth: Size, branch: Size)
 
-// `skip` is the jump over the body, which only a limited loop has.
-data Body { outer_depth: Size, number: Size, skip: Size? }
+// `skip` is the jump over the body, which only a limited loop has. `item_begin` is the step that
+// begins an item, which only one with `within` has.
+data Body { outer_depth: Size, number: Size, skip: Size?, item_begin: Size? }
 
 // A name for a loop's item, its count of the rest, or a fragment's argument.
 type Binding { name: Text, path: Path }
@@ -175,11 +176,12 @@ fn Compiler.add(edit self, piece: Piece, edit blocks: List<Block>, at: Size)
       jump = @plan.add_branch(:unless(@path_of(name), wanted))
       blocks.push(Block { kind: :first_branch, jump, opened_at: at })
     }
-    :begin_for(item, list, max) => {
-      limits = Limits { max: @limit_of(max) }
+    :begin_for(item, list, bounds) => {
+      limits = Limits { max: @limit_of(bounds.max), within: @limit_of(bounds.within) }
       jump = @plan.begin_loop(@path_of(list), limits, @loop_trails.get(@loops_begun) else Trail {})
-      skip: Size? = if max is :absent { none } else { @plan.add_branch(:max_is_zero) }
-      body = Body { outer_depth: @loop_depth, number: @loops_begun, skip }
+      skip: Size? = if bounds == (Bounds {}) { none } else { @plan.add_branch(:max_is_zero) }
+      item_begin: Size? = if bounds.within is :absent { none } else { @plan.begin_item() }
+      body = Body { outer_depth: @loop_depth, number: @loops_begun, skip, item_begin }
       blocks.push(Block { kind: :loop_body(body), jump, opened_at: at })
       @bind(item, :loop_item(@loop_depth))
       @loop_depth += 1
@@ -224,6 +226,7 @@ fn Compiler.add(edit self, piece: Piece, edit blocks: List<Block>, at: Size)
 }
 
 fn Compiler.end_body(edit self, body: Body, begin: Size) fails Reason | LoopLosesTrack {
+  if body.item_begin is some(item_begin) { @plan.end_item(item_begin) }
   @plan.repeat_body(begin) catch LoopLeavesTrail(_) {
     // This plan won't be used. End the loop as a branch, to find all the others in one pass.
     @loop_trails[body.number] = @plan.context().trail

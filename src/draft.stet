@@ -20,17 +20,27 @@ pub spec fn is_page(page: [u8], plan: Plan, record: [Field]) -> Bool {
 pub spec fn is_deserved(error: RenderError, plan: Plan, record: [Field], size_limit: Int) -> Bool {
   any steps: Steps {
     reached = draft(plan, record, steps)
-    if error == :too_large { reached.page.size > size_limit } else { reached.fault == error }
+    if error == :too_large { reached.settled().size > size_limit } else { reached.fault == error }
   }
 }
 
-// A page partway through being written. `next` is a position in the plan.
+// A page partway through being written. `next` is a position in the plan. While an item that may be
+// left out is being tried, `page` has just that item, and `trials` has what came before it.
 pub spec data Draft {
   page: List<u8> = [],
   next: Int = 0,
   loops: List<Loop> = [],
   link: OpenLink? = none,
+  trials: List<Trial> = [],
   fault: RenderError? = none,
+}
+
+// An item is added to `before` if it comes to no more than `room` bytes.
+pub spec data Trial { before: List<u8>, room: Amount }
+
+// What's sure to be in the page, whichever items are left out.
+pub spec fn Draft.settled(self) -> [u8] {
+  if @trials.first() is some(outermost) { outermost.before } else { @page }
 }
 
 // A link that hasn't ended yet. `start` is its position in the page.
@@ -68,7 +78,9 @@ pub spec fn draft(plan: Plan, record: [Field], steps: Steps) -> Draft {
   draft(plan, record, Steps { count: steps.count - 1 }).after_step(plan, record)
 }
 
-pub spec fn Draft.is_whole(self, plan: Plan) -> Bool { @fault is none and @next == plan.steps.size }
+pub spec fn Draft.is_whole(self, plan: Plan) -> Bool {
+  @fault is none and @next == plan.steps.size and @trials.size == 0
+}
 
 // A draft that's whole, or has met a fault, stays as it is.
 pub spec fn Draft.after_step(self, plan: Plan, record: [Field]) -> Draft {
@@ -92,6 +104,8 @@ pub spec fn Draft.after_step(self, plan: Plan, record: [Field]) -> Draft {
     }
     :jump(when, to) => moved.with_seam().after_jump(when, to, record)
     :end_loop => Draft { ..moved, loops: @outer_loops() }
+    :begin_item => moved.with_item_begun()
+    :end_item(_) => moved.with_item_ended()
     :begin_link => Draft { ..moved, link: OpenLink { start: @page.size } }
     :end_link => Draft {
       ..moved,
@@ -113,8 +127,9 @@ pub spec fn Draft.after_jump(self, when: When, to: Int, record: [Field]) -> Draf
       value = @value_at(path, record) else return @with_fault(:missing_field(path.written))
       :list(items) = value else return @with_fault(:wrong_kind(path.written))
       max = amount_at(limits.max, record, @loops) catch fault { return @with_fault(fault) }
+      room = amount_at(limits.within, record, @loops) catch fault { return @with_fault(fault) }
       if items.size == 0 { return jumped }
-      Draft { ..self, loops: @loops + [Loop { items, max, is_shown: max > 0 }] }
+      Draft { ..self, loops: @loops + [Loop { items, max, room, is_shown: max > 0 }] }
     }
     :max_is_zero => if @loops.last() is some(running) and running.max == 0 { jumped } else { self }
     :another_item => {
@@ -126,6 +141,33 @@ pub spec fn Draft.after_jump(self, when: When, to: Int, record: [Field]) -> Draf
       Draft { ..jumped, loops: @outer_loops() + [next] }
     }
   }
+}
+
+spec fn Draft.with_item_begun(self) -> Draft {
+  running = @loops.last() else return self
+  Draft {
+    ..self,
+    page: [],
+    link: none,
+    trials: @trials + [Trial { before: @page, room: running.room }],
+  }
+}
+
+spec fn Draft.with_item_ended(self) -> Draft {
+  running = @loops.last() else return self
+  trial = @trials.last() else return self
+  ended = Draft { ..self, link: none, trials: @trials[..@trials.size - 1] }
+  if @item_fits() {
+    shown = Loop { ..running, room: trial.room - @page.size }
+    Draft { ..ended, page: trial.before + @page, loops: @outer_loops() + [shown] }
+  } else {
+    left_out = Loop { ..running, is_shown: false }
+    Draft { ..ended, page: trial.before, loops: @outer_loops() + [left_out] }
+  }
+}
+
+pub spec fn Draft.item_fits(self) -> Bool {
+  @trials.last() is some(trial) and @page.size <= trial.room
 }
 
 spec fn Draft.outer_loops(self) -> [Loop] { @loops[..max(@loops.size - 1, 0)] }
@@ -225,7 +267,7 @@ pub proof fn a_record_has_one_outcome(page: [u8], plan: Plan, record: [Field], s
 }
 
 spec fn Draft.leads_to(self, later: Draft, plan: Plan) -> Bool {
-  @page.size <= later.page.size
+  @settled().size <= later.settled().size
     and if @is_whole(plan) or @fault is not none { identical(later, self) }
 }
 

@@ -6,7 +6,8 @@ import ./plan { Step }
 import ./values { Limit, Path }
 
 pub spec fn is_well_nested(steps: [Step]) -> Bool {
-  every at in 0..steps.size { nests_at(steps, at) }
+  item_at(steps, steps.size) is none
+    and every at in 0..steps.size { nests_at(steps, at) and keeps_to_item(steps, at) }
 }
 
 // How many loops are running as the step at `at` begins.
@@ -36,8 +37,64 @@ pub spec fn nests_at(steps: [Step], at: Int) -> Bool {
   }
 }
 
+// Where the innermost item that may yet be left out began, as the step at `at` begins.
+pub spec fn item_at(steps: [Step], at: Int) -> Int? {
+  claim if result is some(begin) { 0 <= begin < at }
+
+  match try steps.get(at - 1) {
+    :begin_item => at - 1
+    :end_item(begin) if begin < at => item_at(steps, begin)
+    else => item_at(steps, at - 1)
+  }
+}
+
+// Only the innermost item is ended, and a jump neither enters nor leaves one.
+pub spec fn keeps_to_item(steps: [Step], at: Int) -> Bool {
+  require 0 <= at < steps.size
+
+  match steps[at] {
+    :end_item(begin) => item_at(steps, at) == begin
+    :jump(_, to) => item_at(steps, to) == item_at(steps, at)
+    else => true
+  }
+}
+
 pub fn nests(steps: [Step]) -> Bool {
   claim if result { is_well_nested(steps) }
+
+  loops_nest(steps) and items_nest(steps)
+}
+
+fn items_nest(steps: [Step]) -> Bool {
+  claim if result {
+    item_at(steps, steps.size) is none and every at in 0..steps.size { keeps_to_item(steps, at) }
+  }
+
+  var items: List<Int?> = [none]
+  for at, step in steps {
+    invariant items.size == at + 1 and every done, item in items { item == item_at(steps, done) }
+
+    match step {
+      :begin_item => items.push(at)
+      :end_item(begin) => {
+        if items[at] != begin { return false }
+        items.push(items[begin])
+      }
+      else => items.push(items[at])
+    }
+  }
+
+  for at, step in steps {
+    if step is :jump(_, to) and (to >= items.size or items[to] != items[at]) { return false }
+  }
+
+  items[steps.size] is none
+}
+
+fn loops_nest(steps: [Step]) -> Bool {
+  claim if result {
+    every at in 0..steps.size { nests_at(steps, at) }
+  }
 
   depths = depths_of(steps)
   var bodies = List<Size>()  // where the body of each running loop begins
@@ -85,8 +142,9 @@ fn depths_of(steps: [Step]) -> List<Int> {
 fn loops_needed(step: Step) -> Int {
   match step {
     :blank(path, _) | :shortened_blank(path, _) | :jump(:unless(path, _), _) => needed_by_path(path)
-    :jump(:no_first_item(list, limits), _) => max(needed_by_path(list), needed_by_limit(limits.max))
-    :jump(:max_is_zero | :another_item, _) | :end_loop => 1
+    :jump(:no_first_item(list, limits), _) =>
+      max(needed_by_path(list), max(needed_by_limit(limits.max), needed_by_limit(limits.within)))
+    :jump(:max_is_zero | :another_item, _) | :end_loop | :begin_item | :end_item(_) => 1
     :markup(_) | :jump(:always, _) | :begin_link | :end_link => 0
   }
 }

@@ -3,7 +3,7 @@ import ./values { Limits, Origin }
 fn path(origin: Origin) -> Path { Path { origin, fields: [], written: "a" } }
 
 fn begin(to: Size, max: Limit = :fixed(1)) -> Step {
-  :jump(:no_first_item(path(:record), Box.of(Limits { max })), to)
+  :jump(:no_first_item(path(:record), Box.of(Limits { max, within: :fixed(1) })), to)
 }
 
 fn repeat(to: Size) -> Step { :jump(:another_item, to) }
@@ -27,4 +27,14 @@ test nests {
   [skip(2), begin(4), repeat(2), :end_loop] => false
   [begin(4), skip(4), repeat(1), :end_loop] => false
   [begin(3), repeat(1), :end_loop, begin(6), repeat(1), :end_loop] => false
+}
+
+test items_nest {
+  [:begin_item, :begin_item, :end_item(1), :end_item(0)] => true
+  [:begin_item, skip(4), :begin_item, :end_item(2), :end_item(0)] => true
+
+  [:begin_item]  => false
+  [:end_item(0)] => false
+  [:begin_item, :begin_item, :end_item(0), :end_item(1)] => false
+  [:begin_item, skip(4), :end_item(0), :begin_item, :end_item(3)] => false
 }

@@ -18,6 +18,8 @@ pub type Step =
   | shortened_blank(Path, max: Length)
   | jump(When, to: Size)
   | end_loop
+  | begin_item  // of a loop with `within`, which may leave it out
+  | end_item(begin: Size)
   | begin_link  // just after the opening quote
   | end_link    // just before the closing one
 
@@ -56,7 +58,12 @@ pub spec fn keeps_context(step: Step, at: Int, contexts: [Context], approved: [L
       and (when is :always or context.leads_by_jump(next, approved))
     :begin_link => context.leads_by_jump(next, approved)
       and context.leads_by_markup(blocked_link, next, approved)
-    :end_link | :end_loop => context.leads_by_jump(next, approved)
+    :end_link | :end_loop | :begin_item => context.leads_by_jump(next, approved)
+
+    // If the item is left out, the page goes on from where that began.
+    :end_item(begin) => begin < at
+      and context.leads_by_jump(next, approved)
+      and contexts[begin].leads_by_jump(next, approved)
   }
 }
 
@@ -189,6 +196,24 @@ pub fn Plan.begin_loop(edit self, take list: Path, take limits: Limits, trail: T
   proof a_wider_context_describes_more(@context(), start, @schemes.names)
   @contexts[@steps.size] = start
   @add_branch(:no_first_item(list, Box.of(limits)))
+}
+
+// Begins an item that may be left out, and returns its position.
+pub fn Plan.begin_item(edit self) -> Size fails Reason {
+  if @context().place != :text { fail :within_outside_text }
+
+  at = @steps.size
+  @add(:begin_item, copy @context())
+  at
+}
+
+pub fn Plan.end_item(edit self, begin: Size) fails Reason {
+  if begin >= @steps.size { panic("an item begins before it ends") }
+
+  both = @context().meet(@contexts[begin]) else fail :loop_changes_context
+  proof a_wider_context_describes_more(@context(), both, @schemes.names)
+  proof a_wider_context_describes_more(@contexts[begin], both, @schemes.names)
+  @add(:end_item(begin), both)
 }
 
 // Ends the body of the loop that was begun at `begin`, if it can follow itself.

@@ -31,6 +31,7 @@ pub table Reason        | message: Str {
   unlisted_attribute    | "a blank can only be in a link, data-*, aria-* or an attribute that README.md lists"
   blank_after_ampersand | "a value here could finish the & before it: write &amp; in place of that &"
   shortened_in_link     | "a blank in a link can't have a max, as the link would then lead somewhere else"
+  within_outside_text   | "a loop with within can't begin in a tag, a comment or an element such as <title>"
 }
 
 // `fragment` is empty for the template itself. Lines and columns count from 1, and a column counts

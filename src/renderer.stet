@@ -28,6 +28,7 @@ pub fn render(plan: Plan, record: [Field], size_limit: u64) -> Page fails Render
 
   spec var steps = Steps { count: 0 }
   var page = Page.new(size_limit), scope = Scope.new(record), next: Size = 0
+  var outer_pages = List<Page>()  // Each is waiting to learn whether an item fits.
   while plan.steps.get(next) is some(step) {
     decreases draft(plan, record, steps).work_left(plan.steps)
     invariant every choices: List<Bool> {
@@ -76,6 +77,14 @@ pub fn render(plan: Plan, record: [Field], size_limit: u64) -> Page fails Render
         if is_taken(when, edit scope) { next = to }
       }
       :end_loop => scope.end_loop()
+      :begin_item => {
+        item = page.new_item(scope.innermost().room)
+        outer_pages.push(replace(edit page, item))
+      }
+      :end_item(_) => {
+        item = replace(edit page, outer_pages.pop() else panic("an item ends after it begins"))
+        scope.end_item(page.add_item(item))
+      }
       :begin_link => page.begin_link()
       :end_link => page.end_link()
     }

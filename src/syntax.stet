@@ -13,13 +13,15 @@ pub data Argument { name: Text, value: Dotted }
 // A loop's limit, as it's written.
 pub type Bound = absent | digits(Amount) | name(Dotted)
 
+pub data Bounds { max: Bound = :absent, within: Bound = :absent }
+
 pub type Piece =
   | markup([u8])
   | comment
   | blank(Dotted)
   | shortened_blank(Dotted, max: Length)
   | begin_if(Dotted, wanted: Bool)
-  | begin_for(item: Text, list: Dotted, max: Bound)
+  | begin_for(item: Text, list: Dotted, Bounds)
   | otherwise
   | more(count: Text)
   | end
@@ -62,10 +64,12 @@ fn directive(inside: [u8]) -> Piece? {
   }
 }
 
-fn bounds(words: [[u8]]) -> Bound? {
+fn bounds(words: [[u8]]) -> Bounds? {
   match words {
-    [] => :absent
-    ["max", items] => bound(items)
+    [] => Bounds {}
+    ["max", items] => Bounds { max: try bound(items) }
+    ["within", bytes] => Bounds { within: try bound(bytes) }
+    ["max", items, "within", bytes] => Bounds { max: try bound(items), within: try bound(bytes) }
     else => none
   }
 }

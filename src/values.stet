@@ -28,12 +28,12 @@ pub type Origin = record | loop_item(depth: Size) | loop_rest(depth: Size)
 // A number of items or bytes.
 pub type Amount = Int where it >= 0
 
-// More than any list has.
+// More than any list or page has.
 pub const no_limit: Amount = Int.max_value()
 
 pub type Limit = fixed(Amount) | named(Path)
 
-pub data Limits { max: Limit }
+pub data Limits { max: Limit, within: Limit }
 
 // The last two hold the name that the template asked for, such as `job.owner`.
 pub type RenderError = too_large | missing_field(Text) | wrong_kind(Text)
@@ -51,8 +51,15 @@ export fn RenderError.describe(self) -> Text {
 pub type Scope { pub readonly record: [Field], pub readonly loops: List<Loop> = [] }
 
 // `is_shown` is about the item at `at`. A loop stays at the last item that it tried until it ends.
-pub data Loop { items: [Value], max: Amount, at: Size = 0, shown_before: Size = 0, is_shown: Bool }
-  where shown_before <= at < items.size and shown_before + Int(is_shown) <= max
+// `room` is what's left of its `within`.
+pub data Loop {
+  items: [Value],
+  max: Amount,
+  room: Amount,
+  at: Size = 0,
+  shown_before: Size = 0,
+  is_shown: Bool,
+} where shown_before <= at < items.size and shown_before + Int(is_shown) <= max
 
 pub fn Loop.shown(self) -> Size { @shown_before + Int(@is_shown) }
 
@@ -94,9 +101,10 @@ pub fn Scope.find(edit self, path: Path) -> Value fails RenderError {
 pub fn Scope.begin_loop(edit self, list: Path, limits: Limits) -> Bool fails RenderError {
   :list(items) = @find(list) else fail :wrong_kind(list.written)
   max = @amount_of(limits.max)
+  room = @amount_of(limits.within)
   if items.is_empty() { return false }
 
-  @loops.push(Loop { items, max, is_shown: max > 0 })
+  @loops.push(Loop { items, max, room, is_shown: max > 0 })
   true
 }
 
@@ -114,6 +122,14 @@ pub fn Scope.innermost(self) -> read Loop {
   require @loops.size > 0
 
   @loops[@loops.size - 1]
+}
+
+// Takes the room that the innermost loop's item has left, or none if it didn't fit.
+pub fn Scope.end_item(edit self, room_left: Amount?) {
+  require @loops.size > 0
+
+  edit running = @loops[@loops.size - 1]
+  if room_left is some(room) { running.room = room } else { running.is_shown = false }
 }
 
 // Moves the innermost loop to its next item, or returns false if there's none to try.
