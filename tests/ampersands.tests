@@ -58,7 +58,7 @@ fn joined(starts: [Text], ends: [Text]) -> List<Text> {
 fn random_sample(edit rng: random.Rng, depth: Int) -> Sample {
   var sample = Sample { source: "", pages: [""] }
   for _ in 0..rng.below(4 - depth) {
-    part = match rng.below(if depth < 2 { 9 } else { 5 }) {
+    part = match rng.below(if depth < 2 { 10 } else { 5 }) {
       0 | 1 => Sample { source: `{{v}}`, pages: ["$"] }
       2..=4 => {
         markup: Text = ["&", "&", "a", "Z", "9", "#", ";", "é"][rng.below(8)]
@@ -69,6 +69,15 @@ fn random_sample(edit rng: random.Rng, depth: Int) -> Sample {
         Sample {
           source: `{{if a}}` + first.source + `{{else}}` + second.source + `{{end}}`,
           pages: first.pages + second.pages,
+        }
+      }
+      7 => {
+        (body, more) = (random_sample(edit rng, depth + 1), random_sample(edit rng, depth + 1))
+        begin: Text = [`{{for v in vs max 2}}`, `{{for v in vs within 2}}`][rng.below(2)]
+        at_most_once = body.pages + [""]
+        Sample {
+          source: begin + body.source + `{{more n}}` + more.source + `{{end}}`,
+          pages: joined(joined(at_most_once, at_most_once), more.pages + [""]),
         }
       }
       else => {

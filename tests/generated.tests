@@ -51,8 +51,8 @@ fn pick(edit rng: random.Rng, choices: [Text]) -> Text { choices[rng.below(choic
 fn random_source(edit rng: random.Rng, depth: Int) -> Text {
   var source = ""
   for _ in 0..rng.below(if depth == 0 { 8 } else { 4 }) {
-    source += match rng.below(if depth < 2 { 16 } else { 13 }) {
-      0..=2 => `{{v}}`
+    source += match rng.below(if depth < 2 { 17 } else { 13 }) {
+      0..=2 => if rng.below(8) == 0 { `{{v max 9}}` } else { `{{v}}` }
       3 => `{{use it}}`
       13 => `{{if a}}` + random_source(edit rng, depth + 1) + `{{end}}`
       14 => {
@@ -60,6 +60,12 @@ fn random_source(edit rng: random.Rng, depth: Int) -> Text {
         `{{if not a}}` + first + `{{else}}` + second + `{{end}}`
       }
       15 => `{{for v in vs}}` + random_source(edit rng, depth + 1) + `{{end}}`
+      16 => {
+        // Neither limit depends on the values, so that each page has the same outline.
+        begin = pick(edit rng, [`{{for v in vs max 1}}`, `{{for v in vs max 1 within 99999}}`])
+        (body, more) = (random_source(edit rng, depth + 1), random_source(edit rng, depth + 1))
+        begin + body + `{{more n}}` + more + `{{end}}`
+      }
       else => pick(edit rng, markup_pieces)
     }
   }

@@ -5,7 +5,7 @@
 import random
 import /src/compiler { Fragment }
 import /src/values { Field, RenderError, Value }
-import ./helpers { compiled, list, record, text }
+import ./helpers { compiled, list, number, record, text }
 
 // A name, or a name and one of its fields.
 data Name { first: Text, field: Text? }
@@ -16,6 +16,14 @@ type Node =
   | choice(Name, is_negated: Bool, List<Node>, List<Node>)
   | repeat(item: Text, Name, List<Node>)
   | fragment(List<(Text, Name)>, List<Node>)
+  | shortened(Name, max: Int)
+  | link(Name)
+  | limited(Limited, List<Node>, more: List<Node>)
+
+// An empty more part isn't written in the source.
+data Limited { item: Text, list: Name, max: Limit?, within: Limit?, count: Text }
+
+type Limit = digits(Int) | name(Name)
 
 // There are few names, so that they often hide one another.
 fn random_word(edit rng: random.Rng) -> Text { ["a", "b", "c"][rng.below(3)] }
@@ -50,6 +58,14 @@ fn Name.written(self) -> Text {
   if @field is some(field) { "{@first}.{field}" } else { @first }
 }
 
+fn limit_source(word: Str, limit: Limit?) -> Text {
+  match limit {
+    some(:digits(amount)) => " {word} {amount}"
+    some(:name(name)) => " {word} {name.written()}"
+    none => ""
+  }
+}
+
 fn braced(inside: Str) -> Text { `{{` + inside + `}}` }
 
 // Adds the source of each fragment to `fragments`, where its position gives its name.
@@ -72,6 +88,16 @@ fn source_of(nodes: [Node], edit fragments: List<Text>) -> Text {
         fragments.push(inner)
         written = arguments.map(((to, name)) => " {to}={name.written()}").join("")
         braced("use f{fragments.size - 1}{written}")
+      }
+      :shortened(name, most) => braced("{name.written()} max {most}")
+      :link(name) => "<a href='/" + braced(name.written()) + "/'>"
+      :limited(head, body, more) => {
+        limits = limit_source("max", head.max) + limit_source("within", head.within)
+        braced("for {head.item} in {head.list.written()}{limits}")
+          + source_of(body, edit fragments)
+          + (if more.is_empty() { "" } else { braced("more {head.count}") })
+          + source_of(more, edit fragments)
+          + braced("end")
       }
     }
   }
@@ -97,19 +123,64 @@ fn found(name: Name, scope: [Named]) -> Value? {
   (try fields.first_where(field => field.name == wanted)).value
 }
 
+fn value_of(name: Name, scope: [Named]) -> Value fails RenderError {
+  from scope
+
+  found(name, scope) else fail :missing_field(name.as_reported(scope))
+}
+
+fn text_of(name: Name, scope: [Named], most: Int = Int.max_value()) -> Text fails RenderError {
+  match value_of(name, scope) {
+    :text(bytes) if bytes.utf8_lossy().char_count() <= most => bytes.utf8_lossy()
+    :text(bytes) => bytes.utf8_lossy().first_chars(most - 1) + "…"
+    :number(amount) => "{amount}"
+    else => fail :wrong_kind(name.as_reported(scope))
+  }
+}
+
+fn amount_of(limit: Limit?, scope: [Named]) -> Int fails RenderError {
+  match limit {
+    some(:digits(amount)) => amount
+    some(:name(name)) => match value_of(name, scope) {
+      :number(amount) if amount >= 0 => amount
+      else => fail :wrong_kind(name.as_reported(scope))
+    }
+    none => Int.max_value()
+  }
+}
+
 fn page_of(nodes: [Node], scope: [Named]) -> Text fails RenderError {
   var page = ""
   for node in nodes {
     match node {
       :markup(markup) => page += markup
-      :blank(name) => {
-        value = found(name, scope) else fail :missing_field(name.as_reported(scope))
-        :text(bytes) = value else fail :wrong_kind(name.as_reported(scope))
-        page += bytes.utf8_lossy()
+      :blank(name) => page += text_of(name, scope).replace("<", "&lt;")
+      :shortened(name, most) => page += text_of(name, scope, most).replace("<", "&lt;")
+      :link(name) => {
+        segment = text_of(name, scope).percent_encode()
+        block = if segment is "" | "." | ".." { "#blocked" } else { "" }
+        page += "<a href='{block}/{segment}/'>"
+      }
+      :limited(head, body, more) => {
+        :list(items) =
+          value_of(head.list, scope) else fail :wrong_kind(head.list.as_reported(scope))
+        (most_items, most_bytes) = (amount_of(head.max, scope), amount_of(head.within, scope))
+        var shown = List<Text>()
+        for each in items {
+          if shown.size == most_items { break }
+          written = page_of(body, scope + [Named { name: head.item, value: each }])
+          if shown.join("").size + written.size <= most_bytes { shown.push(written) }
+        }
+
+        page += shown.join("")
+        rest = items.size - shown.size
+        if rest > 0 {
+          page += page_of(more, scope + [Named { name: head.count, value: :number(rest) }])
+        }
       }
       :choice(name, is_negated, first, second) => {
         value = found(name, scope) else fail :missing_field(name.as_reported(scope))
-        is_empty = value is :text([]) | :list([])
+        is_empty = value is :text([]) | :list([]) | :number(0)
         page += page_of(if is_empty == is_negated { first } else { second }, scope)
       }
       :repeat(item, name, body) => {
@@ -152,6 +223,7 @@ fn expect_same_page(nodes: [Node], fields: [Field]) -> Bool {
   expect template.render(fields, u64(page.size)) == page
   if page.size > 0 {
     expect template.render(fields, u64(page.size - 1)) fails :too_large
+    expect template.render(fields, u64(page.size / 2)) fails :too_large
   }
 
   page.size > 0 and source.contains("for")
@@ -173,5 +245,54 @@ test "a page says what its template means" (seed: u32) {
   var rng = random.new(seed), pages_with_loops = 0
   while pages_with_loops < 20 {
     if expect_same_page(random_nodes(edit rng, 0), choices[rng.below(2)]) { pages_with_loops += 1 }
+  }
+}
+
+// Here `a` is a text, `b` a list and `c` a number. Few names are wrong, so that most pages get far.
+fn usually(edit rng: random.Rng, first: Str) -> Name {
+  if rng.below(40) == 0 { random_name(edit rng) } else { Name { first, field: none } }
+}
+
+fn random_limit(edit rng: random.Rng, below: Int) -> Limit {
+  if rng.below(6) == 0 { :name(usually(edit rng, "c")) } else { :digits(rng.below(below)) }
+}
+
+fn random_head(edit rng: random.Rng, depth: Int) -> Limited {
+  (has_max, has_within) = [(true, false), (false, true), (true, true)][rng.below(3)]
+  Limited {
+    item: "a",
+    list: usually(edit rng, "b"),
+    max: if has_max { random_limit(edit rng, 8) } else { none },
+    within: if has_within { random_limit(edit rng, 120 >> depth) } else { none },
+    count: usually(edit rng, "c").first,
+  }
+}
+
+fn random_limited_nodes(edit rng: random.Rng, depth: Int) -> List<Node> {
+  List.filled_by(rng.below(4), _ => match rng.below(if depth < 3 { 11 } else { 5 }) {
+    0 => Node.markup("({rng.below(100)})")
+    1 => :blank(usually(edit rng, "a"))
+    2 => :shortened(usually(edit rng, "c"), 1)
+    3 => :shortened(usually(edit rng, "a"), 1 + rng.below(4))
+    4 => :link(usually(edit rng, "a"))
+    5 => :choice(usually(edit rng, "a"), false, random_limited_nodes(edit rng, depth + 1), [])
+    6 => :repeat("a", usually(edit rng, "b"), random_limited_nodes(edit rng, depth + 1))
+    7 => :fragment([], random_limited_nodes(edit rng, depth + 1))
+    else => :limited(
+      random_head(edit rng, depth),
+      random_limited_nodes(edit rng, depth + 1),
+      random_limited_nodes(edit rng, depth + 1),
+    )
+  })
+}
+
+test "a page with limits says what its template means" (seed: u32) {
+  set_time_limit(120s)
+  words = [Value.text("x"), :text(""), :text(".."), :text("<<<<<<<<"), :text("é<è"), :number(-10)]
+  var rng = random.new(seed)
+  for _ in 0..40 {
+    items = List.filled_by(rng.below(7), _ => words[rng.below(words.size)])
+    fields = [text("a", "top"), list("b", items), number("c", rng.below(30))]
+    _ = expect_same_page(random_limited_nodes(edit rng, 0), fields)
   }
 }

@@ -59,6 +59,8 @@ const directives: List<Text> = [
   `{{if on}}${{else}}${{end}}`,
   `{{if not on}}${{else}}${{end}}`,
   `{{for x in one}}${{end}}`,
+  `{{for x in one max 1}}${{more n}}${{end}}`,
+  `{{for x in one max 0}}${{more n}}${{end}}`,
 ]
 
 // These are written into a link to show where it has a percent-encoded blank, and any directive.
