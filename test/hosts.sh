@@ -17,6 +17,25 @@ dist/status_page 'Résumé.pdf' '"><script>alert(1)</script>' > dist/status_page
 diff hosts/c/status_page.expected.html dist/status_page.html
 dist/status_page | grep -q 'No jobs are waiting'
 
+repeat() { printf "%$2s" '' | tr ' ' "$1"; }
+
+# A long name is shortened wherever it can be seen, and whole in its link.
+dist/status_page "$(repeat a 81)" |
+  grep -qF "name=$(repeat a 81)\" title=\"Find $(repeat a 79)…\">$(repeat a 79)…</a>"
+
+# A huge name hides only its own job.
+dist/status_page a "$(repeat '"' 30000)" b > dist/busy.html
+test "$(sed -n 's/^<tr><td>\([0-9]*\)<.*/\1/p' dist/busy.html | tr '\n' ' ')" = '1 3 '
+grep -q 'Jobs not shown: 1$' dist/busy.html
+
+# Every job of a busy queue is shown or counted.
+dist/status_page $(yes "$(repeat '"' 255)" | head -n 5000) > dist/busy.html
+rows=$(grep -c '^<tr><td>[0-9]' dist/busy.html)
+rest=$(sed -n 's/.*Jobs not shown: //p' dist/busy.html)
+test $((rows + rest)) = 5000
+test "$(grep '^<tr><td>[0-9]' dist/busy.html | wc -c)" -le 60000
+tail -n 1 dist/busy.html | grep -q '>Help</a></p>$'
+
 # A page that's over its limit gives an error, and none of the page.
 status=0
 dist/status_page --limit 300 memo > dist/too_large.html 2> dist/too_large.log || status=$?

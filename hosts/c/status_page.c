@@ -14,7 +14,8 @@ static const char page_source[] =
   "<h1>{{printer}}</h1>\n"
   "{{if jobs}}<table>\n"
   "<tr><th>Job<th>Name<th>State\n"
-  "{{for job in jobs}}{{use job_row}}\n{{end}}"
+  "{{for job in jobs within 60000}}{{use job_row}}\n"
+  "{{more count}}<tr><td colspan=\"3\">Jobs not shown: {{count}}\n{{end}}"
   "</table>{{else}}<p>No jobs are waiting.</p>{{end}}\n"
   "<p><a href=\"{{help_url}}\">Help</a></p>\n";
 
@@ -26,7 +27,7 @@ static const char head_source[] =
 
 static const char job_row_source[] =
   "<tr><td>{{job.id}}"
-  "<td><a href=\"/jobs?name={{job.name}}\" title=\"Find {{job.name}}\">{{job.name}}</a>"
+  "<td><a href=\"/jobs?name={{job.name}}\" title=\"Find {{job.name max 80}}\">{{job.name max 80}}</a>"
   "<td>{{if job.is_printing}}<b>Printing</b>{{else}}Waiting{{end}}";
 
 enum { SOURCE_LIMIT = 1 << 20, DEFAULT_PAGE_LIMIT = 64 << 10 };
