@@ -223,6 +223,77 @@ static void test_many_loops_may_end_in_an_ampersand(void) {
   free(source);
 }
 
+// `expected` is null if the page should be too large.
+static void expect_in_little_memory(const char *source, stencil_Value value, const char *expected) {
+  stencil_Template page = compiled(source);
+  stencil_Heap heap = {.limit = 1 << 20};
+  stencil_U8ListOrRenderError result;
+  EXPECT(stencil_TRY(&heap, result = render(&page, value, 4096)) == stencil_RETURNED);
+  if (expected) {
+    EXPECT(result.kind == stencil_U8ListOrRenderError_ok);
+    EXPECT(equals(result.ok.data, result.ok.size, expected));
+  } else {
+    EXPECT(result.kind == stencil_U8ListOrRenderError_failed);
+    EXPECT(result.failed.kind == stencil_RenderError_too_large);
+  }
+  stencil_free_heap(&heap);
+  stencil_drop_Template(&page);
+}
+
+// The name comes to 48,000,000 bytes, both as text and in a link.
+static void test_the_size_limit_bounds_memory_whatever_the_other_limits(void) {
+  enum { SIZE = 16000000 };
+  char *name = calloc(SIZE + 1, 1);
+  EXPECT(name != NULL);
+  memset(name, 0xff, SIZE);
+  stencil_Value item = stencil_text(name), items = stencil_list(&item, 1);
+
+  expect_in_little_memory("{{v max 2}}", item, "\uFFFD…");
+  expect_in_little_memory("{{v max 15000000}}", item, NULL);
+  expect_in_little_memory("{{for x in v within 9}}{{x}}{{more n}}{{n}}{{end}}", items, "1");
+  expect_in_little_memory("{{for x in v within 47999999}}{{x}}{{more n}}{{n}}{{end}}", items, "1");
+  expect_in_little_memory("{{for x in v within 48000000}}{{x}}{{end}}", items, NULL);
+  expect_in_little_memory("{{for x in v within 48000010}}<a href='{{x}}'>{{end}}.", items, ".");
+  expect_in_little_memory("{{for x in v within 48000011}}<a href='{{x}}'>{{end}}.", items, NULL);
+  free(name);
+}
+
+// Reading this name for each item would take hours.
+static void test_a_million_huge_names_are_not_read(void) {
+  enum { COUNT = 1000000, SIZE = 16 << 20 };
+  char *name = calloc(SIZE + 1, 1);
+  stencil_Value *items = malloc(COUNT * sizeof *items);
+  EXPECT(name != NULL && items != NULL);
+  memset(name, '"', SIZE);
+  stencil_Value huge = stencil_text(name);
+  for (int i = 0; i < COUNT; i++) items[i] = i < COUNT - 1 ? huge : stencil_text("a");
+
+  stencil_Template page =
+    compiled("{{for x in v within 60000}}{{x max 9}}<a href='/{{x}}'>{{x}}{{more n}}+{{n}}{{end}}");
+  expect_page(&page, stencil_list(items, COUNT), "a<a href='/a'>a+999999");
+  stencil_drop_Template(&page);
+  free(items);
+  free(name);
+}
+
+static void *use_deep_limits(void *unused) {
+  enum { DEPTH = 100000 };
+  char *source = malloc(DEPTH * 64), *end = source;
+  EXPECT(source != NULL);
+  for (int i = 0; i < DEPTH; i++) end = stpcpy(end, "{{for x in v max 1 within 4}}");
+  end = stpcpy(end, "{{x}}");
+  for (int i = 0; i < DEPTH; i++) end = stpcpy(end, "{{more n}}{{end}}");
+
+  stencil_Value items[] = {stencil_text("deep"), stencil_text("next")};
+  stencil_Template page = compiled(source);
+  expect_page(&page, stencil_list(items, 2), "deep");
+  stencil_drop_Template(&page);
+  free(source);
+  return unused;
+}
+
+static void test_nested_limits_need_no_stack(void) { run_on_stack(128 << 10, use_deep_limits); }
+
 int main(void) {
   test_a_template_outlives_its_source();
   test_any_bytes_are_a_value();
@@ -234,5 +305,8 @@ int main(void) {
   test_a_huge_value_is_not_copied();
   test_a_huge_link_is_blocked_by_its_last_segment();
   test_many_loops_may_end_in_an_ampersand();
+  test_the_size_limit_bounds_memory_whatever_the_other_limits();
+  test_a_million_huge_names_are_not_read();
+  test_nested_limits_need_no_stack();
   puts("library_test: passed");
 }
