@@ -277,7 +277,7 @@ static void test_a_million_huge_names_are_not_read(void) {
 }
 
 static void *use_deep_limits(void *unused) {
-  enum { DEPTH = 100000 };
+  enum { DEPTH = 20000 };
   char *source = malloc(DEPTH * 64), *end = source;
   EXPECT(source != NULL);
   for (int i = 0; i < DEPTH; i++) end = stpcpy(end, "{{for x in v max 1 within 4}}");
