@@ -10,7 +10,7 @@ pub type Length = Int where it >= 1
 pub fn shorten(text: [u8], max: Length) -> ([u8], [u8]) {
   claim result == shortened(text, max)
 
-  if size_of_first(text, max) == text.size { return (text, "") }
+  if text.size <= max or size_of_first(text, max) == text.size { return (text, "") }
   (text[..size_of_first(text, max - 1)], "…")
 }
 

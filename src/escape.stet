@@ -31,7 +31,8 @@ pub spec fn is_escaped(bytes: [u8], escaping: Escaping, approved: [List<u8>]) ->
   }
 }
 
-pub fn add_value(edit page: List<u8>, value: [u8], escaping: Escaping, schemes: Schemes) {
+// A page of plain text is slower if this and the two that write text aren't inlined.
+pub inline fn add_value(edit page: List<u8>, value: [u8], escaping: Escaping, schemes: Schemes) {
   claim page == old page + escaped(value, escaping, schemes.names)
   claim is_escaped(page[(old page).size..], escaping, schemes.names)
 
@@ -106,7 +107,7 @@ fn measure_in_runs(edit link: Link, value: [u8], kept: AsciiSet?) -> Size {
   size
 }
 
-fn add_text(edit page: List<u8>, value: [u8]) {
+inline fn add_text(edit page: List<u8>, value: [u8]) {
   if value.utf8() is some(text) {
     add_valid_text(edit page, text)
   } else {
@@ -117,7 +118,7 @@ fn add_text(edit page: List<u8>, value: [u8]) {
 const special_in_text =
   ascii_set_where(byte => byte is '<' | '>' | '&' | '"' | '\'' | 0..=8 | 11..=31 | 127)
 
-fn add_valid_text(edit page: List<u8>, text: [u8]) {
+inline fn add_valid_text(edit page: List<u8>, text: [u8]) {
   claim page == old page + text.flat_map(in_text)
   claim every i in (old page).size..page.size { is_inert(page[i]) }
 
