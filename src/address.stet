@@ -38,6 +38,14 @@ pub spec fn Address.after(self, bytes: [u8]) -> Address {
   @after(bytes[..bytes.size - 1]).after_byte(last)
 }
 
+pub proof fn reading_in_two_parts(first: [u8], second: [u8]) {
+  claim every address: Address {
+    address.after(first + second) == address.after(first).after(second)
+  }
+
+  if second.size > 0 { reading_in_two_parts(first, second[..second.size - 1]) }
+}
+
 // Notes that the template has a blank or a directive here. An unfinished reference may turn out to
 // be the first slash.
 pub spec fn Address.after_seam(self) -> Address {

@@ -18,10 +18,11 @@ pub spec fn is_page(page: [u8], plan: Plan, record: [Field]) -> Bool {
 
 // The page really outgrows the limit, or really meets the fault that the error names.
 pub spec fn is_deserved(error: RenderError, plan: Plan, record: [Field], size_limit: Int) -> Bool {
-  any steps: Steps {
-    reached = draft(plan, record, steps)
-    if error == :too_large { reached.settled().size > size_limit } else { reached.fault == error }
-  }
+  any steps: Steps { draft(plan, record, steps).deserves(error, size_limit) }
+}
+
+pub spec fn Draft.deserves(self, error: RenderError, size_limit: Int) -> Bool {
+  if error == :too_large { @settled().size > size_limit } else { @fault == error }
 }
 
 // A page partway through being written. `next` is a position in the plan. While an item that may be

@@ -2,7 +2,7 @@
 
 part proofs/escape
 
-import ./address { Address }
+import ./address { Address, reading_in_two_parts }
 import ./characters { size_of_first }
 import ./escaped { escaped, in_text }
 import ./link { Link }
@@ -70,6 +70,8 @@ pub fn measure_value(edit link: Link, value: [u8], escaping: Escaping, schemes: 
     if (old link).describes(address) { link.describes(address.after(written)) }
   }
 
+  proof encodings_agree(value)
+  proof a_link_is_escaped_in_two_parts(value, schemes.names)
   match escaping {
     :text => measure_in_runs(edit link, value, none)
     :link_part => measure_in_runs(edit link, value, kept_in_part)
@@ -79,6 +81,12 @@ pub fn measure_value(edit link: Link, value: [u8], escaping: Escaping, schemes: 
     }
     :whole_link => {
       end = value.find_in_or_end(scheme_ends)
+      proof encodings_agree(value[..end])
+      proof encodings_agree(value[end..])
+      proof reading_in_two_parts(
+        value[..end].flat_map(in_first_segment),
+        value[end..].flat_map(in_whole_link),
+      )
       head = measure_in_runs(edit link, value[..end], kept_in_first_segment)
       head + measure_in_runs(edit link, value[end..], kept_in_link)
     }
@@ -89,9 +97,23 @@ const characters_per_run = 256
 
 // The value is percent-encoded if `kept` is given, and escaped as text if it isn't.
 fn measure_in_runs(edit link: Link, value: [u8], kept: AsciiSet?) -> Size {
+  claim result == written_as(value, kept).size and result <= 18 * value.size
+  claim every address: Address {
+    if (old link).describes(address) { link.describes(address.after(written_as(value, kept))) }
+  }
+
+  spec var done: List<u8> = []
   var written = List<u8>(), at: Size = 0, size: Size = 0
   while at < value.size {
+    decreases value.size - at
+    invariant at <= value.size and size == done.size and size <= 18 * at
+    invariant done + written_as(value[at..], kept) == written_as(value, kept)
+    invariant every address: Address {
+      if (old link).describes(address) { link.describes(address.after(done)) }
+    }
+
     run = value[at..at + size_of_first(value[at..], characters_per_run)]
+    proof a_value_is_written_in_runs(value[at..], characters_per_run, kept)
     written.clear()
     if kept is some(set) {
       add_encoded(edit written, run, set)
@@ -99,7 +121,10 @@ fn measure_in_runs(edit link: Link, value: [u8], kept: AsciiSet?) -> Size {
       add_text(edit written, run)
     }
 
+    prove written == written_as(run, kept)
     link.add(written)
+    proof reading_in_two_parts(done, written)
+    spec done = done + written
     size += written.size
     at += run.size
   }

@@ -1,6 +1,8 @@
 // Exactly what's written for a value, a byte at a time. This is only for proofs, and shares nothing
 // with escape.stet but the names of the three escapings.
 
+part proofs/escaped
+
 import ./escape { Escaping }
 
 pub spec fn escaped(value: [u8], escaping: Escaping, approved: [List<u8>]) -> [u8] {
@@ -30,6 +32,8 @@ pub spec fn shortened(text: [u8], max: Int) -> ([u8], [u8]) {
 }
 
 pub spec fn first_characters(text: [u8], count: Int) -> [u8] {
+  claim min(count, text.size) <= result.size <= text.size and result == text[..result.size]
+
   if count <= 0 or text.size == 0 { return [] }
 
   size = utf8_first_size(text)

@@ -39,6 +39,7 @@ pub spec fn nests_at(steps: [Step], at: Int) -> Bool {
 
 // Where the innermost item that may yet be left out began, as the step at `at` begins.
 pub spec fn item_at(steps: [Step], at: Int) -> Int? {
+  decreases at
   claim if result is some(begin) { 0 <= begin < at }
 
   match try steps.get(at - 1) {
@@ -73,6 +74,7 @@ fn items_nest(steps: [Step]) -> Bool {
   var items: List<Int?> = [none]
   for at, step in steps {
     invariant items.size == at + 1 and every done, item in items { item == item_at(steps, done) }
+    invariant every done in 0..at { steps[done] is :jump(_, _) or keeps_to_item(steps, done) }
 
     match step {
       :begin_item => items.push(at)
@@ -85,6 +87,8 @@ fn items_nest(steps: [Step]) -> Bool {
   }
 
   for at, step in steps {
+    invariant every done in 0..at { keeps_to_item(steps, done) }
+
     if step is :jump(_, to) and (to >= items.size or items[to] != items[at]) { return false }
   }
 

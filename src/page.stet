@@ -3,12 +3,18 @@
 // An item that may yet be left out is written to a page of its own. If that outgrows its limit, the
 // rest is only measured, to learn whether the item is left out or makes the whole page too large.
 
+part proofs/page
+
 import ./browser { Piece }
+import ./context { Context }
 import ./draft { OpenLink }
-import ./escape { Escaping, add_value, blocked_link, is_escaped, least_size, measure_value }
+import ./escape {
+  Escaping, add_value, any_value_is_escaped, blocked_link, is_escaped, least_size, measure_value,
+}
 import ./escaped { escaped }
 import ./link { Link }
 import ./schemes { Schemes }
+import ./tree { read_page }
 import ./values { Amount, RenderError }
 
 // Only an item's page has a `room`, which is the most that it may come to and be shown. `unkept`
@@ -52,10 +58,36 @@ pub type Page {
 
 pub fn Page.new(size_limit: u64) -> Page { Page { size_limit } }
 
+// The context describes every reader of this page, whether or not its link is then blocked.
+pub spec fn Page.is_in(self, context: Context, approved: [List<u8>]) -> Bool {
+  every choices: List<Bool> {
+    context.describes(read_page(@pieces, choices, approved), approved)
+      and (@open_link is none
+        or context.describes(read_page(@blocked_pieces, choices, approved), approved))
+  }
+}
+
+// Wherever a blank leads from a context of the earlier page, this page is there.
+pub spec fn Page.is_blank_after(
+  self,
+  earlier: Page,
+  escaping: Escaping,
+  approved: [List<u8>],
+) -> Bool {
+  every context: Context {
+    every next: Context {
+      if context.leads_by_blank(escaping, next, approved) and earlier.is_in(context, approved) {
+        @is_in(next, approved)
+      }
+    }
+  }
+}
+
 // An item's page takes any number of bytes.
 pub spec fn Page.refuses(self, whole: [u8]) -> Bool { @room is none and whole.size > @size_limit }
 
 pub fn Page.add_markup(edit self, markup: [u8]) fails RenderError {
+  claim @setting() == (old self).setting()
   spec longer = old @whole + markup
   claim if @refuses(longer) { fails :too_large } else { succeeds and @whole == longer }
   claim if succeeds {
@@ -82,15 +114,17 @@ pub fn Page.add_markup(edit self, markup: [u8]) fails RenderError {
 // A page of plain text is slower if this isn't inlined.
 pub inline fn Page.add_blank(edit self, value: [u8], escaping: Escaping, schemes: Schemes)
     fails RenderError {
+  claim @setting() == (old self).setting()
   spec written = escaped(value, escaping, schemes.names)
   spec longer = old @whole + written
   claim if @refuses(longer) { fails :too_large } else { succeeds and @whole == longer }
   claim if succeeds {
-    @pieces == old @pieces + [Piece { bytes: written, is_blank: true }]
-      and @blocked_pieces == old @blocked_pieces + [Piece { bytes: written, is_blank: true }]
-      and identical(@open_link, (old @open_link).map(open => open.after_blank(written, escaping)))
-      and is_escaped(written, escaping, schemes.names)
+    identical(@open_link, (old @open_link).map(open => open.after_blank(written, escaping)))
   }
+
+  claim if succeeds { @is_blank_after(old self, escaping, schemes.names) }
+
+  proof a_blank_is_read(self, value, escaping, schemes)
 
   // Checking first keeps a huge value from taking the memory that the limit was meant to save.
   (start, least) = (@bytes.size, least_size(value, escaping, schemes))
@@ -133,6 +167,27 @@ fn Page.measured(self, value: [u8], escaping: Escaping, schemes: Schemes) -> (u6
 
 // Adds the two parts of a shortened blank.
 pub fn Page.add_texts(edit self, texts: ([u8], [u8]), schemes: Schemes) fails RenderError {
+  claim @setting() == (old self).setting()
+  spec first = escaped(texts.0, :text, schemes.names)
+  spec second = escaped(texts.1, :text, schemes.names)
+  spec longer = old @whole + first + second
+  claim if @refuses(longer) { fails :too_large } else { succeeds and @whole == longer }
+  claim if succeeds {
+    identical(
+      @open_link,
+      (old @open_link).map(open => open.after_blank(first, :text).after_blank(second, :text)),
+    )
+  }
+
+  claim if succeeds {
+    every context: Context {
+      if context.leads_by_blank(:text, context, schemes.names)
+          and (old self).is_in(context, schemes.names) {
+        @is_in(context, schemes.names)
+      }
+    }
+  }
+
   @add_blank(texts.0, :text, schemes)
   @add_blank(texts.1, :text, schemes)
 }
@@ -157,6 +212,7 @@ pub fn Page.begin_link(edit self) {
 
 // Blocks the link if a value has steered it. All that was written stays, so a page only ever grows.
 pub fn Page.end_link(edit self) fails RenderError {
+  claim @setting() == (old self).setting()
   spec ended = if old @open_link is some(open) { open.ended(old @whole) } else { old @whole }
   claim if @refuses(ended) { fails :too_large } else { succeeds and @whole == ended }
   claim if succeeds {
@@ -182,7 +238,7 @@ pub fn Page.end_link(edit self) fails RenderError {
 
 // Returns an empty page for the next item. It keeps no more than could be added to this one.
 pub fn Page.new_item(self, room: Amount) -> Page {
-  claim result.follows(self) and result.room == room
+  claim result.setting().follows(self) and result.room == room
   claim result.whole == [] and result.pieces == @pieces and result.open_link is none
 
   spare = if @unkept == 0 { @size_limit - u64(@bytes.size) } else { 0 }
@@ -194,9 +250,16 @@ pub fn Page.new_item(self, room: Amount) -> Page {
   }
 }
 
+// What never changes about a page.
+pub spec data Setting { size_limit: Int, room: Amount?, before: List<u8> }
+
+pub spec fn Page.setting(self) -> Setting {
+  Setting { size_limit: @size_limit, room: @room, before: @before }
+}
+
 // This is an item's page, and whatever it's too large to keep is too large for its room or for
 // `outer`.
-pub spec fn Page.follows(self, outer: Page) -> Bool {
+pub spec fn Setting.follows(self, outer: Page) -> Bool {
   @before == outer.before + outer.whole
     and @room is some(room)
     and @size_limit >= min(room, outer.size_limit - outer.whole.size)
@@ -204,8 +267,9 @@ pub spec fn Page.follows(self, outer: Page) -> Bool {
 
 // Adds the whole item and returns the room that it leaves, or returns none if it doesn't fit.
 pub fn Page.add_item(edit self, item: Page) -> Amount? fails RenderError {
-  proved require item.follows(self)
+  proved require item.setting().follows(self)
 
+  claim @setting() == (old self).setting()
   spec longer = old @whole + item.whole
   claim if item.room is some(room) and item.whole.size <= room {
     if @refuses(longer) {

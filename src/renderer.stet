@@ -1,13 +1,19 @@
 // Runs a plan on a record.
 
+part proofs/renderer
+
 import ./characters { shorten }
 import ./context { a_reader_in_text_is_unharmed }
-import ./draft { Draft, Steps, draft, each_step_leaves_less_work, is_deserved, is_page }
-import ./flow { depth_at, is_well_nested }
-import ./page { Page }
-import ./plan { Plan, When }
+import ./draft { Draft, Steps, Trial, draft, each_step_leaves_less_work, is_deserved, is_page }
+import ./flow { depth_at, is_well_nested, item_at, keeps_to_item, nests_at }
+import ./page { Page, Setting }
+import ./plan { Plan, When, keeps_context }
 import ./tree { read_page }
-import ./values { Field, RenderError, Scope }
+import ./values { Amount, Field, RenderError, Scope }
+
+// While an item that may be left out is being tried, `page` is that item's, and `outer_pages` are
+// waiting to learn whether it fits. `next` is a position in the plan.
+type Renderer { page: Page, outer_pages: List<Page> = [], scope: Scope, next: Size = 0 }
 
 pub fn render(plan: Plan, record: [Field], size_limit: u64) -> Page fails RenderError {
   proved require plan.context().place == :text, is_well_nested(plan.steps)
@@ -27,72 +33,68 @@ pub fn render(plan: Plan, record: [Field], size_limit: u64) -> Page fails Render
   claim if fails error { is_deserved(error, plan, record, size_limit) }
 
   spec var steps = Steps { count: 0 }
-  var page = Page.new(size_limit), scope = Scope.new(record), next: Size = 0
-  var outer_pages = List<Page>()  // Each is waiting to learn whether an item fits.
-  while plan.steps.get(next) is some(step) {
+  var renderer = Renderer { page: Page.new(size_limit), scope: Scope.new(record) }
+  while renderer.next < plan.steps.size {
     decreases draft(plan, record, steps).work_left(plan.steps)
-    invariant every choices: List<Bool> {
-      plan.contexts[next].describes(
-        read_page(page.pieces, choices, plan.schemes.names),
-        plan.schemes.names,
-      )
-    }
-
-    invariant every choices: List<Bool> {
-      page.open_link is none
-        or plan.contexts[next].describes(
-          read_page(page.blocked_pieces, choices, plan.schemes.names),
-          plan.schemes.names,
-        )
-    }
-
-    invariant scope.loops.size == depth_at(plan.steps, next)
-    invariant steps.count >= 0 and page.size_limit == size_limit and identical(scope.record, record)
-    invariant identical(draft(plan, record, steps), Draft {
-      page: page.bytes,
-      next,
-      loops: scope.loops,
-      link: page.open_link,
-    })
+    invariant renderer.keeps_to(plan, size_limit)
+    invariant steps.count >= 0 and identical(renderer.scope.record, record)
+    invariant identical(draft(plan, record, steps), renderer.as_draft())
 
     spec before = draft(plan, record, steps)
     spec steps = Steps { count: steps.count + 1 }
     prove identical(draft(plan, record, steps), before.after_step(plan, record))
     proof each_step_leaves_less_work(before, plan, record)
-    next += 1
-    match step {
-      :markup(markup) => page.add_markup(markup)
-      :blank(path, escaping) => match scope.find(path) {
-        :text(text) => page.add_blank(text, escaping, plan.schemes)
-        :number(number) => page.add_blank("{number}", escaping, plan.schemes)
-        else => fail :wrong_kind(path.written)
-      }
-      :shortened_blank(path, max) => match scope.find(path) {
-        :text(text) => page.add_texts(shorten(text, max), plan.schemes)
-        :number(number) => page.add_texts(("{number}", ""), plan.schemes)
-        else => fail :wrong_kind(path.written)
-      }
-      :jump(when, to) => {
-        page.add_seam()
-        if is_taken(when, edit scope) { next = to }
-      }
-      :end_loop => scope.end_loop()
-      :begin_item => {
-        item = page.new_item(scope.innermost().room)
-        outer_pages.push(replace(edit page, item))
-      }
-      :end_item(_) => {
-        item = replace(edit page, outer_pages.pop() else panic("an item ends after it begins"))
-        scope.end_item(page.add_item(item))
-      }
-      :begin_link => page.begin_link()
-      :end_link => page.end_link()
-    }
+    renderer.take_step(plan, proof_only(size_limit))
   }
 
-  prove next == plan.steps.size
-  proof a_reader_in_text_is_unharmed(plan.contexts[next], plan.schemes.names)
-  page
+  prove renderer.next == plan.steps.size
+  proof a_reader_in_text_is_unharmed(plan.contexts[renderer.next], plan.schemes.names)
+  renderer.page
+}
+
+inline fn Renderer.take_step(edit self, plan: Plan, size_limit: ProofOnly<u64>) fails RenderError {
+  proved require is_well_nested(plan.steps), @next < plan.steps.size, @keeps_to(plan, size_limit)
+
+  spec after = (old self).as_draft().after_step(plan, old @scope.record)
+  claim never panics
+  claim terminates
+  claim identical(@scope.record, old @scope.record)
+  claim if succeeds { @keeps_to(plan, size_limit) }
+  claim if succeeds { identical(@as_draft(), after) }
+  claim if fails error { after.deserves(error, size_limit) }
+
+  step = plan.steps[@next]
+  prove nests_at(plan.steps, @next) and keeps_to_item(plan.steps, @next)
+  prove keeps_context(step, @next, plan.contexts, plan.schemes.names)
+  @next += 1
+  match step {
+    :markup(markup) => @page.add_markup(markup)
+    :blank(path, escaping) => match @scope.find(path) {
+      :text(text) => @page.add_blank(text, escaping, plan.schemes)
+      :number(number) => @page.add_blank("{number}", escaping, plan.schemes)
+      else => fail :wrong_kind(path.written)
+    }
+    :shortened_blank(path, max) => match @scope.find(path) {
+      :text(text) => @page.add_texts(shorten(text, max), plan.schemes)
+      :number(number) => @page.add_texts(("{number}", ""), plan.schemes)
+      else => fail :wrong_kind(path.written)
+    }
+    :jump(when, to) => {
+      @page.add_seam()
+      if is_taken(when, edit @scope) { @next = to }
+    }
+    :end_loop => @scope.end_loop()
+    :begin_item => {
+      item = @page.new_item(@scope.innermost().room)
+      @outer_pages.push(replace(edit @page, item))
+    }
+    :end_item(_) => {
+      item = replace(edit @page, @outer_pages.pop() else panic("an item ends after it begins"))
+      @scope.end_item(@page.add_item(item))
+    }
+    :begin_link => @page.begin_link()
+    :end_link => @page.end_link()
+  }
 }
 
 fn is_taken(when: When, edit scope: Scope) -> Bool fails RenderError {

@@ -1,6 +1,6 @@
 // The caller's data, which is read where it lies.
 
-import ./draft { inside, value_at }
+import ./draft { amount_at, inside, value_at }
 
 // Text may be any bytes. It's taken as UTF-8, but doesn't have to be valid.
 pub type Value = text([u8]) | number(Int) | flag(Bool) | list([Value]) | record([Field])
@@ -109,6 +109,12 @@ pub fn Scope.begin_loop(edit self, list: Path, limits: Limits) -> Bool fails Ren
 }
 
 fn Scope.amount_of(edit self, limit: Limit) -> Amount fails RenderError {
+  claim identical(self, old self)
+  claim if succeeds { result == amount_at(limit, @record, @loops) }
+  claim if fails error {
+    amount_at(limit, @record, @loops) fails other and other == error
+  }
+
   match limit {
     :fixed(amount) => amount
     :named(path) => {

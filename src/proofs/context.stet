@@ -2,7 +2,7 @@
 
 part of context
 
-import /src/browser { Browser, is_known }
+import /src/browser { Browser, Piece, is_known }
 import /src/escape { blocked_link, is_escaped }
 import /src/links { verdict }
 import /src/place { ends_noscript, is_element, is_tag, spelling, tags_end_together }
@@ -71,6 +71,7 @@ pub spec fn Context.leads_by_markup(
   }
 }
 
+// A piece's bytes have no limit, so this covers a value that's too large to keep.
 pub spec fn Context.leads_by_blank(
   self,
   escaping: Escaping,
@@ -78,9 +79,9 @@ pub spec fn Context.leads_by_blank(
   approved: [List<u8>],
 ) -> Bool {
   every reader: Reader {
-    every written: List<u8> {
-      if @describes(reader, approved) and is_escaped(written, escaping, approved) {
-        next.describes(reader.after_blank(written, approved), approved)
+    every piece: Piece {
+      if @describes(reader, approved) and is_escaped(piece.bytes, escaping, approved) {
+        next.describes(reader.after_blank(piece.bytes, approved), approved)
       }
     }
   }

@@ -2,7 +2,9 @@
 
 part of escape
 
-import /src/escaped { in_first_segment, in_link_part, in_whole_link }
+import /src/escaped {
+  a_text_splits_between_characters, first_characters, in_first_segment, in_link_part, in_whole_link,
+}
 
 spec fn encoded(byte: u8, kept: AsciiSet) -> List<u8> {
   if not kept.has(byte) { return ['%', hex_digit(byte >> 4), hex_digit(byte & 15)] }
@@ -46,4 +48,76 @@ proof fn a_link_is_escaped_in_two_parts(link: [u8], approved: [List<u8>]) {
         } else {
           link[..end].flat_map(in_first_segment) + link[end..].flat_map(in_whole_link)
         }
+}
+
+spec fn written_as(value: [u8], kept: AsciiSet?) -> [u8] {
+  if kept is some(set) {
+    value.flat_map(byte => encoded(byte, set))
+  } else {
+    value.utf8_lossy().bytes.flat_map(in_text)
+  }
+}
+
+proof fn a_value_is_written_in_runs(value: [u8], count: Int, kept: AsciiSet?) {
+  spec run = first_characters(value, count)
+  claim written_as(value, kept) == written_as(run, kept) + written_as(value[run.size..], kept)
+  claim written_as(run, kept).size <= 18 * run.size
+
+  rest = value[run.size..]
+  if kept is some(set) {
+    prove value == run + rest
+    flat_map_join(run, rest, byte => encoded(byte, set))
+    escapes_are_short(run, set)
+  } else {
+    a_text_splits_between_characters(value, count)
+    flat_map_join(run.utf8_lossy().bytes, rest.utf8_lossy().bytes, in_text)
+    escapes_are_short(run.utf8_lossy().bytes, kept_in_part)
+  }
+}
+
+proof fn escapes_are_short(bytes: [u8], kept: AsciiSet) {
+  claim bytes.flat_map(in_text).size <= 6 * bytes.size
+  claim bytes.flat_map(byte => encoded(byte, kept)).size <= 6 * bytes.size
+}
+
+// `add_value` claims this too, but a value that's only measured never goes through that.
+pub proof fn any_value_is_escaped(value: [u8], escaping: Escaping, schemes: Schemes) {
+  spec written = escaped(value, escaping, schemes.names)
+  claim is_escaped(written, escaping, schemes.names)
+
+  match escaping {
+    :text => escapes_are_inert(value.utf8_lossy().bytes)
+    :link_part => escapes_are_inert(value)
+    :whole_link => {
+      end = value.find_in_or_end(scheme_ends)
+      a_link_is_escaped_in_two_parts(value, schemes.names)
+      escapes_are_inert(value[..end])
+      escapes_are_inert(value[end..])
+      head = value[..end].flat_map(in_first_segment)
+      a_first_segment_decides_nothing(value[..end])
+      if written == blocked_link.bytes {
+        first_deciding_byte_settles(written, 0, schemes.names)
+      } else if end == value.size {
+        undecided_until_a_byte_decides(written, schemes.names)
+      } else {
+        if value[end] == ':' { a_scheme_is_kept(value[..end]) }
+        flat_map_join([value[end]], value[end + 1..], in_whole_link)
+        prove value[end..].flat_map(in_whole_link)
+          == [value[end]] + value[end + 1..].flat_map(in_whole_link)
+        first_deciding_byte_settles(written, head.size, schemes.names)
+      }
+    }
+  }
+}
+
+proof fn escapes_are_inert(bytes: [u8]) {
+  claim every byte in bytes.flat_map(in_text) { is_inert(byte) }
+  claim every byte in bytes.flat_map(in_link_part) { is_inert(byte) and not decides(byte) }
+  claim every byte in bytes.flat_map(in_first_segment) { is_inert(byte) }
+  claim every byte in bytes.flat_map(in_whole_link) { is_inert(byte) }
+}
+
+proof fn a_first_segment_decides_nothing(segment: [u8]) {
+  require every byte in segment { not scheme_ends.has(byte) }
+  claim every byte in segment.flat_map(in_first_segment) { not decides(byte) }
 }

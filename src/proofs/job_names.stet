@@ -1,4 +1,5 @@
-// The bytes of a value can't cause an error, other than by making the page too large.
+// The bytes of a value can't cause an error, other than by making the page too large, or by
+// changing whether an item fits its loop.
 
 part of draft
 
@@ -19,7 +20,16 @@ pub spec fn are_alike(a: Value, b: Value) -> Bool {
   }
 }
 
-// If a record has a page, then with any other bytes in its texts the only error is too_large.
+// The two records have come to the end of the same item, and it fits for just one of them.
+pub spec fn fit_differently(plan: Plan, record: [Field], renamed: [Field], steps: Steps) -> Bool {
+  (a, b) = (draft(plan, record, steps), draft(plan, renamed, steps))
+  a.is_in_step_with(b)
+    and plan.steps.get(a.next) is some(:end_item(_))
+    and a.item_fits() != b.item_fits()
+}
+
+// If a record has a page, then with any other bytes in its texts the only error is too_large, as
+// long as the same items fit. They always do if no loop has `within`.
 pub proof fn no_text_causes_a_fault(
   page: [u8],
   plan: Plan,
@@ -28,6 +38,7 @@ pub proof fn no_text_causes_a_fault(
   size_limit: Int,
 ) {
   require is_page(page, plan, record), are_alike(:record(record), :record(renamed))
+  require every steps: Steps { not fit_differently(plan, record, renamed, steps) }
   claim every error: RenderError {
     if is_deserved(error, plan, renamed, size_limit) { error == :too_large }
   }
@@ -43,9 +54,13 @@ pub proof fn no_text_causes_a_fault(
 spec fn Draft.is_in_step_with(self, other: Draft) -> Bool {
   @next == other.next
     and @fault == other.fault
+    and @trials.size == other.trials.size
     and @loops.size == other.loops.size
     and every i in 0..@loops.size {
       @loops[i].at == other.loops[i].at
+        and @loops[i].max == other.loops[i].max
+        and @loops[i].shown_before == other.loops[i].shown_before
+        and @loops[i].is_shown == other.loops[i].is_shown
         and are_alike(:list(@loops[i].items), :list(other.loops[i].items))
     }
 }
@@ -82,6 +97,7 @@ proof fn paths_find_alike(path: Path, a: Draft, b: Draft, record: [Field], renam
 
 proof fn a_step_keeps_in_step(a: Draft, b: Draft, plan: Plan, record: [Field], renamed: [Field]) {
   require a.is_in_step_with(b), are_alike(:record(record), :record(renamed))
+  require plan.steps.get(a.next) is not some(:end_item(_)) or a.item_fits() == b.item_fits()
   claim a.after_step(plan, record).is_in_step_with(b.after_step(plan, renamed))
 
   if plan.steps.get(a.next) is some(
@@ -92,16 +108,23 @@ proof fn a_step_keeps_in_step(a: Draft, b: Draft, plan: Plan, record: [Field], r
   ) {
     paths_find_alike(path, a, b, record, renamed)
   }
+
+  if plan.steps.get(a.next) is some(:jump(:no_first_item(_, limits), _)) {
+    if limits.max is :named(path) { paths_find_alike(path, a, b, record, renamed) }
+    if limits.within is :named(path) { paths_find_alike(path, a, b, record, renamed) }
+  }
 }
 
 proof fn drafts_keep_in_step(plan: Plan, record: [Field], renamed: [Field], steps: Steps) {
   require are_alike(:record(record), :record(renamed))
+  require every earlier: Steps { not fit_differently(plan, record, renamed, earlier) }
   decreases steps.count
   claim draft(plan, record, steps).is_in_step_with(draft(plan, renamed, steps))
 
   if steps.count > 0 {
     fewer = Steps { count: steps.count - 1 }
     drafts_keep_in_step(plan, record, renamed, fewer)
+    prove not fit_differently(plan, record, renamed, fewer)
     a_step_keeps_in_step(
       draft(plan, record, fewer),
       draft(plan, renamed, fewer),

@@ -3,7 +3,7 @@
 part of place
 
 import /src/browser {
-  Browser, State, controls_page, holds_code, holds_link, holds_link_list, holds_raw_text,
+  Browser, Piece, State, controls_page, holds_code, holds_link, holds_link_list, holds_raw_text,
 }
 import /src/escape { is_escaped, is_inert }
 import /src/links { a_verdict_is_final, decides, undecided_until_a_byte_decides, verdict }
@@ -50,9 +50,9 @@ pub spec fn Place.leads_by_blank(
   approved: [List<u8>],
 ) -> Bool {
   every browser: Browser {
-    every written: List<u8> {
-      if @describes(browser, approved) and is_escaped(written, escaping, approved) {
-        next.describes(browser.after_blank(written, approved), approved)
+    every piece: Piece {
+      if @describes(browser, approved) and is_escaped(piece.bytes, escaping, approved) {
+        next.describes(browser.after_blank(piece.bytes, approved), approved)
       }
     }
   }
@@ -137,15 +137,15 @@ pub proof fn blanks_are_harmless(
   claim place.leads_by_blank(escaping, next, approved)
 
   prove every browser: Browser {
-    every written: List<u8> {
-      if place.describes(browser, approved) and is_escaped(written, escaping, approved) {
-        next.describes(browser.after_blank(written, approved), approved)
+    every piece: Piece {
+      if place.describes(browser, approved) and is_escaped(piece.bytes, escaping, approved) {
+        next.describes(browser.after_blank(piece.bytes, approved), approved)
       }
     }
   } by {
-    inert_bytes_stay_put(browser, written, approved)
+    inert_bytes_stay_put(browser, piece.bytes, approved)
 
     // A value can't undo a scheme that was settled before it.
-    a_verdict_is_final(browser.value, written, approved)
+    a_verdict_is_final(browser.value, piece.bytes, approved)
   }
 }
