@@ -121,7 +121,6 @@ fn measure_in_runs(edit link: Link, value: [u8], kept: AsciiSet?) -> Size {
       add_text(edit written, run)
     }
 
-    prove written == written_as(run, kept)
     link.add(written)
     proof reading_in_two_parts(done, written)
     spec done = done + written

@@ -87,8 +87,6 @@ fn items_nest(steps: [Step]) -> Bool {
   }
 
   for at, step in steps {
-    invariant every done in 0..at { keeps_to_item(steps, done) }
-
     if step is :jump(_, to) and (to >= items.size or items[to] != items[at]) { return false }
   }
 
@@ -103,7 +101,6 @@ fn loops_nest(steps: [Step]) -> Bool {
   depths = depths_of(steps)
   var bodies = List<Size>()  // where the body of each running loop begins
   for at, step in steps {
-    invariant every done in 0..at { nests_at(steps, done) }
     invariant bodies.size == depths[at]
     invariant every outer, body in bodies {
       body <= at

@@ -51,6 +51,8 @@ pub fn Link.add(edit self, bytes: [u8]) {
   var at = 0
   while at < bytes.size {
     decreases bytes.size - at
+
+    // The link keeps up with a browser that reads every byte.
     invariant every address: Address {
       if (old self).describes(address) { @describes(address.after(bytes[..at])) }
     }

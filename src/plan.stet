@@ -125,6 +125,7 @@ fn Plan.context_after(self, markup: [u8], start: Size, end: Size) -> Context fai
   run = markup[start..end]
   var context = copy @context()
   for at, byte in run {
+    // `context` is where the bytes so far have led.
     invariant @context().leads_by_markup(run[..at], context, @schemes.names)
 
     context.follow(byte, @schemes) catch reason { fail BadMarkup { reason, offset: start + at } }
@@ -211,6 +212,8 @@ pub fn Plan.end_item(edit self, begin: Size) fails Reason {
   if begin >= @steps.size { panic("an item begins before it ends") }
 
   both = @context().meet(@contexts[begin]) else fail :loop_changes_context
+
+  // The page goes on from the first if the item is shown, and from the second if it isn't.
   proof a_wider_context_describes_more(@context(), both, @schemes.names)
   proof a_wider_context_describes_more(@contexts[begin], both, @schemes.names)
   @add(:end_item(begin), both)

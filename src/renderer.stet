@@ -42,7 +42,6 @@ pub fn render(plan: Plan, record: [Field], size_limit: u64) -> Page fails Render
 
     spec before = draft(plan, record, steps)
     spec steps = Steps { count: steps.count + 1 }
-    prove identical(draft(plan, record, steps), before.after_step(plan, record))
     proof each_step_leaves_less_work(before, plan, record)
     renderer.take_step(plan, proof_only(size_limit))
   }

@@ -63,14 +63,10 @@ proof fn a_value_is_written_in_runs(value: [u8], count: Int, kept: AsciiSet?) {
   claim written_as(value, kept) == written_as(run, kept) + written_as(value[run.size..], kept)
   claim written_as(run, kept).size <= 18 * run.size
 
-  rest = value[run.size..]
   if kept is some(set) {
-    prove value == run + rest
-    flat_map_join(run, rest, byte => encoded(byte, set))
     escapes_are_short(run, set)
   } else {
     a_text_splits_between_characters(value, count)
-    flat_map_join(run.utf8_lossy().bytes, rest.utf8_lossy().bytes, in_text)
     escapes_are_short(run.utf8_lossy().bytes, kept_in_part)
   }
 }

@@ -17,7 +17,6 @@ pub proof fn shortening_goes_by_characters(text: [u8], max: Int) {
   }
 
   a_text_splits_between_characters(text, max)
-  a_text_splits_between_characters(text, max - 1)
   first_characters_are_counted(text, max)
   first_characters_are_counted(text, max - 1)
 }
@@ -32,10 +31,7 @@ pub proof fn a_text_splits_between_characters(text: [u8], count: Int) {
     size = utf8_first_size(text)
     a_text_splits_between_characters(text[size..], count - 1)
     a_first_character_ignores_the_rest(text, start.size)
-    prove start[size..] == first_characters(text[size..], count - 1)
-    prove text[size..][start.size - size..] == text[start.size..]
     utf8_lossy_step(text)
-    utf8_lossy_step(start)
   }
 }
 
@@ -52,8 +48,6 @@ proof fn first_characters_are_counted(text: [u8], count: Int) {
     size = utf8_first_size(text)
     first_characters_are_counted(text[size..], count - 1)
     a_first_character_ignores_the_rest(text, start.size)
-    prove start[size..] == first_characters(text[size..], count - 1)
-    a_first_character_counts_as_one(start)
   }
 }
 
@@ -71,10 +65,5 @@ proof fn a_first_character_counts_as_one(text: [u8]) {
 
   first = if utf8_whole(text, 0) { text[..utf8_first_size(text)] } else { "\u{fffd}".bytes }
   utf8_lossy_step(text)
-  prove first.char_count() == 1 by { unfold first.char_count() 5 }
-  counts_add_up(first, rest)
-}
-
-proof fn counts_add_up(first: [u8], second: [u8]) {
-  claim (first + second).char_count() == first.char_count() + second.char_count()
+  prove first.char_count() == 1
 }

@@ -124,7 +124,6 @@ proof fn drafts_keep_in_step(plan: Plan, record: [Field], renamed: [Field], step
   if steps.count > 0 {
     fewer = Steps { count: steps.count - 1 }
     drafts_keep_in_step(plan, record, renamed, fewer)
-    prove not fit_differently(plan, record, renamed, fewer)
     a_step_keeps_in_step(
       draft(plan, record, fewer),
       draft(plan, renamed, fewer),
