@@ -42,7 +42,7 @@ Serve the page as `text/html; charset=utf-8`. It has no zero byte after it. Thre
 
 Leave `stencil_stet_stack` bytes of stack for each call. A thread with 128 KB has enough, and one with 64 KB can't render even a flat record. Running out of stack or memory, or passing a record that contains itself or a value with no valid `kind`, aborts the process unless the call is inside `stencil_TRY`.
 
-Each render first checks the whole record, even what the template doesn't use, and a list that many rows share is checked once for each row. `size_limit` doesn't bound that work.
+Each render first checks the whole record, even what the template doesn't use, and a list that many rows share is checked once for each row. `size_limit` doesn't bound that work, or the time that's spent trying items for a loop with `within`. It does bound the memory that they take.
 
 ## Templates
 A value is text, a number, a flag, a list or a record.
@@ -50,8 +50,10 @@ A value is text, a number, a flag, a list or a record.
 | Write | To |
 |-|-|
 | `{{name}}`, `{{job.owner}}` | Fill in text or a number. |
+| `{{job.name max 40}}` | Fill in a text of up to 40 characters whole, and a longer one as its first 39 and `…`. |
 | `{{if x}}…{{else}}…{{end}}`, `{{if not x}}…{{end}}` | Choose. A value is false if it's empty, zero or a false flag. |
 | `{{for job in jobs}}…{{end}}` | Repeat for each item of a list. |
+| `{{for job in jobs max 50 within 60000}}…{{more n}}…{{end}}` | Show the items that there's room for, and count the rest. |
 | `{{use row}}`, `{{use link to=job.url}}` | Include a fragment. It sees the names around it, and any that you add. |
 | `{{! a comment }}`, `{{{{` | Write nothing, or write `{{`. |
 
@@ -64,17 +66,28 @@ A value is text, a number, a flag, a list or a record.
 | In `fill`, `stroke`, `filter`, `mask`, `clip-path`, `cursor` or `marker-…`, where SVG takes `url(…)` as a link | Refused when you compile. For a color, write `fill="currentColor" color="{{ink}}"`. |
 | In a tag that controls the page, such as `<base>`, `<meta>`, `<link>` or `<object>`, or after an unapproved scheme | Refused when you compile. |
 | In any other attribute, such as `sandbox`, `type`, `target` or `hx-get` | Refused when you compile, as `unlisted_attribute`. Choose among your own words with `{{if}}`. |
+| In a link, if it has a `max` | Refused when you compile, as `shortened_in_link`. |
 | After a bare `&`, with only ASCII letters, digits or `#` between, by any branch, loop or fragment | Refused when you compile, as `blank_after_ampersand`. Write `&amp;`. |
 
 A template is also refused if two branches end in different markup contexts, or a loop's body ends in another context than it began in. In and after a few elements, such as `<svg>`, a browser may read the inside of a `<script>` or `<textarea>` as markup, so nothing there may look like a tag. NOTES.md says where.
 
-A link with a blank in it gets `#blocked` put in front of it, and the page still renders, if:
-- it comes to begin with two slashes that you didn't write side by side, as `/{{a}}/{{b}}` does if `a` is empty, or
+A link gets `#blocked` put in front of it, and the page still renders, if:
+- it comes to begin with two slashes that you didn't write side by side, as `/{{a}}/{{b}}` and `/{{if a}}lab{{end}}/jobs` do if `a` is empty, or
 - a segment of its path has a percent-encoded blank, and comes to `.` or `..`, as in `/jobs/{{name}}/delete` for a job named `..`.
 
 That's judged as a browser reads the link, so `\`, `&#47;` and `%2e` count too. A whole link may still name any host under an approved scheme, or any path on yours, and a value after your own `//` chooses the host. A segment may come out empty.
 
 Begin a `<pre>` or a `<textarea>` with a line feed, since a browser drops the first one, even if it's a value's.
+
+### Showing what fits
+A blank's `max` is in digits, and at least 1. It counts Unicode code points before escaping, and invalid UTF-8 as the U+FFFDs that it becomes. A number is never shortened.
+
+A loop may have `max`, `within`, or both in that order. Each is digits or the name of a number, and may be zero. Names are read as the loop begins, even for an empty list, and a negative number is `wrong_kind`.
+- `max` ends the loop once that many items are shown. Later items aren't tried.
+- `within` is the most bytes that the shown items may come to, as finally written. An item that doesn't fit in what's left is left out whole, and the next is tried. It never causes `too_large`, but its fields have to be there.
+- A loop with `within` has to begin outside any tag, comment or raw element such as `<title>`, or it's refused as `within_outside_text`.
+- An inner loop goes by its own limits alone, and all that it writes counts toward the outer item.
+- A limited loop may end with `{{more n}}…`, which is written once if any items weren't shown. There `n` is how many, and the item's name is no longer bound. It doesn't count toward the loop's `within`, and is held to the rules of an `{{if}}` after the loop.
 
 ### Attributes that take a blank
 Names may be in either case. An attribute with no blank may have any name.
@@ -98,24 +111,26 @@ Those are about a model of a browser. src/browser.stet is the HTML standard's to
 - Rendering finishes, and doesn't panic. That leaves out taking the record from C, which stops the call if a value is malformed or the stack is too small for the record's depth. No text in it can cause either.
 - If the whole page fits, you get exactly that page, and if it doesn't you get `too_large`. An error carries none of the page, which its type ensures.
 - `too_large` means that the page outgrew the limit, and any other error means that a field was reached, and was missing or of the wrong kind.
-- If a record has a page, changing the bytes of its texts can cause no error but `too_large`. Making a text empty, or no longer empty, can choose another branch, whose fields have to be there.
+- If a record has a page, changing the bytes of its texts can cause no error but `too_large`, as long as the same items fit each `within`. If others do, a later item or a `more` part may be reached, whose fields have to be there. So do those of a branch that's chosen by making a text empty, or no longer empty.
 
 Here "the page" is what src/draft.stet gives for the compiled steps, with each value escaped as src/escaped.stet says. That the steps say what your source does, and that an error gives the right field's name, is only tested.
 
-**A link is blocked exactly when it's steered.** A whole-link value that begins with `//` is written as `#blocked`. A link that the steps mark as having a blank gets `#blocked` in front exactly when src/address.stet, a model of how a browser reads a link, says that it breaks one of the two rules above. That the steps mark each link's ends, blanks and directives in the right places is only tested. So is decoding its character references, which the model shares with the code.
+**Limits are kept.** A shortened blank shows all of a text that has no more characters than its `max`, and otherwise its first `max` − 1, with none split, and `…`. In the compiled steps, a loop never counts more items as shown than its `max`, and goes on in order until it has that many or the list ends. An item is written whole if it fits in what's left of `within`, and otherwise none of it is written and it's counted among the rest. That the steps mark each item and `more` part in the right places is only tested.
+
+**A link is blocked exactly when it's steered.** A whole-link value that begins with `//` is written as `#blocked`. A link that the steps mark gets `#blocked` in front exactly when src/address.stet, a model of how a browser reads a link, says that it breaks one of the two rules above. That the steps mark each link's ends, blanks and directives in the right places is only tested. So is decoding its character references, which the model shares with the code.
 
 **Branches end in one context.** Two branches are joined exactly when they end in the same markup context, as NOTES.md defines that, and a loop is closed only if its body ends in the one it began in. A few loops that do are refused too, as NOTES.md says. That each `{{end}}` is matched with the right block is only tested.
 
 It's also proved that no index or sum in compiling can fail, apart from counting its loops, which would have to pass 2^56.
 
 ## What's checked on every compile
-The compiled steps' jumps and loops have to nest (src/flow.stet), which the proof that rendering finishes without a panic relies on. If they didn't, compiling would panic.
+The compiled steps' jumps, loops and items have to nest (src/flow.stet), which the proof that rendering finishes without a panic relies on. If they didn't, compiling would panic.
 
 ## What's only tested
 - That the source is parsed, and its names are looked up, as this page says. Random templates are compared with a plain reading of them.
 - That the model of a link is right. Random links are compared with a plain reading of them, after an independent decoder of character references.
 - The error that each refused template gets, and that safe templates are accepted.
 - That the model is right. Pages from random templates, with hostile values, are read by an independent tokenizer. Runs of up to six tags, from eleven names and at most four enclosures deep, are read by a cut-down tree builder that we wrote from the standard. No real browser was used.
-- That a page is valid UTF-8.
-- That compiling finishes, and never reaches the five internal checks that would stop the call, of which the one above is the last.
-- The C side: shared templates, a 128 KB stack, a million rows, a huge value, a huge link and 100,000 loops that end in `&`. test/hosts.sh runs those.
+- That a page is valid UTF-8, and that the size limit bounds memory.
+- That compiling finishes, and never reaches the six internal checks that would stop the call, of which the one above is the last.
+- The C side: shared templates, a 128 KB stack, a million rows, a huge value, a huge link, 100,000 loops that end in `&`, a million items that are left out, 20,000 nested limits and the sample page with 5,000 jobs. test/hosts.sh runs those.
