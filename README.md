@@ -82,7 +82,7 @@ Begin a `<pre>` or a `<textarea>` with a line feed, since a browser drops the fi
 ### Showing what fits
 A blank's `max` is in digits, and at least 1. It counts Unicode code points before escaping, and invalid UTF-8 as the U+FFFDs that it becomes. A number is never shortened.
 
-A loop may have `max`, `within`, or both in that order. Each is digits or the name of a number, and may be zero. Names are read as the loop begins, even for an empty list, and a negative number is `wrong_kind`.
+A loop may have `max`, `within`, or both in that order. Each is digits or the name of a number, and may be zero. One that begins with a digit has to be all digits, so `within 60k` is refused as `bad_directive`. Names are read as the loop begins, even for an empty list, and a negative number is `wrong_kind`.
 - `max` ends the loop once that many items are shown. Later items aren't tried.
 - `within` is the most bytes that the shown items may come to, as finally written. An item that doesn't fit in what's left is left out whole, and the next is tried. It never causes `too_large`, but its fields have to be there.
 - A loop with `within` has to begin outside any tag, comment or raw element such as `<title>`, or it's refused as `within_outside_text`.

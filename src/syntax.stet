@@ -74,8 +74,9 @@ fn bounds(words: [[u8]]) -> Bounds? {
   }
 }
 
+// A name may begin with a digit elsewhere, but here `60k` is more likely a slip.
 fn bound(word: [u8]) -> Bound? {
-  if word.all(byte => byte.is_digit()) {
+  if (try word.first()).is_digit() {
     :digits(try word.parse_digits(10))
   } else {
     :name(try dotted(word))

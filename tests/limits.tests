@@ -56,6 +56,25 @@ test "a malformed limit is refused" {
   }
 }
 
+test "a limit that begins with a digit has to be all digits" {
+  start = each("max ", "within ", "max 1 within ")
+  limit = each("10k", "1.5", "60_000", "0x10", "1e3")
+  expect compiled(`{{for x in xs ` + start + limit + `}}{{end}}`) fails Refusal {
+    reason: :bad_directive,
+    ..,
+  }
+}
+
+test "any other name may still begin with a digit" {
+  xs = letters()
+  values = [list("xs", xs), record("page", [number("2", 3)]), number("10k", 1)]
+  expect page(`{{10k}}`, values) == "1"
+  expect page(`{{for x in xs max page.2}}{{x}}{{end}}`, values) == "abc"
+
+  some_of = [Fragment { name: "some_of", source: `{{for x in xs max m2}}{{x}}{{end}}` }]
+  expect page(`{{use some_of m2=10k}}`, values, some_of) == "a"
+}
+
 test "the more part is written once, if any items weren't shown" {
   source = `{{for x in xs max 2}}[{{x}}]{{more n}}+{{n}}{{end}}`
   expect page(source, [list("xs", letters())]) == "[a][b]+3"
