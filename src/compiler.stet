@@ -168,7 +168,7 @@ fn Fragment.refusal(self, reason: Reason, offset: Int) -> Refusal {
 fn Compiler.add(edit self, piece: Piece, edit blocks: List<Block>, at: Size)
     fails Reason | BadMarkup | BadTrail | LoopLosesTrack {
   match piece {
-    :markup(markup) => @plan.add_markup(markup)
+    :markup(markup) => if not markup.is_empty() { @plan.add_markup(markup) }
     :comment => {}
     :blank(name) => @plan.add_blank(@path_of(name))
     :shortened_blank(name, max) => @plan.add_shortened_blank(@path_of(name), max)

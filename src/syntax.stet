@@ -27,7 +27,8 @@ pub type Piece =
   | end
   | use(fragment: Text, arguments: List<Argument>)
 
-// Returns the piece that `source` begins with, and how many bytes it takes up.
+// Returns the piece that `source` begins with, and how many bytes it takes up. Those include any
+// white space after it that a dash drops, so a piece of markup may be empty.
 pub fn first_piece(source: [u8]) -> (Piece, Size) fails Reason {
   require not source.is_empty()
   claim if succeeds { 0 < result.1 <= source.size }
@@ -36,10 +37,15 @@ pub fn first_piece(source: [u8]) -> (Piece, Size) fails Reason {
   if source.starts_with(`{{{{`) { return (:markup(source[..2]), 4) }
 
   start = source.find_bytes(`{{`) else source.size
-  if start > 0 { return (:markup(source[..start]), start) }
+  if start > 0 {
+    run = source[..start]
+    return (:markup(if source[start..].starts_with(`{{-`) { run.trim_end() } else { run }), start)
+  }
 
   size = source[2..].find_bytes(`}}`) else fail :unclosed_braces
-  (directive(source[2..2 + size]) else fail :bad_directive, size + 4)
+  braced = source[2..2 + size]
+  inside = braced.strip_prefix("-") else braced
+  (directive(inside) else fail :bad_directive, size + 4)
 }
 
 fn directive(inside: [u8]) -> Piece? {
