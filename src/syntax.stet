@@ -45,13 +45,16 @@ pub fn first_piece(source: [u8]) -> (Piece, Size) fails Reason {
   size = source[2..].find_bytes(`}}`) else fail :unclosed_braces
   braced = source[2..2 + size]
   inside = braced.strip_prefix("-") else braced
-  (directive(inside) else fail :bad_directive, size + 4)
+  if inside.starts_with("!") { return (:comment, size + 4) }
+
+  piece = directive(inside.strip_suffix("-") else inside) else fail :bad_directive
+  after = source[size + 4..]
+  rest = if inside.ends_with("-") { after.trim_start() } else { after }
+  (piece, source.size - rest.size)
 }
 
 fn directive(inside: [u8]) -> Piece? {
   claim result is not some(:markup(_))
-
-  if inside.starts_with("!") { return :comment }
 
   words = inside.words().list()
   match words {
