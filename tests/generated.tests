@@ -52,7 +52,11 @@ fn random_source(edit rng: random.Rng, depth: Int) -> Text {
   var source = ""
   for _ in 0..rng.below(if depth == 0 { 8 } else { 4 }) {
     source += match rng.below(if depth < 2 { 17 } else { 13 }) {
-      0..=2 => if rng.below(8) == 0 { `{{v max 9}}` } else { `{{v}}` }
+      0..=2 => match rng.below(8) {
+        0 => `{{v max 9}}`
+        1 => `{{- v -}}`
+        else => `{{v}}`
+      }
       3 => `{{use it}}`
       13 => `{{if a}}` + random_source(edit rng, depth + 1) + `{{end}}`
       14 => {

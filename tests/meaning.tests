@@ -205,9 +205,19 @@ fn page_of(nodes: [Node], scope: [Named]) -> Text fails RenderError {
   page
 }
 
-fn expect_same_page(nodes: [Node], fields: [Field]) -> Bool {
+// No markup here has white space at its edges, so dashes drop just what's added.
+fn indented(source: Str) -> Text {
+  source.replace(`{{`, "\n  " + `{{-`).replace(`}}`, `-}}` + "\n")
+}
+
+fn expect_same_page(nodes: [Node], fields: [Field], is_indented: Bool) -> Bool {
   var sources = List<Text>()
-  source = source_of(nodes, edit sources)
+  var source = source_of(nodes, edit sources)
+  if is_indented {
+    source = indented(source)
+    sources = sources.map(indented)
+  }
+
   names = List.filled_by(sources.size, at => "f{at}")
   template = compiled(source, List.filled_by(sources.size, at => Fragment {
     name: names[at],
@@ -229,7 +239,7 @@ fn expect_same_page(nodes: [Node], fields: [Field]) -> Bool {
   page.size > 0 and source.contains("for")
 }
 
-test "a page says what its template means" (seed: u32) {
+test "a page says what its template means" (seed: u32, is_indented: Bool) {
   set_time_limit(120s)
   words = [Value.text("x"), :text(""), :text("y")]
   first = [text("a", "1"), list("b", words), text("c", "")]
@@ -244,7 +254,8 @@ test "a page says what its template means" (seed: u32) {
   // Most of these templates soon meet a value of the wrong kind.
   var rng = random.new(seed), pages_with_loops = 0
   while pages_with_loops < 20 {
-    if expect_same_page(random_nodes(edit rng, 0), choices[rng.below(2)]) { pages_with_loops += 1 }
+    nodes = random_nodes(edit rng, 0)
+    if expect_same_page(nodes, choices[rng.below(2)], is_indented) { pages_with_loops += 1 }
   }
 }
 
@@ -286,13 +297,13 @@ fn random_limited_nodes(edit rng: random.Rng, depth: Int) -> List<Node> {
   })
 }
 
-test "a page with limits says what its template means" (seed: u32) {
+test "a page with limits says what its template means" (seed: u32, is_indented: Bool) {
   set_time_limit(120s)
   words = [Value.text("x"), :text(""), :text(".."), :text("<<<<<<<<"), :text("é<è"), :number(-10)]
   var rng = random.new(seed)
   for _ in 0..40 {
     items = List.filled_by(rng.below(7), _ => words[rng.below(words.size)])
     fields = [text("a", "top"), list("b", items), number("c", rng.below(30))]
-    _ = expect_same_page(random_limited_nodes(edit rng, 0), fields)
+    _ = expect_same_page(random_limited_nodes(edit rng, 0), fields, is_indented)
   }
 }
