@@ -294,6 +294,30 @@ static void *use_deep_limits(void *unused) {
 
 static void test_nested_limits_need_no_stack(void) { run_on_stack(128 << 10, use_deep_limits); }
 
+// Passing over this white space for each row would take hours.
+static void test_a_million_rows_do_not_pay_for_their_indentation(void) {
+  enum { COUNT = 1000000, INDENT = 16 << 20 };
+  const char *lines[] = {"{{- for x in v within 1000000 -}}", "{{- x}}", "{{- end -}}", "."};
+  char *source = malloc(4 * (INDENT + 64)), *end = source;
+  char *expected = calloc(COUNT + 2, 1);
+  stencil_Value *items = malloc(COUNT * sizeof *items);
+  EXPECT(source != NULL && expected != NULL && items != NULL);
+  for (int i = 0; i < 4; i++) {
+    memset(end, ' ', INDENT);
+    end = stpcpy(end + INDENT, lines[i]);
+  }
+  for (int i = 0; i < COUNT; i++) items[i] = stencil_text("a");
+  memset(expected, 'a', COUNT);
+  expected[COUNT] = '.';
+
+  stencil_Template page = compiled(source);
+  expect_page(&page, stencil_list(items, COUNT), expected);
+  stencil_drop_Template(&page);
+  free(items);
+  free(expected);
+  free(source);
+}
+
 int main(void) {
   test_a_template_outlives_its_source();
   test_any_bytes_are_a_value();
@@ -308,5 +332,6 @@ int main(void) {
   test_the_size_limit_bounds_memory_whatever_the_other_limits();
   test_a_million_huge_names_are_not_read();
   test_nested_limits_need_no_stack();
+  test_a_million_rows_do_not_pay_for_their_indentation();
   puts("library_test: passed");
 }
