@@ -34,6 +34,25 @@ pub fn first_piece(source: [u8]) -> (Piece, Size) fails Reason {
   claim if succeeds { 0 < result.1 <= source.size }
   claim if succeeds and result.0 is :markup(markup) { markup.size <= result.1 }
 
+  // Markup loses only white space: the whole run before a dash, and none before anything else.
+  claim if succeeds and result.0 is :markup(markup) and not source.starts_with(`{{{{`) {
+    if source[result.1..].starts_with(`{{-`) {
+      is_without_last_run(markup, source[..result.1])
+    } else {
+      markup == source[..result.1]
+    }
+  }
+
+  // Braces take up only themselves, and the whole run after a last dash that isn't a comment's.
+  claim if succeeds and result.0 is not :markup(_) {
+    source[2..].find_bytes(`}}`) is some(size)
+      and if source[size + 1] == '-' and result.0 is not :comment {
+        is_whole_run(source, size + 4, result.1)
+      } else {
+        result.1 == size + 4
+      }
+  }
+
   if source.starts_with(`{{{{`) { return (:markup(source[..2]), 4) }
 
   start = source.find_bytes(`{{`) else source.size
@@ -53,8 +72,22 @@ pub fn first_piece(source: [u8]) -> (Piece, Size) fails Reason {
   (piece, source.size - rest.size)
 }
 
+spec fn is_white(byte: u8) -> Bool { byte is ' ' | '\t' | '\n' | 12 | '\r' }
+
+spec fn is_without_last_run(kept: [u8], markup: [u8]) -> Bool {
+  markup.starts_with(kept)
+    and (every at in kept.size..markup.size { is_white(markup[at]) })
+    and (kept.size == 0 or not is_white(kept[kept.size - 1]))
+}
+
+spec fn is_whole_run(source: [u8], start: Int, end: Int) -> Bool {
+  0 <= start <= end <= source.size
+    and (every at in start..end { is_white(source[at]) })
+    and (end == source.size or not is_white(source[end]))
+}
+
 fn directive(inside: [u8]) -> Piece? {
-  claim result is not some(:markup(_))
+  claim result is not some(:markup(_) | :comment)
 
   words = inside.words().list()
   match words {
