@@ -56,6 +56,7 @@ A value is text, a number, a flag, a list or a record.
 | `{{for job in jobs max 50 within 60000}}…{{more n}}…{{end}}` | Show the items that there's room for, and count the rest. |
 | `{{use row}}`, `{{use link to=job.url}}` | Include a fragment. It sees the names around it, and any that you add. |
 | `{{! a comment }}`, `{{{{` | Write nothing, or write `{{`. |
+| `{{- name}}`, `{{name -}}`, `{{- end -}}` | Drop your white space before the braces, after them, or both. |
 
 | A blank | Is |
 |-|-|
@@ -77,7 +78,7 @@ A link gets `#blocked` put in front of it, and the page still renders, if:
 
 That's judged as a browser reads the link, so `\`, `&#47;` and `%2e` count too. A whole link may still name any host under an approved scheme, or any path on yours, and a value after your own `//` chooses the host. A segment may come out empty.
 
-Begin a `<pre>` or a `<textarea>` with a line feed, since a browser drops the first one, even if it's a value's.
+Begin a `<pre>` or a `<textarea>` with a line feed, since a browser drops the first one, even if it's a value's. Don't let a dash drop that line feed.
 
 ### Showing what fits
 A blank's `max` is in digits, and at least 1. It counts Unicode code points before escaping, and invalid UTF-8 as the U+FFFDs that it becomes. A number is never shortened.
@@ -88,6 +89,22 @@ A loop may have `max`, `within`, or both in that order. Each is digits or the na
 - A loop with `within` has to begin outside any tag, comment or raw element such as `<title>`, or it's refused as `within_outside_text`.
 - An inner loop goes by its own limits alone, and all that it writes counts toward the outer item.
 - A limited loop may end with `{{more n}}…`, which is written once if any items weren't shown. There `n` is how many, and the item's name is no longer bound. It doesn't count toward the loop's `within`, and is held to the rules of an `{{if}}` after the loop.
+
+### Indenting
+Any blank or directive may have a dash just inside its braces, which drops the white space on that side. This writes `<ul><li>a</li><li>b</li></ul>`:
+```
+<ul>
+  {{- for x in xs -}}
+    <li>{{x}}</li>
+  {{- end -}}
+</ul>
+```
+- White space is spaces, tabs, line feeds, form feeds and carriage returns. The whole run is dropped, even inside a tag, an attribute or `<pre>`, so keep a space where the markup needs one: `<input {{- if on}} checked {{- end}}>`.
+- The run ends at any other character, blank, directive or comment, and at the edge of its own source. A dash never reaches into or out of a fragment, or into a value.
+- It's dropped as you compile, so it doesn't count toward the page's size limit or a loop's `within`. It does count toward the size limit for compiling, and a refusal's line and column.
+- A blank with only dropped white space before it in its link is at the start of that link.
+- A comment takes only the first dash, as in `{{-! note }}`, and `{{{{` takes neither.
+- The dash has to touch the braces, and needs no space on its other side. Anywhere else, or with nothing else in the braces, it's `bad_directive`.
 
 ### Attributes that take a blank
 Names may be in either case. An attribute with no blank may have any name.
@@ -117,6 +134,8 @@ Here "the page" is what src/draft.stet gives for the compiled steps, with each v
 
 **Limits are kept.** A shortened blank shows all of a text that has no more characters than its `max`, and otherwise its first `max` − 1, with none split, and `…`. In the compiled steps, a loop never counts more items as shown than its `max`, and goes on in order until it has that many or the list ends. An item is written whole if it fits in what's left of `within`, and otherwise none of it is written and it's counted among the rest. That the steps mark each item and `more` part in the right places is only tested.
 
+**A dash drops only your white space.** Each piece that's cut from a source loses the whole run of white space beside a dash, and no other markup. A value's white space is kept, as the page has each value escaped as above. Telling a comment or `{{{{` from other braces, and that the pieces become the right steps, is only tested.
+
 **A link is blocked exactly when it's steered.** A whole-link value that begins with `//` is written as `#blocked`. A link that the steps mark gets `#blocked` in front exactly when src/address.stet, a model of how a browser reads a link, says that it breaks one of the two rules above. That the steps mark each link's ends, blanks and directives in the right places is only tested. So is decoding its character references, which the model shares with the code.
 
 **Branches end in one context.** Two branches are joined exactly when they end in the same markup context, as NOTES.md defines that, and a loop is closed only if its body ends in the one it began in. A few loops that do are refused too, as NOTES.md says. That each `{{end}}` is matched with the right block is only tested.
@@ -127,10 +146,10 @@ It's also proved that no index or sum in compiling can fail, apart from counting
 The compiled steps' jumps, loops and items have to nest (src/flow.stet), which the proof that rendering finishes without a panic relies on. If they didn't, compiling would panic.
 
 ## What's only tested
-- That the source is parsed, and its names are looked up, as this page says. Random templates are compared with a plain reading of them.
+- That the source is parsed, and its names are looked up, as this page says. Random templates are compared with a plain reading of them. Those with dashes have to compile to the very steps that they would with that white space taken out by hand.
 - That the model of a link is right. Random links are compared with a plain reading of them, after an independent decoder of character references.
 - The error that each refused template gets, and that safe templates are accepted.
 - That the model is right. Pages from random templates, with hostile values, are read by an independent tokenizer. Runs of up to six tags, from eleven names and at most four enclosures deep, are read by a cut-down tree builder that we wrote from the standard. No real browser was used.
 - That a page is valid UTF-8, and that the size limit bounds memory.
 - That compiling finishes, and never reaches the six internal checks that would stop the call, of which the one above is the last.
-- The C side: shared templates, a 128 KB stack, a million rows, a huge value, a huge link, 100,000 loops that end in `&`, a million items that are left out, 20,000 nested limits and the sample page with 5,000 jobs. test/hosts.sh runs those.
+- The C side: shared templates, a 128 KB stack, a million rows, a huge value, a huge link, 100,000 loops that end in `&`, a million items that are left out, 20,000 nested limits, 64 MB of dropped white space and the sample page with 5,000 jobs. test/hosts.sh runs those.
