@@ -134,7 +134,7 @@ Here "the page" is what src/draft.stet gives for the compiled steps, with each v
 
 **Limits are kept.** A shortened blank shows all of a text that has no more characters than its `max`, and otherwise its first `max` − 1, with none split, and `…`. In the compiled steps, a loop never counts more items as shown than its `max`, and goes on in order until it has that many or the list ends. An item is written whole if it fits in what's left of `within`, and otherwise none of it is written and it's counted among the rest. That the steps mark each item and `more` part in the right places is only tested.
 
-**A dash drops only your white space.** Each piece that's cut from a source loses the whole run of white space beside a dash, and no other markup. A value's white space is kept, as the page has each value escaped as above. Telling a comment or `{{{{` from other braces, and that the pieces become the right steps, is only tested.
+**A dash drops only your white space.** Each piece that's cut from a source loses the whole run of white space beside a dash, and no other markup. A value's white space is kept, as the page has each value escaped as above. How `{{{{` is read, which braces are a comment, and that the pieces become the right steps are only tested.
 
 **A link is blocked exactly when it's steered.** A whole-link value that begins with `//` is written as `#blocked`. A link that the steps mark gets `#blocked` in front exactly when src/address.stet, a model of how a browser reads a link, says that it breaks one of the two rules above. That the steps mark each link's ends, blanks and directives in the right places is only tested. So is decoding its character references, which the model shares with the code.
 
