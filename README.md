@@ -119,26 +119,31 @@ Names may be in either case. An attribute with no blank may have any name.
 ## What's proved
 **A value does no harm.** For every template that compiles and every record that it renders, whichever branches are taken:
 - No value opens a tag, ends an attribute, or lands in a script, an event handler, a style, a list of links or a tag that controls the page.
-- No value lands in an attribute that the model doesn't list, or where it could finish an `&` of yours. The code's list is exactly the model's. That they include every name above is only tested.
-- Every link with a value in it is relative, or has a scheme that you approved.
+- No value lands in an attribute that the library doesn't list, or where it could finish an `&` of yours. That its list has every name above is only tested.
+- Every link with a value in it has a scheme that you approved, or none. That doesn't keep it on your host, as `//other.example` has no scheme. See "Steered links are blocked", below.
 
-Those are about a model of a browser. src/browser.stet is the HTML standard's tokenizer, with its own lists of the tags and attributes that matter. src/tree.stet says when a browser may or may not take an element as raw text, as in `<svg>`, `<select>` or `<noscript>`, or after `<frameset>`, and the proof covers every such choice. The model reads the page as a whole UTF-8 document, and not as a piece of another.
+Those are about a model of a browser, which reads the page as a whole UTF-8 document, and not as a piece of another. src/browser.stet is the HTML standard's tokenizer, with its own lists of the tags and attributes that matter. src/tree.stet covers every way that a browser may read raw text in `<svg>`, `<select>`, `<noscript>` and the like.
+
+**The rest have one gap in common.** Compiling turns your source into steps, and it's only tested that they say what your source does. That includes which `{{end}}` closes which block, which field and limit each name means, and where each item, `more` part and link begins and ends. Below, "the page" is what those steps give (src/draft.stet), with each value escaped as src/escaped.stet says.
 
 **A page that fits is rendered.** For every compiled template, record and limit, unless memory or time runs out:
-- Rendering finishes, and doesn't panic. That leaves out taking the record from C, which stops the call if a value is malformed or the stack is too small for the record's depth. No text in it can cause either.
-- If the whole page fits, you get exactly that page, and if it doesn't you get `too_large`. An error carries none of the page, which its type ensures.
-- `too_large` means that the page outgrew the limit, and any other error means that a field was reached, and was missing or of the wrong kind.
-- If a record has a page, changing the bytes of its texts can cause no error but `too_large`, as long as the same items fit each `within`. If others do, a later item or a `more` part may be reached, whose fields have to be there. So do those of a branch that's chosen by making a text empty, or no longer empty.
+- Rendering finishes, and doesn't panic. Taking the record from C can still stop the call, if a value is malformed, contains itself or is too deep for the stack. No text can cause that.
+- If the whole page fits, you get exactly that page. If it doesn't, you get `too_large`. An error carries none of the page.
+- Any other error means that a field was reached, and was missing or of the wrong kind.
+- If a record has a page, changing its texts can cause no error but `too_large`, unless that leads to a field that's missing or of the wrong kind. It can only do so if a text becomes empty or stops being empty, or if other items fit a `within`.
 
-Here "the page" is what src/draft.stet gives for the compiled steps, with each value escaped as src/escaped.stet says. That the steps say what your source does, and that an error gives the right field's name, is only tested.
+**Limits are kept.**
+- A shortened blank shows all of a text that has no more characters than its `max`. Otherwise it shows the first `max` − 1, with none split, and `…`.
+- A loop goes on in order until it has shown its `max` or the list ends.
+- An item is written whole if it fits in what's left of `within`. Otherwise none of it is written, and it's counted among the rest.
 
-**Limits are kept.** A shortened blank shows all of a text that has no more characters than its `max`, and otherwise its first `max` − 1, with none split, and `…`. In the compiled steps, a loop never counts more items as shown than its `max`, and goes on in order until it has that many or the list ends. An item is written whole if it fits in what's left of `within`, and otherwise none of it is written and it's counted among the rest. That the steps mark each item and `more` part in the right places is only tested.
+**A dash drops only your white space.** It never drops other markup, or anything from a value. It's only tested that it always drops the whole run, and that `{{{{` and comments are read as described.
 
-**A dash drops only your white space.** Each piece that's cut from a source loses the whole run of white space beside a dash, and no other markup. A value's white space is kept, as the page has each value escaped as above. How `{{{{` is read, which braces are a comment, and that the pieces become the right steps are only tested.
+**Steered links are blocked.** A whole-link value that begins with `//` is written as `#blocked`. A link that the compiler has found gets `#blocked` in front exactly when it begins with two parted slashes, or has a blank in a segment that comes to `.` or `..`. That's judged by a model of how a browser reads a link (src/address.stet). Finding the links, and decoding references such as `&#47;`, are only tested.
 
-**A link is blocked exactly when it's steered.** A whole-link value that begins with `//` is written as `#blocked`. A link that the steps mark gets `#blocked` in front exactly when src/address.stet, a model of how a browser reads a link, says that it breaks one of the two rules above. That the steps mark each link's ends, blanks and directives in the right places is only tested. So is decoding its character references, which the model shares with the code.
+A link without quotes isn't found, so `<a href=/{{if a}}lab{{end}}/jobs>` can lead to the host `jobs`. Put quotes around your links until that's fixed (REVIEWS.md).
 
-**Branches end in one context.** Two branches are joined exactly when they end in the same markup context, as NOTES.md defines that, and a loop is closed only if its body ends in the one it began in. A few loops that do are refused too, as NOTES.md says. That each `{{end}}` is matched with the right block is only tested.
+**Branches end in one context.** Two branches are joined exactly when they end in the same markup context, as NOTES.md defines that. A loop is accepted only if its body ends in the context that it began in. A few loops that do are refused too, as NOTES.md says.
 
 It's also proved that no index or sum in compiling can fail, apart from counting its loops, which would have to pass 2^56.
 
@@ -148,7 +153,7 @@ The compiled steps' jumps, loops and items have to nest (src/flow.stet), which t
 ## What's only tested
 - That the source is parsed, and its names are looked up, as this page says. Random templates are compared with a plain reading of them. Those with dashes have to compile to the very steps that they would with that white space taken out by hand.
 - That the model of a link is right. Random links are compared with a plain reading of them, after an independent decoder of character references.
-- The error that each refused template gets, and that safe templates are accepted.
+- The error that each refused template gets, the field that a render's error names, and that safe templates are accepted.
 - That the model is right. Pages from random templates, with hostile values, are read by an independent tokenizer. Runs of up to six tags, from eleven names and at most four enclosures deep, are read by a cut-down tree builder that we wrote from the standard. No real browser was used.
 - That a page is valid UTF-8, and that the size limit bounds memory.
 - That compiling finishes, and never reaches the six internal checks that would stop the call, of which the one above is the last.
