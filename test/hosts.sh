@@ -28,6 +28,17 @@ dist/status_page a "$(repeat '"' 30000)" b > dist/busy.html
 test "$(sed -n 's/^<tr><td>\([0-9]*\)<.*/\1/p' dist/busy.html | tr '\n' ' ')" = '1 3 '
 grep -q 'Jobs not shown: 1$' dist/busy.html
 
+# One long name doesn't hide the jobs after it.
+short_names() { seq -f 'job%g' 0 "$1"; }
+dist/status_page "$(repeat a 59600)" $(short_names 99) > dist/busy.html
+test "$(grep -c '^<tr><td>[0-9]' dist/busy.html)" = 101
+test "$(grep -c 'Jobs not shown' dist/busy.html)" = 0
+grep -qxF '<tr><td>2<td><a href="/jobs/2" title="Find job0">job0</a><td>Waiting' dist/busy.html
+dist/status_page "$(repeat a 81)" $(short_names 99) | cmp - dist/busy.html
+
+dist/status_page "$(repeat '"' 19000)" $(short_names 300) > dist/busy.html
+test "$(grep -c '^<tr><td>[0-9]' dist/busy.html)" = 302
+
 # Every job of a busy queue is shown or counted.
 dist/status_page $(yes "$(repeat '"' 255)" | head -n 5000) > dist/busy.html
 rows=$(grep -c '^<tr><td>[0-9]' dist/busy.html)
