@@ -39,6 +39,17 @@ dist/status_page "$(repeat a 81)" $(short_names 99) | cmp - dist/busy.html
 dist/status_page "$(repeat '"' 19000)" $(short_names 300) > dist/busy.html
 test "$(grep -c '^<tr><td>[0-9]' dist/busy.html)" = 302
 
+# Whatever a name is made of, and however long it is, its page is that of its shortened form.
+copies() { yes "$1" | head -n "$2" | tr -d '\n'; }
+for character in a ' ' '"' '&' '<' / % . é 😀 "$(printf '\001')" "$(printf '\377')"; do
+  shortened="$(copies "$character" 79)…"
+  dist/status_page "$shortened" memo "$shortened" > dist/shortened.html
+  for length in 81 82 255 1000 4900 9900 19000 30000; do
+    name=$(copies "$character" "$length")
+    dist/status_page "$name" memo "$name" | cmp - dist/shortened.html
+  done
+done
+
 # Every job of a busy queue is shown or counted.
 dist/status_page $(yes "$(repeat '"' 255)" | head -n 5000) > dist/busy.html
 rows=$(grep -c '^<tr><td>[0-9]' dist/busy.html)
