@@ -14,6 +14,7 @@ None.
 8. A value never joins an `&` of mine, or lands in an attribute that the library doesn't know.
 9. Every item of a limited loop is either shown whole, in order, or counted among the rest. A loop never passes its limits, or leaves out an item that they have room for.
 10. A dash drops only my own white space beside it, and never any of a value's.
+11. No job's name, however long, takes more of the sample page than its shortened form does.
 
 ## Other rules
 - The caller lists the approved schemes when it compiles a template. `javascript`, `vbscript` and `data` can't be approved, since a blank in such a link is a blank inside a script.

@@ -81,7 +81,7 @@ That's judged as a browser reads the link, so `\`, `&#47;` and `%2e` count too. 
 Begin a `<pre>` or a `<textarea>` with a line feed, since a browser drops the first one, even if it's a value's. Don't let a dash drop that line feed.
 
 ### Showing what fits
-A blank's `max` is in digits, and at least 1. It counts Unicode code points before escaping, and invalid UTF-8 as the U+FFFDs that it becomes. A number is never shortened.
+A blank's `max` is in digits, and at least 1. It counts Unicode code points before escaping, and invalid UTF-8 as the U+FFFDs that it becomes. A number is never shortened. Nor is a blank in a link, so link a row by its number, as the sample page does. Otherwise one long name can use up a loop's `within`.
 
 A loop may have `max`, `within`, or both in that order. Each is digits or the name of a number, and may be zero. One that begins with a digit has to be all digits, so `within 60k` is refused as `bad_directive`. Names are read as the loop begins, even for an empty list, and a negative number is `wrong_kind`.
 - `max` ends the loop once that many items are shown. Later items aren't tried.
@@ -157,4 +157,4 @@ The compiled steps' jumps, loops and items have to nest (src/flow.stet), which t
 - That the model is right. Pages from random templates, with hostile values, are read by an independent tokenizer. Runs of up to six tags, from eleven names and at most four enclosures deep, are read by a cut-down tree builder that we wrote from the standard. No real browser was used.
 - That a page is valid UTF-8, and that the size limit bounds memory.
 - That compiling finishes, and never reaches the six internal checks that would stop the call, of which the one above is the last.
-- The C side: shared templates, a 128 KB stack, a million rows, a huge value, a huge link, 100,000 loops that end in `&`, a million items that are left out, 20,000 nested limits, 64 MB of dropped white space and the sample page with 5,000 jobs. test/hosts.sh runs those.
+- The C side: shared templates, a 128 KB stack, a million rows, a huge value, a huge link, 100,000 loops that end in `&`, a million items that are left out, 20,000 nested limits, 64 MB of dropped white space and the sample page, with 5,000 jobs and with long names that take no more of it than their shortened forms. test/hosts.sh runs those.

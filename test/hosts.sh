@@ -17,16 +17,16 @@ dist/status_page 'Résumé.pdf' '"><script>alert(1)</script>' > dist/status_page
 diff hosts/c/status_page.expected.html dist/status_page.html
 dist/status_page | grep -q 'No jobs are waiting'
 
-repeat() { printf "%$2s" '' | tr ' ' "$1"; }
+repeat() { yes "$1" | head -n "$2" | tr -d '\n'; }
 
-# A long name is shortened wherever it can be seen, and whole in its link.
+# A long name is shortened, and its link has the job's number.
 dist/status_page "$(repeat a 81)" |
-  grep -qF "name=$(repeat a 81)\" title=\"Find $(repeat a 79)…\">$(repeat a 79)…</a>"
+  grep -qF "href=\"/jobs/1\" title=\"Find $(repeat a 79)…\">$(repeat a 79)…</a>"
 
-# A huge name hides only its own job.
+# A huge name doesn't hide its own job.
 dist/status_page a "$(repeat '"' 30000)" b > dist/busy.html
-test "$(sed -n 's/^<tr><td>\([0-9]*\)<.*/\1/p' dist/busy.html | tr '\n' ' ')" = '1 3 '
-grep -q 'Jobs not shown: 1$' dist/busy.html
+test "$(sed -n 's/^<tr><td>\([0-9]*\)<.*/\1/p' dist/busy.html | tr '\n' ' ')" = '1 2 3 '
+test "$(grep -c 'Jobs not shown' dist/busy.html)" = 0
 
 # One long name doesn't hide the jobs after it.
 short_names() { seq -f 'job%g' 0 "$1"; }
@@ -40,12 +40,11 @@ dist/status_page "$(repeat '"' 19000)" $(short_names 300) > dist/busy.html
 test "$(grep -c '^<tr><td>[0-9]' dist/busy.html)" = 302
 
 # Whatever a name is made of, and however long it is, its page is that of its shortened form.
-copies() { yes "$1" | head -n "$2" | tr -d '\n'; }
 for character in a ' ' '"' '&' '<' / % . é 😀 "$(printf '\001')" "$(printf '\377')"; do
-  shortened="$(copies "$character" 79)…"
+  shortened="$(repeat "$character" 79)…"
   dist/status_page "$shortened" memo "$shortened" > dist/shortened.html
   for length in 81 82 255 1000 4900 9900 19000 30000; do
-    name=$(copies "$character" "$length")
+    name=$(repeat "$character" "$length")
     dist/status_page "$name" memo "$name" | cmp - dist/shortened.html
   done
 done

@@ -25,9 +25,10 @@ static const char head_source[] =
   "<title>{{title}}</title>\n"
   "<style>body { font-family: sans-serif } th, td { padding: .3em 1em; text-align: left }</style>";
 
+// The link has the job's number, since a whole name could use up the room for the other rows.
 static const char job_row_source[] =
   "<tr><td>{{job.id}}"
-  "<td><a href=\"/jobs?name={{job.name}}\" title=\"Find {{job.name max 80}}\">{{job.name max 80}}</a>"
+  "<td><a href=\"/jobs/{{job.id}}\" title=\"Find {{job.name max 80}}\">{{job.name max 80}}</a>"
   "<td>{{if job.is_printing}}<b>Printing</b>{{else}}Waiting{{end}}";
 
 enum { SOURCE_LIMIT = 1 << 20, DEFAULT_PAGE_LIMIT = 64 << 10 };

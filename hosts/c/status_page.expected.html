@@ -5,7 +5,7 @@
 <h1>Second floor</h1>
 <table>
 <tr><th>Job<th>Name<th>State
-<tr><td>1<td><a href="/jobs?name=R%C3%A9sum%C3%A9.pdf" title="Find Résumé.pdf">Résumé.pdf</a><td><b>Printing</b>
-<tr><td>2<td><a href="/jobs?name=%22%3E%3Cscript%3Ealert%281%29%3C%2Fscript%3E" title="Find &quot;&gt;&lt;script&gt;alert(1)&lt;/script&gt;">&quot;&gt;&lt;script&gt;alert(1)&lt;/script&gt;</a><td>Waiting
+<tr><td>1<td><a href="/jobs/1" title="Find Résumé.pdf">Résumé.pdf</a><td><b>Printing</b>
+<tr><td>2<td><a href="/jobs/2" title="Find &quot;&gt;&lt;script&gt;alert(1)&lt;/script&gt;">&quot;&gt;&lt;script&gt;alert(1)&lt;/script&gt;</a><td>Waiting
 </table>
 <p><a href="https://print.example/help">Help</a></p>
