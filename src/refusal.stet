@@ -32,6 +32,7 @@ pub table Reason        | message: Str {
   blank_after_ampersand | "a value here could finish the & before it: write &amp; in place of that &"
   shortened_in_link     | "a blank in a link can't have a max, as the link would then lead somewhere else"
   within_outside_text   | "a loop with within can't begin in a tag, a comment or an element such as <title>"
+  braces_in_comment     | "a comment ends at its first }}, so it can't hold \{\{"
 }
 
 // `fragment` is empty for the template itself. Lines and columns count from 1, and a column counts
