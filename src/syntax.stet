@@ -53,6 +53,15 @@ pub fn first_piece(source: [u8]) -> (Piece, Size) fails Reason {
       }
   }
 
+  // A comment is accepted exactly if its closing braces can't have been meant for anything in it.
+  claim if is_comment(source) and source[2..].find_bytes(`}}`) is some(size) {
+    if any at in 2..size + 2 { source[at] == '{' and source[at + 1] == '{' } {
+      fails :braces_in_comment
+    } else {
+      succeeds and result.0 is :comment
+    }
+  }
+
   if source.starts_with(`{{{{`) { return (:markup(source[..2]), 4) }
 
   start = source.find_bytes(`{{`) else source.size
@@ -71,6 +80,8 @@ pub fn first_piece(source: [u8]) -> (Piece, Size) fails Reason {
   rest = if inside.ends_with("-") { after.trim_start() } else { after }
   (piece, source.size - rest.size)
 }
+
+spec fn is_comment(source: [u8]) -> Bool { source.starts_with(`{{!`) or source.starts_with(`{{-!`) }
 
 spec fn is_white(byte: u8) -> Bool { byte is ' ' | '\t' | '\n' | 12 | '\r' }
 
