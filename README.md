@@ -70,6 +70,8 @@ A value is text, a number, a flag, a list or a record.
 | In a link, if it has a `max` | Refused when you compile, as `shortened_in_link`. |
 | After a bare `&`, with only ASCII letters, digits or `#` between, by any branch, loop or fragment | Refused when you compile, as `blank_after_ampersand`. Write `&amp;`. |
 
+A comment ends at its first `}}`, so it can't hide a blank or a directive. One that holds `{{` is refused as `braces_in_comment`. Single braces are fine.
+
 A template is also refused if two branches end in different markup contexts, or a loop's body ends in another context than it began in. In and after a few elements, such as `<svg>`, a browser may read the inside of a `<script>` or `<textarea>` as markup, so nothing there may look like a tag. NOTES.md says where.
 
 A link gets `#blocked` put in front of it, and the page still renders, if:
@@ -137,7 +139,9 @@ Those are about a model of a browser, which reads the page as a whole UTF-8 docu
 - A loop goes on in order until it has shown its `max` or the list ends.
 - An item is written whole if it fits in what's left of `within`. Otherwise none of it is written, and it's counted among the rest.
 
-**A dash drops only your white space.** It never drops other markup, or anything from a value. It's only tested that it always drops the whole run, and that `{{{{` and comments are read as described.
+**A dash drops only your white space.** It never drops other markup, or anything from a value. It's only tested that it always drops the whole run, and that `{{{{` is read as described.
+
+**A comment hides no braces.** It ends at its first `}}`, and is refused as `braces_in_comment` exactly if it holds `{{` before that. That's proved of reading one comment. That the template is then refused, and where, is only tested.
 
 **Steered links are blocked.** A whole-link value that begins with `//` is written as `#blocked`. A link that the compiler has found gets `#blocked` in front exactly when it begins with two parted slashes, or has a blank in a segment that comes to `.` or `..`. That's judged by a model of how a browser reads a link (src/address.stet). Finding the links, and decoding references such as `&#47;`, are only tested.
 

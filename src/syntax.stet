@@ -73,7 +73,14 @@ pub fn first_piece(source: [u8]) -> (Piece, Size) fails Reason {
   size = source[2..].find_bytes(`}}`) else fail :unclosed_braces
   braced = source[2..2 + size]
   inside = braced.strip_prefix("-") else braced
-  if inside.starts_with("!") { return (:comment, size + 4) }
+  if inside.starts_with("!") {
+    prove every at in 2..size + 2 {
+      appears_at(braced, `{{`, at - 2) == (source[at] == '{' and source[at + 1] == '{')
+    }
+
+    if braced.contains(`{{`) { fail :braces_in_comment }
+    return (:comment, size + 4)
+  }
 
   piece = directive(inside.strip_suffix("-") else inside) else fail :bad_directive
   after = source[size + 4..]
