@@ -158,3 +158,106 @@ test "a link is blocked exactly if a value steers it" (seed: u32) {
     expect template.render(record, 1000) == `<a href="` + expected + `">`
   }
 }
+
+// These show where a link begins, and where any attribute's value ends.
+const link_mark = "«"
+const end_mark = "»"
+
+const spaces: List<Text> = [" ", "\t", "\n", "\u{c}", "\r"]
+
+fn Sample.then(self, next: Sample) -> Sample {
+  Sample { source: @source + next.source, marked: @marked + next.marked }
+}
+
+fn plain(markup: Str) -> Sample { Sample { source: markup, marked: markup } }
+
+fn seam(directive: Str) -> Sample { Sample { source: directive, marked: seam_mark } }
+
+fn skipped(sample: Sample) -> Sample { Sample { source: sample.source } }
+
+// White space would end a value that has no quotes.
+fn random_word(edit rng: random.Rng) -> Sample {
+  words = markup_pieces.filter(piece => not piece.is_blank()) + ["=", "href=/"]
+  plain(if rng.below(2) == 0 { "/" } else { words[rng.below(words.size)] })
+}
+
+fn choice(first: Sample, second: Sample, takes_first: Bool) -> Sample {
+  branches = if takes_first {
+    seam(`{{if on}}`).then(first).then(seam(`{{else}}`)).then(skipped(second))
+  } else {
+    seam(`{{if not on}}`).then(skipped(first)).then(seam(`{{else}}`)).then(second)
+  }
+
+  branches.then(seam(`{{end}}`))
+}
+
+// An attribute as far as the first word of its value, which a branch may choose.
+fn random_opening(edit rng: random.Rng, quote: Str) -> Sample {
+  (name, mark) = [("href", link_mark), ("SRC", link_mark), ("title", "")][rng.below(3)]
+  start = spaces[rng.below(spaces.size)] + name + ["=", " = "][rng.below(2)] + quote
+  word = random_word(edit rng)
+  Sample { source: start, marked: start + mark }.then(
+    if rng.below(4) > 0 { word } else { choice(word, random_word(edit rng), rng.below(2) == 0) }
+  )
+}
+
+// This begins and ends in a value, though they may be those of different attributes or tags.
+fn random_values(edit rng: random.Rng, tag: (Str, Str), quote: Str, depth: Int) -> Sample {
+  var sample = Sample {}
+  for _ in 0..rng.below(5 - depth) {
+    sample = sample.then(match rng.below(if depth < 2 { 8 } else { 5 }) {
+      0 | 1 => random_word(edit rng)
+      2 => Sample { source: `{{! a comment }}` }
+      3 | 4 => {
+        gap = quote + if rng.below(2) == 0 { "" } else { tag.1 + tag.0 }
+        Sample { source: gap, marked: end_mark + gap }.then(random_opening(edit rng, quote))
+      }
+      5 | 6 => choice(
+        random_values(edit rng, tag, quote, depth + 1),
+        random_values(edit rng, tag, quote, depth + 1),
+        rng.below(2) == 0,
+      )
+      else => {
+        (body, passes) = (random_values(edit rng, tag, quote, depth + 1), rng.below(3))
+        Sample {
+          source: `{{for x in two max ` + "{passes}" + `}}` + body.source + `{{end}}`,
+          marked: seam_mark + (body.marked + seam_mark).repeat(passes),
+        }
+      }
+    })
+  }
+
+  sample
+}
+
+fn with_links_blocked(marked: Str) -> Text {
+  var page = ""
+  for part in marked.split_text(end_mark) {
+    (before, after) = part.cut_text(link_mark)
+    link = after else ""
+    page += unmarked(before + (if leaves_host(cleaned(link)) { "#blocked" } else { "" }) + link)
+  }
+
+  page
+}
+
+test "every link is found, whatever its tag and its quotes, and wherever its ends are" (seed: u32) {
+  set_time_limit(120s)
+  tags: List<(Str, Str)> = [("<a", ">"), ("<link", ">"), ("<script", "></script>")]
+  var rng = random.new(seed)
+  for _ in 0..30 {
+    (tag, quote) = (tags[rng.below(tags.size)], ["", "", "'", "\""][rng.below(4)])
+    sample = plain(tag.0)
+      .then(random_opening(edit rng, quote))
+      .then(random_values(edit rng, tag, quote, 0))
+    ending = quote + tag.1
+    template = compiled(sample.source + ending) catch _ {
+      // Only where a blank could go do branches have to agree on what the value is.
+      expect tag.0 == "<a" and quote != ""
+      continue
+    }
+
+    expect template.render([flag("on", true), list("two", [:number(1), :number(2)])], 100_000)
+      == with_links_blocked(sample.marked) + ending
+  }
+}
