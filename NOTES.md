@@ -15,12 +15,14 @@ None.
 9. Every item of a limited loop is either shown whole, in order, or counted among the rest. A loop never passes its limits, or leaves out an item that they have room for.
 10. A dash drops only my own white space beside it, and never any of a value's.
 11. No job's name, however long, takes more of the sample page than its shortened form does.
+12. With or without quotes, a link that has two parted slashes at its start is blocked.
 
 ## Other rules
 - The caller lists the approved schemes when it compiles a template. `javascript`, `vbscript` and `data` can't be approved, since a blank in such a link is a blank inside a script.
 - A whole-link value that has an unapproved scheme, or begins with `//`, is replaced by `#blocked`, and the rest of the link follows that. In any other blocked link, `#blocked` is followed by the whole link as it would have been written, as in `#blocked//evil.example`. The page still renders.
 - Two slashes aren't side by side if a blank, an `{{if}}`, an `{{else}}`, a `{{for}}`, a `{{more}}` or an `{{end}}` comes between them, or inside a character reference that spells one. A comment, the edge of a fragment or white space that a dash drops doesn't part them.
 - A link that begins with two parted slashes is blocked even if it has no blank. That goes for any attribute that README.md lists as a link, even in a tag that takes no blank, so `<script src="/{{if a}}lab{{end}}/a.js">` is blocked if `a` is false. A list of links such as `srcset`, and a `url(…)` in a style, are written as they stand.
+- A link without quotes ends at white space or `>`, so in `<img src=/{{if a}}x{{end}}/>` the last slash is part of it.
 - A segment doesn't hold a blank that was skipped, as its dots are then all the template's own. So `/a/{{if up}}..{{else}}{{name}}{{end}}` goes up, and so does `/a/..{{if b}}{{b}}{{end}}` if `b` is empty.
 - A host isn't a segment of the path, so `//{{h}}/x` is kept for `..`. It's what comes between exactly two slashes and the next. All else after a scheme is path, so `mailto:{{to}}` is blocked for `..`.
 - `<input {{if on}}checked{{end}}>` is one context, as both branches end between the attributes of one tag. The template is refused if what follows could continue the name or give it a value. Likewise, two branches may end at different points of one link, unless only one of them is at its very start.

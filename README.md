@@ -74,7 +74,7 @@ A comment ends at its first `}}`, so it can't hide a blank or a directive. One t
 
 A template is also refused if two branches end in different markup contexts, or a loop's body ends in another context than it began in. In and after a few elements, such as `<svg>`, a browser may read the inside of a `<script>` or `<textarea>` as markup, so nothing there may look like a tag. NOTES.md says where.
 
-A link gets `#blocked` put in front of it, and the page still renders, if:
+A link, with quotes or without, gets `#blocked` put in front of it, and the page still renders, if:
 - it comes to begin with two slashes that you didn't write side by side, as `/{{a}}/{{b}}` and `/{{if a}}lab{{end}}/jobs` do if `a` is empty, or
 - a segment of its path has a percent-encoded blank, and comes to `.` or `..`, as in `/jobs/{{name}}/delete` for a job named `..`.
 
@@ -143,9 +143,7 @@ Those are about a model of a browser, which reads the page as a whole UTF-8 docu
 
 **A comment hides no braces.** It ends at its first `}}`, and is refused as `braces_in_comment` exactly if it holds `{{` before that. That's proved of reading one comment. That the template is then refused, and where, is only tested.
 
-**Steered links are blocked.** A whole-link value that begins with `//` is written as `#blocked`. A link that the compiler has found gets `#blocked` in front exactly when it begins with two parted slashes, or has a blank in a segment that comes to `.` or `..`. That's judged by a model of how a browser reads a link (src/address.stet). Finding the links, and decoding references such as `&#47;`, are only tested.
-
-A link without quotes isn't found, so `<a href=/{{if a}}lab{{end}}/jobs>` can lead to the host `jobs`. Put quotes around your links until that's fixed (REVIEWS.md).
+**Steered links are blocked.** A whole-link value that begins with `//` is written as `#blocked`. A link that the compiler has found gets `#blocked` in front exactly when it begins with two parted slashes, or has a blank in a segment that comes to `.` or `..`. That's judged by a model of how a browser reads a link (src/address.stet). Finding the links, with quotes or without, and decoding references such as `&#47;`, are only tested.
 
 **Branches end in one context.** Two branches are joined exactly when they end in the same markup context, as NOTES.md defines that. A loop is accepted only if its body ends in the context that it began in. A few loops that do are refused too, as NOTES.md says.
 
@@ -156,9 +154,9 @@ The compiled steps' jumps, loops and items have to nest (src/flow.stet), which t
 
 ## What's only tested
 - That the source is parsed, and its names are looked up, as this page says. Random templates are compared with a plain reading of them. Those with dashes have to compile to the very steps that they would with that white space taken out by hand.
-- That the model of a link is right. Random links are compared with a plain reading of them, after an independent decoder of character references.
+- That the model of a link is right. Random links are compared with a plain reading of them, after an independent decoder of character references. So are random tags whose links begin and end inside branches and loops.
 - The error that each refused template gets, the field that a render's error names, and that safe templates are accepted.
 - That the model is right. Pages from random templates, with hostile values, are read by an independent tokenizer. Runs of up to six tags, from eleven names and at most four enclosures deep, are read by a cut-down tree builder that we wrote from the standard. No real browser was used.
 - That a page is valid UTF-8, and that the size limit bounds memory.
-- That compiling finishes, and never reaches the six internal checks that would stop the call, of which the one above is the last.
+- That compiling finishes, and never reaches the seven internal checks that would stop the call, of which the one above is the last.
 - The C side: shared templates, a 128 KB stack, a million rows, a huge value, a huge link, 100,000 loops that end in `&`, a million items that are left out, 20,000 nested limits, 64 MB of dropped white space and the sample page, with 5,000 jobs and with long names that take no more of it than their shortened forms. test/hosts.sh runs those.

@@ -80,9 +80,8 @@ pub fn Context.follow_blank(edit self, schemes: Schemes) -> Escaping fails Reaso
   escaping
 }
 
-// Returns the quote that would end the link that we may be in.
-pub fn Context.link_quote(self) -> u8? {
-  if @trail.is_in_link and @place is :quoted_value(_, quote, _) { quote } else { none }
+pub fn Context.may_be_in_link(self) -> Bool {
+  @trail.is_in_link and @place is :quoted_value(_, _, _) | :unquoted_value(_)
 }
 
 pub fn Context.meet(self, other: Context) -> Context? {

@@ -107,7 +107,8 @@ pub spec fn Draft.after_step(self, plan: Plan, record: [Field]) -> Draft {
     :end_loop => Draft { ..moved, loops: @outer_loops() }
     :begin_item => moved.with_item_begun()
     :end_item(_) => moved.with_item_ended()
-    :begin_link => Draft { ..moved, link: OpenLink { start: @page.size } }
+    :begin_link => moved.with_link_begun()
+    :begin_unquoted_link(first) => moved.with_link_begun().with_markup([first])
     :end_link => Draft {
       ..moved,
       page: if @link is some(open) { open.ended(@page) } else { @page },
@@ -188,6 +189,10 @@ spec fn Draft.with_value(self, value: [u8], escaping: Escaping, plan: Plan) -> D
 
 spec fn Draft.with_texts(self, texts: ([u8], [u8]), plan: Plan) -> Draft {
   @with_value(texts.0, :text, plan).with_value(texts.1, :text, plan)
+}
+
+spec fn Draft.with_link_begun(self) -> Draft {
+  Draft { ..self, link: OpenLink { start: @page.size } }
 }
 
 spec fn Draft.with_seam(self) -> Draft {

@@ -205,6 +205,21 @@ pub fn Place.unquoted_tag(self) -> Tag? {
   }
 }
 
+pub fn Place.begins_unquoted_value(self, byte: u8) -> Bool {
+  self is :before_value(_, _) and byte is not '"' | '\'' and not ends_unquoted_value(byte)
+}
+
+// Returns the offset of the byte in `markup` that ends the attribute's value that we're in.
+pub fn Place.value_end(self, markup: [u8]) -> Size? {
+  claim if result is some(end) { end < markup.size }
+
+  match self {
+    :quoted_value(_, quote, _) => markup.find(quote)
+    :unquoted_value(_) => markup.find_where(ends_unquoted_value)
+    else => none
+  }
+}
+
 // Returns the raw element in which `byte` makes the text look like a tag or a comment, other than
 // its own end tag.
 pub fn Place.raw_lookalike(self, byte: u8) -> Element? {
@@ -245,7 +260,7 @@ fn after_attribute_name(tag: Tag, attribute: Attribute, byte: u8) -> Place fails
 }
 
 fn after_unquoted_value(tag: Tag, byte: u8) -> Place fails Reason {
-  if is_space(byte) or byte == '>' { after_in_tag(tag, byte) } else { :unquoted_value(tag) }
+  if ends_unquoted_value(byte) { after_in_tag(tag, byte) } else { :unquoted_value(tag) }
 }
 
 table after_comment(part: CommentPart, byte: u8) -> Place {
@@ -298,5 +313,7 @@ fn with_byte(take name: List<u8>, byte: u8) -> List<u8> {
 }
 
 fn is_space(byte: u8) -> Bool { byte is ' ' | '\t' | '\n' | '\r' | 12 }
+
+fn ends_unquoted_value(byte: u8) -> Bool { is_space(byte) or byte == '>' }
 
 fn ends_name(byte: u8) -> Bool { is_space(byte) or byte is '/' | '>' }

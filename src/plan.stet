@@ -2,7 +2,9 @@
 // from. Steps are only added here, so that none goes in without its markup being followed.
 
 import ./characters { Length }
-import ./context { Context, a_link_may_be_blocked, a_wider_context_describes_more }
+import ./context {
+  Context, a_link_may_be_blocked, a_wider_context_describes_more, an_unquoted_link_may_be_blocked,
+}
 import ./escape { Escaping, blocked_link }
 import ./refusal { Reason }
 import ./schemes { Schemes }
@@ -20,8 +22,9 @@ pub type Step =
   | end_loop
   | begin_item  // of a loop with `within`, which may leave it out
   | end_item(begin: Size)
-  | begin_link  // just after the opening quote
-  | end_link    // just before the closing one
+  | begin_link                      // just after the opening quote
+  | begin_unquoted_link(first: u8)  // writes the byte that begins it, as no quote does
+  | end_link                        // just before the closing quote, white space or >
 
 pub type When =
   | always
@@ -58,6 +61,8 @@ pub spec fn keeps_context(step: Step, at: Int, contexts: [Context], approved: [L
       and (when is :always or context.leads_by_jump(next, approved))
     :begin_link => context.leads_by_jump(next, approved)
       and context.leads_by_markup(blocked_link, next, approved)
+    :begin_unquoted_link(first) => context.leads_by_markup([first], next, approved)
+      and context.leads_by_markup(blocked_link.bytes + [first], next, approved)
     :end_link | :end_loop | :begin_item => context.leads_by_jump(next, approved)
 
     // If the item is left out, the page goes on from where that began.
@@ -86,17 +91,23 @@ pub fn Plan.context(self) -> read Context { @contexts[@steps.size] }
 
 pub fn Plan.add_markup(edit self, markup: [u8]) fails BadMarkup {
   var start: Size = 0
-  if @context().link_quote() is some(quote) and markup.find(quote) is some(closing) {
+  if @context().may_be_in_link() and @context().place.value_end(markup) is some(closing) {
     @add_run(markup, 0, closing)
     @add(:end_link, copy @context())
     start = closing
   }
 
-  last = @context_after(markup, start, markup.size)
-  if last.link_quote() is some(quote) and markup[start..].find_last(quote) is some(opening) {
-    @add_run(markup, start, start + opening + 1)
-    @begin_link()
-    @add_run(markup, start + opening + 1, markup.size)
+  (last, last_opening) = @follow(markup, start, markup.size)
+  if last.may_be_in_link() and last_opening is some(opening) {
+    if last.place is :quoted_value(_, _, _) {
+      @add_run(markup, start, opening + 1)
+      @begin_link()
+    } else {
+      @add_run(markup, start, opening)
+      @begin_unquoted_link(markup, opening)
+    }
+
+    @add_run(markup, opening + 1, markup.size)
   } else {
     @add(:markup(copy markup[start..]), last)
   }
@@ -108,30 +119,45 @@ fn Plan.begin_link(edit self) {
   @add(:begin_link, copy @context())
 }
 
+fn Plan.begin_unquoted_link(edit self, markup: [u8], at: Size) fails BadMarkup {
+  require at < markup.size
+
+  first = markup[at]
+  if not @context().place.begins_unquoted_value(first) { panic("a link begins after its =") }
+  (next, _) = @follow(markup, at, at + 1)
+  proof an_unquoted_link_may_be_blocked(@context(), first, next, @schemes.names)
+  @add(:begin_unquoted_link(first), next)
+}
+
 fn Plan.add_run(edit self, markup: [u8], start: Size, end: Size) fails BadMarkup {
   require start <= end <= markup.size
 
   if start < end {
-    @add(:markup(copy markup[start..end]), @context_after(markup, start, end))
+    @add(:markup(copy markup[start..end]), @follow(markup, start, end).0)
   }
 }
 
-fn Plan.context_after(self, markup: [u8], start: Size, end: Size) -> Context fails BadMarkup {
+// Returns the context after a run of markup, and the offset of the last byte in it that came where
+// an attribute's value could begin. If the run ends in a value, that's its quote or its first byte.
+fn Plan.follow(self, markup: [u8], start: Size, end: Size) -> (Context, Size?) fails BadMarkup {
   require start <= end <= markup.size
   claim if succeeds {
-    @context().leads_by_markup(markup[start..end], result, @schemes.names)
+    @context().leads_by_markup(markup[start..end], result.0, @schemes.names)
   }
 
+  claim if succeeds and result.1 is some(opening) { start <= opening < end }
+
   run = markup[start..end]
-  var context = copy @context()
+  var context = copy @context(), opening: Size? = none
   for at, byte in run {
     // `context` is where the bytes so far have led.
     invariant @context().leads_by_markup(run[..at], context, @schemes.names)
 
+    if context.place is :before_value(_, _) { opening = start + at }
     context.follow(byte, @schemes) catch reason { fail BadMarkup { reason, offset: start + at } }
   }
 
-  context
+  (context, opening)
 }
 
 pub fn Plan.add_blank(edit self, take path: Path) fails Reason | BadTrail {
@@ -186,7 +212,7 @@ pub fn Plan.land(edit self, jump: Size) fails Reason {
 
 // In a link, a jump parts the markup on either side of it. This adds one that skips nothing.
 pub fn Plan.add_seam(edit self) {
-  if @context().link_quote() is not none { @add(:jump(:always, @steps.size + 1), copy @context()) }
+  if @context().may_be_in_link() { @add(:jump(:always, @steps.size + 1), copy @context()) }
 }
 
 // Adds the jump that skips a loop, and returns its position. The loop's body comes next.

@@ -92,6 +92,10 @@ inline fn Renderer.take_step(edit self, plan: Plan, size_limit: ProofOnly<u64>) 
       @scope.end_item(@page.add_item(item))
     }
     :begin_link => @page.begin_link()
+    :begin_unquoted_link(first) => {
+      @page.begin_link()
+      @page.add_markup([first])
+    }
     :end_link => @page.end_link()
   }
 }

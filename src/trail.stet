@@ -23,7 +23,7 @@ pub fn Trail.after(self, byte: u8, place: Place) -> Trail {
     is_after_ampersand: byte == '&'
       or (@is_after_ampersand and (byte.is_letter() or byte.is_digit() or byte == '#')),
     is_in_link: place is :before_value(_, :link)
-      or (@is_in_link and place is :quoted_value(_, _, _)),
+      or (@is_in_link and place is :quoted_value(_, _, _) | :unquoted_value(_)),
   }
 }
 

@@ -142,6 +142,48 @@ proof fn a_fragment_changes_nothing(
   }
 }
 
+// A browser ends up in the same state whether or not `#blocked` comes before the link's first byte.
+pub proof fn an_unquoted_link_may_be_blocked(
+  context: Context,
+  first: u8,
+  next: Context,
+  approved: [List<u8>],
+) {
+  require context.place.begins_unquoted_value(first)
+  require context.leads_by_markup([first], next, approved)
+  claim context.leads_by_markup(blocked_link.bytes + [first], next, approved)
+
+  prove every reader: Reader {
+    if context.describes(reader, approved) {
+      reader.after_markup(blocked_link.bytes + [first], approved)
+        == reader.after_markup([first], approved)
+    }
+  } by {
+    a_fragment_begins_a_value(context, reader, blocked_link, approved)
+  }
+}
+
+proof fn a_fragment_begins_a_value(
+  context: Context,
+  reader: Reader,
+  fragment: [u8],
+  approved: [List<u8>],
+) {
+  require context.place is :before_value(_, _), context.describes(reader, approved)
+  require fragment.size > 0, every byte in fragment { byte is '#' | 'a'..='z' }
+
+  claim reader.after_markup(fragment, approved)
+    == if reader.browser.state == :raw_text {
+      reader
+    } else {
+      Reader { ..reader, browser: reader.browser.to(:unquoted_value) }
+    }
+
+  if fragment.size > 1 {
+    a_fragment_begins_a_value(context, reader, fragment[..fragment.size - 1], approved)
+  }
+}
+
 spec fn tracks(tracking: Tracking, tree: Tree) -> Bool {
   tracking == :lost
     or (not tree.may_have_anything_open
