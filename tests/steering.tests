@@ -42,9 +42,36 @@ test "a link with no blank is blocked for those slashes too" {
   expect href(`&sol;{{for x in xs}}a{{end}}\jobs`, [list("xs", [])]) == `#blocked&sol;\jobs`
   expect href(`//cdn.example/{{if a}}x{{end}}`, [flag("a", false)]) == "//cdn.example/"
   expect href(`//cdn.example/{{if a}}x{{end}}`, [flag("a", true)]) == "//cdn.example/x"
+}
 
-  scheme = each("http:", "http&colon;", "http&#58;")
-  expect href(scheme + `/{{if a}}x{{end}}/b`, [flag("a", false)]) == scheme + "//b"
+test "two parted slashes block a link straight after any scheme" {
+  scheme = each("http:", "http&colon;", "http&#58;", "https:", "web+print:", " ht\ttp:\n")
+  link = scheme + `/{{if a}}lab{{end}}/jobs`
+  expect href(link, [flag("a", false)]) == "#blocked{scheme}//jobs"
+  expect href(link, [flag("a", true)]) == "{scheme}/lab/jobs"
+}
+
+test "they do so however they're spelled, and whatever parts them" {
+  values = [flag("a", false), text("e", ""), text("v", "a b"), text("u", "https:/")]
+  expect href(`HTTP:\{{if a}}lab{{end}}&#47;jobs`, values) == `#blockedHTTP:\&#47;jobs`
+  expect href(`http:&#47{{if a}}lab{{end}}/jobs`, values) == "#blockedhttp:&#47/jobs"
+  expect href(`https:/{{e}}/{{v}}`, values) == "#blockedhttps://a%20b"
+  expect href(`{{u}}/{{v}}`, values) == "#blockedhttps://a%20b"
+}
+
+test "slashes after a scheme are kept if they're side by side, in one value or later on" {
+  values = [flag("a", false), text("url", "https://print.example/help")]
+  expect href(`http:{{if not a}}//print.example{{end}}/x`, values) == "http://print.example/x"
+  expect href(`http://print.example/{{if a}}lab{{end}}/jobs`, values)
+    == "http://print.example//jobs"
+  expect href(`http:/{{! a comment }}/print.example`, values) == "http://print.example"
+  expect href(`http:&#9{{if a}}lab{{end}}//print.example`, values) == "http:&#9//print.example"
+  expect href(`{{url}}/x`, values) == "https://print.example/help/x"
+}
+
+test "a scheme with fewer than two slashes after it is kept" {
+  expect href(`http:{{if a}}/{{end}}lab`, [flag("a", false)]) == "http:lab"
+  expect href(`http:{{if a}}/{{end}}lab`, [flag("a", true)]) == "http:/lab"
 }
 
 test "a link is blocked even in a tag that takes no blanks" {
@@ -71,7 +98,6 @@ test "other slashes at the start of a link are kept" {
   expect href(`/{{a}}/{{b}}`, values) == "/lab/evil.example"
   expect href(`{{no}}/{{b}}`, values) == "/evil.example"
   expect href(`{{no}}//{{h}}`, values) == "//cdn.example"
-  expect href(`https:/{{no}}/{{h}}`, values) == "https://cdn.example"
 
   rest = [Fragment { name: "rest", source: `/{{h}}` }]
   expect page(`<a href="/{{! a comment }}{{use rest}}">`, values, rest)

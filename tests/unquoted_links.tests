@@ -16,6 +16,12 @@ test "a link without quotes is blocked if it begins with two parted slashes" {
     == "<script src=#blocked//a.js></script>"
 }
 
+test "so is one that has them straight after its scheme" {
+  source = `<a href=http:/{{if a}}lab{{end}}/jobs>`
+  expect page_for(source) == "<a href=#blockedhttp://jobs>"
+  expect page_for(source, true) == "<a href=http:/lab/jobs>"
+}
+
 test "it may begin in a branch or a fragment" {
   expect page_for(`<a href={{if a}}/lab{{else}}/{{end}}/jobs class=x>`)
     == "<a href=#blocked//jobs class=x>"
