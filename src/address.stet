@@ -11,7 +11,7 @@ pub spec data Address {
   segment: List<u8> = [],
   reference: Reference? = none,
   segment_has_blank: Bool = false,  // one that's percent-encoded
-  is_parted: Bool = false,          // by a blank or a directive, after a slash that began the link
+  is_parted: Bool = false,          // by a blank or a directive, after a slash that began `before`
   was_steered: Bool = false,
 }
 
@@ -51,7 +51,7 @@ pub proof fn reading_in_two_parts(first: [u8], second: [u8]) {
 pub spec fn Address.after_seam(self) -> Address {
   so_far = @before + @segment
   is_after_slash = so_far == "/" or (so_far.size == 0 and @reference is not none)
-  Address { ..self, is_parted: @is_parted or (not @has_scheme and is_after_slash) }
+  Address { ..self, is_parted: @is_parted or is_after_slash }
 }
 
 // Notes that a blank here was percent-encoded.

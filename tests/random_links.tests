@@ -29,6 +29,11 @@ const markup_pieces: List<Text> = [
   "#",
   "https:",
   "https://",
+  "https:/",
+  "http:",
+  "HTTP:/",
+  "http&colon;/",
+  "web+a&#58;",
   "&sol;",
   "&bsol;",
   "&#47;",
@@ -51,6 +56,7 @@ const markup_pieces: List<Text> = [
 // A whole link keeps each of these as it is, unless it's blocked.
 const values: List<Text> = [
   "", "", "", ".", ".", "..", "/", "/", "a", "2e", "e", "/a/.", "/%2e", "/%2", "//a", "?", "https:",
+  "https:/", "https://a",
 ]
 
 // Each of these writes its $ once.
@@ -122,14 +128,19 @@ fn cleaned(marked: Str) -> Text {
   link
 }
 
+// As NOTES.md says, a scheme is all that comes before a colon, unless a /, ? or # comes first.
+fn without_scheme(link: Str) -> Str {
+  end = link.find_in_or_end(ascii_set(":/?#"))
+  if link.get(end) == ':' { link[end + 1..] } else { link }
+}
+
 fn leaves_host(link: Str) -> Bool {
-  unmarked(link).starts_with("//") and not link[link.find_or_end('/')..].starts_with("//")
+  rest = without_scheme(link)
+  unmarked(rest).starts_with("//") and not rest[rest.find_or_end('/')..].starts_with("//")
 }
 
 fn climbs(link: Str) -> Bool {
-  var path = link[..link.find_in_or_end(ascii_set("?#"))]
-  if unmarked(path).starts_with("https:") { path = path[path.find_or_end(':') + 1..] }
-
+  path = without_scheme(link[..link.find_in_or_end(ascii_set("?#"))])
   segments = path.split('/').list()
   after_host = if unmarked(path).starts_with("//") { 3 } else { 0 }
   segments[after_host..].any(segment => {
