@@ -10,18 +10,19 @@ None.
 4. A template is refused if two branches end in different markup contexts.
 5. I get the whole page within my size limit, or an error and no page.
 6. No job name, whatever its bytes, crashes my server or keeps a page that fits from rendering.
-7. A value never sends a link to another host, unless the link has an approved scheme or I wrote its `//`. It never climbs out of a path that I wrote.
+7. A value never sends a link to another host, unless the link has an approved scheme, I wrote its `//`, or it comes out with fewer than two slashes after a scheme of mine, as in `http:lab`. It never climbs out of a path that I wrote.
 8. A value never joins an `&` of mine, or lands in an attribute that the library doesn't know.
 9. Every item of a limited loop is either shown whole, in order, or counted among the rest. A loop never passes its limits, or leaves out an item that they have room for.
 10. A dash drops only my own white space beside it, and never any of a value's.
 11. No job's name, however long, takes more of the sample page than its shortened form does.
-12. With or without quotes, a link that has two parted slashes at its start is blocked.
+12. With or without quotes, a link that has two parted slashes at its start, or straight after its scheme, is blocked.
 
 ## Other rules
 - The caller lists the approved schemes when it compiles a template. `javascript`, `vbscript` and `data` can't be approved, since a blank in such a link is a blank inside a script.
 - A whole-link value that has an unapproved scheme, or begins with `//`, is replaced by `#blocked`, and the rest of the link follows that. In any other blocked link, `#blocked` is followed by the whole link as it would have been written, as in `#blocked//evil.example`. The page still renders.
 - Two slashes aren't side by side if a blank, an `{{if}}`, an `{{else}}`, a `{{for}}`, a `{{more}}` or an `{{end}}` comes between them, or inside a character reference that spells one. A comment, the edge of a fragment or white space that a dash drops doesn't part them.
-- A link that begins with two parted slashes is blocked even if it has no blank. That goes for any attribute that README.md lists as a link, even in a tag that takes no blank, so `<script src="/{{if a}}lab{{end}}/a.js">` is blocked if `a` is false. A list of links such as `srcset`, and a `url(…)` in a style, are written as they stand.
+- Two slashes that are both inside one whole-link value aren't parted, but its last one and one of the template's are. So `{{url}}/x` is blocked if `url` is `https:/`.
+- A link is blocked for two parted slashes even if it has no blank. That goes for any attribute that README.md lists as a link, even in a tag that takes no blank, so `<script src="/{{if a}}lab{{end}}/a.js">` is blocked if `a` is false. A list of links such as `srcset`, and a `url(…)` in a style, are written as they stand.
 - A link without quotes ends at white space or `>`, so in `<img src=/{{if a}}x{{end}}/>` the last slash is part of it.
 - A segment doesn't hold a blank that was skipped, as its dots are then all the template's own. So `/a/{{if up}}..{{else}}{{name}}{{end}}` goes up, and so does `/a/..{{if b}}{{b}}{{end}}` if `b` is empty.
 - A host isn't a segment of the path, so `//{{h}}/x` is kept for `..`. It's what comes between exactly two slashes and the next. All else after a scheme is path, so `mailto:{{to}}` is blocked for `..`.
@@ -31,7 +32,7 @@ None.
 - A script can't hold `a<b` after HTML inside SVG, even if that HTML is well nested. Write `a < b`, or put the script first.
 - A blank can't be in `fill` or `stroke`, even in `fill="url(#{{id}})"` or outside SVG.
 - In text, and in attributes that aren't links, invalid UTF-8 and ASCII control characters other than tab, line feed and carriage return become U+FFFD. In links they're percent-encoded.
-- A whole link counts as having a scheme if a colon comes before any `/`, `?` or `#`, so `a b:c` is blocked too.
+- A link counts as having a scheme if a colon comes before any `/`, `?` or `#`. So `a b:c` is blocked as a whole link, and `a_b:/{{if a}}x{{end}}/c` is if `a` is false.
 - An unquoted attribute value is a context of its own, so `<td {{if a}}colspan=2{{end}}>` needs quotes around the 2.
 - After a blank, a loop or a choice near the start of a link, the template needs a `/`, `?` or `#` before any `:` or `&`, which could otherwise finish a scheme.
 - A blank is refused as `unlisted_attribute` or `blank_after_ampersand` only if nothing else is wrong with the template. Any branch counts as one that may be taken, so `{{if a}}&{{end}}{{if not a}}{{v}}{{end}}` is refused.

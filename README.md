@@ -75,10 +75,12 @@ A comment ends at its first `}}`, so it can't hide a blank or a directive. One t
 A template is also refused if two branches end in different markup contexts, or a loop's body ends in another context than it began in. In and after a few elements, such as `<svg>`, a browser may read the inside of a `<script>` or `<textarea>` as markup, so nothing there may look like a tag. NOTES.md says where.
 
 A link, with quotes or without, gets `#blocked` put in front of it, and the page still renders, if:
-- it comes to begin with two slashes that you didn't write side by side, as `/{{a}}/{{b}}` and `/{{if a}}lab{{end}}/jobs` do if `a` is empty, or
+- it comes to have two slashes that you didn't write side by side, at its start or straight after any scheme, as `/{{a}}/{{b}}`, `https:/{{a}}/{{b}}` and `http:/{{if a}}lab{{end}}/jobs` do if `a` is empty, or
 - a segment of its path has a percent-encoded blank, and comes to `.` or `..`, as in `/jobs/{{name}}/delete` for a job named `..`.
 
 That's judged as a browser reads the link, so `\`, `&#47;` and `%2e` count too. A whole link may still name any host under an approved scheme, or any path on yours, and a value after your own `//` chooses the host. A segment may come out empty.
+
+A link with fewer than two slashes after its scheme isn't blocked for that, though it can lead to another host. On a page that's served over HTTPS, a browser takes `lab` as the host of `http:lab` or `http:/lab`.
 
 Begin a `<pre>` or a `<textarea>` with a line feed, since a browser drops the first one, even if it's a value's. Don't let a dash drop that line feed.
 
@@ -143,7 +145,7 @@ Those are about a model of a browser, which reads the page as a whole UTF-8 docu
 
 **A comment hides no braces.** It ends at its first `}}`, and is refused as `braces_in_comment` exactly if it holds `{{` before that. That's proved of reading one comment. That the template is then refused, and where, is only tested.
 
-**Steered links are blocked.** A whole-link value that begins with `//` is written as `#blocked`. A link that the compiler has found gets `#blocked` in front exactly when it begins with two parted slashes, or has a blank in a segment that comes to `.` or `..`. That's judged by a model of how a browser reads a link (src/address.stet). Finding the links, with quotes or without, and decoding references such as `&#47;`, are only tested.
+**Steered links are blocked.** A whole-link value that begins with `//` is written as `#blocked`. A link that the compiler has found gets `#blocked` in front exactly when it has two parted slashes at its start or straight after its scheme, or has a blank in a segment that comes to `.` or `..`. That's judged by a model of how a browser reads a link (src/address.stet). Finding the links, with quotes or without, and decoding references such as `&#47;`, are only tested.
 
 **Branches end in one context.** Two branches are joined exactly when they end in the same markup context, as NOTES.md defines that. A loop is accepted only if its body ends in the context that it began in. A few loops that do are refused too, as NOTES.md says.
 

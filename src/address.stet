@@ -11,7 +11,7 @@ pub spec data Address {
   segment: List<u8> = [],
   reference: Reference? = none,
   segment_has_blank: Bool = false,  // one that's percent-encoded
-  is_parted: Bool = false,          // by a blank or a directive, after a slash that began `before`
+  is_parted: Bool = false,  // by a blank or a directive, after the slash that begins `before`
   was_steered: Bool = false,
 }
 

@@ -14,7 +14,7 @@ data Route {
   segment: Segment = :empty,
   segment_has_blank: Bool = false,
   has_scheme: Bool = false,
-  is_parted: Bool = false,  // by a blank or a directive, after a slash that began the link
+  is_parted: Bool = false,  // by a blank or a directive, after a slash that only a scheme precedes
 }
 
 // The first three come after any scheme.
@@ -80,9 +80,7 @@ pub fn Link.add_seam(edit self) {
   // An unfinished reference may turn out to be the first slash.
   is_after_slash =
     @route.part == :after_slash or (@route.part == :first_segment and @reference is not none)
-  if is_after_slash and @route.segment == :empty and not @route.has_scheme {
-    @route.is_parted = true
-  }
+  if is_after_slash and @route.segment == :empty { @route.is_parted = true }
 }
 
 // Notes that a blank here was percent-encoded.

@@ -61,14 +61,13 @@ fn character_numbered(code: u8) -> u8 {
   if code == 0 { not_ascii } else { code }
 }
 
-// `colon` isn't here, as a link with a blank can't have an `&` before its scheme is settled, and
-// one with no blank is only judged by whether it begins with two slashes.
 table character_named(name: [u8]) -> u8? {
   "Tab"     => '\t'
   "NewLine" => '\n'
   "num"     => '#'
   "percnt"  => '%'
   "period"  => '.'
+  "colon"   => ':'
   "sol"     => '/'
   "quest"   => '?'
   "bsol"    => '\\'
