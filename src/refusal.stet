@@ -33,6 +33,7 @@ pub table Reason        | message: Str {
   shortened_in_link     | "a blank in a link can't have a max, as the link would then lead somewhere else"
   within_outside_text   | "a loop with within can't begin in a tag, a comment or an element such as <title>"
   braces_in_comment     | "a comment ends at its first }}, so it can't hold \{\{"
+  blank_after_space     | "after white space, a blank can't be a whole link: drop the space with a dash, as in \{\{- url}}"
 }
 
 // `fragment` is empty for the template itself. Lines and columns count from 1, and a column counts

@@ -1,0 +1,59 @@
+// After white space, a blank would be a part of its link, though it looks like the whole of it.
+
+import /src/compiler { Fragment }
+import /src/refusal { Reason, Refusal }
+import ./helpers { compiled, flag, list, page, text }
+
+test "a blank with only white space before it in its link is refused" {
+  expect compiled(`<a href=" {{url}}">`) fails refusal
+    and refusal == Refusal { reason: :blank_after_space, line: 1, column: 11 }
+  expect compiled("<a href=\"\n\t " + `{{url}}">`) fails refusal
+    and refusal == Refusal { reason: :blank_after_space, line: 2, column: 3 }
+  expect Reason.blank_after_space.message.contains("dash")
+}
+
+test "it's refused if that can be so by any branch, loop or fragment" {
+  source = each(
+    `<a href=" {{! note }}{{url}}">`,
+    `<a href=" {{if a}}/x/{{end}}{{v}}">`,
+    `<a href="{{if a}}/x/{{else}} {{end}}{{v}}">`,
+    `<a href=" {{for x in xs}}/{{end}}{{v}}">`,
+    `<a href="a{{for x in xs}}{{x}}"><a href=" {{end}}">`,
+    `<a href=" {{use f}}">`,
+  )
+  fragments = [Fragment { name: "f", source: `{{- url}}` }]
+  expect compiled(source, fragments) fails Refusal { reason: :blank_after_space, .. }
+}
+
+test "the refusal points at the first such blank, even if its space comes later in a loop" {
+  source = `<a href="a{{for x in xs}}{{x}}"><a href=" {{end}}{{v}}">`
+  expect compiled(source) fails Refusal { reason: :blank_after_space, column: 26, .. }
+}
+
+test "any other reason to refuse the template comes first" {
+  (source, reason) = each(
+    (`<a href=" {{url max 5}}">`, Reason.shortened_in_link),
+    (`<script src=" {{url}}"></script>`, Reason.blank_in_script),
+    (`<link href=" {{url}}">`, Reason.blank_in_page_setting),
+    (`<a href=" {{v}}:{{v}}">`, Reason.unclear_scheme),
+    (`<a href="{{if a}} {{else}}/&{{end}}{{v}}">`, Reason.blank_after_ampersand),
+    (`<a href=" {{url}}">{{for x in xs}}{{x}}&{{end}}`, Reason.blank_after_ampersand),
+    (`<a href=" {{url}}" rel="{{v}}">`, Reason.unlisted_attribute),
+    (`<a href=" {{url}}"`, Reason.unfinished_markup),
+  )
+  expect compiled(source) fails refusal and refusal.reason == reason
+}
+
+test "other white space is written as it stands, unless a dash drops it" {
+  (source, written) = each(
+    ("<a href=\"\n  " + `{{- url}}">`, `<a href="https://print.example/help">`),
+    (`<a href=" /jobs/{{v}}">`, `<a href=" /jobs/a%20b">`),
+    (`<a href="{{e}} {{v}}">`, `<a href=" a%20b">`),
+    (`<a href=" {{if a}}/x{{end}}">`, `<a href=" ">`),
+    (`<a href=" " src="{{v}}">`, `<a href=" " src="a%20b">`),
+    (`<a href= "{{v}}">`, `<a href= "a%20b">`),
+    (`<a title=" {{v}}">`, `<a title=" a b">`),
+  )
+  url = text("url", "https://print.example/help")
+  expect page(source, [url, flag("a", false), text("e", ""), text("v", "a b")]) == written
+}
