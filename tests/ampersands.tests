@@ -5,6 +5,7 @@ import /src/compiler { Fragment }
 import /src/refusal { Reason, Refusal }
 import /src/values { Value }
 import ./helpers { compiled, flag, list, page, text }
+import ./ways { Pieces, random_sample }
 
 test "a blank that could join an & is refused" {
   source = each(
@@ -48,62 +49,19 @@ test "a blank after an & keeps any other reason to refuse it" {
   expect compiled(`<a href="&{{v}}">`) fails Refusal { reason: :unapproved_scheme, .. }
 }
 
-// A source, and all that it can write with up to two passes of each loop. A $ stands for a blank.
-data Sample { source: Text, pages: List<Text> }
-
-fn joined(starts: [Text], ends: [Text]) -> List<Text> {
-  Set.of(starts.flat_map(start => ends.map(end => start + end))).keys()
-}
-
-fn random_sample(edit rng: random.Rng, depth: Int) -> Sample {
-  var sample = Sample { source: "", pages: [""] }
-  for _ in 0..rng.below(4 - depth) {
-    part = match rng.below(if depth < 2 { 10 } else { 5 }) {
-      0 | 1 => Sample { source: `{{v}}`, pages: ["$"] }
-      2..=4 => {
-        markup: Text = ["&", "&", "a", "Z", "9", "#", ";", "é"][rng.below(8)]
-        Sample { source: markup, pages: [markup] }
-      }
-      5 | 6 => {
-        (first, second) = (random_sample(edit rng, depth + 1), random_sample(edit rng, depth + 1))
-        Sample {
-          source: `{{if a}}` + first.source + `{{else}}` + second.source + `{{end}}`,
-          pages: first.pages + second.pages,
-        }
-      }
-      7 => {
-        (body, more) = (random_sample(edit rng, depth + 1), random_sample(edit rng, depth + 1))
-        begin: Text = [`{{for v in vs max 2}}`, `{{for v in vs within 2}}`][rng.below(2)]
-        at_most_once = body.pages + [""]
-        Sample {
-          source: begin + body.source + `{{more n}}` + more.source + `{{end}}`,
-          pages: joined(joined(at_most_once, at_most_once), more.pages + [""]),
-        }
-      }
-      else => {
-        body = random_sample(edit rng, depth + 1)
-        at_most_once = body.pages + [""]
-        Sample {
-          source: `{{for v in vs}}` + body.source + `{{end}}`,
-          pages: joined(at_most_once, at_most_once),
-        }
-      }
-    }
-
-    sample = Sample { source: sample.source + part.source, pages: joined(sample.pages, part.pages) }
-  }
-
-  sample
-}
-
 fn has_joined_blank(written: Str) -> Bool {
   written.replace("a", "").replace("Z", "").replace("9", "").replace("#", "").contains("&$")
 }
 
 test "a template is refused exactly if some way through it lets a blank join an &" (seed: u32) {
+  pieces = Pieces {
+    markup: ["&", "&", "a", "Z", "9", "#", ";", "é"],
+    limits: ["max 2", "within 2"],
+  }
+
   var rng = random.new(seed)
   for _ in 0..20 {
-    sample = random_sample(edit rng, 0)
+    sample = random_sample(edit rng, pieces, 0)
     if sample.pages.any(written => has_joined_blank(written)) {
       expect compiled(sample.source) fails Refusal { reason: :blank_after_ampersand, .. }
     } else {

@@ -1,8 +1,10 @@
 // After white space, a blank would be a part of its link, though it looks like the whole of it.
 
+import random
 import /src/compiler { Fragment }
 import /src/refusal { Reason, Refusal }
-import ./helpers { compiled, flag, list, page, text }
+import ./helpers { compiled, flag, page, text }
+import ./ways { Pieces, random_sample }
 
 test "a blank with only white space before it in its link is refused" {
   expect compiled(`<a href=" {{url}}">`) fails refusal
@@ -56,4 +58,35 @@ test "other white space is written as it stands, unless a dash drops it" {
   )
   url = text("url", "https://print.example/help")
   expect page(source, [url, flag("a", false), text("e", ""), text("v", "a b")]) == written
+}
+
+const white_space = ascii_set(" \t\n\u{c}\r")
+
+fn has_blank_after_space(link: Str) -> Bool {
+  end = link.bytes.skip(0, white_space)
+  end > 0 and link.get(end) == '$'
+}
+
+test "a template is refused exactly if some way through it puts only white space before a blank" (
+  seed: u32,
+) {
+  next_link = `"><a href="`
+  spaces: List<Text> = [" ", " ", "\t", "\n", "\u{c}", "\r"]
+  others: List<Text> = ["\u{b}", "\u{a0}", "a", "/", next_link, next_link + " "]
+  pieces = Pieces { markup: spaces + others, limits: ["max 2"] }
+  var rng = random.new(seed)
+  for _ in 0..20 {
+    (start, sample) = (["", " ", "a"][rng.below(3)], random_sample(edit rng, pieces, 0))
+    links = sample.pages.flat_map(
+      written => (start + written).split_text(next_link).map(link => "{link}")
+    )
+    is_broken = links.any(link => has_blank_after_space(link))
+    _ = compiled(`<a href="` + start + sample.source + `">`) catch refusal {
+      expect refusal.reason is :branches_differ | :loop_changes_context
+        or (is_broken and refusal.reason == :blank_after_space)
+      continue
+    }
+
+    expect not is_broken
+  }
 }
