@@ -68,6 +68,7 @@ A value is text, a number, a flag, a list or a record.
 | In a tag that controls the page, such as `<base>`, `<meta>`, `<link>` or `<object>`, or after an unapproved scheme | Refused when you compile. |
 | In any other attribute, such as `sandbox`, `type`, `target` or `hx-get` | Refused when you compile, as `unlisted_attribute`. Choose among your own words with `{{if}}`. |
 | In a link, if it has a `max` | Refused when you compile, as `shortened_in_link`. |
+| In a link, after some white space and nothing else, by any branch, loop or fragment | Refused when you compile, as `blank_after_space`. Drop the space with a dash: `{{- url}}`. An earlier blank counts as something else, even if it's empty. |
 | After a bare `&`, with only ASCII letters, digits or `#` between, by any branch, loop or fragment | Refused when you compile, as `blank_after_ampersand`. Write `&amp;`. |
 
 A comment ends at its first `}}`, so it can't hide a blank or a directive. One that holds `{{` is refused as `braces_in_comment`. Single braces are fine.
@@ -106,7 +107,7 @@ Any blank or directive may have a dash just inside its braces, which drops the w
 - White space is spaces, tabs, line feeds, form feeds and carriage returns. The whole run is dropped, even inside a tag, an attribute or `<pre>`, so keep a space where the markup needs one: `<input {{- if on}} checked {{- end}}>`.
 - The run ends at any other character, blank, directive or comment, and at the edge of its own source. A dash never reaches into or out of a fragment, or into a value.
 - It's dropped as you compile, so it doesn't count toward the page's size limit or a loop's `within`. It does count toward the size limit for compiling, and a refusal's line and column.
-- A blank with only dropped white space before it in its link is at the start of that link.
+- A blank with only dropped white space before it in its link is at the start of that link. If some of that white space isn't dropped, the blank is refused.
 - A comment takes only the first dash, as in `{{-! note }}`, and `{{{{` takes neither.
 - The dash has to touch the braces, and needs no space on its other side. Anywhere else, or with nothing else in the braces, it's `bad_directive`.
 
@@ -158,6 +159,7 @@ The compiled steps' jumps, loops and items have to nest (src/flow.stet), which t
 - That the source is parsed, and its names are looked up, as this page says. Random templates are compared with a plain reading of them. Those with dashes have to compile to the very steps that they would with that white space taken out by hand.
 - That the model of a link is right. Random links are compared with a plain reading of them, after an independent decoder of character references. So are random tags whose links begin and end inside branches and loops.
 - The error that each refused template gets, the field that a render's error names, and that safe templates are accepted.
+- That a blank after only white space in its link is refused. Random links are compared with every way through their branches and loops.
 - That the model is right. Pages from random templates, with hostile values, are read by an independent tokenizer. Runs of up to six tags, from eleven names and at most four enclosures deep, are read by a cut-down tree builder that we wrote from the standard. No real browser was used.
 - That a page is valid UTF-8, and that the size limit bounds memory.
 - That compiling finishes, and never reaches the seven internal checks that would stop the call, of which the one above is the last.

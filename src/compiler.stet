@@ -89,7 +89,9 @@ fn fill(
   }
 
   var compiler = Compiler { plan, loop_trails }, room = size_limit
-  var bad_trail: Refusal? = none  // Any other reason to refuse the template comes before this one.
+
+  // Any other reason to refuse the template comes before these, which are in that order.
+  var bad_trail: Refusal? = none, blank_after_space: Refusal? = none
   var readings: List<Reading> = [Reading { fragment: template, outer_bindings: 0 }]
   while readings.pop() is some(popped) {
     var reading = popped
@@ -109,6 +111,12 @@ fn fill(
 
     // Fragments that each use the next one twice would otherwise fill the memory.
     room = room.checked_sub(u64(size)) else fail fragment.refusal(:source_too_large, at)
+
+    if piece is :blank(_)
+        and compiler.plan.context().trail.is_after_space
+        and blank_after_space is none {
+      blank_after_space = fragment.refusal(:blank_after_space, at)
+    }
 
     outer_bindings = compiler.bindings.size
     compiler.add(piece, edit reading.blocks, at) catch e {
@@ -140,6 +148,7 @@ fn fill(
 
   if bad_trail is some(refusal) { fail refusal }
   if compiler.loop_trails != loop_trails { fail FoundTrails { loop_trails: compiler.loop_trails } }
+  if blank_after_space is some(refusal) { fail refusal }
   compiler.plan
 }
 

@@ -77,6 +77,7 @@ pub fn Context.follow_blank(edit self, schemes: Schemes) -> Escaping fails Reaso
   @trail.check_blank()
   proof blanks_are_harmless(@place, escaping, place, schemes.names)
   @place = place
+  @trail.is_after_space = false
   escaping
 }
 

@@ -9,6 +9,7 @@ pub data Trail {
   is_in_unlisted_attribute: Bool = false,
   is_after_ampersand: Bool = false,  // with only letters, digits or # since
   is_in_link: Bool = false,          // even in a tag that takes no blanks
+  is_after_space: Bool = false,      // with nothing but white space so far in a link
 }
 
 // Returns the trail after one more byte of the template's own markup, which has led to `place`.
@@ -24,6 +25,8 @@ pub fn Trail.after(self, byte: u8, place: Place) -> Trail {
       or (@is_after_ampersand and (byte.is_letter() or byte.is_digit() or byte == '#')),
     is_in_link: place is :before_value(_, :link)
       or (@is_in_link and place is :quoted_value(_, _, _) | :unquoted_value(_)),
+    is_after_space: byte.is_space()
+      and (@is_after_space or place is :quoted_value(_, _, :link_start([_]))),
   }
 }
 
@@ -40,6 +43,7 @@ pub fn Trail.meet(self, other: Trail) -> Trail {
     is_in_unlisted_attribute: @is_in_unlisted_attribute or other.is_in_unlisted_attribute,
     is_after_ampersand: @is_after_ampersand or other.is_after_ampersand,
     is_in_link: @is_in_link or other.is_in_link,
+    is_after_space: @is_after_space or other.is_after_space,
   }
 }
 

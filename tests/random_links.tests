@@ -158,8 +158,13 @@ test "a link is blocked exactly if a value steers it" (seed: u32) {
   for _ in 0..100 {
     sample = random_sample(edit rng)
     template = compiled(`<a href="` + sample.source + `">`) catch refusal {
-      expect refusal.reason is :unapproved_scheme | :unclear_scheme | :branches_differ
-        | :loop_changes_context
+      if refusal.reason == :blank_after_space {
+        expect sample.has_blank and unmarked(sample.marked).bytes[0].is_space()
+      } else {
+        expect refusal.reason is :unapproved_scheme | :unclear_scheme | :branches_differ
+          | :loop_changes_context
+      }
+
       continue
     }
 

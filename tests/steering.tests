@@ -171,7 +171,7 @@ test "a segment is judged whole, whoever wrote its dots" {
 test "a segment of dots counts however a browser lets it be spelled" {
   link = each(
     `.{{v}}`,
-    ` {{v}}`,
+    ` .{{v}}`,
     `https:{{v}}`,
     `https://a.example/{{v}}?q`,
     `/a/{{v}}#top`,
