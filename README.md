@@ -163,4 +163,4 @@ The compiled steps' jumps, loops and items have to nest (src/flow.stet), which t
 - That the model is right. Pages from random templates, with hostile values, are read by an independent tokenizer. Runs of up to six tags, from eleven names and at most four enclosures deep, are read by a cut-down tree builder that we wrote from the standard. No real browser was used.
 - That a page is valid UTF-8, and that the size limit bounds memory.
 - That compiling finishes, and never reaches the seven internal checks that would stop the call, of which the one above is the last.
-- The C side: shared templates, a 128 KB stack, a million rows, a huge value, a huge link, 100,000 loops that end in `&`, a million items that are left out, 20,000 nested limits, 64 MB of dropped white space and the sample page, with 5,000 jobs and with long names that take no more of it than their shortened forms. test/hosts.sh runs those.
+- The C side: shared templates, a 128 KB stack, a million rows, a huge value, a huge link with quotes and one without, 100,000 loops that end in `&` or in a link's first space, a million items that are left out, 20,000 nested limits, 64 MB of dropped white space and the sample page, with 5,000 jobs and with long names that take no more of it than their shortened forms. test/hosts.sh runs those.

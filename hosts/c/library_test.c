@@ -223,6 +223,43 @@ static void test_many_loops_may_end_in_an_ampersand(void) {
   free(source);
 }
 
+static void test_a_huge_link_without_quotes_is_blocked(void) {
+  enum { COUNT = 1000000 };
+  stencil_Value *items = malloc(COUNT * sizeof *items);
+  char *expected = malloc(COUNT * 2 + 64);
+  EXPECT(items != NULL && expected != NULL);
+  char *end = stpcpy(expected, "<a href=#blockedhttp:/");
+  for (int i = 0; i < COUNT; i++) {
+    items[i] = stencil_flag(true);
+    end = stpcpy(end, "/a");
+  }
+  strcpy(end, ">");
+
+  stencil_Template page = compiled("<a href=http:/{{for item in v}}/a{{end}}>");
+  expect_page(&page, stencil_list(items, COUNT), expected);
+  stencil_drop_Template(&page);
+  free(expected);
+  free(items);
+}
+
+// Only the outermost loop's next pass puts a space before the blank. As with an ampersand, compiling
+// again for each loop would take hours.
+static void test_many_loops_may_end_in_a_link_with_a_space(void) {
+  enum { DEPTH = 100000 };
+  char *source = malloc(DEPTH * 48);
+  EXPECT(source != NULL);
+  char *end = stpcpy(source, "<a href='a{{for v in v}}{{v}}");
+  for (int i = 0; i < DEPTH; i++) end = stpcpy(end, "{{for v in v}}a");
+  for (int i = 0; i <= DEPTH; i++) end = stpcpy(end, "'><a href=' {{end}}");
+  strcpy(end, "'>");
+
+  stencil_TemplateOrRefusal refused = compile(source);
+  EXPECT(refused.kind == stencil_TemplateOrRefusal_failed);
+  EXPECT(refused.failed.reason == stencil_Reason_blank_after_space && refused.failed.column == 25);
+  stencil_drop_Refusal(&refused.failed);
+  free(source);
+}
+
 // `expected` is null if the page should be too large.
 static void expect_in_little_memory(const char *source, stencil_Value value, const char *expected) {
   stencil_Template page = compiled(source);
@@ -329,6 +366,8 @@ int main(void) {
   test_a_huge_value_is_not_copied();
   test_a_huge_link_is_blocked_by_its_last_segment();
   test_many_loops_may_end_in_an_ampersand();
+  test_a_huge_link_without_quotes_is_blocked();
+  test_many_loops_may_end_in_a_link_with_a_space();
   test_the_size_limit_bounds_memory_whatever_the_other_limits();
   test_a_million_huge_names_are_not_read();
   test_nested_limits_need_no_stack();
