@@ -36,7 +36,7 @@ None.
 - An unquoted attribute value is a context of its own, so `<td {{if a}}colspan=2{{end}}>` needs quotes around the 2.
 - After a blank, a loop or a choice near the start of a link, the template needs a `/`, `?` or `#` before any `:` or `&`, which could otherwise finish a scheme.
 - A blank is refused as `unlisted_attribute` or `blank_after_ampersand` only if nothing else is wrong with the template. Any branch counts as one that may be taken, so `{{if a}}&{{end}}{{if not a}}{{v}}{{end}}` is refused.
-- A blank is refused as `blank_after_space` only if nothing else is wrong with the template, those two included. Any branch counts here too, and any loop may be skipped.
+- A blank is refused as `blank_after_space` only if the template has no other fault, not even one of those two. Any branch counts here too, and any loop may be skipped.
 - A shortened blank is refused as `shortened_in_link` only in a link that's open to blanks. Wherever else a blank is refused, it gets the same reason.
 - A page exactly at its size limit is allowed. The limit counts the page as finally written, so an item of a loop with `within` can only cause `too_large` once it has been tried to its end, and shown.
 - A text can cause an error only by making the page too large, by being empty or not in a condition, or by a length that decides whether a later item or a `more` part is reached.

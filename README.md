@@ -86,7 +86,7 @@ A link with fewer than two slashes after its scheme isn't blocked for that, thou
 Begin a `<pre>` or a `<textarea>` with a line feed, since a browser drops the first one, even if it's a value's. Don't let a dash drop that line feed.
 
 ### Showing what fits
-A blank's `max` is in digits, and at least 1. It counts Unicode code points before escaping, and invalid UTF-8 as the U+FFFDs that it becomes. A number is never shortened. Nor is a blank in a link, so link a row by its number, as the sample page does. Otherwise one long name can use up a loop's `within`.
+A blank's `max` is in digits, and at least 1. It counts Unicode code points before escaping, and invalid UTF-8 as the U+FFFDs that it becomes. A number is never shortened. A blank in a link can't have a `max`, so link a row by its number, as the sample page does. Otherwise one long name can use up a loop's `within`.
 
 A loop may have `max`, `within`, or both in that order. Each is digits or the name of a number, and may be zero. One that begins with a digit has to be all digits, so `within 60k` is refused as `bad_directive`. Names are read as the loop begins, even for an empty list, and a negative number is `wrong_kind`.
 - `max` ends the loop once that many items are shown. Later items aren't tried.
