@@ -63,3 +63,12 @@ dist/status_page --limit 300 memo > dist/too_large.html 2> dist/too_large.log ||
 test "$status" = 1
 test ! -s dist/too_large.html
 echo 'status_page: the page is over its size limit' | diff - dist/too_large.log
+
+# Only the first argument can be --limit, and it needs a number.
+status=0
+dist/status_page --limit memo > dist/usage.html 2> dist/usage.log || status=$?
+test "$status" = 2
+test ! -s dist/usage.html
+echo 'usage: status_page [--limit BYTES] [NAME...]' | diff - dist/usage.log
+dist/status_page memo --limit |
+  grep -qxF '<tr><td>2<td><a href="/jobs/2" title="Find --limit">--limit</a><td>Waiting'
