@@ -3,7 +3,7 @@
 // A panic would end the server that calls us.
 must only panic explicitly
 
-import ./src/compiler { Fragment }
+import ./src/compiler
 import ./src/draft { a_record_has_one_outcome, is_deserved, is_page }
 import ./src/flow { is_well_nested, nests }
 import ./src/plan { Plan }
@@ -11,6 +11,7 @@ import ./src/refusal { Refusal }
 import ./src/renderer
 import ./src/schemes { Schemes }
 import ./src/values { Field, RenderError }
+import ./src/walk { Fragment }
 
 // A compiled template. It keeps no pointer to its source, and any number of threads may render it
 // at once.

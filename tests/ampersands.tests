@@ -1,9 +1,9 @@
 // A value mustn't finish a character reference that the template began.
 
 import random
-import /src/compiler { Fragment }
 import /src/refusal { Reason, Refusal }
 import /src/values { Value }
+import /src/walk { Fragment }
 import ./helpers { compiled, flag, list, page, text }
 import ./ways { Pieces, random_sample }
 

@@ -1,7 +1,7 @@
 // A comment ends at its first }}, so it mustn't look as if it hid a blank or a directive.
 
-import /src/compiler { Fragment }
 import /src/refusal { Refusal }
+import /src/walk { Fragment }
 import ./helpers { compiled, page }
 
 test "a comment that holds two opening braces is refused" {

@@ -1,8 +1,8 @@
 // A dash just inside the braces drops the template's white space on that side.
 
-import /src/compiler { Fragment }
 import /src/refusal { Reason, Refusal }
 import /src/values { Value }
+import /src/walk { Fragment }
 import /stencil { compile }
 import ./helpers { compiled, flag, list, page, text }
 

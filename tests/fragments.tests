@@ -1,6 +1,6 @@
-import /src/compiler { Fragment }
 import /src/refusal { Refusal }
 import /src/values { RenderError, Value }
+import /src/walk { Fragment }
 import /stencil { compile }
 import ./helpers { compiled, list, page, record, text }
 

@@ -3,8 +3,8 @@
 
 import html
 import random
-import /src/compiler { Fragment }
 import /src/values { RenderError, Value }
+import /src/walk { Fragment }
 import /stencil { Template }
 import ./helpers { compiled, flag, list, text }
 

@@ -1,6 +1,6 @@
-import /src/compiler { Fragment }
 import /src/refusal { Refusal }
 import /src/values { Field, Value }
+import /src/walk { Fragment }
 import /stencil { Template, compile }
 
 pub fn compiled(source: [u8], fragments: [Fragment] = []) -> Template fails Refusal {

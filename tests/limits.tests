@@ -1,8 +1,8 @@
 // A limited loop shows what it has room for, and counts the rest.
 
-import /src/compiler { Fragment }
 import /src/refusal { Reason, Refusal }
 import /src/values { RenderError, Value }
+import /src/walk { Fragment }
 import ./helpers { compiled, flag, list, number, page, record, text }
 
 fn letters() -> List<Value> { [:text("a"), :text("b"), :text("c"), :text("d"), :text("e")] }

@@ -3,8 +3,8 @@
 // resolved.
 
 import random
-import /src/compiler { Fragment }
 import /src/values { Field, RenderError, Value }
+import /src/walk { Fragment }
 import ./helpers { compiled, list, number, record, text }
 
 // A name, or a name and one of its fields.

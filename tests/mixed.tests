@@ -1,8 +1,8 @@
 // Templates in which several rules meet.
 
-import /src/compiler { Fragment }
 import /src/refusal { Reason, Refusal }
 import /src/values { Value }
+import /src/walk { Fragment }
 import /stencil { compile }
 import ./helpers { compiled, flag, list, page, text }
 

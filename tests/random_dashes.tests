@@ -2,10 +2,11 @@
 // rules. Each has to compile to the very steps of the source that's left, which has no dashes.
 
 import random
-import /src/compiler { Fragment }
+import /src/compiler
 import /src/plan { Step }
 import /src/refusal { Refusal }
 import /src/schemes { Schemes }
+import /src/walk { Fragment }
 
 data Part {
   written: Text,

@@ -1,8 +1,8 @@
 // After white space, a blank would be a part of its link, though it looks like the whole of it.
 
 import random
-import /src/compiler { Fragment }
 import /src/refusal { Reason, Refusal }
+import /src/walk { Fragment }
 import ./helpers { compiled, flag, page, text }
 import ./ways { Pieces, random_sample }
 

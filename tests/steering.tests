@@ -1,7 +1,7 @@
 // A value mustn't send a link anywhere that the template's author didn't allow.
 
-import /src/compiler { Fragment }
 import /src/values { Field, RenderError, Value }
+import /src/walk { Fragment }
 import ./helpers { compiled, flag, list, page, text }
 
 // Returns what's written between the quotes.

@@ -1,8 +1,8 @@
 // A link without quotes is blocked exactly when it would be with them.
 
-import /src/compiler { Fragment }
 import /src/refusal { Refusal }
 import /src/values { Value }
+import /src/walk { Fragment }
 import ./helpers { compiled, flag, list, page }
 
 fn page_for(source: Str, a: Bool = false) -> Text { page(source, [flag("a", a), list("xs", [])]) }
