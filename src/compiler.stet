@@ -1,12 +1,12 @@
 // Turns a template's source into a plan. A fragment is compiled afresh at each use, so its blanks
 // are escaped for wherever that is.
 
-import ./plan { BadMarkup, LoopLeavesTrail, LoopLosesTrack, Plan }
+import ./foresight { Foresight, RepeatPass }
+import ./plan { BadMarkup, Plan }
 import ./refusal { Reason, Refusal }
 import ./schemes { Schemes }
 import ./syntax { Argument, Bound, Bounds, Dotted, Piece }
-import ./tracking { Tracking }
-import ./trail { BadTrail, Trail }
+import ./trail { BadTrail }
 import ./values { Limit, Limits, Origin, Path, no_limit }
 import ./walk { Fragment, Walk, check_sources }
 
@@ -28,21 +28,13 @@ data Body { begin: Size, outer_depth: Size, number: Size, skip: Size?, item_begi
 // A name for a loop's item, its count of the rest, or a fragment's argument.
 type Binding { name: Text, path: Path }
 
-// The trail that one pass of a loop leaves for the next, for each loop that's known to need one.
-// Loops are numbered in the order that they begin.
-type LoopTrails = Map<Size, Trail>
-
 type Compiler {
   plan: Plan,
-  loop_trails: LoopTrails,
   blocks: List<Block> = [],
   bindings: List<Binding> = [],
   loop_depth: Size = 0,
   loops_begun: Size = 0,
 }
-
-// Some loops turned out to need a trail that they weren't begun with.
-data FoundTrails { loop_trails: LoopTrails }
 
 pub fn compile(source: [u8], fragments: [Fragment], schemes: Schemes, size_limit: u64) -> Plan
     fails Refusal {
@@ -53,37 +45,26 @@ pub fn compile(source: [u8], fragments: [Fragment], schemes: Schemes, size_limit
   template = Fragment { name: "", source }
   check_sources(template, fragments)
 
-  // What a loop's body ends with comes before what it begins with, so we may have to start again.
-  var tracking: Tracking = :intact, loop_trails = LoopTrails()
+  var foresight = Foresight.new()
   loop {
-    return fill(Plan.new(schemes, tracking), loop_trails, template, fragments, size_limit) catch e {
-      match e {
-        Refusal(refusal) => fail refusal
-        FoundTrails(found) => loop_trails = found.loop_trails
-        LoopLosesTrack(_) => {
-          if tracking == :lost { panic("tracking that's lost stays lost") }
-          tracking = :lost
-        }
-      }
-
+    return run_pass(template, fragments, schemes, size_limit, edit foresight) catch RepeatPass(_) {
       continue
     }
   }
 }
 
-// Adds the whole template to an empty plan, in one pass.
-fn fill(
-  take plan: Plan,
-  loop_trails: LoopTrails,
+fn run_pass(
   template: Fragment,
   fragments: [Fragment],
+  schemes: Schemes,
   size_limit: u64,
-) -> Plan fails Refusal | LoopLosesTrack | FoundTrails {
+  edit foresight: Foresight,
+) -> Plan fails Refusal | RepeatPass {
   claim if succeeds {
-    result.context().place == :text and result.schemes.names == (old plan).schemes.names
+    result.context().place == :text and result.schemes.names == schemes.names
   }
 
-  var compiler = Compiler { plan, loop_trails }
+  var compiler = Compiler { plan: Plan.new(schemes, foresight.tracking()) }
 
   // Any other reason to refuse the template comes before these, which are in that order.
   var bad_trail: Refusal? = none, blank_after_space: Refusal? = none
@@ -101,11 +82,11 @@ fn fill(
       blank_after_space = fragment.refusal(:blank_after_space, at)
     }
 
-    compiler.add(piece, at) catch e {
+    compiler.add(piece, at, edit foresight) catch e {
       match e {
         BadMarkup(bad) => fail fragment.refusal(bad.reason, at + bad.offset)
         Reason(reason) => fail fragment.refusal(reason, at)
-        LoopLosesTrack(loss) => fail loss
+        RepeatPass(repeat) => fail repeat
         BadTrail(bad) => if bad_trail is none { bad_trail = fragment.refusal(bad.reason, at) }
       }
     }
@@ -117,7 +98,7 @@ fn fill(
   }
 
   if bad_trail is some(refusal) { fail refusal }
-  if compiler.loop_trails != loop_trails { fail FoundTrails { loop_trails: compiler.loop_trails } }
+  foresight.end_pass()
   if blank_after_space is some(refusal) { fail refusal }
   compiler.plan
 }
@@ -130,8 +111,8 @@ fn Compiler.end_source(edit self, fragment: Fragment) fails Refusal {
   @bindings.truncate(outer_bindings)
 }
 
-fn Compiler.add(edit self, piece: Piece, at: Size)
-    fails Reason | BadMarkup | BadTrail | LoopLosesTrack {
+fn Compiler.add(edit self, piece: Piece, at: Size, edit foresight: Foresight)
+    fails Reason | BadMarkup | BadTrail | RepeatPass {
   match piece {
     :markup(markup) => if not markup.is_empty() { @plan.add_markup(markup) }
     :comment => {}
@@ -142,7 +123,7 @@ fn Compiler.add(edit self, piece: Piece, at: Size)
       @blocks.push(Block { kind: :first_branch(jump), opened_at: at })
     }
     :begin_for(item, list, bounds) => {
-      body = @begin_body(item, list, bounds)
+      body = @begin_body(item, list, bounds, foresight)
       @blocks.push(Block { kind: :loop_body(body), opened_at: at })
     }
     :otherwise => {
@@ -155,7 +136,7 @@ fn Compiler.add(edit self, piece: Piece, at: Size)
       :loop_body(body) = block.kind else fail Reason.stray_directive
       if body.skip is none { fail Reason.stray_directive }
 
-      @end_body(body)
+      @end_body(body, edit foresight)
       @bind(count, :loop_rest(body.outer_depth))
       jump = @plan.add_branch(:unless(@path_of(Dotted { first: count, fields: [] }), true))
       @blocks.push(Block { ..block, kind: :more_part(jump, body.begin, body.outer_depth) })
@@ -165,7 +146,7 @@ fn Compiler.add(edit self, piece: Piece, at: Size)
       match block.kind {
         :first_branch(jump) | :second_branch(jump) => @end_branch(jump)
         :loop_body(body) => {
-          @end_body(body)
+          @end_body(body, edit foresight)
           @end_loop(body.begin, body.outer_depth)
         }
         :more_part(jump, loop_begin, outer_depth) => {
@@ -185,9 +166,15 @@ fn Compiler.add(edit self, piece: Piece, at: Size)
   }
 }
 
-fn Compiler.begin_body(edit self, item: Text, list: Dotted, bounds: Bounds) -> Body fails Reason {
+fn Compiler.begin_body(
+  edit self,
+  item: Text,
+  list: Dotted,
+  bounds: Bounds,
+  foresight: Foresight,
+) -> Body fails Reason {
   limits = Limits { max: @limit_of(bounds.max), within: @limit_of(bounds.within) }
-  begin = @plan.begin_loop(@path_of(list), limits, @loop_trails.get(@loops_begun) else Trail {})
+  begin = @plan.begin_loop(@path_of(list), limits, foresight.trail_of(@loops_begun))
   skip: Size? = if bounds == (Bounds {}) { none } else { @plan.add_branch(:max_is_zero) }
   item_begin: Size? = if bounds.within is :absent { none } else { @plan.begin_item() }
   body = Body { begin, outer_depth: @loop_depth, number: @loops_begun, skip, item_begin }
@@ -197,11 +184,10 @@ fn Compiler.begin_body(edit self, item: Text, list: Dotted, bounds: Bounds) -> B
   body
 }
 
-fn Compiler.end_body(edit self, body: Body) fails Reason | LoopLosesTrack {
+fn Compiler.end_body(edit self, body: Body, edit foresight: Foresight) fails Reason | RepeatPass {
   if body.item_begin is some(item_begin) { @plan.end_item(item_begin) }
-  @plan.repeat_body(body.begin) catch LoopLeavesTrail(_) {
-    // This plan won't be used. End the loop as a branch, to find all the others in one pass.
-    @loop_trails[body.number] = @plan.context().trail
+  if not @plan.repeat_body(body.begin) {
+    foresight.learn(body.number, @plan.contexts[body.begin + 1], @plan.context())
   }
 
   if body.skip is some(skip) { @plan.land(skip) }

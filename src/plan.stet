@@ -75,12 +75,6 @@ pub spec fn keeps_context(step: Step, at: Int, contexts: [Context], approved: [L
 // `offset` is that of the byte which was refused.
 pub data BadMarkup { reason: Reason, offset: Size }
 
-// A loop's body was followed with better tracking than it leaves for its next pass.
-pub data LoopLosesTrack {}
-
-// A loop's body was followed from less of a trail than it leaves for its next pass.
-pub data LoopLeavesTrail {}
-
 pub fn Plan.new(schemes: Schemes, tracking: Tracking) -> Plan {
   require tracking is :intact | :lost
 
@@ -245,17 +239,21 @@ pub fn Plan.end_item(edit self, begin: Size) fails Reason {
   @add(:end_item(begin), both)
 }
 
-// Ends the body of the loop that was begun at `begin`, if it can follow itself.
-pub fn Plan.repeat_body(edit self, begin: Size) fails Reason | LoopLosesTrack | LoopLeavesTrail {
+// Ends the body of the loop that was begun at `begin` with a jump back. Returns false, and adds no
+// jump, if the body leaves worse tracking or more of a trail than it was followed from.
+pub fn Plan.repeat_body(edit self, begin: Size) -> Bool fails Reason {
   claim if succeeds and begin < (old @steps).size {
     (old self).context().is_same_as((old @contexts)[begin + 1])
   }
 
   @check_is_jump(begin)
-  if not @contexts[begin + 1].covers(@context()) { fail Reason.loop_changes_context }
-  if not @contexts[begin + 1].tracking.covers(@context().tracking) { fail LoopLosesTrack {} }
-  if not @contexts[begin + 1].trail.covers(@context().trail) { fail LoopLeavesTrail {} }
+  start = @contexts[begin + 1]
+  end = @context()
+  if not start.covers(end) { fail :loop_changes_context }
+  if not (start.tracking.covers(end.tracking) and start.trail.covers(end.trail)) { return false }
+
   @add(:jump(:another_item, begin + 1), copy @context())
+  true
 }
 
 pub fn Plan.end_loop(edit self, begin: Size) fails Reason {
