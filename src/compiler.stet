@@ -8,7 +8,7 @@ import ./schemes { Schemes }
 import ./syntax { Argument, Bound, Bounds, Dotted, Piece }
 import ./trail { BadTrail }
 import ./values { Limit, Limits, Origin, Path, no_limit }
-import ./walk { Fragment, Walk, check_sources }
+import ./walk { Fragment, Stop, Walk, check_sources }
 
 // Something that has begun, at offset `opened_at` in its source, and hasn't ended.
 type Block { kind: BlockKind, opened_at: Size }
@@ -34,6 +34,8 @@ type Compiler {
   bindings: List<Binding> = [],
   loop_depth: Size = 0,
   loops_begun: Size = 0,
+  unsafe_blank: Refusal? = none,       // the first that's in an unlisted attribute or after an &
+  blank_after_space: Refusal? = none,  // likewise the first
 }
 
 pub fn compile(source: [u8], fragments: [Fragment], schemes: Schemes, size_limit: u64) -> Plan
@@ -53,6 +55,8 @@ pub fn compile(source: [u8], fragments: [Fragment], schemes: Schemes, size_limit
   }
 }
 
+// Compiles the whole template once. Of several faults, it reports the one that it comes to first
+// here.
 fn run_pass(
   template: Fragment,
   fragments: [Fragment],
@@ -65,42 +69,45 @@ fn run_pass(
   }
 
   var compiler = Compiler { plan: Plan.new(schemes, foresight.tracking()) }
-
-  // Any other reason to refuse the template comes before these, which are in that order.
-  var bad_trail: Refusal? = none, blank_after_space: Refusal? = none
   var walk = Walk.new(template, fragments, size_limit)
-  while walk.next() is some(stop) {
-    (fragment, at) = (stop.fragment, stop.at)
-    piece = stop.piece else {
-      compiler.end_source(fragment)
-      continue
-    }
 
-    if piece is :blank(_)
-        and compiler.plan.context().trail.is_after_space
-        and blank_after_space is none {
-      blank_after_space = fragment.refusal(:blank_after_space, at)
-    }
+  // 1. Any fault but a blank's trail, in the order that the source is read.
+  while walk.next() is some(stop) { compiler.visit(stop, edit foresight) }
 
-    compiler.add(piece, at, edit foresight) catch e {
-      match e {
-        BadMarkup(bad) => fail fragment.refusal(bad.reason, at + bad.offset)
-        Reason(reason) => fail fragment.refusal(reason, at)
-        RepeatPass(repeat) => fail repeat
-        BadTrail(bad) => if bad_trail is none { bad_trail = fragment.refusal(bad.reason, at) }
-      }
-    }
-  }
-
-  // Whatever the caller sent after such a page would land inside its last tag.
+  // 2. Markup that's left open. Whatever the caller sent after the page would land inside it.
   if compiler.plan.context().place != :text {
     fail template.refusal(:unfinished_markup, template.source.size)
   }
 
-  if bad_trail is some(refusal) { fail refusal }
+  // 3. A blank that its trail makes unsafe. Another pass could only add to the trails.
+  if compiler.unsafe_blank is some(refusal) { fail refusal }
+
+  // 4. A blank after white space. This waits for the last pass, as another may find one of the
+  //    above.
   foresight.end_pass()
-  if blank_after_space is some(refusal) { fail refusal }
+  if compiler.blank_after_space is some(refusal) { fail refusal }
+
   compiler.plan
+}
+
+// Compiling is slower if this isn't inlined.
+inline fn Compiler.visit(edit self, stop: Stop, edit foresight: Foresight)
+    fails Refusal | RepeatPass {
+  piece = stop.piece else return @end_source(stop.fragment)
+  @add(piece, stop.at, edit foresight) catch e {
+    match e {
+      Reason(reason) => fail stop.fragment.refusal(reason, stop.at)
+      BadMarkup(bad) => fail stop.fragment.refusal(bad.reason, stop.at + bad.offset)
+      BadTrail(bad) => @put_off(bad.reason, stop)
+      RepeatPass(repeat) => fail repeat
+    }
+  }
+}
+
+// Keeps a blank's refusal for the end of the pass, unless there's an earlier one of its rank.
+fn Compiler.put_off(edit self, reason: Reason, stop: Stop) {
+  edit first = if reason == :blank_after_space { @blank_after_space } else { @unsafe_blank }
+  if first is none { first = stop.fragment.refusal(reason, stop.at) }
 }
 
 // A block has to end in the source that began it.

@@ -69,15 +69,17 @@ fn Context.doubts(self, element: Element) -> Bool {
   not @enclosures.is_empty() or not @tracking.vouches_for(element)
 }
 
-// Follows a blank, and returns how to escape it.
+// Follows a blank, and returns how to escape it. One that only its trail refuses is followed too.
 pub fn Context.follow_blank(edit self, schemes: Schemes) -> Escaping fails Reason | BadTrail {
   claim if succeeds { (old self).leads_by_blank(result, self, schemes.names) }
+  claim (old self).leads_by_jump(self, schemes.names)
 
   (escaping, place) = @place.after_blank()
-  @trail.check_blank()
   proof blanks_are_harmless(@place, escaping, place, schemes.names)
   @place = place
-  @trail.is_after_space = false
+  trail = @trail
+  @trail = trail.after_blank()
+  trail.check_blank()
   escaping
 }
 

@@ -205,6 +205,12 @@ pub fn Place.unquoted_tag(self) -> Tag? {
   }
 }
 
+// This only knows of a link that's open to blanks, and whose first byte doesn't settle it as `/`
+// does.
+pub fn Place.is_after_first_byte_of_link(self) -> Bool {
+  self is :quoted_value(_, _, :link_start(so_far)) and so_far.size == 1
+}
+
 pub fn Place.begins_unquoted_value(self, byte: u8) -> Bool {
   self is :before_value(_, _) and byte is not '"' | '\'' and not ends_unquoted_value(byte)
 }

@@ -155,16 +155,27 @@ fn Plan.follow(self, markup: [u8], start: Size, end: Size) -> (Context, Size?) f
 }
 
 pub fn Plan.add_blank(edit self, take path: Path) fails Reason | BadTrail {
-  var context = copy @context()
-  escaping = context.follow_blank(@schemes)
-  @add(:blank(path, escaping), context)
+  (escaping, next) = @follow_blank()
+  @add(:blank(path, escaping), next)
 }
 
 pub fn Plan.add_shortened_blank(edit self, take path: Path, max: Length) fails Reason | BadTrail {
-  var context = copy @context()
-  if context.place.after_blank().0 != :text { fail Reason.shortened_in_link }
-  _ = context.follow_blank(@schemes)
-  @add(:shortened_blank(path, max), context)
+  if @context().place.after_blank().0 != :text { fail Reason.shortened_in_link }
+  (_, next) = @follow_blank()
+  @add(:shortened_blank(path, max), next)
+}
+
+// Returns how to escape a blank that comes next, and the context after it. If only its trail
+// refuses it, a step that writes nothing stands in for it, so that the rest can be searched for a
+// worse fault.
+fn Plan.follow_blank(edit self) -> (Escaping, Context) fails Reason | BadTrail {
+  var next = copy @context()
+  escaping = next.follow_blank(@schemes) catch BadTrail(bad) {
+    @add(:jump(:always, @steps.size + 1), next)
+    fail bad
+  }
+
+  (escaping, next)
 }
 
 // Adds a jump that may not be taken, and returns its position. It leads to itself until `land`.

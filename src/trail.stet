@@ -25,10 +25,12 @@ pub fn Trail.after(self, byte: u8, place: Place) -> Trail {
       or (@is_after_ampersand and (byte.is_letter() or byte.is_digit() or byte == '#')),
     is_in_link: place is :before_value(_, :link)
       or (@is_in_link and place is :quoted_value(_, _, _) | :unquoted_value(_)),
-    is_after_space: byte.is_space()
-      and (@is_after_space or place is :quoted_value(_, _, :link_start([_]))),
+    is_after_space: byte.is_space() and (@is_after_space or place.is_after_first_byte_of_link()),
   }
 }
+
+// A blank counts as something other than white space, even if it's empty.
+pub fn Trail.after_blank(self) -> Trail { Trail { ..self, is_after_space: false } }
 
 // A blank that its place allows, but its trail doesn't.
 pub data BadTrail { reason: Reason }
@@ -36,6 +38,7 @@ pub data BadTrail { reason: Reason }
 pub fn Trail.check_blank(self) fails BadTrail {
   if @is_in_unlisted_attribute { fail BadTrail { reason: :unlisted_attribute } }
   if @is_after_ampersand { fail BadTrail { reason: :blank_after_ampersand } }
+  if @is_after_space { fail BadTrail { reason: :blank_after_space } }
 }
 
 pub fn Trail.meet(self, other: Trail) -> Trail {
