@@ -107,8 +107,7 @@ pub spec fn Draft.after_step(self, plan: Plan, record: [Field]) -> Draft {
     :end_loop => Draft { ..moved, loops: @outer_loops() }
     :begin_item => moved.with_item_begun()
     :end_item(_) => moved.with_item_ended()
-    :begin_link => moved.with_link_begun()
-    :begin_unquoted_link(first) => moved.with_link_begun().with_markup([first])
+    :begin_link(start) => moved.with_link_begun().with_markup(start)
     :end_link => Draft {
       ..moved,
       page: if @link is some(open) { open.ended(@page) } else { @page },

@@ -146,7 +146,7 @@ fn loops_needed(step: Step) -> Int {
     :jump(:no_first_item(list, limits), _) =>
       max(needed_by_path(list), max(needed_by_limit(limits.max), needed_by_limit(limits.within)))
     :jump(:max_is_zero | :another_item, _) | :end_loop | :begin_item | :end_item(_) => 1
-    :markup(_) | :jump(:always, _) | :begin_link | :begin_unquoted_link(_) | :end_link => 0
+    :markup(_) | :jump(:always, _) | :begin_link(_) | :end_link => 0
   }
 }
 

@@ -211,7 +211,12 @@ pub fn Place.is_after_first_byte_of_link(self) -> Bool {
   self is :quoted_value(_, _, :link_start(so_far)) and so_far.size == 1
 }
 
-pub fn Place.begins_unquoted_value(self, byte: u8) -> Bool {
+// A link without quotes only begins with its first byte, so `start` has to have that.
+pub fn Place.can_begin_link(self, start: [u8]) -> Bool {
+  self is :quoted_value(_, _, _) or (start.first() is some(first) and @begins_unquoted_value(first))
+}
+
+fn Place.begins_unquoted_value(self, byte: u8) -> Bool {
   self is :before_value(_, _) and byte is not '"' | '\'' and not ends_unquoted_value(byte)
 }
 

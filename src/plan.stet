@@ -2,10 +2,8 @@
 // from. Steps are only added here, so that none goes in without its markup being followed.
 
 import ./characters { Length }
-import ./context {
-  Context, a_link_may_be_blocked, a_wider_context_describes_more, an_unquoted_link_may_be_blocked,
-}
-import ./escape { Escaping, blocked_link }
+import ./context { Context, a_link_may_be_blocked, a_wider_context_describes_more }
+import ./escape { Escaping }
 import ./refusal { Reason }
 import ./schemes { Schemes }
 import ./tracking { Tracking }
@@ -22,9 +20,8 @@ pub type Step =
   | end_loop
   | begin_item  // of a loop with `within`, which may leave it out
   | end_item(begin: Size)
-  | begin_link                      // just after the opening quote
-  | begin_unquoted_link(first: u8)  // writes the byte that begins it, as no quote does
-  | end_link                        // just before the closing quote, white space or >
+  | begin_link(start: List<u8>)  // and writes its first markup, which `#blocked` may later precede
+  | end_link                     // just before the closing quote, white space or >
 
 pub type When =
   | always
@@ -59,10 +56,8 @@ pub spec fn keeps_context(step: Step, at: Int, contexts: [Context], approved: [L
     :jump(when, to) => to < contexts.size
       and context.leads_by_jump(contexts[to], approved)
       and (when is :always or context.leads_by_jump(next, approved))
-    :begin_link => context.leads_by_jump(next, approved)
-      and context.leads_by_markup(blocked_link, next, approved)
-    :begin_unquoted_link(first) => context.leads_by_markup([first], next, approved)
-      and context.leads_by_markup(blocked_link.bytes + [first], next, approved)
+    :begin_link(start) => context.leads_by_markup(start, next, approved)
+      and context.leads_by_blocked_link(start, next, approved)
     :end_link | :end_loop | :begin_item => context.leads_by_jump(next, approved)
 
     // If the item is left out, the page goes on from where that began.
@@ -93,34 +88,23 @@ pub fn Plan.add_markup(edit self, markup: [u8]) fails BadMarkup {
 
   (last, last_opening) = @follow(markup, start, markup.size)
   if last.may_be_in_link() and last_opening is some(opening) {
-    if last.place is :quoted_value(_, _, _) {
-      @add_run(markup, start, opening + 1)
-      @begin_link()
-    } else {
-      @add_run(markup, start, opening)
-      @begin_unquoted_link(markup, opening)
-    }
-
-    @add_run(markup, opening + 1, markup.size)
+    link_start = if last.place is :quoted_value(_, _, _) { opening + 1 } else { opening }
+    @add_run(markup, start, link_start)
+    @begin_link(markup, link_start)
   } else {
     @add(:markup(copy markup[start..]), last)
   }
 }
 
-fn Plan.begin_link(edit self) {
-  if @context().place is not :quoted_value(_, _, _) { panic("a link begins after its last quote") }
-  proof a_link_may_be_blocked(@context(), @schemes.names)
-  @add(:begin_link, copy @context())
-}
+// The link is all of `markup` from `start` on.
+fn Plan.begin_link(edit self, markup: [u8], start: Size) fails BadMarkup {
+  require start <= markup.size
 
-fn Plan.begin_unquoted_link(edit self, markup: [u8], at: Size) fails BadMarkup {
-  require at < markup.size
-
-  first = markup[at]
-  if not @context().place.begins_unquoted_value(first) { panic("a link begins after its =") }
-  (next, _) = @follow(markup, at, at + 1)
-  proof an_unquoted_link_may_be_blocked(@context(), first, next, @schemes.names)
-  @add(:begin_unquoted_link(first), next)
+  link = markup[start..]
+  if not @context().place.can_begin_link(link) { panic("a link begins after its quote or its =") }
+  (next, _) = @follow(markup, start, markup.size)
+  proof a_link_may_be_blocked(@context(), link, next, @schemes.names)
+  @add(:begin_link(copy link), next)
 }
 
 fn Plan.add_run(edit self, markup: [u8], start: Size, end: Size) fails BadMarkup {

@@ -91,10 +91,9 @@ inline fn Renderer.take_step(edit self, plan: Plan, size_limit: ProofOnly<u64>) 
       item = replace(edit @page, @outer_pages.pop() else panic("an item ends after it begins"))
       @scope.end_item(@page.add_item(item))
     }
-    :begin_link => @page.begin_link()
-    :begin_unquoted_link(first) => {
+    :begin_link(start) => {
       @page.begin_link()
-      @page.add_markup([first])
+      if start.size > 0 { @page.add_markup(start) }
     }
     :end_link => @page.end_link()
   }

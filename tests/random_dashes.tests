@@ -147,6 +147,7 @@ test "dashes do just what taking out their white space would" (seed: u32) {
     }
 
     expect steps_of(source) == steps
-    expect steps.flat_map(step => if step is :markup(run) { run } else { [] }) == plain.markup
+    expect steps.flat_map(step => if step is :markup(run) | :begin_link(run) { run } else { [] })
+      == plain.markup
   }
 }

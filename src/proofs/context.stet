@@ -57,7 +57,7 @@ spec fn in_outline(place: Place) -> Place {
   }
 }
 
-// The next three say that every reader which one context describes ends up as the other describes.
+// The next four say that every reader which one context describes ends up as the other describes.
 pub spec fn Context.leads_by_markup(
   self,
   markup: [u8],
@@ -67,6 +67,22 @@ pub spec fn Context.leads_by_markup(
   every reader: Reader {
     if @describes(reader, approved) {
       next.describes(reader.after_markup(markup, approved), approved)
+    }
+  }
+}
+
+pub spec fn Context.leads_by_blocked_link(
+  self,
+  start: [u8],
+  next: Context,
+  approved: [List<u8>],
+) -> Bool {
+  every reader: Reader {
+    if @describes(reader, approved) {
+      next.describes(
+        reader.after_markup(blocked_link, approved).after_markup(start, approved),
+        approved,
+      )
     }
   }
 }
@@ -108,17 +124,30 @@ pub proof fn a_reader_in_text_is_unharmed(context: Context, approved: [List<u8>]
   }
 }
 
-// A link that begins with `#` is relative, so it's safe to go on with it in any way.
-pub proof fn a_link_may_be_blocked(context: Context, approved: [List<u8>]) {
-  require context.place is :quoted_value(_, _, _)
-  claim context.leads_by_markup(blocked_link, context, approved)
+// In quotes, a link that begins with `#` is relative, so it's safe to go on with it in any way.
+// Without them, a browser ends up in the same state whether or not `#blocked` comes first.
+pub proof fn a_link_may_be_blocked(
+  context: Context,
+  start: [u8],
+  next: Context,
+  approved: [List<u8>],
+) {
+  require context.place.can_begin_link(start), context.leads_by_markup(start, next, approved)
+  claim context.leads_by_blocked_link(start, next, approved)
 
   prove every reader: Reader {
     if context.describes(reader, approved) {
-      context.describes(reader.after_markup(blocked_link, approved), approved)
+      next.describes(
+        reader.after_markup(blocked_link, approved).after_markup(start, approved),
+        approved,
+      )
     }
   } by {
-    a_fragment_changes_nothing(context, reader, blocked_link, approved)
+    if context.place is :quoted_value(_, _, _) {
+      a_fragment_changes_nothing(context, reader, blocked_link, approved)
+    } else {
+      a_first_byte_hides_the_block(context, reader, start, approved)
+    }
   }
 }
 
@@ -142,23 +171,20 @@ proof fn a_fragment_changes_nothing(
   }
 }
 
-// A browser ends up in the same state whether or not `#blocked` comes before the link's first byte.
-pub proof fn an_unquoted_link_may_be_blocked(
+proof fn a_first_byte_hides_the_block(
   context: Context,
-  first: u8,
-  next: Context,
+  reader: Reader,
+  start: [u8],
   approved: [List<u8>],
 ) {
-  require context.place.begins_unquoted_value(first)
-  require context.leads_by_markup([first], next, approved)
-  claim context.leads_by_markup(blocked_link.bytes + [first], next, approved)
+  require context.place is :before_value(_, _), context.place.can_begin_link(start)
+  require context.describes(reader, approved)
+  claim reader.after_markup(blocked_link, approved).after_markup(start, approved)
+    == reader.after_markup(start, approved)
 
-  prove every reader: Reader {
-    if context.describes(reader, approved) {
-      reader.after_markup(blocked_link.bytes + [first], approved)
-        == reader.after_markup([first], approved)
-    }
-  } by {
+  if start.size > 1 {
+    a_first_byte_hides_the_block(context, reader, start[..start.size - 1], approved)
+  } else {
     a_fragment_begins_a_value(context, reader, blocked_link, approved)
   }
 }
