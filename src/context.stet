@@ -22,8 +22,8 @@ pub data Context {
   trail: Trail = Trail {},
 }
 
-// Follows one more byte of the template's own markup.
-pub fn Context.follow(edit self, byte: u8, schemes: Schemes) fails Reason {
+// Follows one more byte of the template's own markup. Compiling is slower if this isn't inlined.
+pub inline fn Context.follow(edit self, byte: u8, schemes: Schemes) fails Reason {
   claim if succeeds {
     every reader: Reader {
       if (old self).describes(reader, schemes.names) {

@@ -1,5 +1,9 @@
 // Follows a link as it's written to a page, to learn whether a value has steered it to another
 // host or out of its path.
+//
+// A seam is a point in a link where the template has a blank or a directive. The author didn't
+// write the bytes on either side of it together, so two slashes that meet there are said to be
+// parted.
 
 part proofs/link
 
@@ -14,7 +18,7 @@ data Route {
   segment: Segment = :empty,
   segment_has_blank: Bool = false,
   has_scheme: Bool = false,
-  is_parted: Bool = false,  // by a blank or a directive, after a slash that only a scheme precedes
+  is_parted: Bool = false,  // by a seam, after a slash that only a scheme precedes
 }
 
 // The first three come after any scheme.
@@ -71,7 +75,6 @@ pub fn Link.add(edit self, bytes: [u8]) {
   }
 }
 
-// Notes that the template has a blank or a directive here.
 pub fn Link.add_seam(edit self) {
   claim every address: Address {
     if (old self).describes(address) { @describes(address.after_seam()) }

@@ -211,6 +211,18 @@ pub fn Place.is_after_first_byte_of_link(self) -> Bool {
   self is :quoted_value(_, _, :link_start(so_far)) and so_far.size == 1
 }
 
+// If the byte at `at` opens a link that the rest of `markup` doesn't end, returns where that link
+// begins. That's just after the byte if it's a quote, and otherwise at the byte itself.
+pub fn Place.start_of_open_link(self, markup: [u8], at: Size) -> Size? {
+  require at < markup.size
+
+  if self is not :before_value(_, :link) { return none }
+
+  (byte, rest) = (markup[at], markup[at + 1..])
+  if @begins_unquoted_value(byte) and not rest.any(ends_unquoted_value) { return at }
+  if byte is '"' | '\'' and not rest.has(byte) { at + 1 } else { none }
+}
+
 // A link without quotes only begins with its first byte, so `start` has to have that.
 pub fn Place.can_begin_link(self, start: [u8]) -> Bool {
   self is :quoted_value(_, _, _) or (start.first() is some(first) and @begins_unquoted_value(first))

@@ -11,7 +11,6 @@ import ./trail { BadTrail, Trail }
 import ./tree { Reader }
 import ./values { Limits, Path }
 
-// A link that's all in one run of markup has no steps for its two ends.
 pub type Step =
   | markup(List<u8>)
   | blank(Path, Escaping)
@@ -78,22 +77,50 @@ pub fn Plan.new(schemes: Schemes, tracking: Tracking) -> Plan {
 
 pub fn Plan.context(self) -> read Context { @contexts[@steps.size] }
 
+// Adds a run of the template's own markup, with steps for the ends of any link that reaches outside
+// it. So it can end one link and begin one other.
+//
+// A link that's all in one run needs no such steps. It has no blank or directive that could steer
+// it, so the page doesn't have to follow it.
 pub fn Plan.add_markup(edit self, markup: [u8]) fails BadMarkup {
-  var start: Size = 0
-  if @context().may_be_in_link() and @context().place.value_end(markup) is some(closing) {
-    @add_run(markup, 0, closing)
-    @add(:end_link, copy @context())
-    start = closing
+  start = @end_open_link(markup)
+  if @add_until_open_link(markup, start) is some(link_start) { @begin_link(markup, link_start) }
+}
+
+// If `markup` ends a link that an earlier run began, adds the rest of that link. Returns how many
+// bytes it added.
+fn Plan.end_open_link(edit self, markup: [u8]) -> Size fails BadMarkup {
+  if not @context().may_be_in_link() { return 0 }
+
+  end = @context().place.value_end(markup) else return 0
+  if end > 0 {
+    @add(:markup(copy markup[..end]), @context_after(markup, 0, end))
   }
 
-  (last, last_opening) = @follow(markup, start, markup.size)
-  if last.may_be_in_link() and last_opening is some(opening) {
-    link_start = if last.place is :quoted_value(_, _, _) { opening + 1 } else { opening }
-    @add_run(markup, start, link_start)
-    @begin_link(markup, link_start)
-  } else {
-    @add(:markup(copy markup[start..]), last)
+  @add(:end_link, copy @context())
+  end
+}
+
+// Adds `markup` from `start` on. If that leaves a link open, it stops where the link begins, and
+// returns that offset.
+fn Plan.add_until_open_link(edit self, markup: [u8], start: Size) -> Size? fails BadMarkup {
+  require start <= markup.size
+  claim if succeeds and result is some(link_start) { link_start <= markup.size }
+
+  var context = copy @context(), at = start, link_start: Size? = none
+  while at < markup.size and link_start is none {
+    invariant start <= at <= markup.size and (link_start is none or link_start == at)
+    invariant @context().leads_by_markup(markup[start..at], context, @schemes.names)
+
+    link_start = context.place.start_of_open_link(markup, at)
+    if link_start == at { break }
+
+    context.follow(markup[at], @schemes) catch reason { fail BadMarkup { reason, offset: at } }
+    at += 1
   }
+
+  if start < at { @add(:markup(copy markup[start..at]), context) }
+  link_start
 }
 
 // The link is all of `markup` from `start` on.
@@ -102,40 +129,27 @@ fn Plan.begin_link(edit self, markup: [u8], start: Size) fails BadMarkup {
 
   link = markup[start..]
   if not @context().place.can_begin_link(link) { panic("a link begins after its quote or its =") }
-  (next, _) = @follow(markup, start, markup.size)
+  next = @context_after(markup, start, markup.size)
   proof a_link_may_be_blocked(@context(), link, next, @schemes.names)
   @add(:begin_link(copy link), next)
 }
 
-fn Plan.add_run(edit self, markup: [u8], start: Size, end: Size) fails BadMarkup {
-  require start <= end <= markup.size
-
-  if start < end {
-    @add(:markup(copy markup[start..end]), @follow(markup, start, end).0)
-  }
-}
-
-// Returns the context after a run of markup, and the offset of the last byte in it that came where
-// an attribute's value could begin. If the run ends in a value, that's its quote or its first byte.
-fn Plan.follow(self, markup: [u8], start: Size, end: Size) -> (Context, Size?) fails BadMarkup {
+fn Plan.context_after(self, markup: [u8], start: Size, end: Size) -> Context fails BadMarkup {
   require start <= end <= markup.size
   claim if succeeds {
-    @context().leads_by_markup(markup[start..end], result.0, @schemes.names)
+    @context().leads_by_markup(markup[start..end], result, @schemes.names)
   }
 
-  claim if succeeds and result.1 is some(opening) { start <= opening < end }
-
   run = markup[start..end]
-  var context = copy @context(), opening: Size? = none
+  var context = copy @context()
   for at, byte in run {
     // `context` is where the bytes so far have led.
     invariant @context().leads_by_markup(run[..at], context, @schemes.names)
 
-    if context.place is :before_value(_, _) { opening = start + at }
     context.follow(byte, @schemes) catch reason { fail BadMarkup { reason, offset: start + at } }
   }
 
-  (context, opening)
+  context
 }
 
 pub fn Plan.add_blank(edit self, take path: Path) fails Reason | BadTrail {
@@ -199,7 +213,8 @@ pub fn Plan.land(edit self, jump: Size) fails Reason {
   @aim_at_next_step(jump)
 }
 
-// In a link, a jump parts the markup on either side of it. This adds one that skips nothing.
+// Each jump in a link is a seam, as link.stet defines that. This is for a directive that has no
+// jump of its own, and adds one that skips nothing.
 pub fn Plan.add_seam(edit self) {
   if @context().may_be_in_link() { @add(:jump(:always, @steps.size + 1), copy @context()) }
 }
