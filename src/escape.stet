@@ -34,7 +34,6 @@ pub spec fn is_escaped(bytes: [u8], escaping: Escaping, approved: [List<u8>]) ->
 // A page of plain text is slower if this and the two that write text aren't inlined.
 pub inline fn add_value(edit page: List<u8>, value: [u8], escaping: Escaping, schemes: Schemes) {
   claim page == old page + escaped(value, escaping, schemes.names)
-  claim is_escaped(page[(old page).size..], escaping, schemes.names)
 
   proof encodings_agree(value)
   match escaping {
@@ -144,7 +143,6 @@ const special_in_text =
 
 inline fn add_valid_text(edit page: List<u8>, text: [u8]) {
   claim page == old page + text.flat_map(in_text)
-  claim every i in (old page).size..page.size { is_inert(page[i]) }
 
   var at = 0
   while at < text.size {
@@ -193,9 +191,7 @@ fn is_blocked(link: [u8], schemes: Schemes) -> Bool {
 
 fn add_link(edit page: List<u8>, link: [u8], schemes: Schemes) {
   claim page == old page + escaped(link, :whole_link, schemes.names)
-  claim is_escaped(page[(old page).size..], :whole_link, schemes.names)
 
-  spec start = page.size
   proof a_link_is_escaped_in_two_parts(link, schemes.names)
   if is_blocked(link, schemes) {
     page.extend(blocked_link)
@@ -212,9 +208,6 @@ fn add_link(edit page: List<u8>, link: [u8], schemes: Schemes) {
   }
 
   prove page == old page + link[..end].flat_map(in_first_segment)
-
-  spec head = page[start..]
-  prove every byte in head { is_inert(byte) and not decides(byte) }
   if end == link.size { return }
 
   page.push(link[end])
@@ -222,13 +215,11 @@ fn add_link(edit page: List<u8>, link: [u8], schemes: Schemes) {
   proof encodings_agree(link[end + 1..])
   proof flat_map_join([link[end]], link[end + 1..], in_whole_link)
   prove link[end..].flat_map(in_whole_link) == [link[end]] + link[end + 1..].flat_map(in_whole_link)
-  proof first_deciding_byte_settles(page[start..], head.size, schemes.names)
 }
 
 // Writes each byte that isn't in `kept` as `%XX`.
 fn add_encoded(edit page: List<u8>, bytes: [u8], kept: AsciiSet) {
   claim page == old page + bytes.flat_map(byte => encoded(byte, kept))
-  claim every i in (old page).size..page.size { is_encoding_of(page[i], bytes, kept) }
 
   for byte in bytes {
     if not kept.has(byte) {

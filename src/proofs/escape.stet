@@ -11,10 +11,6 @@ spec fn encoded(byte: u8, kept: AsciiSet) -> List<u8> {
   if byte == '&' { "&amp;" } else { [byte] }
 }
 
-spec fn is_encoding_of(byte: u8, bytes: [u8], kept: AsciiSet) -> Bool {
-  (kept.has(byte) and bytes.has(byte)) or byte is '%' | ';' | '0'..='9' | 'A'..='F' | 'a'..='z'
-}
-
 proof fn encodings_agree(bytes: [u8]) {
   claim bytes.flat_map(byte => encoded(byte, kept_in_part)) == bytes.flat_map(in_link_part)
   claim bytes.flat_map(byte => encoded(byte, kept_in_link)) == bytes.flat_map(in_whole_link)
@@ -76,7 +72,7 @@ proof fn escapes_are_short(bytes: [u8], kept: AsciiSet) {
   claim bytes.flat_map(byte => encoded(byte, kept)).size <= 6 * bytes.size
 }
 
-// `add_value` claims this too, but a value that's only measured never goes through that.
+// This covers every value, whether it's written or only measured.
 pub proof fn any_value_is_escaped(value: [u8], escaping: Escaping, schemes: Schemes) {
   spec written = escaped(value, escaping, schemes.names)
   claim is_escaped(written, escaping, schemes.names)
