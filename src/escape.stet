@@ -1,11 +1,8 @@
 // Writes a supplied value, which may be any bytes at all, in a form that suits its place in a page.
 
-part proofs/escape
+part measure, proofs/escape
 
-import ./address { Address, reading_in_two_parts }
-import ./characters { size_of_first }
 import ./escaped { escaped, in_text }
-import ./link { Link }
 import ./links { decides, first_deciding_byte_settles, undecided_until_a_byte_decides, verdict }
 import ./schemes { Schemes }
 
@@ -41,93 +38,6 @@ pub inline fn add_value(edit page: List<u8>, value: [u8], escaping: Escaping, sc
     :link_part => add_encoded(edit page, value, kept_in_part)
     :whole_link => add_link(edit page, value, schemes)
   }
-}
-
-// Returns a size that the value is sure to reach once it's escaped, without escaping it.
-pub fn least_size(value: [u8], escaping: Escaping, schemes: Schemes) -> Size {
-  claim result <= escaped(value, escaping, schemes.names).size
-
-  spec end = value.find_in_or_end(scheme_ends)
-  proof a_link_is_escaped_in_two_parts(value, schemes.names)
-  proof escaping_never_shortens(value)
-  proof escaping_never_shortens(value.utf8_lossy().bytes)
-  proof escaping_never_shortens(value[..end])
-  proof escaping_never_shortens(value[end..])
-  if escaping == :whole_link and is_blocked(value, schemes) {
-    blocked_link.size
-  } else {
-    value.size
-  }
-}
-
-// Returns the size of what `add_value` would write, and has `link` read it. This takes little
-// memory, however large the value is.
-pub fn measure_value(edit link: Link, value: [u8], escaping: Escaping, schemes: Schemes) -> Size {
-  spec written = escaped(value, escaping, schemes.names)
-  claim result == written.size
-  claim every address: Address {
-    if (old link).describes(address) { link.describes(address.after(written)) }
-  }
-
-  proof encodings_agree(value)
-  proof a_link_is_escaped_in_two_parts(value, schemes.names)
-  match escaping {
-    :text => measure_in_runs(edit link, value, none)
-    :link_part => measure_in_runs(edit link, value, kept_in_part)
-    :whole_link if is_blocked(value, schemes) => {
-      link.add(blocked_link)
-      blocked_link.size
-    }
-    :whole_link => {
-      end = value.find_in_or_end(scheme_ends)
-      proof encodings_agree(value[..end])
-      proof encodings_agree(value[end..])
-      proof reading_in_two_parts(
-        value[..end].flat_map(in_first_segment),
-        value[end..].flat_map(in_whole_link),
-      )
-      head = measure_in_runs(edit link, value[..end], kept_in_first_segment)
-      head + measure_in_runs(edit link, value[end..], kept_in_link)
-    }
-  }
-}
-
-const characters_per_run = 256
-
-// The value is percent-encoded if `kept` is given, and escaped as text if it isn't.
-fn measure_in_runs(edit link: Link, value: [u8], kept: AsciiSet?) -> Size {
-  claim result == written_as(value, kept).size and result <= 18 * value.size
-  claim every address: Address {
-    if (old link).describes(address) { link.describes(address.after(written_as(value, kept))) }
-  }
-
-  spec var done: List<u8> = []
-  var written = List<u8>(), at: Size = 0, size: Size = 0
-  while at < value.size {
-    decreases value.size - at
-    invariant at <= value.size and size == done.size and size <= 18 * at
-    invariant done + written_as(value[at..], kept) == written_as(value, kept)
-    invariant every address: Address {
-      if (old link).describes(address) { link.describes(address.after(done)) }
-    }
-
-    run = value[at..at + size_of_first(value[at..], characters_per_run)]
-    proof a_value_is_written_in_runs(value[at..], characters_per_run, kept)
-    written.clear()
-    if kept is some(set) {
-      add_encoded(edit written, run, set)
-    } else {
-      add_text(edit written, run)
-    }
-
-    link.add(written)
-    proof reading_in_two_parts(done, written)
-    spec done = done + written
-    size += written.size
-    at += run.size
-  }
-
-  size
 }
 
 inline fn add_text(edit page: List<u8>, value: [u8]) {

@@ -79,6 +79,6 @@ test "a value measures what it's written as, in one run or several" (
 ) {
   start = each("", "https:", "/" + "é".repeat(characters_per_run - 2))
   value = concat([start, bytes])
-  var link = Link.new()
+  var link: Link? = each(none, Link.new())
   expect measure_value(edit link, value, escaping, approved()) == written(value, escaping).size
 }

@@ -160,9 +160,9 @@ fn Page.measured(self, value: [u8], escaping: Escaping, schemes: Schemes) -> (u6
   at_least = @unkept_after(u64(least_size(value, escaping, schemes)))
   if @is_over_with(at_least) { return (at_least, @link) }
 
-  var link = @link else Link.new()
+  var link = @link
   size = measure_value(edit link, value, escaping, schemes)
-  (@unkept_after(u64(size)), @link.map(_ => link))
+  (@unkept_after(u64(size)), link)
 }
 
 // Adds the two parts of a shortened blank.

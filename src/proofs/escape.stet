@@ -46,21 +46,21 @@ proof fn a_link_is_escaped_in_two_parts(link: [u8], approved: [List<u8>]) {
         }
 }
 
-spec fn written_as(value: [u8], kept: AsciiSet?) -> [u8] {
-  if kept is some(set) {
-    value.flat_map(byte => encoded(byte, set))
-  } else {
-    value.utf8_lossy().bytes.flat_map(in_text)
+spec fn written_as(value: [u8], encoding: Encoding) -> [u8] {
+  match encoding {
+    :html => value.utf8_lossy().bytes.flat_map(in_text)
+    :percent(kept) => value.flat_map(byte => encoded(byte, kept))
   }
 }
 
-proof fn a_value_is_written_in_runs(value: [u8], count: Int, kept: AsciiSet?) {
+proof fn a_value_is_written_in_runs(value: [u8], count: Int, encoding: Encoding) {
   spec run = first_characters(value, count)
-  claim written_as(value, kept) == written_as(run, kept) + written_as(value[run.size..], kept)
-  claim written_as(run, kept).size <= 18 * run.size
+  claim written_as(value, encoding)
+    == written_as(run, encoding) + written_as(value[run.size..], encoding)
+  claim written_as(run, encoding).size <= most_growth * run.size
 
-  if kept is some(set) {
-    escapes_are_short(run, set)
+  if encoding is :percent(kept) {
+    escapes_are_short(run, kept)
   } else {
     a_text_splits_between_characters(value, count)
     escapes_are_short(run.utf8_lossy().bytes, kept_in_part)
