@@ -19,10 +19,6 @@ import ./values { Amount, RenderError }
 
 // Only an item's page has a `room`, which is the most that it may come to and be shown. `unkept`
 // counts the bytes that were only measured, and `link` is the one that's being written, if any.
-//
-// The other fields are for proofs. `whole` is all that was added, kept or not, and `before` is what
-// comes before an item. `pieces` says which bytes of both were written for blanks, `blocked_pieces`
-// is what that would be if the link were blocked, and `open_link` is what a browser has read of it.
 pub type Page {
   pub readonly size_limit: u64,
   pub readonly room: Amount? = none,
@@ -30,30 +26,27 @@ pub type Page {
   unkept: u64 = 0,
   link: Link? = none,
   link_start: Size = 0,
-  pub readonly whole: ProofOnly<List<u8>> = proof_only([]),
-  pub readonly before: ProofOnly<List<u8>> = proof_only([]),
-  pub readonly pieces: ProofOnly<List<Piece>> = proof_only([]),
-  pub readonly blocked_pieces: ProofOnly<List<Piece>> = proof_only([]),
-  pub readonly open_link: ProofOnly<OpenLink?> = proof_only(none),
+  pub readonly history: ProofOnly<History> = proof_only(History {}),
 }
   claim @bytes.size <= @size_limit and if @room is some(room) { @size_limit <= room }
-  claim @bytes.size + @unkept <= min(@whole.size, u64.max_value())
-  claim @bytes.size + @unkept == @whole.size
+  claim @bytes.size + @unkept <= min(@history.whole.size, u64.max_value())
+  claim @bytes.size + @unkept == @history.whole.size
     or (@room is some(room) and @bytes.size + @unkept > room)
   claim if @unkept == 0 {
-    @bytes == @whole
+    @bytes == @history.whole
   } else {
     @room is not none and @bytes.size + @unkept > @size_limit
   }
-  claim @before + @whole == @pieces.flat_map(piece => piece.bytes)
-  claim (@link is none) == (@open_link is none)
-  claim if @link is some(link) and @open_link is some(open) {
+  claim @history.before + @history.whole == @history.pieces.flat_map(piece => piece.bytes)
+  claim (@link is none) == (@history.open_link is none)
+  claim if @link is some(link) and @history.open_link is some(open) {
     (link.describes(open.address)
         or (@unkept > 0 and @room is some(room) and @bytes.size + @unkept > room))
-      and 0 <= open.start <= @whole.size
+      and 0 <= open.start <= @history.whole.size
       and (@unkept > 0 or open.start == @link_start)
-      and @blocked_pieces.flat_map(piece => piece.bytes)
-        == @before + (@whole[..open.start] + blocked_link.bytes + @whole[open.start..])
+      and @history.blocked_pieces.flat_map(piece => piece.bytes)
+        == @history.before
+          + (@history.whole[..open.start] + blocked_link.bytes + @history.whole[open.start..])
   }
 
 pub fn Page.new(size_limit: u64) -> Page { Page { size_limit } }
@@ -61,9 +54,9 @@ pub fn Page.new(size_limit: u64) -> Page { Page { size_limit } }
 // The context describes every reader of this page, whether or not its link is then blocked.
 pub spec fn Page.is_in(self, context: Context, approved: [List<u8>]) -> Bool {
   every choices: List<Bool> {
-    context.describes(read_page(@pieces, choices, approved), approved)
-      and (@open_link is none
-        or context.describes(read_page(@blocked_pieces, choices, approved), approved))
+    context.describes(read_page(@history.pieces, choices, approved), approved)
+      and (@history.open_link is none
+        or context.describes(read_page(@history.blocked_pieces, choices, approved), approved))
   }
 }
 
@@ -88,12 +81,13 @@ pub spec fn Page.refuses(self, whole: [u8]) -> Bool { @room is none and whole.si
 
 pub fn Page.add_markup(edit self, markup: [u8]) fails RenderError {
   claim @setting() == (old self).setting()
-  spec longer = old @whole + markup
-  claim if @refuses(longer) { fails :too_large } else { succeeds and @whole == longer }
+  spec longer = old @history.whole + markup
+  claim if @refuses(longer) { fails :too_large } else { succeeds and @history.whole == longer }
   claim if succeeds {
-    @pieces == old @pieces + [Piece { bytes: markup, is_blank: false }]
-      and @blocked_pieces == old @blocked_pieces + [Piece { bytes: markup, is_blank: false }]
-      and identical(@open_link, (old @open_link).map(open => open.after(markup)))
+    @history.pieces == old @history.pieces + [Piece { bytes: markup, is_blank: false }]
+      and @history.blocked_pieces
+        == old @history.blocked_pieces + [Piece { bytes: markup, is_blank: false }]
+      and identical(@history.open_link, (old @history.open_link).map(open => open.after(markup)))
   }
 
   if @can_keep(markup.size) {
@@ -103,12 +97,7 @@ pub fn Page.add_markup(edit self, markup: [u8]) fails RenderError {
   }
 
   if edit @link is some(link) { link.add(markup) }
-
-  spec piece = Piece { bytes: markup, is_blank: false }
-  @whole = proof_only(longer)
-  @pieces = proof_only(@pieces + [piece])
-  @blocked_pieces = proof_only(@blocked_pieces + [piece])
-  @open_link = proof_only(@open_link.map(open => open.after(markup)))
+  @history = proof_only(@history.after_markup(markup))
 }
 
 // A page of plain text is slower if this isn't inlined.
@@ -116,10 +105,13 @@ pub inline fn Page.add_blank(edit self, value: [u8], escaping: Escaping, schemes
     fails RenderError {
   claim @setting() == (old self).setting()
   spec written = escaped(value, escaping, schemes.names)
-  spec longer = old @whole + written
-  claim if @refuses(longer) { fails :too_large } else { succeeds and @whole == longer }
+  spec longer = old @history.whole + written
+  claim if @refuses(longer) { fails :too_large } else { succeeds and @history.whole == longer }
   claim if succeeds {
-    identical(@open_link, (old @open_link).map(open => open.after_blank(written, escaping)))
+    identical(
+      @history.open_link,
+      (old @history.open_link).map(open => open.after_blank(written, escaping)),
+    )
   }
 
   claim if succeeds { @is_blank_after(old self, escaping, schemes.names) }
@@ -146,11 +138,7 @@ pub inline fn Page.add_blank(edit self, value: [u8], escaping: Escaping, schemes
     if escaping == :link_part { link.add_encoded_blank() }
   }
 
-  spec piece = Piece { bytes: written, is_blank: true }
-  @whole = proof_only(longer)
-  @pieces = proof_only(@pieces + [piece])
-  @blocked_pieces = proof_only(@blocked_pieces + [piece])
-  @open_link = proof_only(@open_link.map(open => open.after_blank(written, escaping)))
+  @history = proof_only(@history.after_blank(written, escaping))
 }
 
 // Returns `unkept` and `link` as they are after a value that can't be kept.
@@ -170,12 +158,14 @@ pub fn Page.add_texts(edit self, texts: ([u8], [u8]), schemes: Schemes) fails Re
   claim @setting() == (old self).setting()
   spec first = escaped(texts.0, :text, schemes.names)
   spec second = escaped(texts.1, :text, schemes.names)
-  spec longer = old @whole + first + second
-  claim if @refuses(longer) { fails :too_large } else { succeeds and @whole == longer }
+  spec longer = old @history.whole + first + second
+  claim if @refuses(longer) { fails :too_large } else { succeeds and @history.whole == longer }
   claim if succeeds {
     identical(
-      @open_link,
-      (old @open_link).map(open => open.after_blank(first, :text).after_blank(second, :text)),
+      @history.open_link,
+      (old @history.open_link).map(
+        open => open.after_blank(first, :text).after_blank(second, :text)
+      ),
     )
   }
 
@@ -194,31 +184,39 @@ pub fn Page.add_texts(edit self, texts: ([u8], [u8]), schemes: Schemes) fails Re
 
 // Notes that the template has a directive here.
 pub fn Page.add_seam(edit self) {
-  claim identical(@open_link, (old @open_link).map(open => open.after_seam()))
+  claim identical(@history.open_link, (old @history.open_link).map(open => open.after_seam()))
+  claim @history.pieces == old @history.pieces
+  claim @history.blocked_pieces == old @history.blocked_pieces
 
   if edit @link is some(link) { link.add_seam() }
-  @open_link = proof_only(@open_link.map(open => open.after_seam()))
+  @history = proof_only(@history.after_seam())
 }
 
 pub fn Page.begin_link(edit self) {
-  claim @blocked_pieces == @pieces + [Piece { bytes: blocked_link.bytes, is_blank: false }]
-  claim identical(@open_link, some(OpenLink { start: @whole.size }))
+  claim @history.pieces == old @history.pieces
+  claim @history.blocked_pieces
+    == @history.pieces + [Piece { bytes: blocked_link.bytes, is_blank: false }]
+  claim identical(@history.open_link, some(OpenLink { start: @history.whole.size }))
 
   @link = Link.new()
   @link_start = @bytes.size
-  @blocked_pieces = proof_only(@pieces + [Piece { bytes: blocked_link.bytes, is_blank: false }])
-  @open_link = proof_only(some(OpenLink { start: @whole.size }))
+  @history = proof_only(@history.with_link_begun())
 }
 
 // Blocks the link if a value has steered it. All that was written stays, so a page only ever grows.
 pub fn Page.end_link(edit self) fails RenderError {
   claim @setting() == (old self).setting()
-  spec ended = if old @open_link is some(open) { open.ended(old @whole) } else { old @whole }
-  claim if @refuses(ended) { fails :too_large } else { succeeds and @whole == ended }
+  spec ended = if old @history.open_link is some(open) {
+    open.ended(old @history.whole)
+  } else {
+    old @history.whole
+  }
+
+  claim if @refuses(ended) { fails :too_large } else { succeeds and @history.whole == ended }
   claim if succeeds {
-    @open_link is none
-      and (@pieces == old @pieces
-        or (old @open_link is not none and @pieces == old @blocked_pieces))
+    @history.open_link is none
+      and (@history.pieces == old @history.pieces
+        or (old @history.open_link is not none and @history.pieces == old @history.blocked_pieces))
   }
 
   if @link is some(link) and link.is_steered() {
@@ -229,24 +227,24 @@ pub fn Page.end_link(edit self) fails RenderError {
     }
   }
 
-  spec is_blocked = @open_link is some(open) and open.address.is_steered()
   @link = none
-  @whole = proof_only(ended)
-  @pieces = proof_only(if is_blocked { @blocked_pieces } else { @pieces })
-  @open_link = proof_only(none)
+  @history = proof_only(@history.with_link_ended())
 }
 
 // Returns an empty page for the next item. It keeps no more than could be added to this one.
 pub fn Page.new_item(self, room: Amount) -> Page {
   claim result.setting().follows(self) and result.room == room
-  claim result.whole == [] and result.pieces == @pieces and result.open_link is none
+  claim result.history.whole == []
+    and result.history.pieces == @history.pieces
+    and result.history.open_link is none
 
   spare = if @unkept == 0 { @size_limit - u64(@bytes.size) } else { 0 }
   Page {
     size_limit: min(u64(room), spare),
     room,
-    before: proof_only(@before + @whole),
-    pieces: @pieces,
+    history: proof_only(
+      History { before: @history.before + @history.whole, pieces: @history.pieces }
+    ),
   }
 }
 
@@ -254,15 +252,15 @@ pub fn Page.new_item(self, room: Amount) -> Page {
 pub spec data Setting { size_limit: Int, room: Amount?, before: List<u8> }
 
 pub spec fn Page.setting(self) -> Setting {
-  Setting { size_limit: @size_limit, room: @room, before: @before }
+  Setting { size_limit: @size_limit, room: @room, before: @history.before }
 }
 
 // This is an item's page, and whatever it's too large to keep is too large for its room or for
 // `outer`.
 pub spec fn Setting.follows(self, outer: Page) -> Bool {
-  @before == outer.before + outer.whole
+  @before == outer.history.before + outer.history.whole
     and @room is some(room)
-    and @size_limit >= min(room, outer.size_limit - outer.whole.size)
+    and @size_limit >= min(room, outer.size_limit - outer.history.whole.size)
 }
 
 // Adds the whole item and returns the room that it leaves, or returns none if it doesn't fit.
@@ -270,26 +268,29 @@ pub fn Page.add_item(edit self, item: Page) -> Amount? fails RenderError {
   proved require item.setting().follows(self)
 
   claim @setting() == (old self).setting()
-  spec longer = old @whole + item.whole
-  claim if item.room is some(room) and item.whole.size <= room {
+  spec longer = old @history.whole + item.history.whole
+  claim if item.room is some(room) and item.history.whole.size <= room {
     if @refuses(longer) {
       fails :too_large
     } else {
       succeeds
         and result is some(left)
-        and left == room - item.whole.size
-        and @whole == longer
-        and @pieces == item.pieces
+        and left == room - item.history.whole.size
+        and @history.whole == longer
+        and @history.pieces == item.history.pieces
     }
   } else {
-    succeeds and result is none and @whole == old @whole and @pieces == old @pieces
+    succeeds
+      and result is none
+      and @history.whole == old @history.whole
+      and @history.pieces == old @history.pieces
   }
 
-  claim @open_link is none
+  claim @history.open_link is none
 
   // An item begins and ends in text.
   @link = none
-  @open_link = proof_only(none)
+  @history = proof_only(History { ..@history, open_link: none })
 
   room = item.room else never
   if item.is_over_with(item.unkept) { return none }
@@ -301,8 +302,7 @@ pub fn Page.add_item(edit self, item: Page) -> Amount? fails RenderError {
     @unkept = @unkept_after(size)
   }
 
-  @whole = proof_only(longer)
-  @pieces = item.pieces
+  @history = proof_only(History { ..@history, whole: longer, pieces: item.history.pieces })
   room - Int(size)
 }
 

@@ -25,7 +25,7 @@ pub fn render(plan: Plan, record: [Field], size_limit: u64) -> Page fails Render
   // scheme. Any of those would leave the browser harmed for good.
   claim if succeeds {
     every choices: List<Bool> {
-      read_page(result.pieces, choices, plan.schemes.names).is_unharmed()
+      read_page(result.history.pieces, choices, plan.schemes.names).is_unharmed()
     }
   }
 

@@ -11,10 +11,10 @@ spec fn Renderer.keeps_to(self, plan: Plan, size_limit: Int) -> Bool {
 
 spec fn Renderer.as_draft(self) -> Draft {
   Draft {
-    page: @page.whole,
+    page: @page.history.whole,
     next: @next,
     loops: @scope.loops,
-    link: @page.open_link,
+    link: @page.history.open_link,
     trials: trials_of(@outer_pages, @page.room),
   }
 }
@@ -47,7 +47,10 @@ spec fn are_waiting(
       size_limit,
     )
     and every choices: List<Bool> {
-      context.describes(read_page(page.pieces, choices, plan.schemes.names), plan.schemes.names)
+      context.describes(
+        read_page(page.history.pieces, choices, plan.schemes.names),
+        plan.schemes.names,
+      )
     }
 }
 
@@ -56,5 +59,6 @@ spec fn trials_of(pages: [Page], room: Amount?) -> List<Trial> {
   claim result.size == pages.size
 
   page = pages.last() else return []
-  trials_of(pages[..pages.size - 1], page.room) + [Trial { before: page.whole, room: room else 0 }]
+  trials_of(pages[..pages.size - 1], page.room)
+    + [Trial { before: page.history.whole, room: room else 0 }]
 }
