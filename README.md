@@ -127,9 +127,9 @@ Names may be in either case. An attribute with no blank may have any name.
 - No value lands in an attribute that the library doesn't list, or where it could finish an `&` of yours. That its list has every name above is only tested.
 - Every link with a value in it has a scheme that you approved, or none. That doesn't keep it on your host, as `//other.example` has no scheme. See "Steered links are blocked", below.
 
-Those are about a model of a browser, which reads the page as a whole UTF-8 document, and not as a piece of another. src/browser.stet is the HTML standard's tokenizer, with its own lists of the tags and attributes that matter. src/tree.stet covers every way that a browser may read raw text in `<svg>`, `<select>`, `<noscript>` and the like.
+Those are about a model of a browser, which reads the page as a whole UTF-8 document, and not as a piece of another. src/models/browser.stet is the HTML standard's tokenizer, with its own lists of the tags and attributes that matter. src/models/tree.stet covers every way that a browser may read raw text in `<svg>`, `<select>`, `<noscript>` and the like.
 
-**The rest have one gap in common.** Compiling turns your source into steps, and it's only tested that they say what your source does. That includes which `{{end}}` closes which block, which field and limit each name means, and where each item, `more` part and link begins and ends. Below, "the page" is what those steps give (src/draft.stet), with each value escaped as src/escaped.stet says.
+**The rest have one gap in common.** Compiling turns your source into steps, and it's only tested that they say what your source does. That includes which `{{end}}` closes which block, which field and limit each name means, and where each item, `more` part and link begins and ends. Below, "the page" is what those steps give (src/models/draft.stet), with each value escaped as src/models/value_bytes.stet says.
 
 **A page that fits is rendered.** For every compiled template, record and limit, unless memory or time runs out:
 - Rendering finishes, and doesn't panic. Taking the record from C can still stop the call, if a value is malformed, contains itself or is too deep for the stack. No text can cause that.
@@ -146,7 +146,7 @@ Those are about a model of a browser, which reads the page as a whole UTF-8 docu
 
 **A comment hides no braces.** It ends at its first `}}`, and is refused as `braces_in_comment` exactly if it holds `{{` before that. That's proved of reading one comment. That the template is then refused, and where, is only tested.
 
-**Steered links are blocked.** A whole-link value that begins with `//` is written as `#blocked`. A link that the compiler has found gets `#blocked` in front exactly when it has two parted slashes at its start or straight after its scheme, or has a blank in a segment that comes to `.` or `..`. That's judged by a model of how a browser reads a link (src/address.stet). Finding the links, with quotes or without, and decoding references such as `&#47;`, are only tested.
+**Steered links are blocked.** A whole-link value that begins with `//` is written as `#blocked`. A link that the compiler has found gets `#blocked` in front exactly when it has two parted slashes at its start or straight after its scheme, or has a blank in a segment that comes to `.` or `..`. That's judged by a model of how a browser reads a link (src/models/address.stet). Finding the links, with quotes or without, and decoding references such as `&#47;`, are only tested.
 
 **Branches end in one context.** Two branches are joined exactly when they end in the same markup context, as NOTES.md defines that. A loop is accepted only if its body ends in the context that it began in. A few loops that do are refused too, as NOTES.md says.
 

@@ -4,8 +4,8 @@
 must only panic explicitly
 
 import ./src/compiler
-import ./src/draft { a_record_has_one_outcome, is_deserved, is_page }
 import ./src/flow { is_well_nested, nests }
+import ./src/models/draft { a_record_has_one_outcome, is_deserved, is_page }
 import ./src/plan { Plan }
 import ./src/refusal { Refusal }
 import ./src/renderer

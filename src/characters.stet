@@ -1,7 +1,7 @@
 // Finds the characters of a value where it lies, so that a huge one is never copied or read to its
 // end. A malformed character is the run of bytes that becomes one U+FFFD.
 
-import ./escaped { first_characters, shortened }
+import ./models/value_bytes { first_characters, shortened }
 
 // In characters.
 pub type Length = Int where it >= 1

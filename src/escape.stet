@@ -2,8 +2,10 @@
 
 part measure, proofs/escape
 
-import ./escaped { escaped, in_text }
-import ./links { decides, first_deciding_byte_settles, undecided_until_a_byte_decides, verdict }
+import ./models/scheme_verdict {
+  decides, first_deciding_byte_settles, undecided_until_a_byte_decides, verdict,
+}
+import ./models/value_bytes { escaped, in_text }
 import ./schemes { Schemes }
 
 pub type Escaping =

@@ -2,9 +2,9 @@
 
 part of escape
 
-import ./address { Address, reading_in_two_parts }
 import ./characters { size_of_first }
 import ./link { Link }
+import ./models/address { Address, reading_in_two_parts }
 
 // Returns a size that the value is sure to reach once it's escaped, without escaping it.
 pub fn least_size(value: [u8], escaping: Escaping, schemes: Schemes) -> Size {

@@ -1,7 +1,7 @@
 // What the names of elements and attributes mean for the blanks in and around them. Every name here
 // is in lower case.
 
-import ./browser { is_known }
+import ./models/browser { is_known }
 
 // The elements that need treatment of their own. A raw element's contents are text up to its end
 // tag, whatever they look like. An enclosure can change that, as context.stet explains. Inside SVG

@@ -5,16 +5,16 @@
 
 part proofs/page
 
-import ./browser { Piece }
 import ./context { Context }
-import ./draft { OpenLink }
 import ./escape {
   Escaping, add_value, any_value_is_escaped, blocked_link, is_escaped, least_size, measure_value,
 }
-import ./escaped { escaped }
 import ./link { Link }
+import ./models/browser { Piece }
+import ./models/draft { OpenLink }
+import ./models/tree { read_page }
+import ./models/value_bytes { escaped }
 import ./schemes { Schemes }
-import ./tree { read_page }
 import ./values { Amount, RenderError }
 
 // Only an item's page has a `room`, which is the most that it may come to and be shown. `unkept`

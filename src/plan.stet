@@ -4,11 +4,11 @@
 import ./characters { Length }
 import ./context { Context, a_link_may_be_blocked, a_wider_context_describes_more }
 import ./escape { Escaping }
+import ./models/tree { Reader }
 import ./refusal { Reason }
 import ./schemes { Schemes }
 import ./tracking { Tracking }
 import ./trail { BadTrail, Trail }
-import ./tree { Reader }
 import ./values { Limits, Path }
 
 pub type Step =

@@ -4,11 +4,13 @@ part proofs/renderer
 
 import ./characters { shorten }
 import ./context { a_reader_in_text_is_unharmed }
-import ./draft { Draft, Steps, Trial, draft, each_step_leaves_less_work, is_deserved, is_page }
 import ./flow { depth_at, is_well_nested, item_at, keeps_to_item, nests_at }
+import ./models/draft {
+  Draft, Steps, Trial, draft, each_step_leaves_less_work, is_deserved, is_page,
+}
+import ./models/tree { read_page }
 import ./page { Page, Setting }
 import ./plan { Plan, When, keeps_context }
-import ./tree { read_page }
 import ./values { Amount, Field, RenderError, Scope }
 
 // While an item that may be left out is being tried, `page` is that item's, and `outer_pages` are

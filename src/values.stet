@@ -1,6 +1,6 @@
 // The caller's data, which is read where it lies.
 
-import ./draft { amount_at, inside, value_at }
+import ./models/draft { amount_at, inside, value_at }
 
 // Text may be any bytes. It's taken as UTF-8, but doesn't have to be valid.
 pub type Value = text([u8]) | number(Int) | flag(Bool) | list([Value]) | record([Field])

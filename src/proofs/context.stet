@@ -2,11 +2,11 @@
 
 part of context
 
-import /src/browser { Browser, Piece, is_known }
 import /src/escape { blocked_link, is_escaped }
-import /src/links { verdict }
+import /src/models/browser { Browser, Piece, is_known }
+import /src/models/scheme_verdict { verdict }
+import /src/models/tree { Reader, Tree }
 import /src/place { ends_noscript, is_element, is_tag, spelling, tags_end_together }
-import /src/tree { Reader, Tree }
 
 // No context describes a reader that has been harmed.
 pub spec fn Context.describes(self, reader: Reader, approved: [List<u8>]) -> Bool {

@@ -1,8 +1,8 @@
-// Why the code's runs and sets of bytes write what escaped.stet does a byte at a time.
+// Why the code's runs and sets of bytes write what models/value_bytes.stet does a byte at a time.
 
 part of escape
 
-import /src/escaped {
+import /src/models/value_bytes {
   a_text_splits_between_characters, first_characters, in_first_segment, in_link_part, in_whole_link,
 }
 

@@ -2,7 +2,7 @@
 
 part of link
 
-import /src/address { Address, without_last_spaces }
+import /src/models/address { Address, without_last_spaces }
 
 pub spec fn Link.describes(self, address: Address) -> Bool {
   @route.describes(address) and (@route.is_settled() or @reference == address.reference)

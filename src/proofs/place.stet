@@ -2,12 +2,14 @@
 
 part of place
 
-import /src/browser {
+import /src/escape { is_escaped, is_inert }
+import /src/models/browser {
   Browser, Piece, State, controls_page, holds_code, holds_link, holds_link_list, holds_raw_text,
 }
-import /src/escape { is_escaped, is_inert }
-import /src/links { a_verdict_is_final, decides, undecided_until_a_byte_decides, verdict }
-import /src/tree { is_container, is_integration_point }
+import /src/models/scheme_verdict {
+  a_verdict_is_final, decides, undecided_until_a_byte_decides, verdict,
+}
+import /src/models/tree { is_container, is_integration_point }
 
 // No place describes a browser that has been harmed.
 pub spec fn Place.describes(self, browser: Browser, approved: [List<u8>]) -> Bool {

@@ -1,9 +1,9 @@
-// Exactly what's written for a value, a byte at a time. This is only for proofs, and shares nothing
-// with escape.stet but the names of the three escapings.
+// A model of exactly what's written for a value, a byte at a time. It's only for proofs, and shares
+// nothing with escape.stet but the names of the three escapings.
 
-part proofs/escaped
+part proofs/value_bytes
 
-import ./escape { Escaping }
+import /src/escape { Escaping }
 
 pub spec fn escaped(value: [u8], escaping: Escaping, approved: [List<u8>]) -> [u8] {
   match escaping {

@@ -1,6 +1,6 @@
 // Why a text's characters can be counted before it's made valid UTF-8.
 
-part of escaped
+part of value_bytes
 
 // What's shown of a text is all of it if it has no more than `max` characters. Otherwise it's the
 // first `max - 1` of them, with none split, and then `…`.

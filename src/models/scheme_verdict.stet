@@ -1,4 +1,4 @@
-// What it means for a link to have an approved scheme. This is only for proofs.
+// A model of what it means for a link to have an approved scheme. It's only for proofs.
 
 pub spec type Verdict =
   | undecided  // It has no scheme so far, but more bytes could give it one.

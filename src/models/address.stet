@@ -1,7 +1,7 @@
 // A model of how a browser reads a link, and of when a value has steered it. It's only for proofs,
 // and shares nothing with link.stet but the decoding of character references.
 
-import ./references { Reference }
+import /src/references { Reference }
 
 // A link as far as it has been read. After any scheme, it consists of `before`, which is empty or
 // ends in `/`, `?` or `#`, then `segment`, and then any unfinished `reference`.

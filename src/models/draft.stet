@@ -1,13 +1,13 @@
-// What a plan means: the page that it gives for a record, with no size limit. This is only for
-// proofs, and shares nothing with the renderer but its types.
+// A model of what a plan means: the page that it gives for a record, with no size limit. It's only
+// for proofs, and shares nothing with the renderer but its types.
 
 part proofs/draft, proofs/job_names
 
+import /src/escape { Escaping }
+import /src/plan { Plan, Step, When }
+import /src/values { Amount, Field, Limit, Loop, Path, RenderError, Value }
 import ./address { Address }
-import ./escape { Escaping }
-import ./escaped { escaped, shortened }
-import ./plan { Plan, Step, When }
-import ./values { Amount, Field, Limit, Loop, Path, RenderError, Value }
+import ./value_bytes { escaped, shortened }
 
 // `page` is the whole page for this record.
 pub spec fn is_page(page: [u8], plan: Plan, record: [Field]) -> Bool {

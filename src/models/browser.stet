@@ -5,7 +5,7 @@
 // and the few that it leaves out count as harm. Here a start tag begins raw text if it usually
 // does, and tree.stet overrules that.
 
-import ./links { verdict }
+import ./scheme_verdict { verdict }
 
 pub spec type State =
   | text
