@@ -4,7 +4,7 @@
 must only panic explicitly
 
 import ./src/compiler
-import ./src/flow { is_well_nested, nests }
+import ./src/flow { is_well_nested, steps_nest }
 import ./src/models/draft { a_record_has_one_outcome, is_deserved, is_page }
 import ./src/plan { Plan }
 import ./src/refusal { Refusal }
@@ -28,7 +28,7 @@ export fn compile(source: [u8], fragments: [Fragment], schemes: [[u8]], size_lim
 
   approved = Schemes.of(schemes) else fail Refusal { reason: :bad_scheme }
   plan = compiler.compile(source, fragments, approved, size_limit)
-  if not nests(plan.steps) { panic("the compiler's blocks nest") }
+  if not steps_nest(plan.steps) { panic("the compiler's blocks nest") }
   Template { plan }
 }
 

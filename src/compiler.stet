@@ -5,7 +5,7 @@ import ./foresight { Foresight, RepeatPass }
 import ./plan { BadMarkup, Plan }
 import ./refusal { Reason, Refusal }
 import ./schemes { Schemes }
-import ./syntax { Argument, Bound, Bounds, Dotted, Piece }
+import ./syntax { Argument, Bound, Bounds, Dotted, Token }
 import ./trail { BadTrail }
 import ./values { Limit, Limits, Origin, Path, no_limit }
 import ./walk { Fragment, Stop, Walk, check_sources }
@@ -93,8 +93,8 @@ fn run_pass(
 // Compiling is slower if this isn't inlined.
 inline fn Compiler.visit(edit self, stop: Stop, edit foresight: Foresight)
     fails Refusal | RepeatPass {
-  piece = stop.piece else return @end_source(stop.fragment)
-  @add(piece, stop.at, edit foresight) catch e {
+  token = stop.token else return @end_source(stop.fragment)
+  @add(token, stop.at, edit foresight) catch e {
     match e {
       Reason(reason) => fail stop.fragment.refusal(reason, stop.at)
       BadMarkup(bad) => fail stop.fragment.refusal(bad.reason, stop.at + bad.offset)
@@ -118,9 +118,9 @@ fn Compiler.end_source(edit self, fragment: Fragment) fails Refusal {
   @bindings.truncate(outer_bindings)
 }
 
-fn Compiler.add(edit self, piece: Piece, at: Size, edit foresight: Foresight)
+fn Compiler.add(edit self, token: Token, at: Size, edit foresight: Foresight)
     fails Reason | BadMarkup | BadTrail | RepeatPass {
-  match piece {
+  match token {
     :markup(markup) => if not markup.is_empty() { @plan.add_markup(markup) }
     :comment => {}
     :blank(name) => @plan.add_blank(@path_of(name))

@@ -13,8 +13,8 @@ pub type Escaping =
   | link_part   // after the start of a link, as a segment of its path or a value in its query
   | whole_link  // at the start of a link, where the value chooses the scheme
 
-// What's written in place of a link that names a host or a scheme without our approval. It leads
-// nowhere.
+// It takes the place of a whole-link value that names a host or a scheme without our approval, and
+// goes in front of a link that a value has steered. Either link then leads to the page itself.
 pub const blocked_link = "#blocked"
 
 const replacement_character = "\u{fffd}"

@@ -60,7 +60,7 @@ pub spec fn keeps_to_item(steps: [Step], at: Int) -> Bool {
   }
 }
 
-pub fn nests(steps: [Step]) -> Bool {
+pub fn steps_nest(steps: [Step]) -> Bool {
   claim if result { is_well_nested(steps) }
 
   loops_nest(steps) and items_nest(steps)

@@ -12,7 +12,7 @@ fn skip(to: Size) -> Step { :jump(:always, to) }
 
 fn item(depth: Size) -> Step { :blank(path(:loop_item(depth)), :text) }
 
-test nests {
+test steps_nest {
   []                                        => true
   [begin(8), begin(5), item(1), repeat(2), :end_loop, item(0), repeat(1), :end_loop] => true
   [skip(4), begin(4), repeat(2), :end_loop] => true

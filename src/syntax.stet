@@ -15,7 +15,7 @@ pub type Bound = absent | digits(Amount) | name(Dotted)
 
 pub data Bounds { max: Bound = :absent, within: Bound = :absent }
 
-pub type Piece =
+pub type Token =
   | markup([u8])
   | comment
   | blank(Dotted)
@@ -27,9 +27,9 @@ pub type Piece =
   | end
   | use(fragment: Text, arguments: List<Argument>)
 
-// Returns the piece that `source` begins with, and how many bytes it takes up. Those include any
-// white space after it that a dash drops, so a piece of markup may be empty.
-pub fn first_piece(source: [u8]) -> (Piece, Size) fails Reason {
+// Returns the token that `source` begins with, and how many bytes it takes up. Those include any
+// white space after it that a dash drops, so a token of markup may be empty.
+pub fn first_token(source: [u8]) -> (Token, Size) fails Reason {
   require not source.is_empty()
   claim if succeeds { 0 < result.1 <= source.size }
   claim if succeeds and result.0 is :markup(markup) { markup.size <= result.1 }
@@ -82,10 +82,10 @@ pub fn first_piece(source: [u8]) -> (Piece, Size) fails Reason {
     return (:comment, size + 4)
   }
 
-  piece = directive(inside.strip_suffix("-") else inside) else fail :bad_directive
+  token = directive(inside.strip_suffix("-") else inside) else fail :bad_directive
   after = source[size + 4..]
   rest = if inside.ends_with("-") { after.trim_start() } else { after }
-  (piece, source.size - rest.size)
+  (token, source.size - rest.size)
 }
 
 spec fn is_comment(source: [u8]) -> Bool { source.starts_with(`{{!`) or source.starts_with(`{{-!`) }
@@ -104,7 +104,7 @@ spec fn is_whole_run(source: [u8], start: Int, end: Int) -> Bool {
     and (end == source.size or not is_white(source[end]))
 }
 
-fn directive(inside: [u8]) -> Piece? {
+fn directive(inside: [u8]) -> Token? {
   claim result is not some(:markup(_) | :comment)
 
   words = inside.words().list()

@@ -1,7 +1,7 @@
-// Reads a template piece by piece, going into each fragment wherever it's used.
+// Reads a template token by token, going into each fragment wherever it's used.
 
 import ./refusal { Reason, Refusal }
-import ./syntax { Piece, first_piece }
+import ./syntax { Token, first_token }
 
 // A piece of source that templates can share, by `{{use name}}`.
 pub data Fragment { name: [u8], source: [u8] }
@@ -12,8 +12,8 @@ pub type Walk { fragments: [Fragment], readings: List<Reading>, room: u64 }
 
 type Reading { fragment: Fragment, at: Size = 0 } where at <= fragment.source.size
 
-// What the walk has come to, at offset `at` in a fragment. It has no piece at the fragment's end.
-pub data Stop { piece: Piece?, fragment: Fragment, at: Size }
+// What the walk has come to, at offset `at` in a fragment. It has no token at the fragment's end.
+pub data Stop { token: Token?, fragment: Fragment, at: Size }
 
 pub fn Walk.new(template: Fragment, fragments: [Fragment], size_limit: u64) -> Walk {
   Walk { fragments, readings: [Reading { fragment: template }], room: size_limit }
@@ -22,9 +22,9 @@ pub fn Walk.new(template: Fragment, fragments: [Fragment], size_limit: u64) -> W
 // Returns none once it has returned the template's own end.
 pub fn Walk.next(edit self) -> Stop? fails Refusal {
   Reading { fragment, at } = try @readings.pop()
-  if at == fragment.source.size { return Stop { piece: none, fragment, at } }
+  if at == fragment.source.size { return Stop { token: none, fragment, at } }
 
-  (piece, size) = first_piece(fragment.source[at..]) catch reason {
+  (token, size) = first_token(fragment.source[at..]) catch reason {
     fail fragment.refusal(reason, at)
   }
 
@@ -32,11 +32,11 @@ pub fn Walk.next(edit self) -> Stop? fails Refusal {
   @room = @room.checked_sub(u64(size)) else fail fragment.refusal(:source_too_large, at)
 
   @readings.push(Reading { fragment, at: at + size })
-  if piece is :use(name, _) {
+  if token is :use(name, _) {
     @enter(name) catch reason { fail fragment.refusal(reason, at) }
   }
 
-  Stop { piece, fragment, at }
+  Stop { token, fragment, at }
 }
 
 fn Walk.enter(edit self, name: Str) fails Reason {
@@ -61,7 +61,7 @@ fn Fragment.check_utf8(self) fails Refusal {
   if @source.find_invalid_utf8() is some(at) { fail @refusal(:not_utf8, at) }
 }
 
-// This reads all of the source before `offset`, so it's too slow to call for each piece.
+// This reads all of the source before `offset`, so it's too slow to call for each token.
 pub fn Fragment.refusal(self, reason: Reason, offset: Int) -> Refusal {
   before = @source.slice(0, offset) else panic("the offset came from this source")
   line = before.count(byte => byte == '\n') + 1

@@ -185,7 +185,7 @@ test "a segment of dots counts however a browser lets it be spelled" {
   expect href(link, [text("v", ".")]) == "#blocked" + link.replace(`{{v}}`, ".")
 }
 
-test "dots stay in a query, a fragment, a host, a longer name or a segment with no blank" {
+test "dots stay after a ? or a #, and in a host, a longer name or a segment with no blank" {
   link = each(
     `../find?q=/{{v}}/#/{{v}}`,
     `/a&num;/{{v}}`,

@@ -144,34 +144,35 @@ pub proof fn a_link_may_be_blocked(
     }
   } by {
     if context.place is :quoted_value(_, _, _) {
-      a_fragment_changes_nothing(context, reader, blocked_link, approved)
+      a_prefix_changes_nothing_in_quotes(context, reader, blocked_link, approved)
     } else {
-      a_first_byte_hides_the_block(context, reader, start, approved)
+      a_first_byte_hides_the_prefix(context, reader, start, approved)
     }
   }
 }
 
-proof fn a_fragment_changes_nothing(
+// Here and below, `prefix` is as much of `#blocked` as has been read.
+proof fn a_prefix_changes_nothing_in_quotes(
   context: Context,
   reader: Reader,
-  fragment: [u8],
+  prefix: [u8],
   approved: [List<u8>],
 ) {
   require context.place is :quoted_value(_, _, _), context.describes(reader, approved)
-  require fragment.first() == '#', every byte in fragment { byte is '#' | 'a'..='z' }
+  require prefix.first() == '#', every byte in prefix { byte is '#' | 'a'..='z' }
 
-  spec after = reader.after_markup(fragment, approved)
+  spec after = reader.after_markup(prefix, approved)
   claim context.describes(after, approved)
   claim if after.browser.state is :quoted_value(_) {
     verdict(after.browser.value, approved) != :undecided
   }
 
-  if fragment.size > 1 {
-    a_fragment_changes_nothing(context, reader, fragment[..fragment.size - 1], approved)
+  if prefix.size > 1 {
+    a_prefix_changes_nothing_in_quotes(context, reader, prefix[..prefix.size - 1], approved)
   }
 }
 
-proof fn a_first_byte_hides_the_block(
+proof fn a_first_byte_hides_the_prefix(
   context: Context,
   reader: Reader,
   start: [u8],
@@ -183,30 +184,30 @@ proof fn a_first_byte_hides_the_block(
     == reader.after_markup(start, approved)
 
   if start.size > 1 {
-    a_first_byte_hides_the_block(context, reader, start[..start.size - 1], approved)
+    a_first_byte_hides_the_prefix(context, reader, start[..start.size - 1], approved)
   } else {
-    a_fragment_begins_a_value(context, reader, blocked_link, approved)
+    a_prefix_begins_an_unquoted_value(context, reader, blocked_link, approved)
   }
 }
 
-proof fn a_fragment_begins_a_value(
+proof fn a_prefix_begins_an_unquoted_value(
   context: Context,
   reader: Reader,
-  fragment: [u8],
+  prefix: [u8],
   approved: [List<u8>],
 ) {
   require context.place is :before_value(_, _), context.describes(reader, approved)
-  require fragment.size > 0, every byte in fragment { byte is '#' | 'a'..='z' }
+  require prefix.size > 0, every byte in prefix { byte is '#' | 'a'..='z' }
 
-  claim reader.after_markup(fragment, approved)
+  claim reader.after_markup(prefix, approved)
     == if reader.browser.state == :raw_text {
       reader
     } else {
       Reader { ..reader, browser: reader.browser.to(:unquoted_value) }
     }
 
-  if fragment.size > 1 {
-    a_fragment_begins_a_value(context, reader, fragment[..fragment.size - 1], approved)
+  if prefix.size > 1 {
+    a_prefix_begins_an_unquoted_value(context, reader, prefix[..prefix.size - 1], approved)
   }
 }
 
@@ -250,7 +251,7 @@ proof fn noscript_is_among(names: [List<u8>], enclosures: [Element]) {
 }
 
 // What `follow_tag` does to the enclosures.
-spec fn nests(before: [Element], tag: Tag, after: [Element]) -> Bool {
+spec fn changes_enclosures(before: [Element], tag: Tag, after: [Element]) -> Bool {
   if tag.element.role != :enclosure {
     after == before
   } else if tag.is_end {
@@ -260,8 +261,16 @@ spec fn nests(before: [Element], tag: Tag, after: [Element]) -> Bool {
   }
 }
 
-proof fn a_seen_tag_nests(before: [Element], tag: Tag, after: [Element], tree: Tree, name: [u8]) {
-  require nests(before, tag, after), is_element(tag.element, name), are_among(tree.open, before)
+proof fn a_seen_tag_stays_enclosed(
+  before: [Element],
+  tag: Tag,
+  after: [Element],
+  tree: Tree,
+  name: [u8],
+) {
+  require changes_enclosures(before, tag, after),
+    is_element(tag.element, name),
+    are_among(tree.open, before)
   claim are_among(tree.after_tag(name, tag.is_end).open, after)
 
   if tag.is_end and tag.element.role != :enclosure and tree.open.last() == name {
@@ -269,8 +278,13 @@ proof fn a_seen_tag_nests(before: [Element], tag: Tag, after: [Element], tree: T
   }
 }
 
-proof fn a_hidden_tag_nests(before: [Element], tag: Tag, after: [Element], names: [List<u8>]) {
-  require nests(before, tag, after), are_among(names, before)
+proof fn a_hidden_tag_stays_enclosed(
+  before: [Element],
+  tag: Tag,
+  after: [Element],
+  names: [List<u8>],
+) {
+  require changes_enclosures(before, tag, after), are_among(names, before)
   require names.last() == "noscript", not ends_noscript(tag)
   claim are_among(names, after)
 
@@ -289,7 +303,7 @@ spec fn Context.steps_to(self, next: Context, byte: u8, approved: [List<u8>]) ->
     and @place.steps_to(next.place, byte, approved)
     and next.trail == @trail.after(byte, next.place)
     and if byte == '>' and @place.unquoted_tag() is some(tag) {
-      nests(@enclosures, tag, next.enclosures)
+      changes_enclosures(@enclosures, tag, next.enclosures)
         and next.tracking == @tracking.after(tag, @enclosures)
     } else {
       next.enclosures == @enclosures and next.tracking == @tracking
@@ -313,11 +327,11 @@ proof fn a_byte_is_followed(
   if byte == '>' and before.place.unquoted_tag() is some(tag) {
     if browser.ends_tag(byte) {
       prove is_tag(tag, next)
-      a_seen_tag_nests(before.enclosures, tag, after.enclosures, tree, next.tag)
+      a_seen_tag_stays_enclosed(before.enclosures, tag, after.enclosures, tree, next.tag)
       a_seen_tag_is_tracked(before, tag, tree, next.tag)
       prove after.describes(reader.after(byte, approved), approved)
     } else {
-      a_hidden_tag_nests(before.enclosures, tag, after.enclosures, tree.open)
+      a_hidden_tag_stays_enclosed(before.enclosures, tag, after.enclosures, tree.open)
       prove after.describes(reader.after(byte, approved), approved)
     }
   } else {
