@@ -2,12 +2,12 @@
 // are escaped for wherever that is.
 
 import ./foresight { Foresight, RepeatPass }
+import ./paths { Limit, Limits, Origin, Path, no_limit }
 import ./plan { BadMarkup, Plan }
 import ./refusal { Reason, Refusal }
 import ./schemes { Schemes }
 import ./syntax { Argument, Bound, Bounds, Dotted, Token }
 import ./trail { BadTrail }
-import ./values { Limit, Limits, Origin, Path, no_limit }
 import ./walk { Fragment, Stop, Walk, check_sources }
 
 // Something that has begun, at offset `opened_at` in its source, and hasn't ended.

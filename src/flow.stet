@@ -2,8 +2,8 @@
 // go on forever. A fault in the compiler then shows when a template is compiled, and can't lie in
 // wait for the job that takes an unusual branch.
 
+import ./paths { Limit, Path }
 import ./plan { Step }
-import ./values { Limit, Path }
 
 pub spec fn is_well_nested(steps: [Step]) -> Bool {
   item_at(steps, steps.size) is none

@@ -1,4 +1,4 @@
-import ./values { Limits, Origin }
+import ./paths { Limits, Origin }
 
 fn path(origin: Origin) -> Path { Path { origin, fields: [], written: "a" } }
 

@@ -14,8 +14,9 @@ import ./models/browser { Piece }
 import ./models/draft { OpenLink }
 import ./models/tree { read_page }
 import ./models/value_bytes { escaped }
+import ./paths { Amount }
 import ./schemes { Schemes }
-import ./values { Amount, RenderError }
+import ./values { RenderError }
 
 // Only an item's page has a `room`, which is the most that it may come to and be shown. `unkept`
 // counts the bytes that were only measured, and `link` is the one that's being written, if any.

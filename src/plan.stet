@@ -5,11 +5,11 @@ import ./characters { Length }
 import ./context { Context, a_link_may_be_blocked, a_wider_context_describes_more }
 import ./escape { Escaping }
 import ./models/tree { Reader }
+import ./paths { Limits, Path }
 import ./refusal { Reason }
 import ./schemes { Schemes }
 import ./tracking { Tracking }
 import ./trail { BadTrail, Trail }
-import ./values { Limits, Path }
 
 pub type Step =
   | markup(List<u8>)

@@ -10,8 +10,10 @@ import ./models/draft {
 }
 import ./models/tree { read_page }
 import ./page { Page, Setting }
+import ./paths { Amount }
 import ./plan { Plan, When, keeps_context }
-import ./values { Amount, Field, RenderError, Scope }
+import ./scope { Scope }
+import ./values { Field, RenderError }
 
 // While an item that may be left out is being tried, `page` is that item's, and `outer_pages` are
 // waiting to learn whether it fits. `next` is a position in the plan.

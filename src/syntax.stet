@@ -1,8 +1,8 @@
 // Splits a template's source into markup and the directives in double braces.
 
 import ./characters { Length }
+import ./paths { Amount }
 import ./refusal { Reason }
-import ./values { Amount }
 
 // A name and the fields to follow from it, as in `job.owner.name`.
 pub data Dotted { first: Text, fields: List<Text> }

@@ -1,6 +1,4 @@
-// The caller's data, which is read where it lies.
-
-import ./models/draft { amount_at, inside, value_at }
+// The caller's data, which is read where it lies, and the errors that rendering it can give.
 
 // Text may be any bytes. It's taken as UTF-8, but doesn't have to be valid.
 pub type Value = text([u8]) | number(Int) | flag(Bool) | list([Value]) | record([Field])
@@ -17,24 +15,6 @@ pub fn Value.is_true(self) -> Bool {
   }
 }
 
-// Where a template finds a value. `written` is how the template spells that, for error messages,
-// with each of a fragment's arguments replaced by what was passed for it.
-pub data Path { origin: Origin, fields: List<Text>, written: Text }
-
-// The page's record, the current item of one of the running loops, or the number of items that one
-// of them hasn't shown. The outermost loop is at depth 0.
-pub type Origin = record | loop_item(depth: Size) | loop_rest(depth: Size)
-
-// A number of items or bytes.
-pub type Amount = Int where it >= 0
-
-// More than any list or page has.
-pub const no_limit: Amount = Int.max_value()
-
-pub type Limit = fixed(Amount) | named(Path)
-
-pub data Limits { max: Limit, within: Limit }
-
 // The last two hold the name that the template asked for, such as `job.owner`.
 pub type RenderError = too_large | missing_field(Text) | wrong_kind(Text)
 
@@ -45,110 +25,4 @@ export fn RenderError.describe(self) -> Text {
     :missing_field(name) => "the record has no {name}"
     :wrong_kind(name) => "{name} is the wrong kind of value for its place in the template"
   }
-}
-
-// The values that a template can reach at one moment of rendering.
-pub type Scope { pub readonly record: [Field], pub readonly loops: List<Loop> = [] }
-
-// `is_shown` is about the item at `at`. A loop stays at the last item that it tried until it ends.
-// `room` is what's left of its `within`.
-pub data Loop {
-  items: [Value],
-  max: Amount,
-  room: Amount,
-  at: Size = 0,
-  shown_before: Size = 0,
-  is_shown: Bool,
-} where shown_before <= at < items.size and shown_before + Int(is_shown) <= max
-
-pub fn Loop.shown(self) -> Size { @shown_before + Int(@is_shown) }
-
-pub fn Scope.new(record: [Field]) -> Scope { Scope { record } }
-
-// This changes nothing. With `edit self`, the result borrows the caller's data and not the scope.
-pub fn Scope.find(edit self, path: Path) -> Value fails RenderError {
-  from self
-  claim identical(self, old self)
-  claim if succeeds { identical(value_at(path, @record, @loops), some(result)) }
-  claim if fails error {
-    value_at(path, @record, @loops) is none and error == :missing_field(path.written)
-  }
-
-  var value: Value = match path.origin {
-    :record => :record(@record)
-    :loop_item(depth) => {
-      running = @loops.get(depth) else panic("an item is only named inside its loop")
-      running.items[running.at]
-    }
-    :loop_rest(depth) => {
-      running = @loops.get(depth) else panic("the rest is only named inside its loop")
-      :number(running.items.size - running.shown())
-    }
-  }
-
-  for at, name in path.fields {
-    invariant identical(inside(value, path.fields[at..]), value_at(path, @record, @loops))
-
-    :record(fields) = value else fail :missing_field(path.written)
-    field = fields.first_where(field => field.name == name) else fail :missing_field(path.written)
-    value = field.value
-  }
-
-  value
-}
-
-// Moves to the first item of a list, or returns false if it has none.
-pub fn Scope.begin_loop(edit self, list: Path, limits: Limits) -> Bool fails RenderError {
-  :list(items) = @find(list) else fail :wrong_kind(list.written)
-  max = @amount_of(limits.max)
-  room = @amount_of(limits.within)
-  if items.is_empty() { return false }
-
-  @loops.push(Loop { items, max, room, is_shown: max > 0 })
-  true
-}
-
-fn Scope.amount_of(edit self, limit: Limit) -> Amount fails RenderError {
-  claim identical(self, old self)
-  claim if succeeds { result == amount_at(limit, @record, @loops) }
-  claim if fails error {
-    amount_at(limit, @record, @loops) fails other and other == error
-  }
-
-  match limit {
-    :fixed(amount) => amount
-    :named(path) => {
-      :number(number) = @find(path) else fail :wrong_kind(path.written)
-      Amount.of(number) else fail :wrong_kind(path.written)
-    }
-  }
-}
-
-pub fn Scope.innermost(self) -> read Loop {
-  require @loops.size > 0
-
-  @loops[@loops.size - 1]
-}
-
-// Takes the room that the innermost loop's item has left, or none if it didn't fit.
-pub fn Scope.end_item(edit self, room_left: Amount?) {
-  require @loops.size > 0
-
-  edit running = @loops[@loops.size - 1]
-  if room_left is some(room) { running.room = room } else { running.is_shown = false }
-}
-
-// Moves the innermost loop to its next item, or returns false if there's none to try.
-pub fn Scope.next_item(edit self) -> Bool {
-  require @loops.size > 0
-
-  edit running = @loops[@loops.size - 1]
-  if running.at + 1 == running.items.size or running.shown() == running.max { return false }
-
-  running = Loop { ..running, at: running.at + 1, shown_before: running.shown(), is_shown: true }
-  true
-}
-
-pub fn Scope.end_loop(edit self) {
-  _ = @loops.pop() else panic("a loop's end is only reached from inside it")
 }

@@ -4,8 +4,10 @@
 part proofs/draft, proofs/job_names
 
 import /src/escape { Escaping }
+import /src/paths { Amount, Limit, Path }
 import /src/plan { Plan, Step, When }
-import /src/values { Amount, Field, Limit, Loop, Path, RenderError, Value }
+import /src/scope { Loop }
+import /src/values { Field, RenderError, Value }
 import ./address { Address }
 import ./value_bytes { escaped, shortened }
 
