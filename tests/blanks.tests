@@ -1,7 +1,7 @@
 import /src/refusal { Refusal }
 import /src/values { RenderError }
 import /stencil { compile }
-import ./helpers { compiled, number, page, record, text }
+import ./helpers { compiled, expect_exactly, number, page, record, text }
 
 test "one value is escaped differently in each place" {
   source = `<a href="{{v}}" title='{{v}}'>{{ v }}</a><img src="/preview/{{v}}">`
@@ -44,15 +44,12 @@ test "a page renders at any limit that it fits, and at no other" (value: List<u8
   source = each(`<p>{{v}}</p>`, `{{v}}`, `<a href="{{v}}">`, `<a href="/{{v}}">`)
   template = compiled(source)
   whole = template.render([text("v", value)], u64.max_value())
-  expect template.render([text("v", value)], u64(whole.size)) == whole
-  for limit in 0..whole.size {
-    expect template.render([text("v", value)], u64(limit)) fails :too_large
-  }
+  expect_exactly(template, [text("v", value)], whole)
 }
 
 test "a blocked link takes only the room of what's written in its place" {
   link = "javascript:" + "a".repeat(1000)
-  expect compiled(`<a href="{{v}}">`).render([text("v", link)], 19) == `<a href="#blocked">`
+  expect_exactly(compiled(`<a href="{{v}}">`), [text("v", link)], `<a href="#blocked">`)
 }
 
 test "a refusal says where the fault is" {

@@ -4,9 +4,7 @@ import /src/refusal { Reason, Refusal }
 import /src/values { Value }
 import /src/walk { Fragment }
 import /stencil { compile }
-import ./helpers { compiled, flag, list, page, text }
-
-fn page_for(source: Str, v: Str = "x") -> Text { page(source, [text("v", v), flag("a", true)]) }
+import ./helpers { compiled, expect_exactly, list, page, page_for, text }
 
 test "a first dash drops the whole run of white space before it" {
   expect page_for(`[ {{- v}} ]`) == "[x ]"
@@ -35,10 +33,10 @@ test "a run ends at any other character" {
 }
 
 test "a run ends at a blank, a directive or a comment" {
-  expect page_for(`[ {{if a}} {{- v}}{{end}}]`) == "[ x]"
+  expect page_for(`[ {{if a}} {{- v}}{{end}}]`, a: true) == "[ x]"
   expect page_for(`[ {{! note }} {{- v}}]`) == "[ x]"
   expect page_for(`[{{v}} {{- v}}]`, " x ") == "[ x  x ]"
-  expect page_for(`[{{if a}}{{v -}} {{end}} ]`) == "[x ]"
+  expect page_for(`[{{if a}}{{v -}} {{end}} ]`, a: true) == "[x ]"
   expect page_for(`[{{v -}} {{! note }} ]`) == "[x ]"
 }
 
@@ -54,8 +52,8 @@ test "a dash never reaches into or out of a fragment" {
 
 test "each part of a choice may have dashes" {
   source = `[ {{- if a -}} yes {{- else -}} no {{- end -}} ]`
-  expect page(source, [flag("a", true)]) == "[yes]"
-  expect page(source, [flag("a", false)]) == "[no]"
+  expect page_for(source, a: true) == "[yes]"
+  expect page_for(source, a: false) == "[no]"
 }
 
 test "what's dropped doesn't count toward the page's size limit, or a loop's within" {
@@ -71,8 +69,7 @@ test "what's dropped doesn't count toward the page's size limit, or a loop's wit
     ].join("\n")
   )
   letters = [Value.text("a"), :text("b"), :text("c")]
-  expect template.render([list("xs", letters)], 40) == "<ul><li>a</li><li>b</li><li>+1</li></ul>"
-  expect template.render([list("xs", letters)], 39) fails :too_large
+  expect_exactly(template, [list("xs", letters)], "<ul><li>a</li><li>b</li><li>+1</li></ul>")
 }
 
 test "what's dropped counts toward the size limit for compiling" {
@@ -111,20 +108,21 @@ test "a comment takes only the first dash, and four braces take neither" {
 
 test "a dash drops white space in a tag or an attribute" {
   job = `<p class="job {{- if a}} held {{- end}}">`
-  expect page(job, [flag("a", true)]) == `<p class="job held">`
-  expect page(job, [flag("a", false)]) == `<p class="job">`
+  expect page_for(job, a: true) == `<p class="job held">`
+  expect page_for(job, a: false) == `<p class="job">`
 
   input = `<input {{- if a}} checked {{- end}}>`
-  expect page(input, [flag("a", true)]) == "<input checked>"
-  expect page(input, [flag("a", false)]) == "<input>"
-  expect page_for(`<input {{- if a -}} checked {{- end}}>`) == "<inputchecked>"
+  expect page_for(input, a: true) == "<input checked>"
+  expect page_for(input, a: false) == "<input>"
+  expect page_for(`<input {{- if a -}} checked {{- end}}>`, a: true) == "<inputchecked>"
 }
 
 test "a blank with only dropped white space before it is at the start of its link" {
   link = "<a href=\"\n  " + `{{- v -}}` + "\n\">"
   expect page_for(link, "https://print.example/help") == `<a href="https://print.example/help">`
   expect page_for(link, each("javascript:a", "//evil.example")) == `<a href="#blocked">`
-  expect page_for(`<a href="{{if a -}} {{v}}{{else}}/{{end}}">`, "/a/b") == `<a href="/a/b">`
+  expect page_for(`<a href="{{if a -}} {{v}}{{else}}/{{end}}">`, "/a/b", a: true)
+    == `<a href="/a/b">`
   expect page_for("<a href=\"/jobs?name=\n  " + `{{- v}}">`, "a b") == `<a href="/jobs?name=a%20b">`
 }
 

@@ -6,7 +6,7 @@ import random
 import /src/values { RenderError, Value }
 import /src/walk { Fragment }
 import /stencil { Template }
-import ./helpers { compiled, flag, list, text }
+import ./helpers { compiled, flag, list, pick, text }
 
 const markup_pieces: List<Text> = [
   "<", "</", ">", "/", "/>", " ", "\n", "=", "\"", "'", "-", "--", "-->", "--!>", "<!", "<!--",
@@ -45,8 +45,6 @@ const hostile_values: List<Text> = [
 
 // It appears in no piece, so it shows where values land.
 const marker = "zqz"
-
-fn pick(edit rng: random.Rng, choices: [Text]) -> Text { choices[rng.below(choices.size)] }
 
 fn random_source(edit rng: random.Rng, depth: Int) -> Text {
   var source = ""

@@ -5,7 +5,7 @@
 import random
 import /src/values { Field, RenderError, Value }
 import /src/walk { Fragment }
-import ./helpers { compiled, list, number, record, text }
+import ./helpers { compiled, expect_exactly, list, number, pick, record, text }
 
 // A name, or a name and one of its fields.
 data Name { first: Text, field: Text? }
@@ -26,7 +26,7 @@ data Limited { item: Text, list: Name, max: Limit?, within: Limit?, count: Text 
 type Limit = digits(Int) | name(Name)
 
 // There are few names, so that they often hide one another.
-fn random_word(edit rng: random.Rng) -> Text { ["a", "b", "c"][rng.below(3)] }
+fn random_word(edit rng: random.Rng) -> Text { pick(edit rng, ["a", "b", "c"]) }
 
 fn random_name(edit rng: random.Rng) -> Name {
   Name {
@@ -230,12 +230,7 @@ fn expect_same_page(nodes: [Node], fields: [Field], is_indented: Bool) -> Bool {
     return false
   }
 
-  expect template.render(fields, u64(page.size)) == page
-  if page.size > 0 {
-    expect template.render(fields, u64(page.size - 1)) fails :too_large
-    expect template.render(fields, u64(page.size / 2)) fails :too_large
-  }
-
+  expect_exactly(template, fields, page)
   page.size > 0 and source.contains("for")
 }
 

@@ -4,7 +4,7 @@ import /src/refusal { Reason, Refusal }
 import /src/values { Value }
 import /src/walk { Fragment }
 import /stencil { compile }
-import ./helpers { compiled, flag, list, page, text }
+import ./helpers { compiled, expect_exactly, flag, list, page, text }
 
 test "of several faults, the one that's reported is always the same" {
   (source, reason, column) = each(
@@ -43,8 +43,7 @@ test "a loop's within counts blocked links and shortened blanks as they're writt
   template = compiled(source.replace("$", room))
   long = "<".repeat(300)
   xs = [Value.text(long), :text(".."), :text("abc")]
-  expect template.render([list("xs", xs)], u64(expected.size)) == expected
-  expect template.render([list("xs", xs)], u64(expected.size - 1)) fails :too_large
+  expect_exactly(template, [list("xs", xs)], expected)
 }
 
 test "a blank that touches a host can change it, and any scheme can have parted slashes" {

@@ -7,6 +7,7 @@ import /src/plan { Step }
 import /src/refusal { Refusal }
 import /src/schemes { Schemes }
 import /src/walk { Fragment }
+import ./helpers { pick, white_space }
 
 data Part {
   written: Text,
@@ -18,8 +19,6 @@ data Part {
 
 // A source with no dashes, the offset that each of its bytes came from, and all of its markup.
 data Undashed { source: Text = "", origins: List<Int> = [], markup: Text = "" }
-
-const spaces: List<Text> = [" ", "\t", "\n", "\u{c}", "\r"]
 
 const markup_pieces: List<Text> = [
   "a",
@@ -54,8 +53,6 @@ const shapes: List<List<Text>> = [
   ["<p title='", "$", "'>"],
 ]
 
-fn pick(edit rng: random.Rng, choices: [Text]) -> Text { choices[rng.below(choices.size)] }
-
 fn markup(text: Str) -> Part {
   Part { written: text, plain: text, markup: text.replace(`{{{{`, `{{`) }
 }
@@ -77,7 +74,7 @@ fn random_parts(edit rng: random.Rng, depth: Int) -> List<Part> {
   var parts = List<Part>()
   for _ in 0..rng.below(if depth == 0 { 12 } else { 5 }) {
     match rng.below(if depth < 3 { 7 } else { 5 }) {
-      0..=3 => parts.push(markup(pick(edit rng, spaces)))
+      0..=3 => parts.push(markup(pick(edit rng, white_space)))
       4 => parts.push(markup(pick(edit rng, markup_pieces)))
       else => for word in shapes[rng.below(shapes.size)] {
         parts += if word == "$" {
@@ -95,9 +92,9 @@ fn random_parts(edit rng: random.Rng, depth: Int) -> List<Part> {
 }
 
 fn is_dropped(parts: [Part], at: Int) -> Bool {
-  before = parts[..at].last_where(part => not spaces.has(part.written))
-  after = parts[at..].first_where(part => not spaces.has(part.written))
-  spaces.has(parts[at].written)
+  before = parts[..at].last_where(part => not white_space.has(part.written))
+  after = parts[at..].first_where(part => not white_space.has(part.written))
+  white_space.has(parts[at].written)
     and ((before?.drops_after else false) or (after?.drops_before else false))
 }
 

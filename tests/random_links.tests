@@ -4,7 +4,7 @@
 import html
 import random
 import url
-import ./helpers { compiled, flag, list, text }
+import ./helpers { compiled, flag, list, pick, text, white_space }
 
 const markup_pieces: List<Text> = [
   "/",
@@ -95,12 +95,12 @@ fn random_sample(edit rng: random.Rng) -> Sample {
         sample.has_blank = true
       }
       3 => {
-        markup = ["", "/", "."][rng.below(3)]
-        sample.source += directives[rng.below(directives.size)].replace("$", markup)
+        markup = pick(edit rng, ["", "/", "."])
+        sample.source += pick(edit rng, directives).replace("$", markup)
         sample.marked += seam_mark + markup + seam_mark
       }
       else => {
-        markup = markup_pieces[rng.below(markup_pieces.size)]
+        markup = pick(edit rng, markup_pieces)
         sample.source += markup
         sample.marked += markup
       }
@@ -179,8 +179,6 @@ test "a link is blocked exactly if a value steers it" (seed: u32) {
 const link_mark = "«"
 const end_mark = "»"
 
-const spaces: List<Text> = [" ", "\t", "\n", "\u{c}", "\r"]
-
 fn Sample.then(self, next: Sample) -> Sample {
   Sample { source: @source + next.source, marked: @marked + next.marked }
 }
@@ -194,7 +192,7 @@ fn skipped(sample: Sample) -> Sample { Sample { source: sample.source } }
 // White space would end a value that has no quotes.
 fn random_word(edit rng: random.Rng) -> Sample {
   words = markup_pieces.filter(piece => not piece.is_blank()) + ["=", "href=/"]
-  plain(if rng.below(2) == 0 { "/" } else { words[rng.below(words.size)] })
+  plain(if rng.below(2) == 0 { "/" } else { pick(edit rng, words) })
 }
 
 fn choice(first: Sample, second: Sample, takes_first: Bool) -> Sample {
@@ -210,7 +208,7 @@ fn choice(first: Sample, second: Sample, takes_first: Bool) -> Sample {
 // An attribute as far as the first word of its value, which a branch may choose.
 fn random_opening(edit rng: random.Rng, quote: Str) -> Sample {
   (name, mark) = [("href", link_mark), ("SRC", link_mark), ("title", "")][rng.below(3)]
-  start = spaces[rng.below(spaces.size)] + name + ["=", " = "][rng.below(2)] + quote
+  start = pick(edit rng, white_space) + name + pick(edit rng, ["=", " = "]) + quote
   word = random_word(edit rng)
   Sample { source: start, marked: start + mark }.then(
     if rng.below(4) > 0 { word } else { choice(word, random_word(edit rng), rng.below(2) == 0) }
@@ -262,7 +260,7 @@ test "every link is found, whatever its tag and its quotes, and wherever its end
   tags: List<(Str, Str)> = [("<a", ">"), ("<link", ">"), ("<script", "></script>")]
   var rng = random.new(seed)
   for _ in 0..30 {
-    (tag, quote) = (tags[rng.below(tags.size)], ["", "", "'", "\""][rng.below(4)])
+    (tag, quote) = (tags[rng.below(tags.size)], pick(edit rng, ["", "", "'", "\""]))
     sample = plain(tag.0)
       .then(random_opening(edit rng, quote))
       .then(random_values(edit rng, tag, quote, 0))

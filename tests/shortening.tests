@@ -1,6 +1,6 @@
 import /src/refusal { Reason, Refusal }
 import /src/values { RenderError }
-import ./helpers { compiled, flag, number, page, text }
+import ./helpers { compiled, expect_exactly, flag, number, page, text }
 
 test "a text that's too long is cut before it's escaped" {
   (value, expected) = each(
@@ -36,9 +36,7 @@ test "any bytes count as the characters that they become" (picks: List<u8>) {
     kept: Text = if whole.char_count() <= most { whole } else { whole.first_chars(most - 1) + "…" }
     expected = page(`{{v}}`, [text("v", kept)])
     template = compiled(`{{v max ` + "{most}" + `}}`)
-    expect template.render([text("v", value)], u64(expected.size)) == expected
-    expect expected.is_empty()
-      or template.render([text("v", value)], u64(expected.size - 1)) fails :too_large
+    expect_exactly(template, [text("v", value)], expected)
   }
 }
 

@@ -3,7 +3,7 @@
 import random
 import /src/refusal { Reason, Refusal }
 import /src/walk { Fragment }
-import ./helpers { compiled, flag, page, text }
+import ./helpers { compiled, flag, page, pick, text, white_space }
 import ./ways { Pieces, random_sample }
 
 test "a blank with only white space before it in its link is refused" {
@@ -60,23 +60,21 @@ test "other white space is written as it stands, unless a dash drops it" {
   expect page(source, [url, flag("a", false), text("e", ""), text("v", "a b")]) == written
 }
 
-const white_space = ascii_set(" \t\n\u{c}\r")
-
 fn has_blank_after_space(link: Str) -> Bool {
-  end = link.bytes.skip(0, white_space)
-  end > 0 and link.get(end) == '$'
+  (before, after) = link.cut('$')
+  after is not none and before != "" and before.chars.all(char => white_space.has("{char}"))
 }
 
 test "a template is refused exactly if some way through it puts only white space before a blank" (
   seed: u32,
 ) {
   next_link = `"><a href="`
-  spaces: List<Text> = [" ", " ", "\t", "\n", "\u{c}", "\r"]
+  spaces: List<Text> = [" "] + white_space
   others: List<Text> = ["\u{b}", "\u{a0}", "a", "/", next_link, next_link + " "]
   pieces = Pieces { markup: spaces + others, limits: ["max 2"] }
   var rng = random.new(seed)
   for _ in 0..20 {
-    (start, sample) = (["", " ", "a"][rng.below(3)], random_sample(edit rng, pieces, 0))
+    (start, sample) = (pick(edit rng, ["", " ", "a"]), random_sample(edit rng, pieces, 0))
     links = sample.pages.flat_map(
       written => (start + written).split_text(next_link).map(link => "{link}")
     )

@@ -2,7 +2,7 @@
 
 import /src/values { Field, RenderError, Value }
 import /src/walk { Fragment }
-import ./helpers { compiled, flag, list, page, text }
+import ./helpers { compiled, expect_exactly, flag, list, page, text }
 
 // Returns what's written between the quotes.
 fn href(link: Str, record: [Field]) -> Text {
@@ -142,9 +142,7 @@ test "each link is judged alone, wherever its quotes are" {
 }
 
 test "the size limit counts a blocked link as it's written" {
-  template = compiled(`<a href="/{{a}}/b">`)
-  expect template.render([text("a", "")], 22) == `<a href="#blocked//b">`
-  expect template.render([text("a", "")], u64(each(0..22))) fails :too_large
+  expect_exactly(compiled(`<a href="/{{a}}/b">`), [text("a", "")], `<a href="#blocked//b">`)
 }
 
 test "a job's name can't climb out of its path" {
@@ -203,6 +201,5 @@ test "only the row whose link climbs is blocked" {
   template = compiled(`{{for x in xs}}<a href="/jobs/{{x}}/log">{{x}}</a>{{end}}`)
   names = [Value.text(".."), :text("a")]
   whole = `<a href="#blocked/jobs/../log">..</a><a href="/jobs/a/log">a</a>`
-  expect template.render([list("xs", names)], u64(whole.size)) == whole
-  expect template.render([list("xs", names)], u64(whole.size - 1)) fails :too_large
+  expect_exactly(template, [list("xs", names)], whole)
 }

@@ -3,14 +3,12 @@
 import /src/refusal { Refusal }
 import /src/values { Value }
 import /src/walk { Fragment }
-import ./helpers { compiled, flag, list, page }
-
-fn page_for(source: Str, a: Bool = false) -> Text { page(source, [flag("a", a), list("xs", [])]) }
+import ./helpers { compiled, expect_exactly, flag, list, page, page_for, white_space }
 
 test "a link without quotes is blocked if it begins with two parted slashes" {
   source = `<a href=/{{if a}}lab{{end}}/jobs>`
   expect page_for(source) == "<a href=#blocked//jobs>"
-  expect page_for(source, true) == "<a href=/lab/jobs>"
+  expect page_for(source, a: true) == "<a href=/lab/jobs>"
   expect page_for(`<form action=/{{for x in xs}}lab{{end}}/jobs>`) == "<form action=#blocked//jobs>"
   expect page_for(`<script src=/{{if a}}lab{{end}}/a.js></script>`)
     == "<script src=#blocked//a.js></script>"
@@ -19,7 +17,7 @@ test "a link without quotes is blocked if it begins with two parted slashes" {
 test "so is one that has them straight after its scheme" {
   source = `<a href=http:/{{if a}}lab{{end}}/jobs>`
   expect page_for(source) == "<a href=#blockedhttp://jobs>"
-  expect page_for(source, true) == "<a href=http:/lab/jobs>"
+  expect page_for(source, a: true) == "<a href=http:/lab/jobs>"
 }
 
 test "it may begin in a branch or a fragment" {
@@ -35,13 +33,13 @@ test "it begins after its own =, and ends only at white space or a >" {
   expect page_for(`<a id="b"href=/{{if a}}lab{{end}}/c="d"/>`) == `<a id="b"href=#blocked//c="d"/>`
   expect page_for(`<a href=/b=/{{if a}}lab{{end}}/c>`) == "<a href=/b=//c>"
 
-  gap = each(" ", "\t", "\n", "\u{c}", "\r", ">")
+  gap = each(white_space + [">"])
   expect page_for(`<a href=/{{if a}}lab{{end}}` + gap + "/x>") == "<a href=/{gap}/x>"
 }
 
 test "only the branch or the pass that began a link without quotes is blocked" {
   source = `<a {{if a}}href=/{{else}}title=/{{end}}/x>`
-  expect page_for(source, true) == "<a href=#blocked//x>"
+  expect page_for(source, a: true) == "<a href=#blocked//x>"
   expect page_for(source) == "<a title=//x>"
 
   twice = [Value.number(1), :number(2)]
@@ -58,13 +56,12 @@ test "other slashes without quotes are kept" {
 
 test "the size limit counts a blocked link without quotes as it's written" {
   template = compiled(`<a href=/{{if a}}lab{{end}}/jobs>`)
-  expect template.render([flag("a", false)], 23) == "<a href=#blocked//jobs>"
-  expect template.render([flag("a", false)], u64(each(0..23))) fails :too_large
+  expect_exactly(template, [flag("a", false)], "<a href=#blocked//jobs>")
 }
 
 test "so does a loop's within" {
   template = compiled(`{{for x in xs within 22}}<a href=/{{if x}}lab{{end}}/jobs>{{end}}`)
-  expect template.render([list("xs", [:flag(false), :flag(true)])], 18) == "<a href=/lab/jobs>"
+  expect_exactly(template, [list("xs", [:flag(false), :flag(true)])], "<a href=/lab/jobs>")
 }
 
 test "a link without quotes takes no blank" {

@@ -1,6 +1,7 @@
 // Builds sources at random, and lists every way through their branches and loops.
 
 import random
+import ./helpers { pick }
 
 // What a source is built from: its markup, and the limits that its loops may have.
 pub data Pieces { markup: List<Text>, limits: List<Text> }
@@ -18,7 +19,7 @@ pub fn random_sample(edit rng: random.Rng, pieces: Pieces, depth: Int) -> Sample
     part = match rng.below(if depth < 2 { 10 } else { 5 }) {
       0 | 1 => Sample { source: `{{v}}`, pages: ["$"] }
       2..=4 => {
-        markup = pieces.markup[rng.below(pieces.markup.size)]
+        markup = pick(edit rng, pieces.markup)
         Sample { source: markup, pages: [markup] }
       }
       5 | 6 => {
@@ -32,7 +33,7 @@ pub fn random_sample(edit rng: random.Rng, pieces: Pieces, depth: Int) -> Sample
       7 => {
         (body, more) =
           (random_sample(edit rng, pieces, depth + 1), random_sample(edit rng, pieces, depth + 1))
-        begin = `{{for v in vs ` + pieces.limits[rng.below(pieces.limits.size)] + `}}`
+        begin = `{{for v in vs ` + pick(edit rng, pieces.limits) + `}}`
         at_most_once = body.pages + [""]
         Sample {
           source: begin + body.source + `{{more n}}` + more.source + `{{end}}`,

@@ -1,16 +1,8 @@
 // A loop with `within` leaves out each item that doesn't fit in what's left.
 
 import /src/refusal { Reason, Refusal }
-import /src/values { Field, RenderError, Value }
-import ./helpers { compiled, list, number, page, text }
-
-// The page renders at a size limit of just its own size, and at no smaller one.
-fn expect_exactly(source: Str, record: [Field], expected: Str) {
-  template = compiled(source)
-  expect template.render(record, u64.max_value()) == expected
-  expect template.render(record, u64(expected.size)) == expected
-  for limit in 0..expected.size { expect template.render(record, u64(limit)) fails :too_large }
-}
+import /src/values { RenderError, Value }
+import ./helpers { compiled, expect_exactly, list, number, page, text }
 
 fn bracketed(limits: Str) -> Text {
   `{{for x in xs ` + limits + `}}[{{x}}]{{more n}}+{{n}}{{end}}`
@@ -19,14 +11,18 @@ fn bracketed(limits: Str) -> Text {
 test "an item that doesn't fit is left out whole, and the next is tried" {
   second = "<".repeat(each(2, 1_000_000))
   xs = [Value.text("aa"), :text(second), :text("b"), :text("c"), :text("d")]
-  expect_exactly(bracketed("within 10"), [list("xs", xs)], "[aa][b][c]+2")
-  expect_exactly(bracketed("max 2 within 10"), [list("xs", xs)], "[aa][b]+3")
-  expect_exactly(bracketed("within w"), [list("xs", xs), number("w", 0)], "+5")
+  expect_exactly(compiled(bracketed("within 10")), [list("xs", xs)], "[aa][b][c]+2")
+  expect_exactly(compiled(bracketed("max 2 within 10")), [list("xs", xs)], "[aa][b]+3")
+  expect_exactly(compiled(bracketed("within w")), [list("xs", xs), number("w", 0)], "+5")
 }
 
 test "an item that's left out never makes the page too large" {
   first = each("a".repeat(200), "<".repeat(25))
-  expect_exactly(bracketed("within 100"), [list("xs", [:text(first), :text("b")])], "[b]+1")
+  expect_exactly(
+    compiled(bracketed("within 100")),
+    [list("xs", [:text(first), :text("b")])],
+    "[b]+1",
+  )
 }
 
 test "an item that writes nothing always fits" {
@@ -37,9 +33,13 @@ test "an item that writes nothing always fits" {
 test "a blocked link counts as it's finally written" {
   source = `{{for x in xs within 28}}<a href="/j/{{x}}">k</a>{{more n}}+{{n}}{{end}}`
   xs = [Value.text(".."), :text("a")]
-  expect_exactly(source, [list("xs", xs)], `<a href="/j/a">k</a>+1`)
-  expect_exactly(source, [list("xs", xs[..1])], `+1`)
-  expect_exactly(source.replace("28", "29"), [list("xs", xs)], `<a href="#blocked/j/..">k</a>+1`)
+  expect_exactly(compiled(source), [list("xs", xs)], `<a href="/j/a">k</a>+1`)
+  expect_exactly(compiled(source), [list("xs", xs[..1])], `+1`)
+  expect_exactly(
+    compiled(source.replace("28", "29")),
+    [list("xs", xs)],
+    `<a href="#blocked/j/..">k</a>+1`,
+  )
 }
 
 test "an item that's left out still has to have its fields" {
@@ -69,7 +69,7 @@ test "all that an inner loop writes counts toward the outer item" {
   )
   ps = [Value.list(first), :list(second), :list(third)]
   expect_exactly(
-    `{{for p in ps within 12}}(` + inner + `){{more n}} and {{n}}{{end}}`,
+    compiled(`{{for p in ps within 12}}(` + inner + `){{more n}} and {{n}}{{end}}`),
     [list("ps", ps)],
     "(abe+1)(j) and 1",
   )
@@ -79,7 +79,7 @@ test "an inner loop goes by its own limits, even once the outer item is too long
   source =
     `{{for p in xs within 1}}long{{for x in xs within w}}{{x}}{{more n}}{{gone}}{{end}}{{end}}`
   xs = [Value.text("<")]
-  expect_exactly(source, [list("xs", xs), number("w", 4)], "")
+  expect_exactly(compiled(source), [list("xs", xs), number("w", 4)], "")
   expect page(source, [list("xs", xs), number("w", 3)]) fails RenderError.missing_field("gone")
 }
 
