@@ -5,7 +5,7 @@ import /src/refusal { Reason, Refusal }
 import /src/values { Value }
 import /src/walk { Fragment }
 import ./helpers { compiled, flag, list, page, text }
-import ./ways { Pieces, random_sample }
+import ./ways { Vocabulary, random_ways }
 
 test "a blank that could join an & is refused" {
   source = each(
@@ -54,18 +54,18 @@ fn has_joined_blank(written: Str) -> Bool {
 }
 
 test "a template is refused exactly if some way through it lets a blank join an &" (seed: u32) {
-  pieces = Pieces {
+  vocabulary = Vocabulary {
     markup: ["&", "&", "a", "Z", "9", "#", ";", "é"],
     limits: ["max 2", "within 2"],
   }
 
   var rng = random.new(seed)
   for _ in 0..20 {
-    sample = random_sample(edit rng, pieces, 0)
-    if sample.pages.any(written => has_joined_blank(written)) {
-      expect compiled(sample.source) fails Refusal { reason: :blank_after_ampersand, .. }
+    ways = random_ways(edit rng, vocabulary, 0)
+    if ways.pages.any(written => has_joined_blank(written)) {
+      expect compiled(ways.source) fails Refusal { reason: :blank_after_ampersand, .. }
     } else {
-      expect compiled(sample.source) succeeds
+      expect compiled(ways.source) succeeds
     }
   }
 }

@@ -4,7 +4,7 @@ import random
 import /src/refusal { Reason, Refusal }
 import /src/walk { Fragment }
 import ./helpers { compiled, flag, page, pick, text, white_space }
-import ./ways { Pieces, random_sample }
+import ./ways { Vocabulary, random_ways }
 
 test "a blank with only white space before it in its link is refused" {
   expect compiled(`<a href=" {{url}}">`) fails refusal
@@ -71,15 +71,14 @@ test "a template is refused exactly if some way through it puts only white space
   next_link = `"><a href="`
   spaces: List<Text> = [" "] + white_space
   others: List<Text> = ["\u{b}", "\u{a0}", "a", "/", next_link, next_link + " "]
-  pieces = Pieces { markup: spaces + others, limits: ["max 2"] }
+  vocabulary = Vocabulary { markup: spaces + others, limits: ["max 2"] }
   var rng = random.new(seed)
   for _ in 0..20 {
-    (start, sample) = (pick(edit rng, ["", " ", "a"]), random_sample(edit rng, pieces, 0))
-    links = sample.pages.flat_map(
-      written => (start + written).split_text(next_link).map(link => "{link}")
-    )
+    (start, ways) = (pick(edit rng, ["", " ", "a"]), random_ways(edit rng, vocabulary, 0))
+    links =
+      ways.pages.flat_map(written => (start + written).split_text(next_link).map(link => "{link}"))
     is_broken = links.any(link => has_blank_after_space(link))
-    _ = compiled(`<a href="` + start + sample.source + `">`) catch refusal {
+    _ = compiled(`<a href="` + start + ways.source + `">`) catch refusal {
       expect refusal.reason is :branches_differ | :loop_changes_context
         or (is_broken and refusal.reason == :blank_after_space)
       continue

@@ -124,7 +124,8 @@ fn Page.after(self, name: Str, is_end: Bool) -> Page? {
 }
 
 // Returns the first run of tags after which we take for raw text what the builder doesn't. It tries
-// every run up to a length that's at most three enclosures deep, shortest first.
+// every run up to a length, shortest first, and goes no further with one that has come to be four
+// enclosures deep.
 fn first_misread(builder: Builder, length: Size) -> Text? {
   var pages: List<Page> = [Page { markup: "", context: Context {}, builder }], seen = Set<Text>()
   for _ in 0..length {
@@ -138,7 +139,7 @@ fn first_misread(builder: Builder, length: Size) -> Text? {
           }
 
           // Tracking that's lost stays lost, so there's no more to find after it.
-          if next.context.tracking == :lost or next.context.enclosures.size > 3 { continue }
+          if next.context.tracking == :lost or next.context.enclosures.size >= 4 { continue }
 
           state = "{next.context} {next.builder}"
           if not seen.has(state) { pages.push(next) }
