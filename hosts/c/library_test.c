@@ -6,6 +6,8 @@
 
 #define EXPECT(condition) expect(condition, #condition, __LINE__)
 
+enum { MILLION = 1000000 };
+
 static void expect(bool is_true, const char *what, int line) {
   if (is_true) return;
   fprintf(stderr, "library_test.c:%d: failed: %s\n", line, what);
@@ -14,6 +16,32 @@ static void expect(bool is_true, const char *what, int line) {
 
 static bool equals(const void *data, size_t size, const char *expected) {
   return size == strlen(expected) && memcmp(data, expected, size) == 0;
+}
+
+// A part of a long string, which is some text and how many times it comes.
+typedef struct { const char *text; size_t count; } Run;
+
+// Returns the runs as one string, which the caller frees.
+#define JOIN(...) join((Run[]){__VA_ARGS__, {NULL, 0}})
+
+static char *join(const Run *runs) {
+  size_t size = 0;
+  for (const Run *run = runs; run->text; run++) size += strlen(run->text) * run->count;
+
+  char *string = calloc(size + 1, 1), *end = string;
+  EXPECT(string != NULL);
+  for (const Run *run = runs; run->text; run++) {
+    for (size_t i = 0; i < run->count; i++) end = stpcpy(end, run->text);
+  }
+  return string;
+}
+
+// Returns `count` copies of the item, which the caller frees.
+static stencil_Value *copies(stencil_Value item, size_t count) {
+  stencil_Value *items = malloc(count * sizeof *items);
+  EXPECT(items != NULL);
+  for (size_t i = 0; i < count; i++) items[i] = item;
+  return items;
 }
 
 static stencil_TemplateOrRefusal compile(const char *source) {
@@ -34,6 +62,7 @@ static stencil_U8ListOrRenderError render(const stencil_Template *page, stencil_
   return stencil_Template_render(page, (stencil_FieldSlice){&field, 1}, limit);
 }
 
+// The page renders at a size limit of just its own size, and not with one byte less.
 static void expect_page(const stencil_Template *page, stencil_Value value, const char *expected) {
   stencil_U8ListOrRenderError result = render(page, value, strlen(expected));
   EXPECT(result.kind == stencil_U8ListOrRenderError_ok);
@@ -44,6 +73,29 @@ static void expect_page(const stencil_Template *page, stencil_Value value, const
   EXPECT(result.kind == stencil_U8ListOrRenderError_failed);
   EXPECT(result.failed.kind == stencil_RenderError_too_large);
   stencil_drop_RenderError(&result.failed);
+}
+
+static void expect_source_gives(const char *source, stencil_Value value, const char *expected) {
+  stencil_Template page = compiled(source);
+  expect_page(&page, value, expected);
+  stencil_drop_Template(&page);
+}
+
+// `expected` is null if the page should be too large.
+static void expect_in_little_memory(const char *source, stencil_Value value, const char *expected) {
+  stencil_Template page = compiled(source);
+  stencil_Heap heap = {.limit = 1 << 20};
+  stencil_U8ListOrRenderError result;
+  EXPECT(stencil_TRY(&heap, result = render(&page, value, 4096)) == stencil_RETURNED);
+  if (expected) {
+    EXPECT(result.kind == stencil_U8ListOrRenderError_ok);
+    EXPECT(equals(result.ok.data, result.ok.size, expected));
+  } else {
+    EXPECT(result.kind == stencil_U8ListOrRenderError_failed);
+    EXPECT(result.failed.kind == stencil_RenderError_too_large);
+  }
+  stencil_free_heap(&heap);
+  stencil_drop_Template(&page);
 }
 
 static void test_a_template_outlives_its_source(void) {
@@ -115,15 +167,8 @@ static void test_threads_share_a_template(void) {
 
 static void *use_deep_template(void *unused) {
   enum { DEPTH = 100000 };
-  char *source = malloc(DEPTH * 16), *end = source;
-  EXPECT(source != NULL);
-  for (int i = 0; i < DEPTH; i++) end = stpcpy(end, "{{if v}}");
-  end = stpcpy(end, "deep");
-  for (int i = 0; i < DEPTH; i++) end = stpcpy(end, "{{end}}");
-
-  stencil_Template page = compiled(source);
-  expect_page(&page, stencil_flag(true), "deep");
-  stencil_drop_Template(&page);
+  char *source = JOIN({"{{if v}}", DEPTH}, {"deep", 1}, {"{{end}}", DEPTH});
+  expect_source_gives(source, stencil_flag(true), "deep");
   free(source);
   return unused;
 }
@@ -143,116 +188,61 @@ static void test_nesting_needs_no_stack(void) { run_on_stack(256 << 10, use_deep
 static void *render_a_job(void *unused) {
   stencil_Field name = stencil_field("name", stencil_text("<"));
   stencil_Value job = stencil_record(&name, 1);
-  stencil_Template page = compiled("{{for job in v}}{{job.name}}{{end}}");
-  expect_page(&page, stencil_list(&job, 1), "&lt;");
-  stencil_drop_Template(&page);
+  expect_source_gives("{{for job in v}}{{job.name}}{{end}}", stencil_list(&job, 1), "&lt;");
   return unused;
 }
 
 static void test_the_stack_that_the_readme_asks_for(void) { run_on_stack(128 << 10, render_a_job); }
 
 static void test_a_million_items(void) {
-  enum { COUNT = 1000000 };
-  const char *row = "<a href='/a%20%3Cb%3E'>a &lt;b&gt;</a>";
-  size_t row_size = strlen(row);
-  stencil_Value *items = malloc(COUNT * sizeof *items);
-  EXPECT(items != NULL);
-  for (int i = 0; i < COUNT; i++) items[i] = stencil_text("a <b>");
-
-  stencil_Template page = compiled("{{for item in v}}<a href='/{{item}}'>{{item}}</a>{{end}}");
-  stencil_U8ListOrRenderError result = render(&page, stencil_list(items, COUNT), COUNT * row_size);
-  EXPECT(result.kind == stencil_U8ListOrRenderError_ok && result.ok.size == COUNT * row_size);
-  for (size_t i = 0; i < COUNT; i++) EXPECT(equals(result.ok.data + i * row_size, row_size, row));
-  stencil_drop_U8List(&result.ok);
-  stencil_drop_Template(&page);
+  stencil_Value *items = copies(stencil_text("a <b>"), MILLION);
+  char *expected = JOIN({"<a href='/a%20%3Cb%3E'>a &lt;b&gt;</a>", MILLION});
+  expect_source_gives("{{for item in v}}<a href='/{{item}}'>{{item}}</a>{{end}}",
+                      stencil_list(items, MILLION), expected);
+  free(expected);
   free(items);
 }
 
 static void test_a_huge_value_is_not_copied(void) {
-  enum { SIZE = 64 << 20 };
-  char *name = calloc(SIZE + 1, 1);
-  EXPECT(name != NULL);
-  memset(name, '"', SIZE);
-
-  const char *sources[] = {"{{v}}", "<a href='{{v}}'>", "<a href='/{{v}}'>"};
-  for (int i = 0; i < 3; i++) {
-    stencil_Template page = compiled(sources[i]);
-    stencil_Heap heap = {.limit = 1 << 20};
-    stencil_U8ListOrRenderError result;
-    EXPECT(stencil_TRY(&heap, result = render(&page, stencil_text(name), 4096)) == stencil_RETURNED);
-    EXPECT(result.kind == stencil_U8ListOrRenderError_failed);
-    EXPECT(result.failed.kind == stencil_RenderError_too_large);
-    stencil_free_heap(&heap);
-    stencil_drop_Template(&page);
-  }
+  char *name = JOIN({"\"", 64 << 20});
+  expect_in_little_memory("{{v}}", stencil_text(name), NULL);
+  expect_in_little_memory("<a href='{{v}}'>", stencil_text(name), NULL);
+  expect_in_little_memory("<a href='/{{v}}'>", stencil_text(name), NULL);
   free(name);
 }
 
-static void test_a_huge_link_is_blocked_by_its_last_segment(void) {
-  enum { COUNT = 1000000 };
-  stencil_Value *items = malloc(COUNT * sizeof *items);
-  char *expected = malloc(COUNT * 2 + 64);
-  EXPECT(items != NULL && expected != NULL);
-  char *end = stpcpy(expected, "<a href='#blocked/jobs");
-  for (int i = 0; i < COUNT; i++) {
-    const char *name = i < COUNT - 1 ? "a" : "..";
-    items[i] = stencil_text(name);
-    end = stpcpy(stpcpy(end, "/"), name);
-  }
-  strcpy(end, "'>");
-
-  stencil_Template page = compiled("<a href='/jobs{{for item in v}}/{{item}}{{end}}'>");
-  expect_page(&page, stencil_list(items, COUNT), expected);
-  stencil_drop_Template(&page);
+// The list is a million of `a` but for its last, `..`. Each of the others should write `/a`.
+static void expect_huge_link(const char *source, const char *start, const char *end) {
+  stencil_Value *items = copies(stencil_text("a"), MILLION);
+  items[MILLION - 1] = stencil_text("..");
+  char *expected = JOIN({start, 1}, {"/a", MILLION - 1}, {end, 1});
+  expect_source_gives(source, stencil_list(items, MILLION), expected);
   free(expected);
   free(items);
+}
+
+static void test_a_huge_link_is_blocked_by_its_last_segment(void) {
+  expect_huge_link("<a href='/jobs{{for item in v}}/{{item}}{{end}}'>", "<a href='#blocked/jobs", "/..'>");
+}
+
+static void test_a_huge_link_without_quotes_is_blocked(void) {
+  expect_huge_link("<a href=http:/{{for item in v}}/a{{end}}>", "<a href=#blockedhttp:/", "/a>");
 }
 
 // Compiling again for each of these loops would take hours.
 static void test_many_loops_may_end_in_an_ampersand(void) {
   enum { DEPTH = 100000 };
-  char *source = malloc(DEPTH * 32), *end = source;
-  EXPECT(source != NULL);
-  for (int i = 0; i < DEPTH; i++) end = stpcpy(end, "{{for v in v}}<br>");
-  for (int i = 0; i < DEPTH; i++) end = stpcpy(end, "&{{end}}");
-  strcpy(end, ".");
-
-  stencil_Template page = compiled(source);
-  expect_page(&page, stencil_list(NULL, 0), ".");
-  stencil_drop_Template(&page);
+  char *source = JOIN({"{{for v in v}}<br>", DEPTH}, {"&{{end}}", DEPTH}, {".", 1});
+  expect_source_gives(source, stencil_list(NULL, 0), ".");
   free(source);
-}
-
-static void test_a_huge_link_without_quotes_is_blocked(void) {
-  enum { COUNT = 1000000 };
-  stencil_Value *items = malloc(COUNT * sizeof *items);
-  char *expected = malloc(COUNT * 2 + 64);
-  EXPECT(items != NULL && expected != NULL);
-  char *end = stpcpy(expected, "<a href=#blockedhttp:/");
-  for (int i = 0; i < COUNT; i++) {
-    items[i] = stencil_flag(true);
-    end = stpcpy(end, "/a");
-  }
-  strcpy(end, ">");
-
-  stencil_Template page = compiled("<a href=http:/{{for item in v}}/a{{end}}>");
-  expect_page(&page, stencil_list(items, COUNT), expected);
-  stencil_drop_Template(&page);
-  free(expected);
-  free(items);
 }
 
 // Only the outermost loop's next pass puts a space before the blank. As with an ampersand, compiling
 // again for each loop would take hours.
 static void test_many_loops_may_end_in_a_link_with_a_space(void) {
   enum { DEPTH = 100000 };
-  char *source = malloc(DEPTH * 48);
-  EXPECT(source != NULL);
-  char *end = stpcpy(source, "<a href='a{{for v in v}}{{v}}");
-  for (int i = 0; i < DEPTH; i++) end = stpcpy(end, "{{for v in v}}a");
-  for (int i = 0; i <= DEPTH; i++) end = stpcpy(end, "'><a href=' {{end}}");
-  strcpy(end, "'>");
-
+  char *source = JOIN({"<a href='a{{for v in v}}{{v}}", 1}, {"{{for v in v}}a", DEPTH},
+                      {"'><a href=' {{end}}", DEPTH + 1}, {"'>", 1});
   stencil_TemplateOrRefusal refused = compile(source);
   EXPECT(refused.kind == stencil_TemplateOrRefusal_failed);
   EXPECT(refused.failed.reason == stencil_Reason_blank_after_space && refused.failed.column == 25);
@@ -260,29 +250,9 @@ static void test_many_loops_may_end_in_a_link_with_a_space(void) {
   free(source);
 }
 
-// `expected` is null if the page should be too large.
-static void expect_in_little_memory(const char *source, stencil_Value value, const char *expected) {
-  stencil_Template page = compiled(source);
-  stencil_Heap heap = {.limit = 1 << 20};
-  stencil_U8ListOrRenderError result;
-  EXPECT(stencil_TRY(&heap, result = render(&page, value, 4096)) == stencil_RETURNED);
-  if (expected) {
-    EXPECT(result.kind == stencil_U8ListOrRenderError_ok);
-    EXPECT(equals(result.ok.data, result.ok.size, expected));
-  } else {
-    EXPECT(result.kind == stencil_U8ListOrRenderError_failed);
-    EXPECT(result.failed.kind == stencil_RenderError_too_large);
-  }
-  stencil_free_heap(&heap);
-  stencil_drop_Template(&page);
-}
-
 // The name comes to 48,000,000 bytes, both as text and in a link.
 static void test_the_size_limit_bounds_memory_whatever_the_other_limits(void) {
-  enum { SIZE = 16000000 };
-  char *name = calloc(SIZE + 1, 1);
-  EXPECT(name != NULL);
-  memset(name, 0xff, SIZE);
+  char *name = JOIN({"\xff", 16 * MILLION});
   stencil_Value item = stencil_text(name), items = stencil_list(&item, 1);
 
   expect_in_little_memory("{{v max 2}}", item, "\uFFFD…");
@@ -297,34 +267,20 @@ static void test_the_size_limit_bounds_memory_whatever_the_other_limits(void) {
 
 // Reading this name for each item would take hours.
 static void test_a_million_huge_names_are_not_read(void) {
-  enum { COUNT = 1000000, SIZE = 16 << 20 };
-  char *name = calloc(SIZE + 1, 1);
-  stencil_Value *items = malloc(COUNT * sizeof *items);
-  EXPECT(name != NULL && items != NULL);
-  memset(name, '"', SIZE);
-  stencil_Value huge = stencil_text(name);
-  for (int i = 0; i < COUNT; i++) items[i] = i < COUNT - 1 ? huge : stencil_text("a");
-
-  stencil_Template page =
-    compiled("{{for x in v within 60000}}{{x max 9}}<a href='/{{x}}'>{{x}}{{more n}}+{{n}}{{end}}");
-  expect_page(&page, stencil_list(items, COUNT), "a<a href='/a'>a+999999");
-  stencil_drop_Template(&page);
+  char *name = JOIN({"\"", 16 << 20});
+  stencil_Value *items = copies(stencil_text(name), MILLION);
+  items[MILLION - 1] = stencil_text("a");
+  expect_source_gives("{{for x in v within 60000}}{{x max 9}}<a href='/{{x}}'>{{x}}{{more n}}+{{n}}{{end}}",
+                      stencil_list(items, MILLION), "a<a href='/a'>a+999999");
   free(items);
   free(name);
 }
 
 static void *use_deep_limits(void *unused) {
   enum { DEPTH = 20000 };
-  char *source = malloc(DEPTH * 64), *end = source;
-  EXPECT(source != NULL);
-  for (int i = 0; i < DEPTH; i++) end = stpcpy(end, "{{for x in v max 1 within 4}}");
-  end = stpcpy(end, "{{x}}");
-  for (int i = 0; i < DEPTH; i++) end = stpcpy(end, "{{more n}}{{end}}");
-
+  char *source = JOIN({"{{for x in v max 1 within 4}}", DEPTH}, {"{{x}}", 1}, {"{{more n}}{{end}}", DEPTH});
   stencil_Value items[] = {stencil_text("deep"), stencil_text("next")};
-  stencil_Template page = compiled(source);
-  expect_page(&page, stencil_list(items, 2), "deep");
-  stencil_drop_Template(&page);
+  expect_source_gives(source, stencil_list(items, 2), "deep");
   free(source);
   return unused;
 }
@@ -333,25 +289,14 @@ static void test_nested_limits_need_no_stack(void) { run_on_stack(128 << 10, use
 
 // Passing over this white space for each row would take hours.
 static void test_a_million_rows_do_not_pay_for_their_indentation(void) {
-  enum { COUNT = 1000000, INDENT = 16 << 20 };
-  const char *lines[] = {"{{- for x in v within 1000000 -}}", "{{- x}}", "{{- end -}}", "."};
-  char *source = malloc(4 * (INDENT + 64)), *end = source;
-  char *expected = calloc(COUNT + 2, 1);
-  stencil_Value *items = malloc(COUNT * sizeof *items);
-  EXPECT(source != NULL && expected != NULL && items != NULL);
-  for (int i = 0; i < 4; i++) {
-    memset(end, ' ', INDENT);
-    end = stpcpy(end + INDENT, lines[i]);
-  }
-  for (int i = 0; i < COUNT; i++) items[i] = stencil_text("a");
-  memset(expected, 'a', COUNT);
-  expected[COUNT] = '.';
-
-  stencil_Template page = compiled(source);
-  expect_page(&page, stencil_list(items, COUNT), expected);
-  stencil_drop_Template(&page);
-  free(items);
+  Run indent = {" ", 16 << 20};
+  char *source = JOIN(indent, {"{{- for x in v within 1000000 -}}", 1}, indent, {"{{- x}}", 1},
+                      indent, {"{{- end -}}", 1}, indent, {".", 1});
+  stencil_Value *items = copies(stencil_text("a"), MILLION);
+  char *expected = JOIN({"a", MILLION}, {".", 1});
+  expect_source_gives(source, stencil_list(items, MILLION), expected);
   free(expected);
+  free(items);
   free(source);
 }
 
@@ -365,8 +310,8 @@ int main(void) {
   test_a_million_items();
   test_a_huge_value_is_not_copied();
   test_a_huge_link_is_blocked_by_its_last_segment();
-  test_many_loops_may_end_in_an_ampersand();
   test_a_huge_link_without_quotes_is_blocked();
+  test_many_loops_may_end_in_an_ampersand();
   test_many_loops_may_end_in_a_link_with_a_space();
   test_the_size_limit_bounds_memory_whatever_the_other_limits();
   test_a_million_huge_names_are_not_read();
