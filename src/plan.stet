@@ -107,13 +107,15 @@ fn Plan.add_until_open_link(edit self, markup: [u8], start: Size) -> Size? fails
   require start <= markup.size
   claim if succeeds and result is some(link_start) { link_start <= markup.size }
 
-  var context = copy @context(), at = start, link_start: Size? = none
-  while at < markup.size and link_start is none {
-    invariant start <= at <= markup.size and (link_start is none or link_start == at)
+  var context = copy @context(), at = start, end = markup.size, link_start: Size? = none
+  while at < end {
+    invariant start <= at <= end <= markup.size and end == (link_start else markup.size)
     invariant @context().leads_by_markup(markup[start..at], context, @schemes.names)
 
-    link_start = context.place.start_of_open_link(markup, at)
-    if link_start == at { break }
+    if context.place.start_of_open_link(markup, at) is some(found) {
+      (link_start, end) = (found, found)
+      if at == end { break }
+    }
 
     context.follow(markup[at], @schemes) catch reason { fail BadMarkup { reason, offset: at } }
     at += 1
@@ -164,12 +166,12 @@ pub fn Plan.add_shortened_blank(edit self, take path: Path, max: Length) fails R
 }
 
 // Returns how to escape a blank that comes next, and the context after it. If only its trail
-// refuses it, a step that writes nothing stands in for it, so that the rest can be searched for a
-// worse fault.
+// refuses it, the plan still moves to that context, by a step that writes nothing, so that the rest
+// can be searched for a worse fault.
 fn Plan.follow_blank(edit self) -> (Escaping, Context) fails Reason | BadTrail {
   var next = copy @context()
   escaping = next.follow_blank(@schemes) catch BadTrail(bad) {
-    @add(:jump(:always, @steps.size + 1), next)
+    if next != @context() { @add(:jump(:always, @steps.size + 1), next) }
     fail bad
   }
 
