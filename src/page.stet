@@ -92,7 +92,8 @@ pub fn Page.add_markup(edit self, markup: [u8]) fails RenderError {
   }
 
   if @can_keep(markup.size) {
-    @bytes.extend(markup)
+    // Many links begin with just a `/`, and pushing that is faster.
+    if markup is [byte] { @bytes.push(byte) } else { @bytes.extend(markup) }
   } else {
     @unkept = @unkept_after(u64(markup.size))
   }
