@@ -55,8 +55,8 @@ pub fn compile(source: [u8], fragments: [Fragment], schemes: Schemes, size_limit
   }
 }
 
-// Compiles the whole template once. Of several faults, it reports the one that it comes to first
-// here.
+// Compiles the whole template once. This sets the order of refusals: once the schemes and the
+// sources have been checked, a template gets the first of the four below that it has.
 fn run_pass(
   template: Fragment,
   fragments: [Fragment],
@@ -71,19 +71,18 @@ fn run_pass(
   var compiler = Compiler { plan: Plan.new(schemes, foresight.tracking()) }
   var walk = Walk.new(template, fragments, size_limit)
 
-  // 1. Any fault but a blank's trail, in the order that the source is read.
+  // First, any fault but a blank's trail, in the order that the source is read.
   while walk.next() is some(stop) { compiler.visit(stop, edit foresight) }
 
-  // 2. Markup that's left open. Whatever the caller sent after the page would land inside it.
+  // Second, markup that's left open. Whatever the caller sent after the page would land inside it.
   if compiler.plan.context().place != :text {
     fail template.refusal(:unfinished_markup, template.source.size)
   }
 
-  // 3. A blank that its trail makes unsafe. Another pass could only add to the trails.
+  // Third, a blank that its trail makes unsafe. Another pass would only add to the trails.
   if compiler.unsafe_blank is some(refusal) { fail refusal }
 
-  // 4. A blank after white space. This waits for the last pass, as another may find one of the
-  //    above.
+  // Last, a blank after white space. Any further pass comes first, as it may find an unsafe blank.
   foresight.end_pass()
   if compiler.blank_after_space is some(refusal) { fail refusal }
 

@@ -1,9 +1,9 @@
 // Why a pass over a template may have to be repeated.
 //
-// What a loop's body ends with comes before what it begins with, for every item but the first. A
-// pass follows the body only once, so it has to foresee what that will leave behind. It first
-// assumes nothing. If a body leaves more, the pass's plan is of no use, and the next pass assumes
-// it.
+// For each item but the first, a loop's body begins from wherever it last ended. A pass follows the
+// body only once, so it has to foresee what that will leave behind. The first pass assumes that it
+// leaves nothing. If a body leaves lost tracking or a trail, the plan is thrown away, and the next
+// pass begins that body knowing so.
 
 import ./context { Context }
 import ./tracking { Tracking }
@@ -40,8 +40,7 @@ pub fn Foresight.learn(edit self, loop_number: Size, start: Context, end: Contex
     fail RepeatPass {}
   }
 
-  // The pass goes on to find the other trails. A pass for each would take hours on a large
-  // template.
+  // The pass goes on to find the other trails, since a pass for each could take hours.
   @trails[loop_number] = end.trail
   @has_new_trail = true
 }

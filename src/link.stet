@@ -75,6 +75,7 @@ pub fn Link.add(edit self, bytes: [u8]) {
   }
 }
 
+// Notes that there's a seam here.
 pub fn Link.add_seam(edit self) {
   claim every address: Address {
     if (old self).describes(address) { @describes(address.after_seam()) }

@@ -205,7 +205,7 @@ pub fn Place.unquoted_tag(self) -> Tag? {
   }
 }
 
-// This only knows of a link that's open to blanks, and whose first byte doesn't settle it as `/`
+// It's only true in a link that's open to blanks, and not if that byte has settled it, as a `/`
 // does.
 pub fn Place.is_after_first_byte_of_link(self) -> Bool {
   self is :quoted_value(_, _, :link_start(so_far)) and so_far.size == 1
