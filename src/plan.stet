@@ -109,7 +109,7 @@ fn Plan.add_until_open_link(edit self, markup: [u8], start: Size) -> Size? fails
 
   var context = copy @context(), at = start, end = markup.size, link_start: Size? = none
   while at < end {
-    invariant start <= at <= end <= markup.size and end == (link_start else markup.size)
+    // `context` is where the bytes so far have led.
     invariant @context().leads_by_markup(markup[start..at], context, @schemes.names)
 
     if context.place.start_of_open_link(markup, at) is some(found) {

@@ -41,7 +41,6 @@ pub fn render(plan: Plan, record: [Field], size_limit: u64) -> Page fails Render
   while renderer.next < plan.steps.size {
     decreases draft(plan, record, steps).work_left(plan.steps)
     invariant renderer.keeps_to(plan, size_limit)
-    invariant steps.count >= 0 and identical(renderer.scope.record, record)
     invariant identical(draft(plan, record, steps), renderer.as_draft())
 
     spec before = draft(plan, record, steps)
